@@ -1,0 +1,14 @@
+# Notes
+
+## Open questions about the spec
+- **What is a world state?** SPEC.md doesn't say. Here it's a block of bytes whose size never changes, and every player sees all of it.
+- **Who cuts an update into packets?** Here the game's transport does. An update is one message, which is applied whole or not at all.
+
+## Rules that must always hold
+1. After I apply an update, my world is the server's world at that tick, byte for byte.
+2. The server never sends me differences from a tick that I haven't confirmed.
+3. A late or repeated acknowledgment never moves my starting point backward.
+4. I get differences from the newest tick that I confirmed for as long as the ring has it, and a full state when it doesn't. So I can always catch up.
+5. However badly players lag, the server's memory stays within what it set aside at the start.
+6. A page that didn't change is stored once, and players with the same starting point are sent the same buffer.
+7. A late, repeated or damaged update never crashes my game or spoils the world that I have.
