@@ -1,0 +1,79 @@
+// A fixed pool of pages. A world is cut into pages, which are the unit of sharing, and a page is
+// cut into rows, which are the unit of comparing.
+
+import masks
+
+// A row is one vector on every processor, and a page has one row for each bit of a u32.
+pub const row_size = 16
+pub const page_size = 32 * row_size
+
+// Bit k stands for a page's row k.
+pub type RowMask = u32
+
+// A page's place in the pool.
+pub type Slot = Size
+
+// This slot always holds zeros, so the parts of a world that were never used take no room.
+pub const blank: Slot = 0
+
+// Slots above `highest_used` have never been written. They're taken last, so that the system only
+// has to supply memory for as many pages as were ever alive together.
+pub type Pool { bytes: List<u8>, freed: List<Slot>, freed_count: Size, highest_used: Slot }
+
+pub fn Pool.new(capacity: Size) -> Pool {
+  Pool {
+    bytes: List.filled((capacity + 1) * page_size, u8(0)),
+    freed: List.filled(capacity, blank),
+    freed_count: 0,
+    highest_used: blank,
+  }
+}
+
+pub inline fn Pool.page(self, slot: Slot) -> [u8] { @bytes.chunk(slot, page_size) }
+
+// How many pages are stored.
+pub fn Pool.size(self) -> Int { @highest_used - @freed_count }
+
+// Stores a copy of a page. The pool must have room for it.
+pub inline fn Pool.add(edit self, page: [u8]) -> Slot {
+  slot = @take_slot()
+  @bytes.chunk(slot, page_size).copy_from(page)
+  slot
+}
+
+fn Pool.take_slot(edit self) -> Slot {
+  if @freed_count > 0 {
+    @freed_count -= 1
+    return @freed[@freed_count]
+  }
+
+  @highest_used += 1
+  @highest_used
+}
+
+pub fn Pool.free(edit self, slot: Slot) {
+  if slot == blank { return }
+  @freed[@freed_count] = slot
+  @freed_count += 1
+}
+
+pub fn count_for(world_size: Size) -> Size { world_size.ceil_div(page_size) }
+
+// Returns a mask with a bit for each byte in which two rows differ.
+pub inline fn differing_bytes(before: [u8], after: [u8]) -> u16 {
+  require before.size == row_size, after.size == row_size
+
+  masks.bitmask_x16(k => before[k] != after[k])
+}
+
+pub inline fn differing_rows(before: [u8], after: [u8]) -> RowMask {
+  require before.size == page_size, after.size == page_size
+
+  var rows: RowMask = 0
+  for row in 0..32 {
+    bytes = differing_bytes(before.chunk(row, row_size), after.chunk(row, row_size))
+    rows |= u32(Int(bytes != 0)) << row
+  }
+
+  rows
+}
