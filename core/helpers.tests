@@ -1,6 +1,8 @@
-// Generated worlds for the tests. They're a few pages long, so that edits often meet.
+// Generated worlds for the tests, and a plain version of the encoder.
 
-// Sizes on both sides of a row's end and a page's end.
+import leb128
+
+// Sizes on both sides of a row's end and a page's end. They're small, so that edits often meet.
 pub table WorldSize | bytes: Size {
   several_pages     | 1700
   empty             | 0
@@ -26,4 +28,39 @@ pub fn make_edits(edit world: [u8], edits: [Edit]) {
       :clear_all => world.fill(0)
     }
   }
+}
+
+// The format at the top of encode.stet, written a byte at a time from two whole worlds.
+pub fn plain_differences(before: [u8], after: [u8]) -> List<u8> {
+  var out = List<u8>(), skipped = u64(0)
+  for page_start in 0..after.size by 512 {
+    var row_mask = u32(0), rows = List<u8>()
+    for row in 0..32 {
+      var byte_mask = u16(0), values = List<u8>()
+      for k in 0..16 {
+        at = page_start + 16 * row + k
+        if at < after.size and before[at] != after[at] {
+          byte_mask |= u16(1) << k
+          values.push(after[at])
+        }
+      }
+
+      if byte_mask != 0 {
+        row_mask |= u32(1) << row
+        rows.put_le16(byte_mask)
+        rows.extend(values)
+      }
+    }
+
+    if row_mask == 0 {
+      skipped += 1
+    } else {
+      leb128.put(edit out, skipped)
+      out.put_le32(row_mask)
+      out.extend(rows)
+      skipped = 0
+    }
+  }
+
+  out
 }

@@ -6,6 +6,9 @@ import ./pages { Pool, RowMask, Slot, page_size }
 pub type Tick = Int where it >= 0
 pub type Depth = Size where it >= 2
 
+// How many pages have their masks merged at a time, on the stack.
+const batch_size = 256
+
 // `changed_rows` says how each page differs from the state before. Where it's 0, the two states
 // have the same slot, and elsewhere this state brought in a new one.
 type Frame { slots: List<Slot>, changed_rows: List<RowMask> }
@@ -104,5 +107,38 @@ pub fn Ring.copy_to(self, age: Size, edit world: [u8]) {
   for number, slot in @frames[age].slots {
     edit part = world.chunk_up_to(number, page_size)
     part.copy_from(@pool.page(slot)[..part.size])
+  }
+}
+
+// Visits each page of the newest state that may differ from the state of the given age, or from
+// zeros if that's none. `visit` gets the page's number, the rows that may differ, and the page as
+// it was and as it is. The rows come from what `record` noted, so no page is read to find them.
+pub inline fn Ring.each_changed_page(self, since: Size?, visit: fn(Size, RowMask, [u8], [u8])) {
+  newest = @frames[0].slots
+  for first in 0..newest.size by batch_size {
+    var batch = [u32(0); batch_size]
+    count = min(batch_size, newest.size - first)
+    @mark_changed_rows(since, first, edit batch[..count])
+    for i in 0..count {
+      if batch[i] == 0 { continue }
+      number = first + i
+      before = if since is some(age) { @frames[age].slots[number] } else { pages.blank }
+      visit(number, batch[i], @pool.page(before), @pool.page(newest[number]))
+    }
+  }
+}
+
+// `rows` has a mask for each page from `first` on.
+inline fn Ring.mark_changed_rows(self, since: Size?, first: Size, edit rows: [RowMask]) {
+  if since is some(age) {
+    for frame in @frames[..age] {
+      changed = frame.changed_rows[first..first + rows.size]
+      for i in 0..rows.size { rows[i] |= changed[i] }
+    }
+  } else {
+    slots = @frames[0].slots[first..first + rows.size]
+    for i in 0..rows.size {
+      rows[i] = if slots[i] == pages.blank { 0 } else { u32.max_value() }
+    }
   }
 }
