@@ -3,6 +3,7 @@
 
 pub module
 
+import ./core/player
 import ./core/ring
 
 // The game's own number for a moment. Ticks have to rise, and may skip numbers.
@@ -10,3 +11,7 @@ pub type Tick = ring.Tick
 
 // How many ticks are kept. It takes two to have a difference.
 pub type Depth = ring.Depth
+
+// What the server knows about one player: the newest tick that they've confirmed.
+pub type Player = player.Player
+pub type Acknowledgment = player.Acknowledgment

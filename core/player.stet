@@ -1,0 +1,57 @@
+// What the server knows about one player. It's a few numbers however far behind they are, and the
+// game keeps it with their connection.
+
+import ./ring { Tick }
+
+pub type Player {
+  // The newest tick that the player has acknowledged.
+  pub readonly confirmed: Tick?,
+  sent: TickRange?,
+}
+
+type TickRange { first: Tick, last: Tick }
+
+// What came of an acknowledgment. Only `advanced` changes anything. `outdated` is a late or
+// repeated one, and `never_sent` is from before the player's first update or after their latest.
+pub type Acknowledgment = advanced | outdated | never_sent
+
+// A player who has just connected, and so has nothing.
+pub fn Player.new() -> Player {
+  claim result.confirmed is none and result.sent is none
+
+  Player { confirmed: none, sent: none }
+}
+
+// Takes a number straight from the network. One that can't be true is ignored, since a tick far in
+// the future would otherwise make all of the player's real acknowledgments look late.
+pub fn Player.acknowledge(edit self, tick: Int) -> Acknowledgment {
+  claim never allocates
+  claim never panics
+  claim (result == :never_sent) == not (old self).may_have(tick)
+  claim (result == :advanced) == ((old self).may_have(tick) and tick > (old @confirmed else -1))
+  claim if result == :advanced {
+    @confirmed is some(now) and now == tick
+  } else {
+    @confirmed == old @confirmed
+  }
+
+  claim @sent == old @sent
+
+  // The starting point never moves backward, and is never forgotten.
+  claim if old @confirmed is some(before) { @confirmed is some(after) and after >= before }
+
+  sent = @sent else return :never_sent
+  if tick < sent.first or tick > sent.last { return :never_sent }
+  if @confirmed is some(newest) and tick <= newest { return :outdated }
+  @confirmed = tick
+  :advanced
+}
+
+internal fn Player.note_sent(edit self, tick: Tick) {
+  @sent = TickRange { first: @sent?.first else tick, last: tick }
+}
+
+// Whether a tick is between the player's first update and their latest.
+pub spec fn Player.may_have(self, tick: Int) -> Bool {
+  @sent is some(sent) and sent.first <= tick <= sent.last
+}
