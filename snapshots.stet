@@ -3,6 +3,7 @@
 
 pub module
 
+import ./core/history
 import ./core/player
 import ./core/ring
 
@@ -15,3 +16,7 @@ pub type Depth = ring.Depth
 // What the server knows about one player: the newest tick that they've confirmed.
 pub type Player = player.Player
 pub type Acknowledgment = player.Acknowledgment
+
+// The server's side. `record` each tick, and send each player their `update_for`.
+pub type History = history.History
+pub type Update = history.Update

@@ -6,6 +6,8 @@ import ./pages { Pool, RowMask, Slot, page_size }
 pub type Tick = Int where it >= 0
 pub type Depth = Size where it >= 2
 
+pub const default_depth: Depth = 32
+
 // How many pages have their masks merged at a time, on the stack.
 const batch_size = 256
 
