@@ -5,6 +5,7 @@ pub module
 
 import ./core/history
 import ./core/player
+import ./core/replica
 import ./core/ring
 
 // The game's own number for a moment. Ticks have to rise, and may skip numbers.
@@ -20,3 +21,7 @@ pub type Acknowledgment = player.Acknowledgment
 // The server's side. `record` each tick, and send each player their `update_for`.
 pub type History = history.History
 pub type Update = history.Update
+
+// The player's side. `apply` each update, and acknowledge the tick that it returns.
+pub type Replica = replica.Replica
+pub type Refusal = replica.Refusal

@@ -1,0 +1,104 @@
+// A server and one player, who has applied and confirmed tick 1.
+type Game { history: History, player: Player, replica: Replica }
+
+fn Game.new(world: [u8], depth: Depth = 4) -> Game {
+  var game = Game {
+    history: History.new(1, world, depth),
+    player: Player.new(),
+    replica: Replica.new(world.size, depth),
+  }
+
+  expect game.replica.apply(game.update()) == 1
+  expect game.player.acknowledge(1) == :advanced
+  game
+}
+
+fn Game.update(edit self) -> List<u8> {
+  update = @history.update_for(edit @player)
+  copy @history.bytes_of(update)
+}
+
+fn Game.advance(edit self, world: [u8]) -> List<u8> {
+  @history.record(@history.tick() + 1, world)
+  @update()
+}
+
+test "a change that the player saw is undone, though it's not among the differences" {
+  var game = Game([1, 2])
+  expect game.replica.apply(game.advance([1, 9])) == 2
+
+  // Tick 2 isn't confirmed, so this starts from tick 1, which has the same world.
+  expect game.replica.apply(game.advance([1, 2])) == 3
+  expect game.replica.world() == [1, 2]
+}
+
+test "a late or repeated update is ignored" {
+  var game = Game([1])
+  second = game.advance([2])
+  third = game.advance([3])
+  expect game.replica.apply(third) == 3
+  expect game.replica.apply(second) is none and game.replica.apply(third) is none
+  expect game.replica.tick() == 3 and game.replica.world() == [3]
+}
+
+test "a full state clears what the player had" {
+  var game = Game([7, 7], depth: 2)
+  _ = game.advance([7, 8])
+  expect game.replica.apply(game.advance([0, 8])) == 3
+  expect game.replica.world() == [0, 8]
+}
+
+test "no flipped bit or lost end gives a wrong world" {
+  before = List.filled(600, u8(1))
+  var after = copy before
+  after[14..19].fill(2)
+  after[599] = 3
+  var game = Game(before)
+  update = game.advance(after)
+
+  var damaged = List.filled_by(update.size, size => copy update[..size])
+  for bit in 0..8 * update.size {
+    var flipped = copy update
+    flipped[bit / 8] ^= u8(1) << (bit % 8)
+    damaged.push(flipped)
+  }
+
+  for bytes in damaged {
+    expect (game.replica.apply(bytes) catch _ { none }) is none
+    expect game.replica.tick() == 1 and game.replica.world() == before
+  }
+
+  expect game.replica.apply(update) == 2 and game.replica.world() == after
+}
+
+test "an update for a world of another size is refused" {
+  var game = Game([1, 2, 3]), smaller = Replica.new(2), larger = Replica.new(4)
+  game.player = Player.new()
+  expect smaller.apply(game.update()) fails :malformed
+  expect larger.apply(game.update()) fails :wrong_checksum
+}
+
+test "differences from another game's tick 1 are refused" {
+  var game = Game([1, 1]), other = Game([5, 5])
+  expect game.replica.apply(other.advance([5, 6])) fails :wrong_checksum
+  expect game.replica.world() == [1, 1]
+}
+
+test "a player who confirms a tick that they lack recovers when it falls off the ring" {
+  var game = Game([1], depth: 3)
+  _ = game.advance([2])
+  expect game.player.acknowledge(2) == :advanced
+  expect game.replica.apply(game.advance([3])) fails :missing_baseline(2)
+  expect game.replica.apply(game.advance([4])) fails :missing_baseline(2)
+  expect game.replica.apply(game.advance([5])) == 5 and game.replica.world() == [5]
+}
+
+test "the first and the last tick there can be" {
+  var history = History.new(0, [1]), player = Player.new(), replica = Replica.new(1)
+  full = history.update_for(edit player)
+  expect replica.apply(history.bytes_of(full)) == 0 and player.acknowledge(0) == :advanced
+
+  history.record(Int.max_value(), [2])
+  last = history.update_for(edit player)
+  expect last.baseline == 0 and replica.apply(history.bytes_of(last)) == Int.max_value()
+}
