@@ -31,6 +31,15 @@ pub fn Pool.new(capacity: Size) -> Pool {
 
 pub inline fn Pool.page(self, slot: Slot) -> [u8] { @bytes.chunk(slot, page_size) }
 
+// Starts loading each cache line of a page that has one of the given rows. For the other lines it
+// names the blank page, which is cheaper than a branch that can't be predicted.
+pub inline fn Pool.prefetch(self, slot: Slot, rows: RowMask) {
+  for line in 0..8 {
+    is_needed = ((rows >> (4 * line)) & 0b1111) != 0
+    @bytes.prefetch(Int(is_needed) * (slot * page_size + 64 * line))
+  }
+}
+
 // How many pages are stored.
 pub fn Pool.size(self) -> Int { @highest_used - @freed_count }
 

@@ -11,6 +11,9 @@ pub const default_depth: Depth = 32
 // How many pages have their masks merged at a time, on the stack.
 const batch_size = 256
 
+// Old pages are scattered over the pool and seldom in the cache, so they're fetched this far ahead.
+const prefetch_distance = 6
+
 // `changed_rows` says how each page differs from the state before. Where it's 0, the two states
 // have the same slot, and elsewhere this state brought in a new one.
 type Frame { slots: List<Slot>, changed_rows: List<RowMask> }
@@ -124,10 +127,17 @@ pub inline fn Ring.each_changed_page(self, since: Size?, visit: fn(Size, RowMask
     for i in 0..count {
       if batch[i] == 0 { continue }
       number = first + i
-      before = if since is some(age) { @frames[age].slots[number] } else { pages.blank }
-      visit(number, batch[i], @pool.page(before), @pool.page(newest[number]))
+      if i + prefetch_distance < count {
+        @pool.prefetch(@slot_at(since, number + prefetch_distance), batch[i + prefetch_distance])
+      }
+
+      visit(number, batch[i], @pool.page(@slot_at(since, number)), @pool.page(newest[number]))
     }
   }
+}
+
+inline fn Ring.slot_at(self, age: Size?, number: Size) -> Slot {
+  if age is some(held) { @frames[held].slots[number] } else { pages.blank }
 }
 
 // `rows` has a mask for each page from `first` on.
