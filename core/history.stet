@@ -79,6 +79,12 @@ pub fn History.update_for(edit self, edit player: Player) -> Update {
   claim (result.baseline is not none)
     == (old player.confirmed is some(tick) and (old self).ticks().has(tick))
 
+  // The player can acknowledge this update, and still any earlier one.
+  claim player.may_have(result.tick)
+  claim every tick: Int {
+    if (old player).may_have(tick) { player.may_have(tick) }
+  }
+
   claim player.confirmed == old player.confirmed
   claim @ticks() == (old self).ticks() and @depth() == (old self).depth()
 

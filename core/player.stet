@@ -48,7 +48,10 @@ pub fn Player.acknowledge(edit self, tick: Int) -> Acknowledgment {
 }
 
 internal fn Player.note_sent(edit self, tick: Tick) {
-  @sent = TickRange { first: @sent?.first else tick, last: tick }
+  @sent = TickRange {
+    first: min(@sent?.first else tick, tick),
+    last: max(@sent?.last else tick, tick),
+  }
 }
 
 // Whether a tick is between the player's first update and their latest.
