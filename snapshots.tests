@@ -102,3 +102,11 @@ test "the first and the last tick there can be" {
   last = history.update_for(edit player)
   expect last.baseline == 0 and replica.apply(history.bytes_of(last)) == Int.max_value()
 }
+
+test "ticks share the pages that didn't change" {
+  var world = List.filled(4096, u8(1))
+  var history = History.new(0, world)
+  world[0] = 2
+  for tick in 1..10 { history.record(tick, world) }
+  expect history.stored_bytes() == 4096 + 512
+}

@@ -29,6 +29,7 @@ const last_byte: List<u8> = [1, 1, 0, 0, 0, 0b10, 0, 7]
 test "differences that are cut short are refused" {
   expect fits(last_byte)
   expect not fits(last_byte[..each(1..8)])
+  expect not fits([0x80])
 }
 
 test "differences that reach outside the world are refused" {
