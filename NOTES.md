@@ -12,3 +12,10 @@
 5. However badly players lag, the server's memory stays within what it set aside at the start.
 6. A page that didn't change is stored once, and players with the same starting point are sent the same buffer.
 7. A late, repeated or damaged update never crashes my game or spoils the world that I have.
+
+## Other rules
+- An acknowledgment is ignored if its tick is before the player's first update or after their latest. Any tick between those is believed. A player who confirms one that they don't have can't apply updates until it falls off the ring, and nobody else is affected.
+- The depth counts recorded ticks, including the newest, and not tick numbers. It's at least 2.
+- Ticks are never negative, and don't wrap around.
+- A full state is sent as differences from all zeros, so unused parts of a world cost nothing.
+- A player who has confirmed the newest tick gets an update with no differences, which their Replica ignores as a repeat.
