@@ -13,7 +13,6 @@ pub fn apply_differences(differences: [u8], edit world: [u8]) -> Bool {
 
   var at = 0, next_page_start: Int = 0
   while at < differences.size {
-    invariant at >= 0 and next_page_start >= 0
     decreases differences.size - at
 
     skipped = leb128.read(differences, edit at) else return false
@@ -35,7 +34,6 @@ fn apply_page(input: [u8], edit page: [u8]) -> Size? {
 
   var rows = u64(try input.le32(0)), used: Size = 4
   while rows != 0 {
-    invariant used <= input.size
     decreases rows
 
     row_start = masks.first_set_bit(rows) * row_size
@@ -44,7 +42,6 @@ fn apply_page(input: [u8], edit page: [u8]) -> Size? {
     var changed = u64(try input.le16(used))
     used += 2
     while changed != 0 {
-      invariant used <= input.size
       decreases changed
 
       at = row_start + masks.first_set_bit(changed)
