@@ -54,7 +54,7 @@ demo/main.stet shows three players who miss different updates (`stet run demo/ma
 ## Memory and speed
 A History reserves its worst case when it's made, about 2.2 × depth × the world's size, and a Replica about half of that. The system only supplies the part that gets used. With a 1 MiB world in which every byte changes on every tick, and 500 players at every lag, a server peaked at 73 MB. An update is at most 20 bytes, plus 590 for each 512-byte page that differs.
 
-These times are for 500 players and a depth of 32, on one core of a Xeon, with 5% loss each way and round trips of 1 to 40 ticks. To repeat them, build with `stet build test/full_size.stet`, and run `tmp/full_size KIB PERCENT`.
+These times are for 500 players and a depth of 32, on one core of a Xeon, with 5% loss each way and round trips of 1 to 40 ticks. They varied by up to 2x between runs. To repeat them, build with `stet build test/full_size.stet`, and run `tmp/full_size KIB PERCENT`.
 
 | World | Moves in a tick, per 100 entities | `record` | All 500 updates | One `apply` |
 |-|-:|-:|-:|-:|
@@ -64,7 +64,7 @@ These times are for 500 players and a depth of 32, on one core of a Xeon, with 5
 
 ## How sure it is
 **Proved**
-- An update's `baseline` is never a tick that the player hasn't acknowledged. It's the newest one that they have, whenever that's among the last `depth` ticks, and otherwise none.
+- An update's `baseline` is never a tick that the player hasn't acknowledged. It's the newest one that `acknowledge` accepted, whenever that's among the last `depth` ticks, and otherwise none.
 - No acknowledgment moves a player's starting point backward. One for an update that they were sent moves it forward, if it's newer.
 - `record`, `update_for`, `bytes_of`, `acknowledge` and `apply` never allocate, so no amount of lag takes more memory than was reserved.
 - An update that's refused or ignored leaves the replica's world and tick as they were, and one that's applied moves its tick forward.
