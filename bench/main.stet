@@ -1,0 +1,178 @@
+// Plays a match, and times the server or one player. bench/run.sh does both.
+//
+//   main server [OPTIONS]     times the server
+//   main check [OPTIONS]      checks the watched players' worlds, and prints a CRC of every update
+//   main feed N [OPTIONS]     writes the updates that reach watched player N, each after its size
+//   main player [OPTIONS]     times a player who reads those, so it has a process of its own
+//
+// An option is NAME=NUMBER, for any field of Options.
+
+import crc
+import snapshots { History, Player, Replica }
+import system { Stdin, Stdout }
+import ./game { Game, entity_size }
+import ./network { Message, Network, watched_round_trips }
+
+type Options { ticks: Int, players: Size, depth: Size, places: Size, percent_moving: Int }
+
+fn option(name: Str, default: Int) -> Int {
+  for argument in Env.args() {
+    if argument.strip_prefix("{name}=") is some(value) {
+      return value.to_int() else panic("an option is NAME=NUMBER")
+    }
+  }
+
+  default
+}
+
+type Times { recording: Duration = 0s, updating: Duration = 0s }
+
+// An update leaves the server, with its bytes and the world that they stand for, or reaches a
+// player.
+type Event = sent(Message, [u8], [u8]) | arrived(Message)
+
+fn play(options: Options, notice: fn(Event)) -> Times {
+  var game = Game.new(options.places, options.percent_moving), times = Times {}
+  var history = History.new(0, game.world, options.depth), net = Network.new(options.players)
+  var players = List.filled_by(options.players, _ => Player.new())
+
+  for tick in 1..=options.ticks {
+    game.advance()
+    if net.come_and_go(tick) is some(number) { players[number] = Player.new() }
+
+    start = Clock.monotonic()
+    history.record(tick, game.world)
+    recorded = Clock.monotonic()
+    net.deliver_acks(tick, ack => { _ = players[ack.player].acknowledge(ack.tick) })
+    for number in 0..players.size {
+      update = history.update_for(edit players[number])
+      notice(:sent(Message { player: number, tick }, history.bytes_of(update), game.world))
+    }
+
+    times.recording += recorded - start
+    times.updating += Clock.monotonic() - recorded
+
+    for number in 0..players.size { net.send_update(number, tick) }
+    net.deliver_updates(tick, message => notice(:arrived(message)))
+  }
+
+  times
+}
+
+fn micros(total: Duration, count: Int) -> Text {
+  "{(total.float_seconds() * 1e6 / F64(count)).to_fixed(2)} us"
+}
+
+fn time_server(options: Options) {
+  var sent = 0
+  times = play(options, event => if event is :sent(_, bytes, _) { sent += bytes.size })
+  total = micros(times.recording + times.updating, options.ticks)
+  recording = micros(times.recording, options.ticks)
+  size = sent / (options.ticks * options.players)
+  Console.print("server: {total} a tick, with {recording} to record, and {size} bytes an update")
+}
+
+// An update on its way to a watched player, and the CRC of the world that it should give them.
+type Flight { bytes: List<u8>, world_crc: u32 }
+
+// Holds each watched player's updates for longer than any of them is delayed.
+type Flights { all: List<Flight> }
+
+const flights_each = 64
+
+fn Flights.new() -> Flights {
+  empty = Flight { bytes: [], world_crc: 0 }
+  Flights { all: List.filled(watched_round_trips.size * flights_each, empty) }
+}
+
+fn Flights.at(self, message: Message) -> edit Flight {
+  @all[message.player * flights_each + message.tick % flights_each]
+}
+
+fn check(options: Options) {
+  var flights = Flights.new(), digest = u32(0), applied = 0
+  var replicas =
+    watched_round_trips.map(_ => Replica.new(options.places * entity_size, options.depth))
+  _ = play(options, event => match event {
+    :sent(message, bytes, world) => {
+      digest = crc.crc32c(digest, bytes)
+      if message.player < replicas.size {
+        flights.at(message) = Flight { bytes, world_crc: crc.crc32(0, world) }
+      }
+    }
+    :arrived(message) => if edit replicas.get(message.player) is some(replica) {
+      flight = flights.at(message)
+      if (replica.apply(flight.bytes) catch refusal { panic("{refusal}") }) is not none {
+        if crc.crc32(0, replica.world()) != flight.world_crc { panic("a player's world is wrong") }
+        applied += 1
+      }
+    }
+  })
+
+  Console.print("{applied} updates applied, and the CRC of all that were sent is {digest.hex(8)}")
+}
+
+fn feed(options: Options, watched: Size) {
+  var flights = Flights.new()
+  _ = play(options, event => match event {
+    :sent(message, bytes, _) => if message.player == watched { flights.at(message).bytes = bytes }
+    :arrived(message) => if message.player == watched {
+      bytes = flights.at(message).bytes
+      Stdout.write(u32(bytes.size).le_bytes())
+      Stdout.write(bytes)
+    }
+  })
+}
+
+// Returns false at the end of the input.
+fn read_exactly(edit bytes: [u8]) -> Bool {
+  var filled = 0
+  while filled < bytes.size {
+    match Stdin.read_into(edit bytes[filled..]) {
+      :ok(count) => filled += count
+      :closed => return false
+      else => panic("can't read the feed")
+    }
+  }
+
+  true
+}
+
+fn time_player(options: Options) {
+  var replica = Replica.new(options.places * entity_size, options.depth)
+  var size = [u8(0); 4], buffer = List<u8>(), applying = 0s, received = 0, seen = u32(0)
+  while read_exactly(edit size) {
+    buffer.grow_to(size.load_le32(0), 0)
+    edit update = buffer[..size.load_le32(0)]
+    if not read_exactly(edit update) { panic("the feed was cut short") }
+
+    start = Clock.monotonic()
+    _ = replica.apply(update) catch refusal { panic("{refusal}") }
+    world = replica.world()
+    applying += Clock.monotonic() - start
+    received += 1
+
+    // This stands for the game's drawing, which isn't timed.
+    for at in game.position_at..world.size by entity_size { seen +%= world.load_le32(at) }
+  }
+
+  Console.print("player: {micros(applying, received)} an update, and saw {seen.hex(8)}")
+}
+
+fn main() {
+  options = Options {
+    ticks: option("ticks", 3600),
+    players: option("players", 500),
+    depth: option("depth", 32),
+    places: option("places", 16384),
+    percent_moving: option("percent_moving", 10),
+  }
+
+  match Env.args() {
+    ["server", ..] => time_server(options)
+    ["check", ..] => check(options)
+    ["feed", number, ..] => feed(options, number.to_int() else panic("N is a number"))
+    ["player", ..] => time_player(options)
+    else => panic("see the top of bench/main.stet")
+  }
+}
