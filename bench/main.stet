@@ -140,7 +140,8 @@ fn read_exactly(edit bytes: [u8]) -> Bool {
 
 fn time_player(options: Options) {
   var replica = Replica.new(options.places * entity_size, options.depth)
-  var size = [u8(0); 4], buffer = List<u8>(), applying = 0s, received = 0, seen = u32(0)
+  var size = [u8(0); 4], buffer = List<u8>(), applying = 0s, total = 0s
+  var received = 0, seen = u32(0)
   while read_exactly(edit size) {
     buffer.grow_to(size.load_le32(0), 0)
     edit update = buffer[..size.load_le32(0)]
@@ -148,15 +149,17 @@ fn time_player(options: Options) {
 
     start = Clock.monotonic()
     _ = replica.apply(update) catch refusal { panic("{refusal}") }
-    world = replica.world()
     applying += Clock.monotonic() - start
-    received += 1
 
-    // This stands for the game's drawing, which isn't timed.
+    // This stands for the game's drawing.
+    world = replica.world()
     for at in game.position_at..world.size by entity_size { seen +%= world.load_le32(at) }
+    total += Clock.monotonic() - start
+    received += 1
   }
 
-  Console.print("player: {micros(applying, received)} an update, and saw {seen.hex(8)}")
+  (each, applied) = (micros(total, received), micros(applying, received))
+  Console.print("player: {each} an update, with {applied} to apply, and saw {seen.hex(8)}")
 }
 
 fn main() {
