@@ -1,4 +1,4 @@
-// Generated worlds for the tests, and a plain version of the encoder.
+// Generated worlds for the tests, and plain versions of the encoder and the decoder.
 
 import leb128
 
@@ -63,4 +63,33 @@ pub fn plain_differences(before: [u8], after: [u8]) -> List<u8> {
   }
 
   out
+}
+
+// Reads that format a byte at a time. Returns false if the differences are cut short or reach
+// outside the world, which may then be partly changed.
+pub fn plain_apply(differences: [u8], edit world: [u8]) -> Bool {
+  var at = 0, next_page_start = 0
+  while at < differences.size {
+    skipped = leb128.read(differences, edit at) else return false
+    if skipped > u64(world.size / 512) { return false }
+    page_start = next_page_start + Int(skipped) * 512
+    if page_start >= world.size { return false }
+    next_page_start = page_start + 512
+
+    row_mask = differences.le32(at) else return false
+    at += 4
+    for row in 0..32 {
+      if ((row_mask >> row) & 1) == 0 { continue }
+      byte_mask = differences.le16(at) else return false
+      at += 2
+      for k in 0..16 {
+        if ((byte_mask >> k) & 1) == 0 { continue }
+        edit byte = world.get(page_start + 16 * row + k) else return false
+        byte = differences.get(at) else return false
+        at += 1
+      }
+    }
+  }
+
+  true
 }

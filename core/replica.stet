@@ -1,13 +1,12 @@
 // The player's side: it applies updates, and has the world as of the newest one.
 
-import ./decode
 import ./header
-import ./ring { Depth, Ring, Tick }
+import ./ring { Depth, Tick }
+import ./timeline { Timeline }
 
 // Acknowledgments take time to arrive, so an update usually starts from an older state than the
-// newest here, and `states` keeps those. An update is worked out in `draft`, which only becomes
-// `current` once its checksum is right.
-pub type Replica { states: Ring, current: List<u8>, draft: List<u8> }
+// newest here, and `states` keeps those.
+pub type Replica { states: Timeline }
 
 // Why an update wasn't applied. The Replica is as it was, so the game can wait for the next one.
 pub type Refusal = malformed | missing_baseline(Tick) | wrong_checksum
@@ -28,27 +27,22 @@ Refusal is Shown {
 pub fn Replica.new(world_size: Size, depth: Depth = ring.default_depth) -> Replica {
   claim result.tick() is none
 
-  Replica {
-    states: Ring.new(world_size, depth),
-    current: List.filled(world_size, u8(0)),
-    draft: List.filled(world_size, u8(0)),
-  }
+  Replica { states: Timeline.new(world_size, depth) }
 }
 
 // The newest tick that has been applied, which is the one to acknowledge.
 pub fn Replica.tick(self) -> Tick? { @states.held().first() }
 
 // The world at that tick. It's all zeros until an update has been applied.
-pub fn Replica.world(self) -> [u8] { @current }
+pub fn Replica.world(self) -> [u8] { @states.world() }
 
 // Returns the tick to acknowledge, or none if the update is late or repeated, and was ignored.
 pub fn Replica.apply(edit self, update: [u8]) -> Tick? fails Refusal {
   claim never allocates
 
   // Only an update that's applied changes anything.
-  claim if fails or result is none {
-    @world() == (old self).world() and identical(@states, old @states)
-  }
+  claim if fails or result is none { @states.held() == old @states.held() }
+  tested claim if fails or result is none { @world() == (old self).world() }
 
   // One that's applied moves time forward, to a world that has the server's checksum.
   claim if succeeds and result is some(tick) {
@@ -62,17 +56,17 @@ pub fn Replica.apply(edit self, update: [u8]) -> Tick? fails Refusal {
   head = header.parse(update) else fail :malformed
   if @tick() is some(newest) and head.tick <= newest { return none }
 
+  var age: Size? = none
   if head.baseline is some(baseline) {
     age = @states.held().find(baseline) else fail :missing_baseline(baseline)
-    @states.copy_to(age, edit @draft)
-  } else {
-    @draft.fill(0)
   }
 
-  if not decode.apply_differences(update[header.size..], edit @draft) { fail :malformed }
-  if header.checksum_of(head.tick, @draft) != head.checksum { fail :wrong_checksum }
+  is_whole = @states.try_out(update, age)
+  if not is_whole or header.checksum_of(head.tick, @world()) != head.checksum {
+    @states.take_back()
+    fail if is_whole { Refusal.wrong_checksum } else { Refusal.malformed }
+  }
 
-  @states.record(head.tick, @draft)
-  swap(edit @current, edit @draft)
+  @states.keep(head.tick)
   head.tick
 }

@@ -1,0 +1,105 @@
+import random
+import ./header { Header }
+import ./helpers { Edits, WorldSize, make_edits, plain_apply, plain_differences }
+import ./pages { block_size }
+
+// A Replica that keeps a whole copy of each world, newest first.
+type PlainReplica { world_size: Size, depth: Size, states: List<(Tick, List<u8>)> = [] }
+
+type Outcome = applied(Tick) | ignored | refused(Refusal)
+
+fn PlainReplica.world_at(self, tick: Tick?) -> List<u8>? {
+  if tick is none { return List.filled(@world_size, u8(0)) }
+  (try @states.first_where(state => state.0 == tick)).1
+}
+
+fn PlainReplica.tick(self) -> Tick? { (try @states.first()).0 }
+
+fn PlainReplica.apply(edit self, update: [u8]) -> Outcome {
+  head = header.parse(update) else return :refused(:malformed)
+  if head.tick <= (@tick() else -1) { return :ignored }
+  var world = @world_at(head.baseline) else return :refused(:missing_baseline(head.baseline else 0))
+  if not plain_apply(update[header.size..], edit world) { return :refused(:malformed) }
+  if header.checksum_of(head.tick, world) != head.checksum { return :refused(:wrong_checksum) }
+  @states.insert(0, (head.tick, world))
+  @states.truncate(@depth)
+  :applied(head.tick)
+}
+
+type Pair { fast: Replica, plain: PlainReplica, sent: List<List<u8>> = [] }
+
+fn Pair.new(world_size: Size, depth: Depth) -> Pair {
+  Pair { fast: Replica.new(world_size, depth), plain: PlainReplica { world_size, depth } }
+}
+
+type Damage = intact | also_intact | flip(u16, u8) | cut(u16)
+
+// Sends a world as differences from `back` ticks ago, or in full if that's 0 or too far. Unlike a
+// real server, it may go back to an older starting point, or use one that was refused.
+fn Pair.send(edit self, world: [u8], back: Size, damage: Damage) {
+  tick = @sent.size
+  baseline: Tick? = if 0 < back <= tick { tick - back } else { none }
+  before = if baseline is some(start) { @sent[start] } else { List.filled(world.size, u8(0)) }
+  var update = List.filled(header.size, u8(0))
+  Header { tick, baseline, checksum: header.checksum_of(tick, world) }.write(edit update)
+  update.extend(plain_differences(before, world))
+  @sent.push(world)
+
+  size = update.size
+  match damage {
+    :intact | :also_intact => {}
+    :flip(at, bits) => update[size - 1 - Int(at) % size] ^= bits
+    :cut(at) => update.truncate(Int(at) % size)
+  }
+
+  expect outcome(edit @fast, update) == @plain.apply(update)
+  expect @fast.tick() == @plain.tick() and @plain.world_at(@plain.tick()) == @fast.world().list()
+}
+
+fn outcome(edit replica: Replica, update: [u8]) -> Outcome {
+  applied = replica.apply(update) catch refusal { return :refused(refusal) }
+  if applied is some(tick) { :applied(tick) } else { :ignored }
+}
+
+type SmallDepth = Int where 2 <= it <= 5
+type Back = Int where 0 <= it <= 6
+
+test "it does what the plain version does, with any baseline and any damage" (
+  size: WorldSize,
+  depth: SmallDepth,
+  steps: List<(Edits, Back, Damage)>,
+) {
+  var pair = Pair(size.bytes, depth), world = List.filled(size.bytes, u8(0))
+  for (edits, back, damage) in steps {
+    make_edits(edit world, edits)
+    pair.send(world, back, damage)
+  }
+}
+
+test "the same, for a world of several blocks" {
+  var pair = Pair(2 * block_size + 700, 4), rng = random.new(1)
+  var world = List.filled(2 * block_size + 700, u8(0))
+  for _ in 0..60 {
+    for _ in 0..20 {
+      near = rng.below(3) * block_size + rng.between(-40, 40)
+      world[near.floor_mod(world.size)] = u8(rng.below(3))
+    }
+
+    at = u16(rng.below(1000))
+    damage: Damage = match rng.below(8) {
+      0 => :flip(at, 0x81)
+      1 => :cut(at)
+      else => :intact
+    }
+
+    pair.send(world, rng.below(6), damage)
+  }
+}
+
+test "differences after a long run of full states" {
+  var pair = Pair(40, 3), world = List.filled(40, u8(0))
+  for tick, back in [0, 1, 1] + List.filled(each(1..8), 0) + [each(1..4), 2, 1] {
+    world[17 * tick % 40] = u8(tick)
+    pair.send(world, back, :intact)
+  }
+}
