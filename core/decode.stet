@@ -109,7 +109,7 @@ inline fn apply_patches(
   for patch in patches {
     picks = picks_for(patch.changed)
     kept = pages.row_at(before, patch.offset)
-    var row = spread(picks, pages.row_at(input, patch.from))
+    var row = pages.shuffle(pages.row_at(input, patch.from), picks)
     for k in 0..row_size {
       row[k] = if i8.wrap(picks[k]) < 0 { kept[k] } else { row[k] }
     }
@@ -140,7 +140,7 @@ pub simd fn apply_full(
       pages.each_bit(rows, k => {
         changed = rest.load_le16(used + row_size)
         used += 2 + changed.count_ones()
-        row = spread(picks_for(changed), pages.row_at(rest, used))
+        row = pages.shuffle(pages.row_at(rest, used), picks_for(changed))
 
         // Most rows of a full state are as they were.
         if not pages.is_same_row(row, pages.row_at(page, k * row_size)) {
@@ -262,18 +262,9 @@ fn rows_fit(rows: RowMask, input: [u8], room: Int) -> Bool {
   true
 }
 
-// One shuffle moves packed values to the places that the mask names, and the other bytes are zero.
-// The values are at the end of `packed`, so nothing past the update's end has to be read.
-inline fn spread(picks: Row, packed: Row) -> Row {
-  var row = [u8(0); row_size]
-  for k in 0..row_size {
-    row[k] = if picks[k] >= 0x80 { 0 } else { packed[picks[k] & 15] }
-  }
-
-  row
-}
-
-// Says which packed byte goes to each place, or has 0x80 or more where none does.
+// The shuffle that moves a row's packed values to the places that its mask names, and picks nothing
+// for the others. It takes the 16 bytes that end with the values, so nothing past the update's end
+// has to be read.
 inline fn picks_for(changed: u16) -> Row {
   (low, high) = (Int(changed) & 0xff, Int(changed) >> 8)
   var picks = [u8(0); row_size]

@@ -17,8 +17,11 @@ const full_state = -1
 pub data Header { tick: Tick, baseline: Tick?, checksum: u32 }
 
 pub fn checksum_of(tick: Tick, world: [u8]) -> u32 {
-  crc.crc32c(crc.crc32c(0, u64(tick).le_bytes()), world)
+  extend_checksum(crc.crc32c(0, u64(tick).le_bytes()), world)
 }
+
+// Turns the checksum of a world's start into that of more of it.
+pub fn extend_checksum(checksum: u32, more: [u8]) -> u32 { crc.crc32c(checksum, more) }
 
 pub fn Header.write(self, edit out: [u8]) {
   require out.size == size

@@ -1,6 +1,6 @@
 // The server's side: it records each tick, and builds each player's update.
 
-import ./encode
+import ./encode { Encoder }
 import ./header { Header }
 import ./pages
 import ./player { Player }
@@ -16,6 +16,7 @@ pub Update is Equal
 // point. `built` says where each is, by the age of its baseline, with the full state last.
 pub type History {
   states: Ring,
+  encoder: Encoder,
   checksum: u32,
   output: List<u8>,
   output_size: Size,
@@ -29,12 +30,12 @@ data Span { start: Size, end: Size }
 pub fn History.new(tick: Tick, world: [u8], depth: Depth = ring.default_depth) -> History {
   claim result.ticks() == [tick] and result.depth() == depth
 
-  var states = Ring.new(world.size, depth)
-  states.record(tick, world)
+  largest_update = header.size + encode.max_size(world.size)
   History {
-    states,
+    states: Ring.new(tick, world, depth),
+    encoder: Encoder.new(world.size, depth),
     checksum: header.checksum_of(tick, world),
-    output: List.filled((depth + 1) * (header.size + encode.max_size(world.size)), u8(0)),
+    output: List.filled((depth + 1) * largest_update + encode.spare_room, u8(0)),
     output_size: 0,
     built: List<Span?>.filled(depth + 1, none),
   }
@@ -60,8 +61,10 @@ pub fn History.record(edit self, tick: Tick, world: [u8]) {
   claim @ticks() == [tick] + (old self).ticks().first_items(@depth() - 1)
   claim @depth() == (old self).depth()
 
-  @states.record(tick, world)
-  @checksum = header.checksum_of(tick, world)
+  var checksum = header.checksum_of(tick, [])
+  @states.record(tick, world, part => { checksum = header.extend_checksum(checksum, part) })
+  @checksum = checksum
+  @encoder.start_tick()
   @output_size = 0
   @built.fill(none)
 }
@@ -111,6 +114,6 @@ fn History.build(edit self, age: Size?, baseline: Tick?) -> Span {
   start = @output_size
   body = start + header.size
   Header { tick: @tick(), baseline, checksum: @checksum }.write(edit @output[start..body])
-  @output_size = body + encode.write_differences(@states, age, edit @output[body..])
+  @output_size = body + @encoder.write_differences(@states, age, edit @output[body..])
   Span { start, end: @output_size }
 }

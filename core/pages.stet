@@ -1,5 +1,4 @@
-// A fixed pool of pages. A world is cut into pages, which are the unit of sharing, and a page is
-// cut into rows, which are the unit of comparing.
+// A world is cut into pages, and a page into rows, which are the unit of comparing.
 
 import masks
 
@@ -16,62 +15,6 @@ pub type Row = [u8; row_size]
 
 // Bit k stands for a page's row k.
 pub type RowMask = u32
-
-// A page's place in the pool.
-pub type Slot = Size
-
-// This slot always holds zeros, so the parts of a world that were never used take no room.
-pub const blank: Slot = 0
-
-// Slots above `highest_used` have never been written. They're taken last, so that the system only
-// has to supply memory for as many pages as were ever alive together.
-pub type Pool { bytes: List<u8>, freed: List<Slot>, freed_count: Size, highest_used: Slot }
-
-pub fn Pool.new(capacity: Size) -> Pool {
-  Pool {
-    bytes: List.filled((capacity + 1) * page_size, u8(0)),
-    freed: List.filled(capacity, blank),
-    freed_count: 0,
-    highest_used: blank,
-  }
-}
-
-pub inline fn Pool.page(self, slot: Slot) -> [u8] { @bytes.chunk(slot, page_size) }
-
-// Starts loading each cache line of a page that has one of the given rows. For the other lines it
-// names the blank page, which is cheaper than a branch that can't be predicted.
-pub inline fn Pool.prefetch(self, slot: Slot, rows: RowMask) {
-  for line in 0..8 {
-    is_needed = ((rows >> (4 * line)) & 0b1111) != 0
-    @bytes.prefetch(Int(is_needed) * (slot * page_size + 64 * line))
-  }
-}
-
-// How many pages are stored.
-pub fn Pool.size(self) -> Int { @highest_used - @freed_count }
-
-// Stores a copy of a page. The pool must have room for it.
-pub inline fn Pool.add(edit self, page: [u8]) -> Slot {
-  slot = @take_slot()
-  @bytes.chunk(slot, page_size).copy_from(page)
-  slot
-}
-
-fn Pool.take_slot(edit self) -> Slot {
-  if @freed_count > 0 {
-    @freed_count -= 1
-    return @freed[@freed_count]
-  }
-
-  @highest_used += 1
-  @highest_used
-}
-
-pub fn Pool.free(edit self, slot: Slot) {
-  if slot == blank { return }
-  @freed[@freed_count] = slot
-  @freed_count += 1
-}
 
 pub fn count_for(world_size: Size) -> Size { world_size.ceil_div(page_size) }
 
@@ -93,11 +36,15 @@ pub inline fn xor(a: Row, b: Row) -> Row {
   row
 }
 
-// Returns a mask with a bit for each byte in which two rows differ.
-pub inline fn differing_bytes(before: [u8], after: [u8]) -> u16 {
-  require before.size == row_size, after.size == row_size
+// Takes each byte from the place that its pick names, or makes it 0 if the pick is 0x80 or more.
+// That's one instruction.
+pub inline fn shuffle(row: Row, picks: Row) -> Row {
+  var moved = [u8(0); row_size]
+  for k in 0..row_size {
+    moved[k] = if picks[k] >= 0x80 { 0 } else { row[picks[k] & 15] }
+  }
 
-  masks.bitmask_x16(k => before[k] != after[k])
+  moved
 }
 
 pub inline fn differing_rows(before: [u8], after: [u8]) -> RowMask {

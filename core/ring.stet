@@ -1,47 +1,47 @@
-// The last few states of a world. Each is a list of pages, and shares those that didn't change with
-// the one before it. A state is found by its age, which is 0 for the newest.
+// The last few states of a world, by age, which is 0 for the newest. That one's pages are whole.
+// Each older state is a list of pages, and shares those that didn't change with the state after it.
+// A page that did change still shares its other rows, so only the rows that differ take any room.
 
-import ./pages { Pool, RowMask, Slot, page_size }
+import cpu/simd512
+import ./pages { RowMask, blank_page, block_pages, block_size, page_size, row_size }
+import ./row_list { RowList, entry_size }
 
 pub type Tick = Int where it >= 0
 pub type Depth = Size where it >= 2
 
 pub const default_depth: Depth = 32
 
-// How many pages have their masks merged at a time, on the stack.
-const batch_size = 256
+// An older state's page list. `own_rows` has an entry for each page, up to a whole number of
+// blocks. It's 0 if the page is shared, and otherwise says which of its rows are in `rows`.
+// `own_pages` counts the pages that aren't shared, apart from any that had never been used.
+pub data Frame { own_rows: List<RowMask>, rows: RowList, own_pages: Size }
 
-// Old pages are scattered over the pool and seldom in the cache, so they're fetched this far ahead.
-const prefetch_distance = 6
-
-// `changed_rows` says how each page differs from the state before. Where it's 0, the two states
-// have the same slot, and elsewhere this state brought in a new one.
-type Frame { slots: List<Slot>, changed_rows: List<RowMask> }
-
-// `ticks` and `frames` are indexed by age, and only the first `size` of each are in use.
+// `ticks` is indexed by age, and only the first `size` are in use. `frames` starts at age 1.
+// `newest` is padded to whole pages, and `is_used` says which of those were ever more than zeros.
 pub type Ring {
   pub readonly world_size: Size,
   pub readonly size: Size,
   ticks: List<Tick>,
-  frames: List<Frame>,
-  pool: Pool,
+  pub readonly frames: List<Frame>,
+  pub readonly newest: List<u8>,
+  is_used: List<Bool>,
 } where size <= ticks.size
 
-// Sets aside enough for every page to change on every tick.
-pub fn Ring.new(world_size: Size, depth: Depth) -> Ring {
-  page_count = pages.count_for(world_size)
-  blank_frame = Frame {
-    slots: List.filled(page_count, pages.blank),
-    changed_rows: List.filled(page_count, u32(0)),
-  }
+// Starts with one state, and sets aside enough for every row to change on every tick.
+pub fn Ring.new(tick: Tick, world: [u8], depth: Depth) -> Ring {
+  claim result.held() == [tick] and result.depth() == depth
 
-  Ring {
-    world_size,
-    size: 0,
-    ticks: List<Tick>.filled(depth, 0),
-    frames: List.filled(depth, blank_frame),
-    pool: Pool.new(depth * page_count),
-  }
+  page_count = pages.count_for(world.size)
+  var newest = List.filled(page_count * page_size, u8(0))
+  newest[..world.size].copy_from(world)
+  is_used = List.filled_by(page_count, number => newest.chunk(number, page_size) != blank_page[..])
+  frames = List.filled_by(depth - 1, _ => Frame {
+    own_rows: List.filled(pages.blocks_for(world.size) * block_pages, u32(0)),
+    rows: RowList.new(world.size),
+    own_pages: 0,
+  })
+
+  Ring { world_size: world.size, size: 1, ticks: List.filled(depth, tick), frames, newest, is_used }
 }
 
 // The ticks that are held, newest first.
@@ -49,108 +49,68 @@ pub fn Ring.held(self) -> [Tick] { @ticks[..@size] }
 
 pub fn Ring.depth(self) -> Size { @ticks.size }
 
-pub fn Ring.stored_pages(self) -> Int { @pool.size() }
+pub fn Ring.stored_pages(self) -> Int {
+  @is_used.count(is_used => is_used) + @frames.sum(frame => Int(frame.own_pages))
+}
 
-// Adds a state, in place of the oldest if the ring is full.
-pub fn Ring.record(edit self, tick: Tick, world: [u8]) {
+// Adds a state, in place of the oldest if the ring is full. `on_read` gets each part of the world
+// in turn, while it's still in the cache.
+pub inline fn Ring.record(edit self, tick: Tick, world: [u8], on_read: fn([u8])) {
   require world.size == @world_size
   require @size == 0 or tick > @ticks[0]
 
-  if @size == @depth() {
-    free_replaced_pages(edit @pool, @frames[@size - 1], @frames[@size - 2])
-  } else {
-    @size += 1
-  }
-
+  @size = min(@size + 1, @depth())
   @ticks.rotate_right(1)
   @ticks[0] = tick
-
-  // Frames start out blank, so the first state is compared with zeros.
   @frames.rotate_right(1)
-  store_changed_pages(edit @pool, world, @frames[1], edit @frames[0])
-}
-
-// A page is shared by one unbroken run of states, so it needs no reference count. If the second
-// oldest state replaced it, then only the oldest has it.
-fn free_replaced_pages(edit pool: Pool, oldest: Frame, next: Frame) {
-  for number, rows in next.changed_rows {
-    if rows != 0 { pool.free(oldest.slots[number]) }
+  @frames[0].own_pages = 0
+  for number in 0..pages.blocks_for(world.size) {
+    block = world.chunk_up_to(number, block_size)
+    replace_block(number, block, edit @newest, edit @is_used, edit @frames[0])
+    on_read(block)
   }
 }
 
-simd fn store_changed_pages(edit pool: Pool, world: [u8], previous: Frame, edit frame: Frame) {
-  whole_pages = world.size / page_size
-  for number in 0..whole_pages {
-    store_if_changed(edit pool, number, world.chunk(number, page_size), previous, edit frame)
-  }
-
-  rest = world[whole_pages * page_size..]
-  if not rest.is_empty() {
-    var padded = [u8(0); page_size]
-    padded[..rest.size].copy_from(rest)
-    store_if_changed(edit pool, whole_pages, padded, previous, edit frame)
-  }
-}
-
-inline fn store_if_changed(
-  edit pool: Pool,
+// Copies in the rows of a block that changed, and gives the frame the ones that they replace.
+simd fn replace_block(
   number: Size,
-  page: [u8],
-  previous: Frame,
+  block: [u8],
+  edit newest: [u8],
+  edit is_used: [Bool],
   edit frame: Frame,
 ) {
-  slot = previous.slots[number]
-  rows = pages.differing_rows(pool.page(slot), page)
-  frame.changed_rows[number] = rows
-  frame.slots[number] = if rows == 0 { slot } else { pool.add(page) }
-}
+  simd512.enable()
 
-// Writes out the state of the given age.
-pub fn Ring.copy_to(self, age: Size, edit world: [u8]) {
-  require age < @size, world.size == @world_size
-
-  for number, slot in @frames[age].slots {
-    edit part = world.chunk_up_to(number, page_size)
-    part.copy_from(@pool.page(slot)[..part.size])
+  edit stored = newest.chunk_up_to(number, block_size)
+  edit own_rows = frame.own_rows.chunk(number, block_pages)
+  var size = frame.rows.starts[number], padded = blank_page
+  whole_pages = block.size / page_size
+  padded[..block.size % page_size].copy_from(block[whole_pages * page_size..])
+  for index in 0..stored.size / page_size {
+    page = if index < whole_pages { block.chunk(index, page_size) } else { padded[..] }
+    edit old_page = stored.chunk(index, page_size)
+    rows = pages.differing_rows(old_page, page)
+    own_rows[index] = rows
+    pages.each_bit(rows, row => {
+      place = row * row_size
+      row_list.write_entry(
+        u16(index * page_size + place),
+        pages.row_at(old_page, place),
+        edit frame.rows.entries,
+        size,
+      )
+      old_page[place..place + row_size].copy_from(pages.row_at(page, place))
+      size += entry_size
+    })
   }
-}
 
-// Visits each page of the newest state that may differ from the state of the given age, or from
-// zeros if that's none. `visit` gets the page's number, the rows that may differ, and the page as
-// it was and as it is. The rows come from what `record` noted, so no page is read to find them.
-pub inline fn Ring.each_changed_page(self, since: Size?, visit: fn(Size, RowMask, [u8], [u8])) {
-  newest = @frames[0].slots
-  for first in 0..newest.size by batch_size {
-    var batch = [u32(0); batch_size]
-    count = min(batch_size, newest.size - first)
-    @mark_changed_rows(since, first, edit batch[..count])
-    for i in 0..count {
-      if batch[i] == 0 { continue }
-      number = first + i
-      if i + prefetch_distance < count {
-        @pool.prefetch(@slot_at(since, number + prefetch_distance), batch[i + prefetch_distance])
-      }
-
-      visit(number, batch[i], @pool.page(@slot_at(since, number)), @pool.page(newest[number]))
-    }
+  frame.rows.starts[number + 1] = size
+  var own_pages = 0
+  edit used = is_used.chunk_up_to(number, block_pages)
+  for index, rows in own_rows[..used.size] {
+    own_pages += Int(used[index] & (rows != 0))
+    used[index] = used[index] | (rows != 0)
   }
-}
 
-inline fn Ring.slot_at(self, age: Size?, number: Size) -> Slot {
-  if age is some(held) { @frames[held].slots[number] } else { pages.blank }
-}
-
-// `rows` has a mask for each page from `first` on.
-inline fn Ring.mark_changed_rows(self, since: Size?, first: Size, edit rows: [RowMask]) {
-  if since is some(age) {
-    for frame in @frames[..age] {
-      changed = frame.changed_rows[first..first + rows.size]
-      for i in 0..rows.size { rows[i] |= changed[i] }
-    }
-  } else {
-    slots = @frames[0].slots[first..first + rows.size]
-    for i in 0..rows.size {
-      rows[i] = if slots[i] == pages.blank { 0 } else { u32.max_value() }
-    }
-  }
+  frame.own_pages += own_pages
 }

@@ -18,9 +18,13 @@ pub fn RowList.new(world_size: Size) -> RowList {
 
 pub fn RowList.block_count(self) -> Int { @starts.size - 1 }
 
+pub inline fn RowList.entries_in(self, block: Size) -> [u8] {
+  @entries[@starts[block]..@starts[block + 1]]
+}
+
 // `visit` gets where each row starts in the block, and its bytes.
 pub inline fn RowList.each_in(self, block: Size, visit: fn(Size, Row)) {
-  entries = @entries[@starts[block]..@starts[block + 1]]
+  entries = @entries_in(block)
   var at: Size = 0
   while at <= entries.size - entry_size {
     visit(entries.load_le16(at), pages.row_at(entries, at + 2))
