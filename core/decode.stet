@@ -1,16 +1,16 @@
 // Applies the differences that encode.stet writes. They come from the network, so they may be any
 // bytes at all.
 //
-// The world is padded to whole pages, and is changed in place. A RowList gets the *flips* of each
-// row that changes, which are the XOR of its old and new bytes. Even if the update turns out to be
-// malformed, those put the world back.
+// The world is padded to whole pages, and is changed in place. A RowLog gets a list with
+// the *flips* of each row that changes, which are the XOR of its old and new bytes. Even if the
+// update turns out to be malformed, those put the world back.
 
 import hint
 import leb128
 import masks
 import ./header
 import ./pages { Row, RowMask, blank_page, block_pages, block_size, page_size, row_size }
-import ./row_list { RowList, entry_size }
+import ./row_log { RowLog, entry_size }
 
 // A row that's to become the baseline's, apart from its `changed` bytes. Their values end the 16
 // bytes at `from`, in the input that `each_page` gives.
@@ -34,28 +34,30 @@ pub simd fn apply_since(
   edit stale: [RowMask],
   edit patches: [Patch],
   edit world: [u8],
-  edit flips: RowList,
+  edit flips: RowLog,
 ) -> Bool {
-  var reader = Reader { world_size }, named = [u32(0); block_pages], size: Size = 0
-  for number in 0..flips.block_count() {
+  var reader = Reader { world_size }, named = [u32(0); block_pages]
+  flips.start_list()
+  for number in 0..flips.block_count {
     edit block = world.chunk_up_to(number, block_size)
     before = baseline.chunk_up_to(number, block_size)
     input = update[reader.at - row_size..]
     count = reader.find_patches(update, number, before, block, edit patches, edit named)
-    size += apply_patches(patches[..count], input, before, edit block, edit flips.entries[size..])
+
+    edit entries = flips.start_part()
+    var size = apply_patches(patches[..count], input, before, edit block, edit entries)
 
     // A stale row that the update doesn't name has changed back.
     edit was_stale = stale.chunk(number, block_pages)
-    for half in 0..block_pages by 64 {
-      left_out = masks.bitmask_x64(k => (was_stale[half + k] & ~named[half + k]) != 0)
-      pages.each_bit(left_out, k => pages.each_bit(was_stale[half + k] & ~named[half + k], row => {
-        offset = (half + k) * page_size + row * row_size
-        size = set_row(offset, pages.row_at(before, offset), edit block, edit flips.entries, size)
-      }))
-    }
+    pages.each_row_in(
+      index => was_stale[index] & ~named[index],
+      offset => {
+        size = set_row(offset, pages.row_at(before, offset), edit block, edit entries, size)
+      },
+    )
 
+    flips.end_part(size)
     was_stale.copy_from(named)
-    flips.starts[number + 1] = size
   }
 
   reader.at == update.size
@@ -126,54 +128,62 @@ pub simd fn apply_full(
   world_size: Size,
   is_noted: Bool,
   edit world: [u8],
-  edit flips: RowList,
+  edit flips: RowLog,
 ) -> Bool {
-  var reader = Reader { world_size }, named = [u32(0); block_pages], size: Size = 0
-  for number in 0..flips.block_count() {
+  var reader = Reader { world_size }
+  flips.start_list()
+  for number in 0..flips.block_count {
     edit block = world.chunk_up_to(number, block_size)
-    named.fill(0)
-    reader.each_page(update, number, (index, rows, input, start) => {
-      named[index] = rows
-      edit page = block.chunk(index, page_size)
-      rest = input[start - row_size..]
-      var used: Size = 0
-      pages.each_bit(rows, k => {
-        changed = rest.load_le16(used + row_size)
-        used += 2 + changed.count_ones()
-        row = pages.shuffle(pages.row_at(rest, used), picks_for(changed))
-
-        // Most rows of a full state are as they were.
-        if not pages.is_same_row(row, pages.row_at(page, k * row_size)) {
-          hint.cold_path()
-          offset = index * page_size + k * row_size
-          row_list.write_entry(
-            u16(offset),
-            pages.xor(row, pages.row_at(page, k * row_size)),
-            edit flips.entries,
-            size,
-          )
-          page.chunk(k, row_size).copy_from(row)
-          size += entry_size
-        }
-      })
-
-      start + used
-    })
-
-    // A row that the update doesn't name is all zeros.
-    for index in 0..block.size / page_size {
-      occupied = pages.differing_rows(blank_page, block.chunk(index, page_size))
-      pages.each_bit(occupied & ~named[index], row => {
-        offset = index * page_size + row * row_size
-        size = set_row(offset, [0; row_size], edit block, edit flips.entries, size)
-      })
-    }
-
-    if not is_noted { size = 0 }
-    flips.starts[number + 1] = size
+    size = reader.replace_block(update, number, edit block, edit flips.start_part())
+    flips.end_part(if is_noted { size } else { 0 })
   }
 
   reader.at == update.size
+}
+
+// Returns the size of the entries that it wrote.
+inline fn Reader.replace_block(
+  edit self,
+  update: [u8],
+  number: Size,
+  edit block: [u8],
+  edit entries: [u8],
+) -> Size {
+  var named = [u32(0); block_pages], size: Size = 0
+  @each_page(update, number, (index, rows, input, start) => {
+    named[index] = rows
+    edit page = block.chunk(index, page_size)
+    rest = input[start - row_size..]
+    var used: Size = 0
+    pages.each_bit(rows, k => {
+      changed = rest.load_le16(used + row_size)
+      used += 2 + changed.count_ones()
+      row = pages.shuffle(pages.row_at(rest, used), picks_for(changed))
+      current = pages.row_at(page, k * row_size)
+
+      // Most rows of a full state are as they were.
+      if not pages.is_same_row(row, current) {
+        hint.cold_path()
+        offset = index * page_size + k * row_size
+        row_log.write_entry(u16(offset), pages.xor(row, current), edit entries, size)
+        page.chunk(k, row_size).copy_from(row)
+        size += entry_size
+      }
+    })
+
+    start + used
+  })
+
+  // A row that the update doesn't name is all zeros.
+  for index in 0..block.size / page_size {
+    occupied = pages.differing_rows(blank_page, block.chunk(index, page_size))
+    pages.each_bit(occupied & ~named[index], row => {
+      size =
+        set_row(index * page_size + row * row_size, [0; row_size], edit block, edit entries, size)
+    })
+  }
+
+  size
 }
 
 // The entry is always written, and only counted if the row changed, since a branch on that would
@@ -187,7 +197,7 @@ inline fn set_row(
 ) -> Size {
   flips = pages.xor(row, pages.row_at(block, offset))
   block[offset..offset + row_size].copy_from(row)
-  row_list.write_entry(u16(offset), flips, edit entries, size)
+  row_log.write_entry(u16(offset), flips, edit entries, size)
   if pages.is_same_row(flips, [0; row_size]) { size } else { size + entry_size }
 }
 

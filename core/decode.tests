@@ -3,9 +3,9 @@ import ./helpers { Edits, WorldSize, make_edits, plain_apply, plain_differences 
 // Applies differences to a world that's also their baseline, and as a full state, and compares both
 // with the plain version.
 fn apply_differences(differences: [u8], edit world: [u8]) -> Bool {
-  var baseline = copy world, flips = RowList.new(world.size), patches = new_patches(world.size)
+  var baseline = copy world, flips = RowLog.new(world.size, 2), patches = new_patches(world.size)
   baseline.grow_to(pages.count_for(world.size) * page_size, 0)
-  var stale = List.filled(flips.block_count() * block_pages, u32(0))
+  var stale = List.filled(flips.block_count * block_pages, u32(0))
   var since = copy baseline, full = copy baseline, zeros = List.filled(world.size, u8(0))
   update = concat([[u8(0xee); header.size], differences])
 

@@ -70,3 +70,12 @@ pub inline fn each_bit(mask: u64, visit: fn(masks.Lane64)) {
     left = masks.clear_first_set_bit(left)
   }
 }
+
+// Calls `visit` with where each of some rows starts in a block. `rows_of` gives each page's.
+pub inline fn each_row_in(rows_of: fn(Size) -> RowMask, visit: fn(Size)) {
+  for first in 0..block_pages by 64 {
+    each_bit(masks.bitmask_x64(k => rows_of(first + k) != 0), k => {
+      each_bit(rows_of(first + k), row => visit((first + k) * page_size + row * row_size))
+    })
+  }
+}

@@ -10,10 +10,10 @@ fn Ring.add(edit self, tick: Tick, world: [u8]) {
 
 fn Ring.world_at(self, age: Size) -> List<u8> {
   var world = copy @newest
-  for frame in @frames[..age] {
+  for step, frame in @frames[..age] {
     var own_rows = List.filled(frame.own_rows.size, u32(0))
-    for block in 0..frame.rows.block_count() {
-      frame.rows.each_in(block, (offset, row) => {
+    for block in 0..@rows.block_count {
+      @rows.each_in(step, block, (offset, row) => {
         at = block * block_size + offset
         world[at..at + row_size].copy_from(row)
         own_rows[at / page_size] |= u32(1) << (at / row_size % 32)
@@ -80,7 +80,7 @@ test "a page is stored once for as long as it doesn't change" {
     expect ring.stored_pages() == 9 + min(tick + 1, 4)
 
     // The older page shares all but one of its rows too.
-    expect ring.frames[0].rows.entries_in(0).size == entry_size
+    expect ring.rows.entries_in(0, 0).size == entry_size
   }
 
   for tick in 20..23 { ring.add(tick, world) }

@@ -5,7 +5,7 @@ import hint
 import masks
 import ./pages { Row, block_pages, block_rows, block_size, page_size, row_size }
 import ./ring { Depth, Frame, Ring }
-import ./row_list { RowList, entry_size }
+import ./row_log { RowLog, entry_size }
 
 // Rows are listed in whole groups, so that a group can be handled as a vector.
 pub const group_size = 16
@@ -79,11 +79,11 @@ pub simd fn Survey.cover(edit self, states: Ring, reach: Size) {
 
     edit same = @same[reach * start..]
     same[..count].fill(all_same)
-    for age, frame in frames {
+    for age in 0..reach {
       if age > 0 { same.copy_items((age - 1) * count, age * count, count) }
-      next = frames[min(age + 1, reach - 1)].rows.entries_in(number)
+      next = states.rows.entries_in(min(age + 1, reach - 1), number)
       compare(
-        frame.rows.entries_in(number),
+        states.rows.entries_in(age, number),
         next,
         @places,
         values,
@@ -101,16 +101,14 @@ simd fn list_changed_rows(frames: [Frame], number: Size, block: [u8], edit offse
     for index in 0..block_pages { changed[index] |= own_rows[index] }
   }
 
-  for half in 0..block_pages by 64 {
-    pages.each_bit(masks.bitmask_x64(k => changed[half + k] != 0), k => {
-      pages.each_bit(changed[half + k], row => {
-        offset = (half + k) * page_size + row * row_size
-        block.prefetch(offset)
-        offsets[count] = u16(offset)
-        count += 1
-      })
-    })
-  }
+  pages.each_row_in(
+    index => changed[index],
+    offset => {
+      block.prefetch(offset)
+      offsets[count] = u16(offset)
+      count += 1
+    },
+  )
 
   count
 }

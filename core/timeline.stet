@@ -4,11 +4,11 @@
 import ./decode { Patch }
 import ./pages { RowMask, block_pages, block_size, page_size, row_size }
 import ./ring { Depth, Tick }
-import ./row_list { RowList }
+import ./row_log { RowLog }
 
-// `flips[age]` has the XOR of that state and the one before it, so it leads either way. The last
-// list is spare, and is where `try_out` notes what it changes. If `knows_stale`, `stale` has each
-// row in which the two whole states differ. Those are padded to whole pages.
+// For each age, `flips` has the XOR of that state and the one before it, so it leads either way. If
+// `knows_stale`, `stale` has each row in which the two whole states differ. Those are padded to
+// whole pages.
 //
 // A player who gets nothing but full states has no use for a base. `base_unused` counts the states
 // since it was last needed, and when that passes the depth, `base_age` becomes none.
@@ -16,7 +16,7 @@ pub type Timeline {
   world_size: Size,
   size: Size,
   ticks: List<Tick>,
-  flips: List<RowList>,
+  flips: RowLog,
   newest: List<u8>,
   base: List<u8>,
   base_age: Size?,
@@ -34,7 +34,7 @@ pub fn Timeline.new(world_size: Size, depth: Depth) -> Timeline {
     world_size,
     size: 0,
     ticks: List<Tick>.filled(depth, 0),
-    flips: List.filled_by(depth, _ => RowList.new(world_size)),
+    flips: RowLog.new(world_size, depth),
     newest: List.filled(padded_size, u8(0)),
     base: List.filled(padded_size, u8(0)),
     base_age: none,
@@ -53,10 +53,9 @@ pub fn Timeline.world(self) -> [u8] { @newest[..@world_size] }
 // Changes the world to what an update makes of the state of age `since`, or of zeros if that's
 // none. Returns false if the update is malformed. Either `keep` or `take_back` has to come next.
 pub fn Timeline.try_out(edit self, update: [u8], since: Size?) -> Bool {
-  spare = @flips.size - 1
   age = since else {
     @knows_stale = false
-    return decode.apply_full(update, @world_size, @size > 0, edit @newest, edit @flips[spare])
+    return decode.apply_full(update, @world_size, @size > 0, edit @newest, edit @flips)
   }
 
   @move_base_to(age)
@@ -70,30 +69,29 @@ pub fn Timeline.try_out(edit self, update: [u8], since: Size?) -> Bool {
     edit @stale,
     edit @patches,
     edit @newest,
-    edit @flips[spare],
+    edit @flips,
   )
 }
 
 pub fn Timeline.take_back(edit self) {
   @knows_stale = false
-  if @size == 0 { @newest.fill(0) } else { flip(@flips[@flips.size - 1], edit @newest) }
+  if @size == 0 { @newest.fill(0) } else { flip(@flips, 0, edit @newest) }
+  @flips.drop_newest_list()
 }
 
 // Adds the state that was tried out, in place of the oldest if there's no more room.
 pub fn Timeline.keep(edit self, tick: Tick) {
   if @base_unused > @ticks.size { @base_age = none }
   if @base_age is some(age) {
-    // The base moves off the oldest state before that's dropped.
-    kept = min(age, @ticks.size - 2)
-    @move_base_to(kept)
-    @base_age = kept + 1
+    // If the base was the state that's dropped, it moves to the next.
+    @base_age = age + 1
+    @move_base_to(min(age + 1, @ticks.size - 1))
     @base_unused += 1
   }
 
   @size = min(@size + 1, @ticks.size)
   @ticks.rotate_right(1)
   @ticks[0] = tick
-  @flips.rotate_right(1)
 }
 
 // A player's starting point usually moves forward by one state on each tick.
@@ -103,21 +101,21 @@ fn Timeline.move_base_to(edit self, age: Size) {
     0
   }
 
-  for step in @flips[min(age, from)..max(age, from)] {
+  for step in min(age, from)..max(age, from) {
     if @knows_stale {
-      flip_and_compare(step, edit @base, @newest, edit @stale)
+      flip_and_compare(@flips, step, edit @base, @newest, edit @stale)
     } else {
-      flip(step, edit @base)
+      flip(@flips, step, edit @base)
     }
   }
 
   @base_age = age
 }
 
-simd fn flip(step: RowList, edit world: [u8]) {
-  for number in 0..step.block_count() {
+simd fn flip(log: RowLog, age: Size, edit world: [u8]) {
+  for number in 0..log.block_count {
     edit block = world.chunk_up_to(number, block_size)
-    step.each_in(number, (offset, flips) => {
+    log.each_in(age, number, (offset, flips) => {
       block[offset..offset + row_size].copy_from(pages.xor(flips, pages.row_at(block, offset)))
     })
   }
@@ -131,12 +129,18 @@ simd fn find_stale(base: [u8], newest: [u8], edit stale: [RowMask]) {
 }
 
 // Only a row that's flipped can become stale, or stop being so.
-simd fn flip_and_compare(step: RowList, edit base: [u8], newest: [u8], edit stale: [RowMask]) {
-  for number in 0..step.block_count() {
+simd fn flip_and_compare(
+  log: RowLog,
+  age: Size,
+  edit base: [u8],
+  newest: [u8],
+  edit stale: [RowMask],
+) {
+  for number in 0..log.block_count {
     edit block = base.chunk_up_to(number, block_size)
     other = newest[number * block_size..][..block.size]
     edit rows = stale.chunk(number, block_pages)
-    step.each_in(number, (offset, flips) => {
+    log.each_in(age, number, (offset, flips) => {
       row = pages.xor(flips, pages.row_at(block, offset))
       block[offset..offset + row_size].copy_from(row)
       is_same = pages.is_same_row(row, pages.row_at(other, offset))
