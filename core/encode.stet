@@ -21,14 +21,8 @@ const max_page_bytes = leb128.max_size + 4 + 32 * max_row_bytes
 // What comes before a page's rows, if it skips fewer than 128 pages, as it must within a block.
 const head_size = 5
 
-// Where a row goes, among the bytes for its block.
-type Position = u32 where it <= block_pages * max_page_bytes
-
-// The most that `write_differences` writes, whatever the two states are.
+// The room that `write_differences` needs, whatever the two states are.
 pub fn max_size(world_size: Size) -> Size { pages.count_for(world_size) * max_page_bytes }
-
-// It needs this much more room than that, so that no Position needs a guard.
-pub const spare_room = (block_pages + 2) * max_page_bytes
 
 // The survey is made when it's first needed in a tick, and has to be made again if it doesn't reach
 // far enough. So `likely_reach` goes a little past the oldest age that the last tick asked for.
@@ -41,7 +35,7 @@ pub type Encoder { survey: Survey, oldest_asked: Size, likely_reach: Size, batch
 type Batch {
   places: [u16; batch_size] = [0; batch_size],
   changed: [u16; batch_size] = [0; batch_size],
-  positions: [Position; batch_size] = [0; batch_size],
+  positions: [u32; batch_size] = [0; batch_size],
   firsts: [u8; batch_size / 8] = [0; batch_size / 8],
   offsets: [u16; batch_size] = [0; batch_size],
   row_bits: [u32; batch_size] = [0; batch_size],
@@ -72,7 +66,7 @@ pub fn Encoder.start_tick(edit self) {
 // Returns how many bytes that took. The bytes of `out` after those may be overwritten too.
 pub fn Encoder.write_differences(edit self, states: Ring, since: Size?, edit out: [u8]) -> Size {
   require states.size > 0 and (since else 0) < states.size
-  require out.size >= max_size(states.world_size) + spare_room
+  require out.size >= max_size(states.world_size)
 
   age = since else return write_full(states.newest, edit out)
   if age == 0 { return 0 }
@@ -151,7 +145,7 @@ simd fn Batch.write(
   var page = Int(@offsets[1]) / page_size
   skipped = block * block_pages + page - cursor.next_page
   start = cursor.size + write_leb128(skipped, edit output[cursor.size..]) - 1
-  edit out = output[start..][..block_pages * max_page_bytes + max_row_bytes]
+  edit out = output[start..]
 
   @lay_out(count, out)
   for i in 0..count {

@@ -13,7 +13,7 @@ fn Server.add(edit self, world: [u8]) {
 }
 
 fn Server.differences(edit self, since: Size?) -> List<u8> {
-  var out = List.filled(max_size(@states.world_size) + spare_room, u8(0xee))
+  var out = List.filled(max_size(@states.world_size), u8(0xee))
   out.truncate(@encoder.write_differences(@states, since, edit out))
   out
 }

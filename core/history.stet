@@ -35,7 +35,7 @@ pub fn History.new(tick: Tick, world: [u8], depth: Depth = ring.default_depth) -
     states: Ring.new(tick, world, depth),
     encoder: Encoder.new(world.size, depth),
     checksum: header.checksum_of(tick, world),
-    output: List.filled((depth + 1) * largest_update + encode.spare_room, u8(0)),
+    output: List.filled((depth + 1) * largest_update, u8(0)),
     output_size: 0,
     built: List<Span?>.filled(depth + 1, none),
   }
