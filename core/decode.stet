@@ -36,6 +36,9 @@ pub simd fn apply_since(
   edit world: [u8],
   edit flips: RowLog,
 ) -> Bool {
+  require update.size >= header.size, world.size == pages.count_for(world_size) * page_size
+  require baseline.size == world.size
+
   var reader = Reader { world_size }, named = [u32(0); block_pages]
   flips.start_list()
   for number in 0..flips.block_count {
@@ -130,6 +133,8 @@ pub simd fn apply_full(
   edit world: [u8],
   edit flips: RowLog,
 ) -> Bool {
+  require update.size >= header.size, world.size == pages.count_for(world_size) * page_size
+
   var reader = Reader { world_size }
   flips.start_list()
   for number in 0..flips.block_count {

@@ -103,3 +103,11 @@ test "differences after a long run of full states" {
     pair.send(world, back, :intact)
   }
 }
+
+test "there's room for every byte of several blocks to change in every update" {
+  var pair = Pair(block_size + 700, 3)
+  for step in 1..12 {
+    damage: Damage = if step % 4 == 0 { :flip(0, 1) } else { :intact }
+    pair.send(List.filled(block_size + 700, u8(step)), step % 3, damage)
+  }
+}
