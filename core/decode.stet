@@ -5,7 +5,6 @@
 // the *flips* of each row that changes, which are the XOR of its old and new bytes. Even if the
 // update turns out to be malformed, those put the world back.
 
-import hint
 import leb128
 import masks
 import ./header
@@ -76,9 +75,6 @@ simd fn Reader.find_patches(
   edit patches: [Patch],
   edit named: [RowMask; block_pages],
 ) -> Size {
-  // By itself, this loop has enough registers.
-  hint.no_inline()
-
   named.fill(0)
   var count: Size = 0
   @each_page(update, number, (index, rows, input, start) => {
@@ -168,7 +164,6 @@ inline fn Reader.replace_block(
 
       // Most rows of a full state are as they were.
       if not pages.is_same_row(row, current) {
-        hint.cold_path()
         offset = index * page_size + k * row_size
         row_log.write_entry(u16(offset), pages.xor(row, current), edit entries, size)
         page.chunk(k, row_size).copy_from(row)
@@ -247,7 +242,6 @@ fn check_page(input: [u8], at: Size, next_index: Int, room: Size) -> (PageIndex,
   claim never panics
   claim terminates
 
-  hint.cold_path()
   var mask_at: Int = at
   skipped = try Int.of(try leb128.read(input, edit mask_at))
   index = try PageIndex.of(try next_index.checked_add(skipped))

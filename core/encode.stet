@@ -10,7 +10,6 @@
 
 import leb128
 import masks
-import cpu/simd512
 import ./pages { Row, block_pages, block_rows, block_size, page_size, row_size }
 import ./ring { Depth, Ring }
 import ./survey { Survey, all_same, group_size }
@@ -139,8 +138,6 @@ simd fn Batch.write(
 ) {
   require 0 < count <= block_rows, values.size == block_size + row_size
 
-  simd512.enable()
-
   // Only the first page can need a long number, so `out` starts at that number's last byte.
   var page = Int(@offsets[1]) / page_size
   skipped = block * block_pages + page - cursor.next_page
@@ -236,8 +233,6 @@ inline fn running(lanes: Lanes, before: Lanes, combine: fn(u32, u32) -> u32) -> 
 }
 
 simd fn write_full(world: [u8], edit out: [u8]) -> Size {
-  simd512.enable()
-
   var cursor = Cursor {}
   for number in 0..world.size / page_size {
     write_full_page(number, world.chunk(number, page_size), edit cursor, edit out)

@@ -2,7 +2,6 @@
 // Each older state is a list of pages, and shares those that didn't change with the state after it.
 // A page that did change still shares its other rows, so only the rows that differ take any room.
 
-import cpu/simd512
 import ./pages { RowMask, blank_page, block_pages, block_size, page_size, row_size }
 import ./row_log { RowLog, entry_size }
 
@@ -93,8 +92,6 @@ simd fn replace_block(
   edit frame: Frame,
   edit entries: [u8],
 ) -> Size {
-  simd512.enable()
-
   edit stored = newest.chunk_up_to(number, block_size)
   edit own_rows = frame.own_rows.chunk(number, block_pages)
   var size: Size = 0, padded = blank_page

@@ -1,7 +1,6 @@
 // Works out which bytes of the newest state differ from each older one. A state is the one after it
 // with some rows replaced, so one pass back through the ring does that for every age.
 
-import hint
 import masks
 import ./pages { Row, block_pages, block_rows, block_size, page_size, row_size }
 import ./ring { Depth, Frame, Ring }
@@ -123,9 +122,6 @@ simd fn compare(
   edit same: [u16],
 ) {
   require values.size == block_size, same.size == block_rows
-
-  // By itself, this loop has enough registers.
-  hint.no_inline()
 
   var at: Size = 0
   while at <= entries.size - entry_size {
