@@ -3,6 +3,7 @@
 ## Open questions about the spec
 - **What is a world state?** SPEC.md doesn't say. Here it's a block of bytes whose size never changes, and every player sees all of it.
 - **Who cuts an update into packets?** Here the game's transport does. An update is one message, which is applied whole or not at all.
+- **Must a tick's page list point at whole pages?** Here only the newest tick's are whole. An older tick's list says which pages it shares with the next tick, and for the others it keeps just the rows that differ.
 
 ## Rules that must always hold
 1. After I apply an update, my world is the server's world at that tick, byte for byte.

@@ -52,28 +52,34 @@ A Player and its Replica belong to one connection to one History, so make both a
 demo/main.stet shows three players who miss different updates (`stet run demo/main.stet`). The wire format is at the top of core/header.stet and core/encode.stet.
 
 ## Memory and speed
-A History reserves its worst case when it's made, about 2.2 × depth × the world's size, and a Replica about half of that. The system only supplies the part that gets used. With a 1 MiB world in which every byte changes on every tick, and 500 players at every lag, a server peaked at 73 MB. An update is at most 20 bytes, plus 590 for each 512-byte page that differs.
+The newest tick's 512-byte pages are stored whole. Each older tick is a page list, which shares the pages that didn't change with the tick after it. A page that did change still shares its other 16-byte rows. `history.stored_bytes()` counts each version of a page in full, so it's usually several times the room that they take.
 
-These times are for 500 players and a depth of 32, on one core of a Xeon, with 5% loss each way and round trips of 1 to 40 ticks. They varied by up to 2x between runs. To repeat them, build with `stet build test/full_size.stet`, and run `tmp/full_size KIB PERCENT`.
+A History reserves its worst case when it's made, about 2.6 × depth × the world's size at a depth of 32, and a Replica about half of that. The system only supplies the part that gets used. With a 1 MiB world in which every byte changes on every tick, and 500 players at every lag, a server peaked at 83 MB. The encoder adds a 1 MiB table to the program. An update is at most 20 bytes, plus 590 for each page that differs.
 
-| World | Moves in a tick, per 100 entities | `record` | All 500 updates | One `apply` |
-|-|-:|-:|-:|-:|
-| 256 KiB | 5 | 0.04 ms | 0.5 ms | 0.1 ms |
-| 1 MiB | 5 | 0.2 ms | 3 ms | 0.7 ms |
-| 1 MiB | 100 | 0.2 ms | 4 ms | 0.7 ms |
+bench/ plays a minute's match with 500 players, a depth of 32 and a 1 MiB world, in which a tenth of the entities move on each tick. To run it, use `stet build bench/main.stet -o tmp/bench && bench/run.sh tmp/bench`. These are the best of several runs on one core of a shared Xeon, where others took up to twice as long. Memory is for the whole process, and varies with how the system uses huge pages.
+
+| Who | Time | Peak memory |
+|-|-:|-:|
+| The server: `record`, the acknowledgments and all 500 updates | 0.65 ms a tick | 10 to 18 MB |
+| The same without AVX-512 | 0.7 ms a tick | the same |
+| A player with a round trip of 2 to 24 ticks: `apply`, and reading every entity | 0.045 to 0.085 ms | 5 to 7 MB |
+| A player who only gets full states | 0.19 ms | 5 MB |
+
+On each tick, the first update that isn't a full state reads all the changes back to about the oldest baseline in use, and the others share that work. So the slowest player sets much of a tick's cost. If every byte of 1 MiB changes on every tick, one player who's 31 ticks behind takes 2.5 ms, and 500 at every lag take 10 ms.
 
 ## How sure it is
 **Proved**
 - An update's `baseline` is never a tick that the player hasn't acknowledged. It's the newest one that `acknowledge` accepted, whenever that's among the last `depth` ticks, and otherwise none.
 - No acknowledgment moves a player's starting point backward. One for an update that they were sent moves it forward, if it's newer.
 - `record`, `update_for`, `bytes_of`, `acknowledge` and `apply` never allocate, so no amount of lag takes more memory than was reserved.
-- An update that's refused or ignored leaves the replica's world and tick as they were, and one that's applied moves its tick forward.
-- No bytes can crash the code that parses a header or applies differences, or make the latter loop forever.
+- An update that's refused or ignored leaves the replica's tick as it was, and one that's applied moves its tick forward.
+- No bytes can crash the code that parses a header.
 
 **Checked on every call:** `apply` only accepts a world whose CRC-32C matches the one in the update.
 
 **Only tested**
-- Applying an update gives exactly the server's world, and an update's bytes really start from its `baseline`. The ring and the encoder are compared with plain versions, and the whole package with a model, on a network that loses, repeats and reorders messages.
+- Applying an update gives exactly the server's world, and an update's bytes really start from its `baseline`. The ring, the encoder, the decoder and the Replica are compared with plain versions, and the whole package with a model, on a network that loses, repeats and reorders messages.
 - A sound update is accepted, so a player can always catch up.
 - Unchanged pages and equal updates are shared, and the reserved memory is always enough.
-- The rest of `apply` doesn't panic on damaged input.
+- An update that's refused or ignored leaves the replica's world as it was. Updates are applied in place, and undone if they're refused.
+- The rest of `apply` doesn't panic or loop forever on damaged input.

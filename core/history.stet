@@ -51,7 +51,8 @@ pub fn History.depth(self) -> Size { @states.depth() }
 
 pub fn History.world_size(self) -> Size { @states.world_size }
 
-// How many bytes of pages the ring holds now. A page that several ticks share counts once.
+// How many bytes of pages the ring holds now. A page that several ticks share counts once. An older
+// version of a page counts in full, though only its differing rows take any room.
 pub fn History.stored_bytes(self) -> Int { @states.stored_pages() * pages.page_size }
 
 // Copies in what has changed since the last tick, and drops the oldest tick if the ring is full.
