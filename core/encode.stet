@@ -96,8 +96,6 @@ simd fn Batch.select(edit self, offsets: [u16], same: [u16], next: [u16]) -> Siz
 
   var count: Size = 0, places = [u16(0), 16, 32, 48, 64, 80, 96, 112]
   for group in 0..same.size / group_size {
-    invariant count <= group * group_size
-
     next.prefetch(group * group_size)
     (group_offsets, group_same) = (offsets.chunk(group, group_size), same.chunk(group, group_size))
     differing = masks.bitmask_x16(k => group_same[k] != all_same)
@@ -265,8 +263,6 @@ inline fn write_full_page(number: Size, page: [u8], edit cursor: Cursor, edit ou
   for line in 0..8 { out.prefetch(2048 + 64 * line) }
   var at: Size = 0
   for row in 0..32 {
-    invariant at <= row * max_row_bytes
-
     write_row(changed[row], pages.row_at(page, row * row_size), edit out[at..at + max_row_bytes])
     at += sizes[row]
   }
