@@ -46,7 +46,8 @@ pub simd fn apply_since(
     input = update[reader.at - row_size..]
     count = reader.find_patches(update, number, before, block, edit patches, edit named)
 
-    edit entries = flips.start_part()
+    flips.start_part()
+    edit entries = flips.room()
     var size = apply_patches(patches[..count], input, before, edit block, edit entries)
 
     // A stale row that the update doesn't name has changed back.
@@ -135,7 +136,8 @@ pub simd fn apply_full(
   flips.start_list()
   for number in 0..flips.block_count {
     edit block = world.chunk_up_to(number, block_size)
-    size = reader.replace_block(update, number, edit block, edit flips.start_part())
+    flips.start_part()
+    size = reader.replace_block(update, number, edit block, edit flips.room())
     flips.end_part(if is_noted { size } else { 0 })
   }
 

@@ -75,7 +75,8 @@ pub inline fn Ring.record(edit self, tick: Tick, world: [u8], on_read: fn([u8]))
   @rows.start_list()
   for number in 0..pages.blocks_for(world.size) {
     block = world.chunk_up_to(number, block_size)
-    edit entries = @rows.start_part()
+    @rows.start_part()
+    edit entries = @rows.room()
     size = replace_block(number, block, edit @newest, edit @is_used, edit @frames[0], edit entries)
     @rows.end_part(size)
     on_read(block)

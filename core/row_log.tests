@@ -11,7 +11,8 @@ fn add_list(edit log: RowLog, edit model: List<List<List<u8>>>, row_counts: [Int
   )
   for part in parts {
     // A writer may spoil all of its room.
-    edit room = log.start_part()
+    log.start_part()
+    edit room = log.room()
     room.fill(0xff)
     room[..part.size].copy_from(part)
     log.end_part(part.size)
