@@ -5,27 +5,30 @@
 // the *flips* of each row that changes, which are the XOR of its old and new bytes. Even if the
 // update turns out to be malformed, those put the world back.
 
+part proofs/decode
+
 import leb128
 import masks
+import ./flips { lead_between, set_row }
+import ./format { Bookmark, Reading, row_start }
 import ./header
-import ./pages { Row, RowMask, blank_page, block_pages, block_size, page_size, row_size }
+import ./pages { Row, RowMask, blank_page, block_pages, block_size, page_size, rank, row_size }
 import ./row_log { RowLog, entry_size }
 
 // A row that's to become the baseline's, apart from its `changed` bytes. Their values end the 16
-// bytes at `from`, in the input that `each_page` gives.
+// bytes at `from`, which counts from 16 bytes before the block's first page in the update.
 pub data Patch { offset: u16, changed: u16, from: u32 }
 
 // The room that `apply_since` needs for a block's patches.
 pub fn new_patches(world_size: Size) -> List<Patch> {
+  claim result.size == min(32 * pages.count_for(world_size), pages.block_rows)
+
   count = min(32 * pages.count_for(world_size), pages.block_rows)
   List.filled(count, Patch { offset: 0, changed: 0, from: 0 })
 }
 
 // `stale` has to have each row in which the world differs from the baseline, for a whole number of
-// blocks, and is kept that way unless the update is malformed. Then the result is false.
-//
-// Finding a row's values has to wait for the row before it, while setting them waits for memory.
-// So a block's rows are all found and prefetched first, and then set.
+// blocks, and is kept that way. Returns false if the update is malformed.
 pub simd fn apply_since(
   update: [u8],
   world_size: Size,
@@ -33,40 +36,121 @@ pub simd fn apply_since(
   edit stale: [RowMask],
   edit patches: [Patch],
   edit world: [u8],
-  edit flips: RowLog,
+  edit log: RowLog,
 ) -> Bool {
   require update.size >= header.size, world.size == pages.count_for(world_size) * page_size
   require baseline.size == world.size
+  spec reading = Reading { update, world_size }
+  proved require log.is_whole(),
+    log.is_for(world_size),
+    pages.cover_differences(stale, baseline, world)
+  proved require patches.size == min(32 * pages.count_for(world_size), pages.block_rows)
+  claim never panics
+  claim terminates
+  claim result == reading.is_well_formed()
+  claim every i in 0..world.size { world[i] == reading.byte(i, baseline[i]) }
+  claim pages.cover_differences(stale, baseline, world)
+  claim log.is_whole()
+    and log.has_one_more_than(old log)
+    and flips.list_leads_between(log.lists[0], old world, world)
 
-  var reader = Reader { world_size }, named = [u32(0); block_pages]
-  flips.start_list()
-  for number in 0..flips.block_count {
-    edit block = world.chunk_up_to(number, block_size)
-    before = baseline.chunk_up_to(number, block_size)
-    input = update[reader.at - row_size..]
-    count = reader.find_patches(update, number, before, block, edit patches, edit named)
+  var reader = Reader { world_size }
+  log.start_list()
+  for number in 0..log.block_count {
+    invariant reader.has_reached(reading, number * block_pages)
+    invariant log.is_between_parts()
+      and log.has_one_more_than(old log)
+      and log.lists[0].size == number
+    invariant flips.parts_lead_between(log.lists[0], old world, world)
+    invariant every i in 0..world.size {
+      world[i]
+        == if i < number * block_size { reading.byte(i, baseline[i]) } else { (old world)[i] }
+    }
 
-    flips.start_part()
-    edit entries = flips.room()
-    var size = apply_patches(patches[..count], input, before, edit block, edit entries)
+    invariant pages.cover_differences(stale, baseline, world)
 
-    // A stale row that the update doesn't name has changed back.
-    edit was_stale = stale.chunk(number, block_pages)
-    pages.each_row_in(
-      index => was_stale[index] & ~named[index],
-      offset => {
-        size = set_row(offset, pages.row_at(before, offset), edit block, edit entries, size)
-      },
+    spec (was, was_stale, parts) = (world, stale, log.lists[0])
+    proof pages.block_is_covered(stale, baseline, world, number)
+    log.start_part()
+    size = reader.patch_block(
+      update,
+      number,
+      baseline.chunk_up_to(number, block_size),
+      edit stale.chunk(number, block_pages),
+      edit patches,
+      edit world.chunk_up_to(number, block_size),
+      edit log.room(),
     )
 
-    flips.end_part(size)
-    was_stale.copy_from(named)
+    proof pages.block_is_covered_again(was_stale, stale, baseline, was, world, number)
+    proof flips.part_is_added(parts, log.room()[..size], old world, was, world)
+    log.end_part(size)
   }
 
+  proof nothing_is_past_the_end(reading, log.block_count * block_pages)
   reader.at == update.size
 }
 
-// Returns how many patches the block has. `named` gets their rows.
+// Returns the size of the entries that it wrote.
+//
+// Finding a row's values has to wait for the row before it, while setting them waits for memory.
+// So a block's rows are all found and prefetched first, and then set.
+inline fn Reader.patch_block(
+  edit self,
+  update: [u8],
+  number: Size,
+  before: [u8],
+  edit stale: [RowMask],
+  edit patches: [Patch],
+  edit block: [u8],
+  edit entries: [u8],
+) -> Size {
+  spec reading = Reading { update, world_size: old @world_size }
+  proved require @has_reached(reading, number * block_pages), is_block(reading, number, block.size)
+  proved require pages.cover_differences(stale, before, block)
+  proved require patches.size >= block.size / row_size,
+    entries.size >= block.size / row_size * entry_size
+  claim never panics
+  claim terminates
+  claim @has_reached(reading, (number + 1) * block_pages)
+  claim every i in 0..block.size { block[i] == reading.byte(number * block_size + i, before[i]) }
+  claim pages.cover_differences(stale, before, block)
+  claim result <= entries.size and lead_between(entries[..result], old block, block)
+
+  spec marks = marks_in(reading, number)
+  spec target = made_of(reading, number, before)
+  var named = [u32(0); block_pages]
+  input = update[@at - row_size..]
+  count = @find_patches(update, number, before, block, edit patches, edit named)
+  proof patches_give_the_block(reading, number, old @at - row_size, patches[..count], before)
+  var size = apply_patches(
+    patches[..count],
+    input,
+    before,
+    edit block,
+    edit entries,
+    proof_only(marks),
+    proof_only(target),
+  )
+
+  // A stale row that the update doesn't name has changed back.
+  spec patched = block
+  size = revert_block(
+    stale,
+    named,
+    before,
+    edit block,
+    edit entries,
+    size,
+    proof_only(marks),
+    proof_only(old block),
+  )
+  stale.copy_from(named)
+  proof block_is_patched(reading, number, old stale, stale, before, old block, patched, block)
+  size
+}
+
+// Returns how many patches the block has. `named` has to be blank, and gets their rows.
 simd fn Reader.find_patches(
   edit self,
   update: [u8],
@@ -76,25 +160,67 @@ simd fn Reader.find_patches(
   edit patches: [Patch],
   edit named: [RowMask; block_pages],
 ) -> Size {
-  named.fill(0)
-  var count: Size = 0
-  @each_page(update, number, (index, rows, input, start) => {
+  spec reading = Reading { update, world_size: old @world_size }
+  spec marks = marks_in(reading, number)
+  proved require @has_reached(reading, number * block_pages), is_block(reading, number, block.size)
+  proved require patches.size >= block.size / row_size, every rows in named { rows == 0 }
+  claim never panics
+  claim terminates
+  claim @has_reached(reading, (number + 1) * block_pages)
+  claim every index in 0..block_pages { pages.is_mask_of(named[index], marks, index) }
+  claim result == rank(marks, block.size / row_size)
+  claim every i in 0..result {
+    is_found(reading, number, old @at - row_size, block.size, patches[i], i)
+  }
+
+  origin = @at - row_size
+  var reader = self, count: Size = 0
+  loop {
+    spec done = reader.pages_done(number)
+
+    decreases block_pages - done
+    invariant 0 <= done <= block.size / page_size
+      and reader.has_reached(reading, number * block_pages + done)
+    invariant origin + row_size
+      <= reader.at
+      <= origin + row_size + done * (max_page_bytes + leb128.max_size)
+    invariant every index in 0..block_pages {
+      named[index] == if index < done { reading.rows(number * block_pages + index) } else { 0 }
+    }
+
+    invariant count == rank(marks, 32 * done)
+    invariant every i in 0..count { is_found(reading, number, origin, block.size, patches[i], i) }
+
+    (index, rows, start) = reader.peek(update, number) else {
+      proof blank_pages_have_no_rank(reading, number, done, block.size / page_size)
+      proof masks_are_of_marks(reading, number)
+      self = reader
+      return count
+    }
+
     named[index] = rows
+    proof blank_pages_have_no_rank(reading, number, done, index)
+    proof page_starts(reading, number, index)
     var at = start
     pages.each_bit(rows, row => {
+      invariant at == row_start(update, start, rows, min(row, 32))
+      invariant count == rank(marks, 32 * index + min(row, 32))
+      invariant every i in 0..count { is_found(reading, number, origin, block.size, patches[i], i) }
+
+      proof row_is_next(reading, number, index, row)
       offset = index * page_size + row * row_size
       before.prefetch(offset)
       block.prefetch(offset)
-      changed = input.load_le16(at)
+      changed = update.load_le16(at)
       at += 2 + changed.count_ones()
-      patches[count] = Patch { offset: u16(offset), changed, from: u32(at - row_size) }
+      patch = Patch { offset: u16(offset), changed, from: u32(at - row_size - origin) }
+      prove is_found(reading, number, origin, block.size, patch, count)
+      patches[count] = patch
       count += 1
     })
 
-    at
-  })
-
-  count
+    reader.pass(number, index, at)
+  }
 }
 
 // Returns the size of the entries that it wrote.
@@ -104,43 +230,241 @@ inline fn apply_patches(
   before: [u8],
   edit block: [u8],
   edit entries: [u8],
+  marks: ProofOnly<List<Bool>>,
+  target: ProofOnly<List<u8>>,
 ) -> Size {
   require before.size == block.size
+  proved require has_room(block.size, entries.size, marks), target.size == block.size
+  proved require patches.size == rank(marks, block.size / row_size)
+  proved require every i in 0..patches.size {
+    is_row_of_rank(patches[i].offset, marks, i) and gives(patches[i], input, before, target)
+  }
+
+  claim never panics
+  claim terminates
+  claim every i in 0..block.size {
+    block[i] == if marks[i / row_size] { target[i] } else { (old block)[i] }
+  }
+
+  claim result <= most_used(marks, block.size, 0)
+    and result <= entries.size
+    and lead_between(entries[..result], old block, block)
 
   var size: Size = 0
-  for patch in patches {
-    picks = picks_for(patch.changed)
-    kept = pages.row_at(before, patch.offset)
-    var row = pages.shuffle(pages.row_at(input, patch.from), picks)
-    for k in 0..row_size {
-      row[k] = if i8.wrap(picks[k]) < 0 { kept[k] } else { row[k] }
+  proof flips.none_lead_nowhere(block)
+  for done, patch in patches {
+    invariant size <= done * entry_size and lead_between(entries[..size], old block, block)
+    invariant every i in 0..block.size {
+      block[i]
+        == if marks[i / row_size] and rank(marks, i / row_size) < done {
+          target[i]
+        } else {
+          (old block)[i]
+        }
     }
 
-    size = set_row(patch.offset, row, edit block, edit entries, size)
+    prove gives(patch, input, before, target)
+    proof pages.rank_is_unique(marks, patch.offset / row_size)
+    picks = picks_for(patch.changed)
+    kept = pages.row_at(before, patch.offset)
+    row = blend(picks, kept, pages.shuffle(pages.row_at(input, patch.from), picks))
+    prove every k in 0..row_size { row[k] == target[patch.offset + k] }
+    size = set_row(patch.offset, row, edit block, edit entries, size, proof_only(old block))
   }
 
   size
 }
 
-// The same, for an update that starts from zeros. Unless `is_noted`, no flips are kept.
+// Takes a byte from `kept` wherever nothing was picked.
+inline fn blend(picks: Row, kept: Row, picked: Row) -> Row {
+  claim every k in 0..row_size {
+    result[k] == if picks[k] >= 0x80 { kept[k] } else { picked[k] }
+  }
+
+  var row = [u8(0); row_size]
+  for k in 0..row_size {
+    row[k] = if i8.wrap(picks[k]) < 0 { kept[k] } else { picked[k] }
+  }
+
+  row
+}
+
+// Gives the baseline's bytes to each row that's stale and isn't named.
+inline fn revert_block(
+  stale: [RowMask],
+  named: [RowMask; block_pages],
+  before: [u8],
+  edit block: [u8],
+  edit entries: [u8],
+  used: Size,
+  marks: ProofOnly<List<Bool>>,
+  original: ProofOnly<List<u8>>,
+) -> Size {
+  require stale.size == block_pages, before.size == block.size
+  proved require has_room(block.size, entries.size, marks), used <= entries.size
+  proved require every index in 0..block_pages { pages.is_mask_of(named[index], marks, index) }
+  proved require every index in block.size / page_size..block_pages { stale[index] == 0 }
+  proved require used <= most_used(marks, block.size, 0),
+    lead_between(entries[..used], original, block)
+  claim never panics
+  claim terminates
+  claim result <= entries.size and lead_between(entries[..result], original, block)
+  claim is_reverted(old block, block, before, stale, named, block_pages)
+
+  var size = used
+  for half in 0..2 {
+    invariant size <= most_used(marks, block.size, 32 * 64 * half) and size <= entries.size
+    invariant lead_between(entries[..size], original, block)
+    invariant is_reverted(old block, block, before, stale, named, 64 * half)
+
+    first = 64 * half
+    has_rows = masks.bitmask_x64(k => (stale[first + k] & ~named[first + k]) != 0)
+    prove every index in first..first + 64 {
+      has_bit(has_rows, index - first) == ((stale[index] & ~named[index]) != 0)
+    }
+
+    proof more_may_be_used(
+      marks,
+      block.size,
+      32 * first,
+      32 * (first + pages.next_bit(has_rows, 0)),
+    )
+    pages.each_bit(has_rows, k => {
+      invariant size <= most_used(marks, block.size, 32 * (first + k)) and size <= entries.size
+      invariant lead_between(entries[..size], original, block)
+      invariant is_reverted(old block, block, before, stale, named, first + k)
+
+      index = first + k
+      rows = stale[index] & ~named[index]
+      prove rows != 0 and index < block.size / page_size
+      proof unnamed_rows_are_unmarked(stale[index], named[index], marks, index)
+      proof more_may_be_used(
+        marks,
+        block.size,
+        32 * index + 32,
+        32 * (first + pages.next_bit(has_rows, k + 1)),
+      )
+      size = copy_rows(
+        index,
+        rows,
+        before.chunk(index, page_size),
+        edit block,
+        edit entries,
+        size,
+        marks,
+        original,
+      )
+      prove is_reverted(old block, block, before, stale, named, index + 1)
+    })
+  }
+
+  size
+}
+
+// Copies some rows, which the update doesn't name, to the block's page at `index`.
+inline fn copy_rows(
+  index: Size,
+  rows: RowMask,
+  source: [u8],
+  edit block: [u8],
+  edit entries: [u8],
+  used: Size,
+  marks: ProofOnly<List<Bool>>,
+  original: ProofOnly<List<u8>>,
+) -> Size {
+  proved require has_room(block.size, entries.size, marks),
+    index < block.size / page_size,
+    source.size == page_size
+  proved require every row in 0..32 { not (has_bit(rows, row) and marks[32 * index + row]) }
+  proved require used <= most_used(marks, block.size, 32 * index), used <= entries.size
+  proved require lead_between(entries[..used], original, block)
+  claim never panics
+  claim terminates
+  claim result <= most_used(marks, block.size, 32 * index + 32) and result <= entries.size
+  claim lead_between(entries[..result], original, block)
+  claim are_copied(old block, block, source, index, rows, 32)
+
+  var size = used
+  proof more_may_be_used(
+    marks,
+    block.size,
+    32 * index,
+    32 * index + min(pages.next_bit(rows, 0), 32),
+  )
+  pages.each_bit(rows, row => {
+    invariant size <= most_used(marks, block.size, 32 * index + min(row, 32))
+      and size <= entries.size
+    invariant lead_between(entries[..size], original, block)
+    invariant are_copied(old block, block, source, index, rows, min(row, 32))
+
+    prove has_bit(rows, row) and row < 32
+    proof more_may_be_used(
+      marks,
+      block.size,
+      32 * index + row,
+      32 * index + min(pages.next_bit(rows, row + 1), 32),
+    )
+    place = row * row_size
+    size = set_row(
+      index * page_size + place,
+      pages.row_at(source, place),
+      edit block,
+      edit entries,
+      size,
+      original,
+    )
+    prove are_copied(old block, block, source, index, rows, row + 1)
+  })
+
+  size
+}
+
+// Like `apply_since`, for an update that starts from zeros. Unless `is_noted`, no flips are kept.
 pub simd fn apply_full(
   update: [u8],
   world_size: Size,
   is_noted: Bool,
   edit world: [u8],
-  edit flips: RowLog,
+  edit log: RowLog,
 ) -> Bool {
   require update.size >= header.size, world.size == pages.count_for(world_size) * page_size
+  spec reading = Reading { update, world_size }
+  proved require log.is_whole(), log.is_for(world_size)
+  claim never panics
+  claim terminates
+  claim result == reading.is_well_formed()
+  claim every i in 0..world.size { world[i] == reading.byte(i, 0) }
+  claim log.is_whole() and log.has_one_more_than(old log)
+  claim if is_noted { flips.list_leads_between(log.lists[0], old world, world) }
 
   var reader = Reader { world_size }
-  flips.start_list()
-  for number in 0..flips.block_count {
-    edit block = world.chunk_up_to(number, block_size)
-    flips.start_part()
-    size = reader.replace_block(update, number, edit block, edit flips.room())
-    flips.end_part(if is_noted { size } else { 0 })
+  log.start_list()
+  for number in 0..log.block_count {
+    invariant reader.has_reached(reading, number * block_pages)
+    invariant log.is_between_parts()
+      and log.has_one_more_than(old log)
+      and log.lists[0].size == number
+    invariant if is_noted { flips.parts_lead_between(log.lists[0], old world, world) }
+    invariant every i in 0..world.size {
+      world[i] == if i < number * block_size { reading.byte(i, 0) } else { (old world)[i] }
+    }
+
+    spec (was, parts) = (world, log.lists[0])
+    log.start_part()
+    size = reader.replace_block(
+      update,
+      number,
+      edit world.chunk_up_to(number, block_size),
+      edit log.room(),
+    )
+    proof if is_noted {
+      flips.part_is_added(parts, log.room()[..size], old world, was, world)
+    }
+
+    log.end_part(if is_noted { size } else { 0 })
   }
 
+  proof nothing_is_past_the_end(reading, log.block_count * block_pages)
   reader.at == update.size
 }
 
@@ -152,55 +476,129 @@ inline fn Reader.replace_block(
   edit block: [u8],
   edit entries: [u8],
 ) -> Size {
-  var named = [u32(0); block_pages], size: Size = 0
-  @each_page(update, number, (index, rows, input, start) => {
-    named[index] = rows
-    edit page = block.chunk(index, page_size)
-    rest = input[start - row_size..]
-    var used: Size = 0
-    pages.each_bit(rows, k => {
-      changed = rest.load_le16(used + row_size)
-      used += 2 + changed.count_ones()
-      row = pages.shuffle(pages.row_at(rest, used), picks_for(changed))
-      current = pages.row_at(page, k * row_size)
+  spec reading = Reading { update, world_size: old @world_size }
+  proved require @has_reached(reading, number * block_pages), is_block(reading, number, block.size)
+  proved require entries.size >= block.size / row_size * entry_size
+  claim never panics
+  claim terminates
+  claim @has_reached(reading, (number + 1) * block_pages)
+  claim every i in 0..block.size { block[i] == reading.byte(number * block_size + i, 0) }
+  claim result <= entries.size and lead_between(entries[..result], old block, block)
 
-      // Most rows of a full state are as they were.
-      if not pages.is_same_row(row, current) {
-        offset = index * page_size + k * row_size
-        row_log.write_entry(u16(offset), pages.xor(row, current), edit entries, size)
-        page.chunk(k, row_size).copy_from(row)
-        size += entry_size
-      }
-    })
-
-    start + used
-  })
+  spec marks = marks_in(reading, number)
+  var named = [u32(0); block_pages]
+  var size =
+    @replace_named(update, number, edit block, edit entries, edit named, proof_only(old block))
 
   // A row that the update doesn't name is all zeros.
   for index in 0..block.size / page_size {
+    invariant size <= most_used(marks, block.size, 32 * index) and size <= entries.size
+    invariant lead_between(entries[..size], old block, block)
+    invariant is_replaced(reading, number, block, index)
+
+    spec was = block
     occupied = pages.differing_rows(blank_page, block.chunk(index, page_size))
-    pages.each_bit(occupied & ~named[index], row => {
-      size =
-        set_row(index * page_size + row * row_size, [0; row_size], edit block, edit entries, size)
-    })
+    proof unnamed_rows_are_unmarked(occupied, named[index], marks, index)
+    size = copy_rows(
+      index,
+      occupied & ~named[index],
+      blank_page,
+      edit block,
+      edit entries,
+      size,
+      proof_only(marks),
+      proof_only(old block),
+    )
+    proof page_is_cleared(reading, number, was, block, index, occupied, named[index])
   }
 
   size
 }
 
-// The entry is always written, and only counted if the row changed, since a branch on that would
-// often be mispredicted. Returns the new size of the entries.
-inline fn set_row(
-  offset: Size,
-  row: Row,
+// Sets the rows that a full state names. `named` has to be blank, and gets those rows.
+inline fn Reader.replace_named(
+  edit self,
+  update: [u8],
+  number: Size,
   edit block: [u8],
   edit entries: [u8],
-  size: Size,
+  edit named: [RowMask; block_pages],
+  original: ProofOnly<List<u8>>,
 ) -> Size {
-  flips = pages.xor(row, pages.row_at(block, offset))
-  block[offset..offset + row_size].copy_from(row)
-  row_log.write_entry(u16(offset), flips, edit entries, size)
-  if pages.is_same_row(flips, [0; row_size]) { size } else { size + entry_size }
+  spec reading = Reading { update, world_size: old @world_size }
+  spec marks = marks_in(reading, number)
+  proved require @has_reached(reading, number * block_pages), is_block(reading, number, block.size)
+  proved require entries.size >= block.size / row_size * entry_size,
+    every rows in named { rows == 0 }
+  proved require original == block
+  claim never panics
+  claim terminates
+  claim @has_reached(reading, (number + 1) * block_pages)
+  claim every index in 0..block_pages { pages.is_mask_of(named[index], marks, index) }
+  claim is_replaced(reading, number, block, 0)
+  claim result <= most_used(marks, block.size, 0)
+    and result <= entries.size
+    and lead_between(entries[..result], old block, block)
+
+  var reader = self, size: Size = 0
+  proof flips.none_lead_nowhere(block)
+  loop {
+    spec done = reader.pages_done(number)
+
+    decreases block_pages - done
+    invariant 0 <= done <= block.size / page_size
+      and reader.has_reached(reading, number * block_pages + done)
+    invariant every index in 0..block_pages {
+      named[index] == if index < done { reading.rows(number * block_pages + index) } else { 0 }
+    }
+
+    invariant size <= rank(marks, 32 * done) * entry_size
+      and lead_between(entries[..size], old block, block)
+    invariant are_set(reading, number, block, 32 * done)
+
+    (index, rows, start) = reader.peek(update, number) else {
+      proof blank_pages_have_no_rank(reading, number, done, block.size / page_size)
+      proof masks_are_of_marks(reading, number)
+      self = reader
+      return size
+    }
+
+    named[index] = rows
+    proof blank_pages_have_no_rank(reading, number, done, index)
+    proof page_starts(reading, number, index)
+    var at = start
+    pages.each_bit(rows, k => {
+      invariant at == row_start(update, start, rows, min(k, 32))
+      invariant size <= rank(marks, 32 * index + min(k, 32)) * entry_size
+        and lead_between(entries[..size], old block, block)
+      invariant are_set(reading, number, block, 32 * index + min(k, 32))
+
+      proof row_is_next(reading, number, index, k)
+      spec (was, began) = (block, at)
+      changed = update.load_le16(at)
+      at += 2 + changed.count_ones()
+      row = pages.shuffle(pages.row_at(update, at - row_size), picks_for(changed))
+      prove every j in 0..row_size { row[j] == format.patched(update, began, j, 0) }
+
+      // Most rows of a full state are as they were.
+      offset = index * page_size + k * row_size
+      if not pages.is_same_row(row, pages.row_at(block, offset)) {
+        size = set_row(offset, row, edit block, edit entries, size, original)
+      }
+
+      proof row_is_set(
+        reading,
+        number,
+        was,
+        block,
+        32 * index + k,
+        32 * index + min(pages.next_bit(rows, k + 1), 32),
+        row,
+      )
+    })
+
+    reader.pass(number, index, at)
+  }
 }
 
 // A reader stops at the first page that's malformed, so it never gets to the update's end.
@@ -211,63 +609,99 @@ type PageIndex = Int where 0 <= it < block_pages
 // The most that a page can take, if its number fits in one byte.
 const max_page_bytes = 1 + 4 + 32 * (2 + row_size)
 
-// Visits the pages of one block. `visit` gets a page's index in the block, its row mask, and some
-// input with the place where its rows start, and returns where they end. The rows are known to be
-// whole and inside the world, and the input begins 16 bytes before the block's first page.
-inline fn Reader.each_page(
-  edit self,
-  update: [u8],
-  block: Size,
-  visit: fn(PageIndex, RowMask, [u8], Size) -> Size,
-) {
-  start = @at - row_size
-  input = update[start..]
-  room = min(@world_size - block * block_size, block_size)
-  whole_pages = room / page_size
-  var at: Size = row_size, next_index: Int = @next_page - block * block_pages
-  while at < input.size {
-    var index = next_index + input[at], mask_at = at + 1
-    if input[at] >= 0x80 or not (0 <= index < whole_pages) or at > input.size - max_page_bytes {
-      (index, mask_at) = check_page(input, at, next_index, room) else break
-    }
-
-    at = visit(index, input.load_le32(mask_at), input, mask_at + 4)
-    next_index = index + 1
-  }
-
-  (@at, @next_page) = (start + at, block * block_pages + next_index)
-}
-
-// Reads a page with care, since it has a long number or is near an end. Returns its index and where
-// its row mask is, or none if it's malformed or isn't among the block's `room` bytes.
-fn check_page(input: [u8], at: Size, next_index: Int, room: Size) -> (PageIndex, Size)? {
+// If the next page is in the block, whole and inside the world, this returns its index there, its
+// row mask and where its rows start.
+inline fn Reader.peek(self, update: [u8], block: Size) -> (PageIndex, RowMask, Size)? {
+  spec reading = Reading { update, world_size: @world_size }
+  spec first = block * block_pages
+  spec done = @pages_done(block)
+  proved require 0 <= done <= block_pages,
+    @has_reached(reading, first + done),
+    block * block_size < @world_size
   claim never panics
   claim terminates
+  claim if result is some((index, rows, start)) {
+    done <= index
+      and (every page in first + done..first + index { reading.rows(page) == 0 })
+      and has_page(reading, first + index, rows, start)
+      and @at < start <= @at + leb128.max_size + 4
+  } else {
+    @has_reached(reading, first + block_pages)
+      and every page in first + done..first + block_pages { reading.rows(page) == 0 }
+  }
 
-  var mask_at: Int = at
-  skipped = try Int.of(try leb128.read(input, edit mask_at))
-  index = try PageIndex.of(try next_index.checked_add(skipped))
-  if index * page_size >= room { return none }
-  rows = try input.le32(mask_at)
-  if not rows_fit(rows, input[mask_at + 4..], room - index * page_size) { return none }
+  found = @read_head(update, block)
+  proof next_page_is_read(reading, first + done, first + block_pages)
+  (index, mask_at) = try found
+  (index, update.load_le32(mask_at), mask_at + 4)
+}
+
+// Returns the next page's index in the block and where its row mask is.
+inline fn Reader.read_head(self, update: [u8], block: Size) -> (PageIndex, Size)? {
+  proved require block * block_size < @world_size
+  claim never panics
+  claim terminates
+  claim @is_head(update, block, result)
+
+  first_byte = try update.get(@at)
+  index = @next_page - block * block_pages + first_byte
+  whole_pages = min(@world_size - block * block_size, block_size) / page_size
+  if first_byte >= 0x80 or not (0 <= index < whole_pages) or @at > update.size - max_page_bytes {
+    return @check_head(update, block)
+  }
+
+  proof format.short_number_is_its_byte(update, @at)
+  (index, @at + 1)
+}
+
+// The same with more care, for a page that has a long number or is near an end.
+fn Reader.check_head(self, update: [u8], block: Size) -> (PageIndex, Size)? {
+  proved require block * block_size < @world_size, @at < update.size
+  claim never panics
+  claim terminates
+  claim @is_head(update, block, result)
+
+  var mask_at: Int = @at
+  skipped = try Size.of(try leb128.read(update, edit mask_at))
+  index = try PageIndex.of(@next_page - block * block_pages + skipped)
+  room = @world_size - block * block_size - index * page_size
+  if room <= 0 or mask_at > update.size - 4 { return none }
+  if not rows_fit(update, mask_at + 4, update.load_le32(mask_at), room) { return none }
   (index, mask_at)
 }
 
-// Whether the input has all of a page's rows, and they only set its first `room` bytes.
-fn rows_fit(rows: RowMask, input: [u8], room: Int) -> Bool {
+// Moves on from the page at `index`, whose rows end at `end`.
+inline fn Reader.pass(edit self, block: Size, index: PageIndex, end: Size) {
+  (@at, @next_page) = (end, block * block_pages + index + 1)
+}
+
+// Whether the update has all of a page's rows, and they only set its first `room` bytes.
+fn rows_fit(update: [u8], start: Size, rows: RowMask, room: Int) -> Bool {
+  proved require start <= update.size
   claim never panics
   claim terminates
+  claim result == format.are_whole(update, start, rows, room)
 
-  var left = u64(rows), at: Size = 0
-  while left != 0 {
-    decreases left
+  var at = start
+  for row in 0..32 {
+    invariant at == row_start(update, start, rows, row) and at <= update.size
+    invariant every k in 0..row {
+      if has_bit(rows, k) {
+        format.is_within(
+          format.changed_at(update, row_start(update, start, rows, k)),
+          room - k * row_size,
+        )
+      }
+    }
 
-    row_start = masks.first_set_bit(left) * row_size
-    left = masks.clear_first_set_bit(left)
-    changed = input.le16(at) else return false
-    if changed != 0 and row_start + changed.bit_width() > room { return false }
-    if changed.count_ones() > input.size - at - 2 { return false }
+    proof format.rows_are_in_order(update, start, rows, row + 1, 32)
+    if ((u64(rows) >> row) & 1) == 0 { continue }
+    if at > update.size - 2 { return false }
+    changed = update.load_le16(at)
+    proof width_is_within(changed, room - row * row_size)
+    if changed != 0 and row * row_size + changed.bit_width() > room { return false }
     at += 2 + changed.count_ones()
+    if at > update.size { return false }
   }
 
   true
@@ -277,9 +711,23 @@ fn rows_fit(rows: RowMask, input: [u8], room: Int) -> Bool {
 // for the others. It takes the 16 bytes that end with the values, so nothing past the update's end
 // has to be read.
 inline fn picks_for(changed: u16) -> Row {
+  claim every k in 0..row_size {
+    if has_bit(changed, k) {
+      result[k] == 16 - (changed >> k).count_ones()
+    } else {
+      result[k] >= 0x80
+    }
+  }
+
   (low, high) = (Int(changed) & 0xff, Int(changed) >> 8)
   var picks = [u8(0); row_size]
   for k in 0..row_size { picks[k] = low_picks[low][k] +% high_picks[high][k] }
+  prove every k in 0..row_size { is_pick(picks[k], changed, k) } by {
+    low_picks_are_listed(low, k)
+    high_picks_are_listed(high, k)
+    halves_add_up(changed, k)
+  }
+
   picks
 }
 

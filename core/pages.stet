@@ -22,15 +22,34 @@ pub fn blocks_for(world_size: Size) -> Size { world_size.ceil_div(block_size) }
 
 pub const blank_page = [u8(0); page_size]
 
+pub spec fn block_of(world: [u8], number: Int) -> [u8] {
+  require 0 <= number * block_size <= world.size
+
+  world[number * block_size..min((number + 1) * block_size, world.size)]
+}
+
+pub spec fn starts_row(offset: Int, size: Int) -> Bool {
+  0 <= offset <= size - row_size and offset % row_size == 0
+}
+
 pub inline fn row_at(bytes: [u8], offset: Size) -> Row {
+  claim offset + row_size <= bytes.size
+  claim every k in 0..row_size { result[k] == bytes[offset + k] }
+
   var row = [u8(0); row_size]
   row.copy_from(bytes[offset..offset + row_size])
   row
 }
 
-pub inline fn is_same_row(a: Row, b: Row) -> Bool { masks.bitmask_x16(k => a[k] == b[k]) == 0xffff }
+pub inline fn is_same_row(a: Row, b: Row) -> Bool {
+  claim result == (a == b)
+
+  masks.bitmask_x16(k => a[k] == b[k]) == 0xffff
+}
 
 pub inline fn xor(a: Row, b: Row) -> Row {
+  claim every k in 0..row_size { result[k] == a[k] ^ b[k] }
+
   var row = [u8(0); row_size]
   for k in 0..row_size { row[k] = a[k] ^ b[k] }
   row
@@ -39,6 +58,10 @@ pub inline fn xor(a: Row, b: Row) -> Row {
 // Takes each byte from the place that its pick names, or makes it 0 if the pick is 0x80 or more.
 // That's one instruction.
 pub inline fn shuffle(row: Row, picks: Row) -> Row {
+  claim every k in 0..row_size {
+    result[k] == if picks[k] >= 0x80 { 0 } else { row[picks[k] % 16] }
+  }
+
   var moved = [u8(0); row_size]
   for k in 0..row_size {
     moved[k] = if picks[k] >= 0x80 { 0 } else { row[picks[k] & 15] }
@@ -47,11 +70,35 @@ pub inline fn shuffle(row: Row, picks: Row) -> Row {
   moved
 }
 
+pub spec fn agree_on_row(a: [u8], b: [u8], row: Int) -> Bool {
+  0 <= row
+    and (row + 1) * row_size <= min(a.size, b.size)
+    and every i in row * row_size..(row + 1) * row_size { a[i] == b[i] }
+}
+
 pub inline fn differing_rows(before: [u8], after: [u8]) -> RowMask {
   require before.size == page_size, after.size == page_size
+  claim never panics
+  claim every row in 0..32 { has_bit(result, row) == not agree_on_row(before, after, row) }
 
   // There's a bit for each half of a row, and then each pair of bits is squeezed into one.
   halves = masks.bitmask_x64(k => before.load_le64(8 * k) != after.load_le64(8 * k))
+  prove every row in 0..32 {
+    (has_bit(halves, 2 * row) or has_bit(halves, 2 * row + 1))
+      == not agree_on_row(before, after, row)
+  } by {
+    loads_same(before, 16 * row, after, 16 * row)
+    loads_same(before, 16 * row + 8, after, 16 * row + 8)
+  }
+
+  squeeze_pairs(halves)
+}
+
+inline fn squeeze_pairs(halves: u64) -> RowMask {
+  claim every row in 0..32 {
+    has_bit(result, row) == (has_bit(halves, 2 * row) or has_bit(halves, 2 * row + 1))
+  } by bits
+
   var rows = (halves | (halves >> 1)) & 0x5555_5555_5555_5555
   rows = (rows | (rows >> 1)) & 0x3333_3333_3333_3333
   rows = (rows | (rows >> 2)) & 0x0f0f_0f0f_0f0f_0f0f
@@ -61,11 +108,15 @@ pub inline fn differing_rows(before: [u8], after: [u8]) -> RowMask {
 }
 
 // Calls `visit` with the position of each set bit, from the lowest.
-pub inline fn each_bit(mask: u64, visit: fn(masks.Lane64)) {
+pub inline fn each_bit(mask: u64, visit: fn(Int)) {
+  prove masks.first_set_bit(mask) == next_bit(mask, 0)
   var left = mask
   while left != 0 {
     decreases left
+    invariant every k in masks.first_set_bit(left)..64 { has_bit(left, k) == has_bit(mask, k) }
 
+    prove masks.first_set_bit(masks.clear_first_set_bit(left))
+      == next_bit(mask, masks.first_set_bit(left) + 1)
     visit(masks.first_set_bit(left))
     left = masks.clear_first_set_bit(left)
   }
@@ -77,5 +128,140 @@ pub inline fn each_row_in(rows_of: fn(Size) -> RowMask, visit: fn(Size)) {
     each_bit(masks.bitmask_x64(k => rows_of(first + k) != 0), k => {
       each_bit(rows_of(first + k), row => visit((first + k) * page_size + row * row_size))
     })
+  }
+}
+
+// The lowest set bit from a position on, or 64 if there's none.
+pub spec fn next_bit(mask: u64, from: Int) -> Int {
+  opaque
+
+  decreases 64 - from
+  claim min(from, 64) <= result <= 64 and (result == 64 or has_bit(mask, result))
+  claim every k in from..result { not has_bit(mask, k) }
+
+  if from >= 64 { 64 } else if has_bit(mask, from) { from } else { next_bit(mask, from + 1) }
+}
+
+// How many of the rows before `row` are marked.
+pub spec fn rank(marks: [Bool], row: Int) -> Int {
+  opaque
+
+  decreases row
+  claim 0 <= result <= max(row, 0)
+
+  if row <= 0 {
+    0
+  } else {
+    rank(marks, row - 1) + Int(row <= marks.size and marks[row - 1])
+  }
+}
+
+pub proof fn rank_rises(marks: [Bool], low: Int, high: Int) {
+  require 0 <= low <= high <= marks.size
+  decreases high
+  claim 0 <= rank(marks, high) - rank(marks, low) <= high - low
+  claim if every row in low..high { not marks[row] } { rank(marks, high) == rank(marks, low) }
+  claim if low < high {
+    if marks[low] {
+      rank(marks, low) < rank(marks, high)
+    } else {
+      rank(marks, high) - rank(marks, low) < high - low
+    }
+  }
+
+  if low < high {
+    rank_rises(marks, low, high - 1)
+    unfold rank(marks, high)
+  }
+}
+
+// Whether a mask has just the rows that are marked in the page at `index`.
+pub spec fn is_mask_of(rows: RowMask, marks: [Bool], index: Int) -> Bool {
+  0 <= index
+    and 32 * index + 32 <= marks.size
+    and every row in 32 * index..32 * index + 32 { marks[row] == has_bit(rows, row - 32 * index) }
+}
+
+// As `each_bit` goes through a page's marked rows, their rank goes up by one each time.
+pub proof fn rank_follows_bits(marks: [Bool], index: Int, rows: RowMask, from: Int) {
+  require is_mask_of(rows, marks, index), 0 <= from <= 32
+  claim rank(marks, 32 * index + min(next_bit(rows, from), 32)) == rank(marks, 32 * index + from)
+  claim if has_bit(rows, from - 1) {
+    rank(marks, 32 * index + from) == rank(marks, 32 * index + from - 1) + 1
+  }
+
+  rank_rises(marks, 32 * index + from, 32 * index + min(next_bit(rows, from), 32))
+  if from > 0 { rank_rises(marks, 32 * index + from - 1, 32 * index + from) }
+}
+
+pub proof fn rank_is_unique(marks: [Bool], row: Int) {
+  require 0 <= row < marks.size, marks[row]
+  claim every other in 0..marks.size {
+    if marks[other] and rank(marks, other) == rank(marks, row) { other == row }
+  } by {
+    rank_rises(marks, min(row, other), max(row, other))
+  }
+}
+
+pub proof fn unmarked_page_is_blank(rows: RowMask, marks: [Bool], index: Int) {
+  require is_mask_of(rows, marks, index),
+    every row in 32 * index..32 * index + 32 { not marks[row] }
+  claim rows == 0
+
+  prove every k in 0..32 { not has_bit(rows, k) } by { prove not marks[32 * index + k] }
+}
+
+// Whether there's a mask for each page of a whole number of blocks, with every row in which two
+// padded worlds differ, and none that's past their end.
+pub spec fn cover_differences(rows: [RowMask], a: [u8], b: [u8]) -> Bool {
+  a.size == b.size
+    and a.size % page_size == 0
+    and rows.size == a.size.ceil_div(block_size) * block_pages
+    and (every page in a.size / page_size..rows.size { rows[page] == 0 })
+    and every i in 0..a.size {
+      a[i] == b[i] or has_bit(rows[i / page_size], i % page_size / row_size)
+    }
+}
+
+pub proof fn block_is_covered(rows: [RowMask], a: [u8], b: [u8], number: Size) {
+  require cover_differences(rows, a, b), number * block_size < a.size
+  claim cover_differences(
+    rows.chunk(number, block_pages),
+    a.chunk_up_to(number, block_size),
+    b.chunk_up_to(number, block_size),
+  )
+}
+
+pub proof fn block_is_covered_again(
+  was_rows: [RowMask],
+  rows: [RowMask],
+  a: [u8],
+  was_b: [u8],
+  b: [u8],
+  number: Size,
+) {
+  require cover_differences(was_rows, a, was_b), number * block_size < a.size
+  require rows.size == was_rows.size, b.size == was_b.size
+  require every page in 0..rows.size {
+    number * block_pages <= page < (number + 1) * block_pages or rows[page] == was_rows[page]
+  }
+
+  require every i in 0..b.size {
+    number * block_size <= i < (number + 1) * block_size or b[i] == was_b[i]
+  }
+
+  require cover_differences(
+    rows.chunk(number, block_pages),
+    a.chunk_up_to(number, block_size),
+    b.chunk_up_to(number, block_size),
+  )
+  claim cover_differences(rows, a, b)
+
+  prove every i in number * block_size..min((number + 1) * block_size, a.size) {
+    a[i] == b[i] or has_bit(rows[i / page_size], i % page_size / row_size)
+  } by {
+    j = i - number * block_size
+    prove a.chunk_up_to(number, block_size)[j] == b.chunk_up_to(number, block_size)[j]
+      or has_bit(rows.chunk(number, block_pages)[j / page_size], j % page_size / row_size)
   }
 }

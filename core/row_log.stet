@@ -77,6 +77,13 @@ pub spec fn RowLog.is_in_part(self) -> Bool {
     }
 }
 
+// A list has been added since then, and the oldest was dropped only if the log was full.
+pub spec fn RowLog.has_one_more_than(self, before: RowLog) -> Bool {
+  @lists.size == min(before.lists.size + 1, @max_lists)
+    and @lists.size > 0
+    and every age in 1..@lists.size { identical(@lists[age], before.lists[age - 1]) }
+}
+
 // Counts from the oldest part.
 inline fn RowLog.part(self, position: Size) -> edit Span {
   index = @first + position
@@ -108,7 +115,7 @@ pub fn RowLog.start_list(edit self) {
   proved require @is_whole()
   claim never panics
   claim @is_between_parts()
-  claim @lists == [[]] + (old @lists)[..min(old @lists.size, @max_lists - 1)]
+  claim @has_one_more_than(old self) and @lists[0].is_empty()
 
   proof list_starts(@lists, @queued, @block_count, @max_lists)
   if @count > 0 and @count == @parts.size {
@@ -221,6 +228,10 @@ fn RowLog.gap_for(self, size_in_use: Size) -> Size {
 }
 
 pub inline fn write_entry(offset: u16, row: Row, edit entries: [u8], at: Size) {
+  claim at + entry_size <= entries.size and entries.load_le16(at) == offset
+  claim every k in 0..row_size { entries[at + 2 + k] == row[k] }
+  claim every i in 0..at { entries[i] == (old entries)[i] }
+
   edit entry = entries[at..at + entry_size]
   entry.store_le16(0, offset)
   entry[2..].copy_from(row)
