@@ -25,3 +25,6 @@ pub type Update = history.Update
 // The player's side. `apply` each update, and acknowledge the tick that it returns.
 pub type Replica = replica.Replica
 pub type Refusal = replica.Refusal
+
+// For proofs: what `apply` has to do with an update.
+pub type Verdict = replica.Verdict

@@ -1,8 +1,10 @@
 // A row's *flips* are the XOR of its old and new bytes, so they lead from either to the other. A
 // player's world is only changed by `set_row`, which notes them as the entries of a RowLog's part.
 
-import ./pages { Row, block_size, row_size }
-import ./row_log { entry_size }
+part proofs/flips
+
+import ./pages { Row, RowMask, block_pages, block_size, page_size, row_size }
+import ./row_log { RowLog, entry_size }
 
 // What all of some entries flip in a block's byte `i`.
 pub spec fn flips_of(entries: [u8], i: Int) -> u8 {
@@ -38,7 +40,16 @@ pub spec fn lead_between(entries: [u8], a: [u8], b: [u8]) -> Bool {
     and every i in 0..a.size { a[i] ^ flips_of(entries, i) == b[i] }
 }
 
-pub proof fn none_lead_nowhere(block: [u8]) { claim lead_between([], block, block) }
+// Whether each part leads between its block of one world and of the other.
+pub spec fn parts_lead_between(parts: [List<u8>], a: [u8], b: [u8]) -> Bool {
+  a.size == b.size and parts.size <= a.size.ceil_div(block_size) and every number in 0..parts.size {
+    lead_between(parts[number], pages.block_of(a, number), pages.block_of(b, number))
+  }
+}
+
+pub spec fn list_leads_between(list: [List<u8>], a: [u8], b: [u8]) -> Bool {
+  list.size == a.size.ceil_div(block_size) and parts_lead_between(list, a, b)
+}
 
 // The entry is always written, and only counted if the row changed, since a branch on that would
 // often be mispredicted. Returns the new size of the entries.
@@ -66,90 +77,153 @@ pub inline fn set_row(
   if pages.is_same_row(flips, [0; row_size]) { size } else { size + entry_size }
 }
 
-proof fn entry_is_added(
-  entries: [u8],
-  at: Int,
-  offset: Int,
-  flips: Row,
-  original: [u8],
-  before: [u8],
-  after: [u8],
-) {
-  require 0 <= at <= entries.size - entry_size, lead_between(entries[..at], original, before)
-  require entries.load_le16(at) == offset,
-    pages.starts_row(offset, before.size),
-    after.size == before.size
-  require every k in 0..row_size { entries[at + 2 + k] == flips[k] }
-  require every i in 0..after.size {
-    if offset <= i < offset + row_size {
-      flips[i - offset] == after[i] ^ before[i]
-    } else {
-      after[i] == before[i]
+// Flips the rows of a log's list, which leads from the world to `other`.
+pub simd fn flip(log: RowLog, age: Size, edit world: [u8], other: ProofOnly<List<u8>>) {
+  proved require log.is_whole(),
+    age < log.lists.size,
+    list_leads_between(log.lists[age], world, other)
+  claim never panics
+  claim terminates
+  claim world == other
+
+  for number in 0..log.block_count {
+    invariant every i in 0..world.size {
+      world[i] == if i < number * block_size { other[i] } else { (old world)[i] }
     }
-  }
 
-  claim lead_between(entries[..at + entry_size], original, after)
-  claim if flips == [u8(0); row_size] { after == before }
-
-  unfold lead_between(entries[..at], original, before)
-  one_more_entry(entries, at, before.size)
-  prove every i in 0..after.size {
-    original[i] ^ flips_of(entries[..at + entry_size], i) == after[i]
-  } by {
-    prove original[i] ^ flips_of(entries[..at], i) == before[i]
-    if offset <= i < offset + row_size { prove entries[at + 2 + (i - offset)] == flips[i - offset] }
+    entries = log.entries_in(age, number)
+    proof part_leads_between(log.lists[age], old world, other, number)
+    flip_block(entries, edit world.chunk_up_to(number, block_size))
   }
 }
 
-pub proof fn one_more_entry(entries: [u8], at: Int, size: Int) {
-  require 0 <= at <= entries.size - entry_size
+inline fn flip_block(entries: [u8], edit block: [u8]) {
+  proved require are_inside(entries, block.size)
+  claim never panics
+  claim terminates
+  claim is_flipped(entries, old block, block)
 
-  spec offset = Int(entries.load_le16(at))
-  claim are_inside(entries[..at + entry_size], size)
-    == (are_inside(entries[..at], size) and pages.starts_row(offset, size))
-  claim every i in 0..size {
-    flips_of(entries[..at + entry_size], i)
-      == if offset <= i < offset + row_size {
-        flips_of(entries[..at], i) ^ entries[at + 2 + i - offset]
-      } else {
-        flips_of(entries[..at], i)
-      }
+  var at: Size = 0
+  proof entries_are_inside(entries, block.size)
+  while at <= entries.size - entry_size {
+    invariant at % entry_size == 0 and at <= entries.size
+    invariant is_flipped(entries[..at], old block, block)
+
+    _ = flip_row(entries, at, edit block, proof_only(old block))
+    at += entry_size
   }
 
-  prove entries[..at + entry_size][..at] == entries[..at]
-  prove entries[..at + entry_size].load_le16(at) == offset
+  prove entries[..at] == entries
 }
 
-// Whether each part leads between its block of one world and of the other.
-pub spec fn parts_lead_between(parts: [List<u8>], a: [u8], b: [u8]) -> Bool {
-  a.size == b.size and parts.size <= a.size.ceil_div(block_size) and every number in 0..parts.size {
-    lead_between(parts[number], pages.block_of(a, number), pages.block_of(b, number))
+// Flips the row of the entry at `at`, and returns where the row starts and its new bytes.
+inline fn flip_row(
+  entries: [u8],
+  at: Size,
+  edit block: [u8],
+  original: ProofOnly<List<u8>>,
+) -> (Size, Row) {
+  proved require at + entry_size <= entries.size,
+    pages.starts_row(entries.load_le16(at), block.size)
+  proved require is_flipped(entries[..at], original, block)
+  claim never panics
+  claim is_flipped(entries[..at + entry_size], original, block)
+  claim result.0 == entries.load_le16(at)
+  claim every i in 0..block.size {
+    block[i]
+      == if result.0 <= i < result.0 + row_size { result.1[i - result.0] } else { (old block)[i] }
   }
+
+  proof one_more_entry(entries, at, block.size)
+  offset: Size = entries.load_le16(at)
+  row = pages.xor(pages.row_at(entries, at + 2), pages.row_at(block, offset))
+  block[offset..offset + row_size].copy_from(row)
+  prove every i in offset..offset + row_size {
+    block[i] == entries[at + 2 + i - offset] ^ (old block)[i]
+  }
+
+  (offset, row)
 }
 
-pub spec fn list_leads_between(list: [List<u8>], a: [u8], b: [u8]) -> Bool {
-  list.size == a.size.ceil_div(block_size) and parts_lead_between(list, a, b)
-}
-
-pub proof fn part_is_added(
-  parts: [List<u8>],
-  part: [u8],
-  original: [u8],
-  before: [u8],
-  after: [u8],
+// Like `flip`, and keeps each row in which `base` differs from `newest` among the `stale` ones.
+pub simd fn flip_and_compare(
+  log: RowLog,
+  age: Size,
+  edit base: [u8],
+  newest: [u8],
+  edit stale: [RowMask],
+  other: ProofOnly<List<u8>>,
 ) {
-  require parts_lead_between(parts, original, before),
-    parts.size * block_size < before.size,
-    after.size == before.size
-  require every i in 0..after.size {
-    if i < parts.size * block_size { after[i] == before[i] } else { original[i] == before[i] }
+  proved require log.is_whole(),
+    age < log.lists.size,
+    list_leads_between(log.lists[age], base, other)
+  proved require pages.cover_differences(stale, base, newest)
+  claim never panics
+  claim terminates
+  claim base == other and pages.cover_differences(stale, base, newest)
+
+  for number in 0..log.block_count {
+    invariant every i in 0..base.size {
+      base[i] == if i < number * block_size { other[i] } else { (old base)[i] }
+    }
+
+    invariant pages.cover_differences(stale, newest, base)
+
+    spec (was, was_stale) = (base, stale)
+    entries = log.entries_in(age, number)
+    proof part_leads_between(log.lists[age], old base, other, number)
+    proof pages.block_is_covered(stale, newest, base, number)
+    flip_and_compare_block(
+      entries,
+      edit base.chunk_up_to(number, block_size),
+      newest.chunk_up_to(number, block_size),
+      edit stale.chunk(number, block_pages),
+    )
+    proof pages.block_is_covered_again(was_stale, stale, newest, was, base, number)
+  }
+}
+
+// Only a row that's flipped can become stale, or stop being so.
+inline fn flip_and_compare_block(
+  entries: [u8],
+  edit block: [u8],
+  newest: [u8],
+  edit stale: [RowMask],
+) {
+  require newest.size == block.size, stale.size == block_pages
+  proved require are_inside(entries, block.size), pages.cover_differences(stale, newest, block)
+  claim never panics
+  claim terminates
+  claim is_flipped(entries, old block, block) and pages.cover_differences(stale, newest, block)
+
+  var at: Size = 0
+  proof entries_are_inside(entries, block.size)
+  while at <= entries.size - entry_size {
+    invariant at % entry_size == 0 and at <= entries.size
+    invariant is_flipped(entries[..at], old block, block)
+      and pages.cover_differences(stale, newest, block)
+
+    (offset, row) = flip_row(entries, at, edit block, proof_only(old block))
+    is_same = pages.is_same_row(row, pages.row_at(newest, offset))
+    prove if is_same {
+      every i in offset..offset + row_size { block[i] == newest[i] }
+    }
+
+    edit mask = stale[offset / page_size]
+    mask = with_row_unless(is_same, mask, offset / row_size % 32)
+    at += entry_size
   }
 
-  require lead_between(part, pages.block_of(before, parts.size), pages.block_of(after, parts.size))
-  claim parts_lead_between(parts + [part], original, after)
+  prove entries[..at] == entries
+}
 
-  prove pages.block_of(before, parts.size) == pages.block_of(original, parts.size)
-  prove every number in 0..parts.size {
-    pages.block_of(after, number) == pages.block_of(before, number)
+// Sets or clears a row's bit, without a branch.
+inline fn with_row_unless(is_clear: Bool, mask: RowMask, row: Size) -> RowMask {
+  require row < 32
+  claim every k in 0..32 {
+    has_bit(result, k) == if k == row { not is_clear } else { has_bit(mask, k) }
   }
+
+  bit = u32(1) << row
+  (mask | bit) ^ (bit * u32(Int(is_clear)))
 }

@@ -13,6 +13,16 @@ pub spec fn Reading.is_well_formed(self) -> Bool {
   @bookmark(@world_size.ceil_div(page_size)).at == @update.size
 }
 
+// The world that it makes of its baseline.
+pub spec fn Reading.applied_to(self, baseline: [u8]) -> List<u8> {
+  opaque
+
+  claim result.size == baseline.size
+  claim every i in 0..result.size { result[i] == @byte(i, baseline[i]) }
+
+  range_list(0, baseline.size).map(i => @byte(i, baseline[i]))
+}
+
 // What it makes of the world's byte `i`, if that was `before` in the baseline.
 pub spec fn Reading.byte(self, i: Int, before: u8) -> u8 {
   require i >= 0

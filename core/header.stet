@@ -16,7 +16,16 @@ const full_state = -1
 
 pub data Header { tick: Tick, baseline: Tick?, checksum: u32 }
 
+pub spec fn checksum_for(tick: Tick, world: [u8]) -> u32 {
+  opaque
+  crc.crc32c_of(crc.crc32c_of(0, u64(tick).le_bytes()), world)
+}
+
 pub fn checksum_of(tick: Tick, world: [u8]) -> u32 {
+  claim never panics
+  claim terminates
+  claim result == checksum_for(tick, world)
+
   extend_checksum(crc.crc32c(0, u64(tick).le_bytes()), world)
 }
 

@@ -1,5 +1,6 @@
 // The player's side: it applies updates, and has the world as of the newest one.
 
+import ./format { Reading }
 import ./header
 import ./ring { Depth, Tick }
 import ./timeline { Timeline }
@@ -7,6 +8,7 @@ import ./timeline { Timeline }
 // Acknowledgments take time to arrive, so an update usually starts from an older state than the
 // newest here, and `states` keeps those.
 pub type Replica { states: Timeline }
+  claim @states.is_sound()
 
 // Why an update wasn't applied. The Replica is as it was, so the game can wait for the next one.
 pub type Refusal = malformed | missing_baseline(Tick) | wrong_checksum
@@ -25,7 +27,8 @@ Refusal is Shown {
 // `world_size` has to be the server's, and `depth` at least the server's. This sets aside all the
 // memory that the Replica will ever use.
 pub fn Replica.new(world_size: Size, depth: Depth = ring.default_depth) -> Replica {
-  claim result.tick() is none
+  claim result.tick() is none and result.ticks().is_empty()
+  claim result.world().size == world_size and result.depth() == depth
 
   Replica { states: Timeline.new(world_size, depth) }
 }
@@ -36,21 +39,65 @@ pub fn Replica.tick(self) -> Tick? { @states.held().first() }
 // The world at that tick. It's all zeros until an update has been applied.
 pub fn Replica.world(self) -> [u8] { @states.world() }
 
+// The ticks that an update can start from, newest first.
+pub spec fn Replica.ticks(self) -> [Tick] { @states.held() }
+
+pub spec fn Replica.depth(self) -> Int { @states.depth() }
+
+// The world that an update with that baseline would start from, or none if it isn't held. A full
+// state starts from zeros.
+pub spec fn Replica.world_at(self, baseline: Tick?) -> List<u8>? {
+  tick = baseline else return repeated_byte(0, @states.world_size)
+  age = try @ticks().find(tick)
+  @states.worlds[age][..@states.world_size]
+}
+
+pub spec type Verdict = accept(Tick, List<u8>) | ignore | refuse(Refusal)
+
+// What `apply` has to do with any bytes at all.
+pub spec fn Replica.verdict_on(self, update: [u8]) -> Verdict {
+  head = header.parse(update) else return :refuse(:malformed)
+  if head.tick <= (@tick() else -1) { return :ignore }
+  before = @world_at(head.baseline) else return :refuse(:missing_baseline(head.baseline else 0))
+  reading = Reading { update, world_size: @states.world_size }
+  if not reading.is_well_formed() { return :refuse(:malformed) }
+  after = reading.applied_to(before)
+  if header.checksum_for(head.tick, after) != head.checksum { return :refuse(:wrong_checksum) }
+  :accept(head.tick, after)
+}
+
 // Returns the tick to acknowledge, or none if the update is late or repeated, and was ignored.
 pub fn Replica.apply(edit self, update: [u8]) -> Tick? fails Refusal {
   claim never allocates
+  claim never panics
+  claim terminates
+  claim match (old self).verdict_on(update) {
+    :accept(tick, world) => succeeds and result == tick and @world() == world
+    :ignore => succeeds and result is none
+    :refuse(:malformed) => fails :malformed
+    :refuse(:missing_baseline(tick)) => fails :missing_baseline(named) and named == tick
+    :refuse(:wrong_checksum) => fails :wrong_checksum
+  }
 
-  // Only an update that's applied changes anything.
-  claim if fails or result is none { @states.held() == old @states.held() }
-  tested claim if fails or result is none { @world() == (old self).world() }
+  claim @depth() == (old self).depth() and @world().size == (old self).world().size
 
-  // One that's applied moves time forward, to a world that has the server's checksum.
+  // An update that's refused or ignored changes neither the world nor any older state.
+  claim if fails or result is none {
+    @world() == (old self).world()
+      and @ticks() == (old self).ticks()
+      and every tick: Tick { @world_at(tick) == (old self).world_at(tick) }
+  }
+
+  // One that's applied moves time forward. Its world joins the older ones, which stay as they were,
+  // and the oldest is only dropped to keep to the depth.
   claim if succeeds and result is some(tick) {
     @tick() == tick
       and tick > ((old self).tick() else -1)
-      and header.parse(update) is some(sent)
-      and sent.tick == tick
-      and sent.checksum == header.checksum_of(tick, @world())
+      and @ticks() == [tick] + (old self).ticks()[..min((old self).ticks().size, @depth() - 1)]
+      and @world_at(tick) == @world()
+      and every older in @ticks() {
+        older == tick or @world_at(older) == (old self).world_at(older)
+      }
   }
 
   head = header.parse(update) else fail :malformed
@@ -61,8 +108,15 @@ pub fn Replica.apply(edit self, update: [u8]) -> Tick? fails Refusal {
     age = @states.held().find(baseline) else fail :missing_baseline(baseline)
   }
 
+  spec before = @world_at(head.baseline) else []
+  prove before.size == @states.world_size
+  prove every i in 0..before.size {
+    before[i] == if age is some(at) { @states.worlds[at][i] } else { 0 }
+  }
+
   is_whole = @states.try_out(update, age)
-  if not is_whole or header.checksum_of(head.tick, @world()) != head.checksum {
+  prove @states.world() == Reading { update, world_size: @states.world_size }.applied_to(before)
+  if not is_whole or header.checksum_of(head.tick, @states.world()) != head.checksum {
     @states.take_back()
     fail if is_whole { Refusal.wrong_checksum } else { Refusal.malformed }
   }

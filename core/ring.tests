@@ -13,11 +13,11 @@ fn Ring.world_at(self, age: Size) -> List<u8> {
   for step, frame in @frames[..age] {
     var own_rows = List.filled(frame.own_rows.size, u32(0))
     for block in 0..@rows.block_count {
-      @rows.each_in(step, block, (offset, row) => {
-        at = block * block_size + offset
-        world[at..at + row_size].copy_from(row)
+      for entry in @rows.entries_in(step, block).chunks(entry_size) {
+        at = block * block_size + entry.load_le16(0)
+        world[at..at + row_size].copy_from(entry[2..])
         own_rows[at / page_size] |= u32(1) << (at / row_size % 32)
-      })
+      }
     }
 
     expect own_rows == frame.own_rows

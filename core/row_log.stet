@@ -100,16 +100,6 @@ pub inline fn RowLog.entries_in(self, age: Size, block: Size) -> [u8] {
   @entries[part.start..part.end]
 }
 
-// `visit` gets where each row starts in the block, and its bytes.
-pub inline fn RowLog.each_in(self, age: Size, block: Size, visit: fn(Size, Row)) {
-  entries = @entries_in(age, block)
-  var at: Size = 0
-  while at <= entries.size - entry_size {
-    visit(entries.load_le16(at), pages.row_at(entries, at + 2))
-    at += entry_size
-  }
-}
-
 // Drops the oldest list if the log is full. A part for each block has to come next.
 pub fn RowLog.start_list(edit self) {
   proved require @is_whole()
