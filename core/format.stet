@@ -112,7 +112,7 @@ pub spec fn patched(update: [u8], at: Int, k: Int, before: u8) -> u8 {
 }
 
 pub spec fn ones_below(changed: u16, k: Int) -> Int {
-  if 0 <= k < 16 { changed.count_ones() - (changed >> k).count_ones() } else { 0 }
+  changed.count_ones() - if 0 <= k < 16 { (changed >> k).count_ones() } else { 0 }
 }
 
 // Each of these is 0 if the update doesn't have all that it would read.

@@ -109,17 +109,29 @@ inline fn squeeze_pairs(halves: u64) -> RowMask {
 
 // Calls `visit` with the position of each set bit, from the lowest.
 pub inline fn each_bit(mask: u64, visit: fn(Int)) {
-  prove masks.first_set_bit(mask) == next_bit(mask, 0)
-  var left = mask
-  while left != 0 {
-    decreases left
-    invariant every k in masks.first_set_bit(left)..64 { has_bit(left, k) == has_bit(mask, k) }
+  var bits = Bits.of(mask)
+  while bits.left != 0 {
+    decreases bits.left
 
-    prove masks.first_set_bit(masks.clear_first_set_bit(left))
-      == next_bit(mask, masks.first_set_bit(left) + 1)
-    visit(masks.first_set_bit(left))
-    left = masks.clear_first_set_bit(left)
+    visit(masks.first_set_bit(bits.left))
+    bits.drop_first()
   }
+}
+
+// What's `left` of a mask, once its lowest bits have been dropped.
+type Bits { left: u64, mask: u64 }
+  claim every k in masks.first_set_bit(@left)..64 { has_bit(@left, k) == has_bit(@mask, k) }
+
+inline fn Bits.of(mask: u64) -> Bits {
+  claim result.mask == mask and masks.first_set_bit(result.left) == next_bit(mask, 0)
+
+  Bits { left: mask, mask }
+}
+
+inline fn Bits.drop_first(edit self) {
+  claim masks.first_set_bit(@left) == next_bit(@mask, masks.first_set_bit(old @left) + 1)
+
+  @left = masks.clear_first_set_bit(@left)
 }
 
 // Calls `visit` with where each of some rows starts in a block. `rows_of` gives each page's.
@@ -264,4 +276,10 @@ pub proof fn block_is_covered_again(
     prove a.chunk_up_to(number, block_size)[j] == b.chunk_up_to(number, block_size)[j]
       or has_bit(rows.chunk(number, block_pages)[j / page_size], j % page_size / row_size)
   }
+}
+
+pub proof fn some_bit_is_set(mask: u64) {
+  claim mask == 0 or has_bit(mask, next_bit(mask, 0))
+
+  prove masks.first_set_bit(mask) == next_bit(mask, 0)
 }
