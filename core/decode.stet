@@ -12,7 +12,9 @@ import masks
 import ./flips { lead_between, set_row }
 import ./format { Bookmark, Reading, row_start }
 import ./header
-import ./pages { Row, RowMask, blank_page, block_pages, block_size, page_size, rank, row_size }
+import ./pages {
+  Row, RowMask, blank_page, block_pages, block_size, is_row_of_rank, page_size, rank, row_size,
+}
 import ./row_log { RowLog, entry_size }
 
 // A row that's to become the baseline's, apart from its `changed` bytes. Their values end the 16

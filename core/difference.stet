@@ -161,3 +161,8 @@ pub spec fn Difference.marks(self, block: Int) -> List<Bool> {
 
   range_list(0, block_rows).map(row => @changed(block * block_rows + row) != 0)
 }
+
+// Whether some bytes are a world's from `start` on, with zeros past its end.
+pub spec fn is_copy_of(bytes: [u8], world: [u8], start: Int) -> Bool {
+  every i in 0..bytes.size { bytes[i] == byte_at(world, start + i) }
+}

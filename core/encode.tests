@@ -8,7 +8,7 @@ fn Server.new(world: [u8], depth: Depth) -> Server {
 }
 
 fn Server.add(edit self, world: [u8]) {
-  @states.record(@states.held()[0] + 1, world, _ => {})
+  @states.record(@states.held()[0] + 1, world)
   @encoder.start_tick()
 }
 

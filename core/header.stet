@@ -32,6 +32,17 @@ pub fn checksum_of(tick: Tick, world: [u8]) -> u32 {
 // Turns the checksum of a world's start into that of more of it.
 pub fn extend_checksum(checksum: u32, more: [u8]) -> u32 { crc.crc32c(checksum, more) }
 
+pub proof fn checksum_extends(tick: Tick, world: [u8], start: Int, end: Int) {
+  require 0 <= start <= end <= world.size
+  claim crc.crc32c_of(checksum_for(tick, world[..start]), world[start..end])
+    == checksum_for(tick, world[..end])
+
+  register = ~crc.crc32c_of(0, u64(tick).le_bytes())
+  crc.register_after_split(register, 0x82f6_3b78, world[..end], start, end - start)
+  crc.register_after_prefix(register, 0x82f6_3b78, world[..end], start, start)
+  prove world[..end][start..] == world[start..end]
+}
+
 pub fn Header.write(self, edit out: [u8]) {
   require out.size == size
   claim parse(out) == self

@@ -17,7 +17,6 @@ pub Update is Equal
 pub type History {
   states: Ring,
   encoder: Encoder,
-  checksum: u32,
   output: List<u8>,
   output_size: Size,
   built: List<Span?>,
@@ -34,7 +33,6 @@ pub fn History.new(tick: Tick, world: [u8], depth: Depth = ring.default_depth) -
   History {
     states: Ring.new(tick, world, depth),
     encoder: Encoder.new(world.size, depth),
-    checksum: header.checksum_of(tick, world),
     output: List.filled((depth + 1) * largest_update, u8(0)),
     output_size: 0,
     built: List<Span?>.filled(depth + 1, none),
@@ -62,9 +60,7 @@ pub fn History.record(edit self, tick: Tick, world: [u8]) {
   claim @ticks() == [tick] + (old self).ticks().first_items(@depth() - 1)
   claim @depth() == (old self).depth()
 
-  var checksum = header.checksum_of(tick, [])
-  @states.record(tick, world, part => { checksum = header.extend_checksum(checksum, part) })
-  @checksum = checksum
+  @states.record(tick, world)
   @encoder.start_tick()
   @output_size = 0
   @built.fill(none)
@@ -114,7 +110,7 @@ pub fn History.bytes_of(self, update: Update) -> [u8] {
 fn History.build(edit self, age: Size?, baseline: Tick?) -> Span {
   start = @output_size
   body = start + header.size
-  Header { tick: @tick(), baseline, checksum: @checksum }.write(edit @output[start..body])
+  Header { tick: @tick(), baseline, checksum: @states.checksum }.write(edit @output[start..body])
   @output_size = body + @encoder.write_differences(@states, age, edit @output[body..])
   Span { start, end: @output_size }
 }

@@ -168,6 +168,13 @@ pub spec fn rank(marks: [Bool], row: Int) -> Int {
   }
 }
 
+// Whether `offset` is where the marked row at that position starts.
+pub spec fn is_row_of_rank(offset: Int, marks: [Bool], position: Int) -> Bool {
+  starts_row(offset, marks.size * row_size)
+    and marks[offset / row_size]
+    and rank(marks, offset / row_size) == position
+}
+
 pub proof fn rank_rises(marks: [Bool], low: Int, high: Int) {
   require 0 <= low <= high <= marks.size
   decreases high
@@ -282,4 +289,12 @@ pub proof fn some_bit_is_set(mask: u64) {
   claim mask == 0 or has_bit(mask, next_bit(mask, 0))
 
   prove masks.first_set_bit(mask) == next_bit(mask, 0)
+}
+
+pub proof fn same_bits_are_equal(a: u64, b: u64) {
+  require every k in 0..64 { has_bit(a, k) == has_bit(b, k) }
+  claim a == b
+
+  some_bit_is_set(a ^ b)
+  prove every k in 0..64 { has_bit(a ^ b, k) == (has_bit(a, k) != has_bit(b, k)) } by bits
 }

@@ -3,9 +3,8 @@ import ./helpers { Edits, WorldSize, make_edits }
 type SmallDepth = Int where 2 <= it <= 5
 
 fn Ring.add(edit self, tick: Tick, world: [u8]) {
-  var seen = List<u8>()
-  @record(tick, world, part => seen.extend(part))
-  expect seen == world
+  @record(tick, world)
+  expect @checksum == header.checksum_of(tick, world)
 }
 
 fn Ring.world_at(self, age: Size) -> List<u8> {

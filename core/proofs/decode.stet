@@ -177,12 +177,6 @@ proof fn row_is_next(reading: Reading, number: Size, index: PageIndex, row: Int)
   pages.rank_follows_bits(marks, index, rows, row + 1)
 }
 
-spec fn is_row_of_rank(offset: Int, marks: [Bool], position: Int) -> Bool {
-  pages.starts_row(offset, marks.size * row_size)
-    and marks[offset / row_size]
-    and rank(marks, offset / row_size) == position
-}
-
 // The patch stands for the row that's at that position among those that the update has in a block.
 spec fn is_found(
   reading: Reading,

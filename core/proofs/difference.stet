@@ -329,3 +329,10 @@ proof fn byte_reads_back(reading: Reading, difference: Difference, i: Int) {
     row_is_unchanged(difference, row)
   }
 }
+
+pub proof fn nothing_differs_from(difference: Difference, row: Int) {
+  require row * row_size >= max(difference.before.size, difference.after.size)
+  claim difference.changed(row) == 0
+
+  row_is_unchanged(difference, row)
+}
