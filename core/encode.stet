@@ -79,11 +79,10 @@ pub fn Encoder.write_differences(edit self, states: Ring, since: Size?, edit out
   var cursor = Cursor {}
   block_count = pages.blocks_for(states.world_size)
   for number in 0..block_count {
-    next = @survey.same_in(min(number + 1, block_count - 1), age)
-    count = @batch.select(@survey.offsets_in(number), @survey.same_in(number, age), next)
-    if count > 0 {
-      @batch.write(count, @survey.values_in(number), number, edit cursor, edit out)
-    }
+    (offsets, values, same) = @survey.rows_in(number, age, states)
+    (_, _, next) = @survey.rows_in(min(number + 1, block_count - 1), age, states)
+    count = @batch.select(offsets, same, next)
+    if count > 0 { @batch.write(count, values, number, edit cursor, edit out) }
   }
 
   cursor.size

@@ -134,15 +134,6 @@ inline fn Bits.drop_first(edit self) {
   @left = masks.clear_first_set_bit(@left)
 }
 
-// Calls `visit` with where each of some rows starts in a block. `rows_of` gives each page's.
-pub inline fn each_row_in(rows_of: fn(Size) -> RowMask, visit: fn(Size)) {
-  for first in 0..block_pages by 64 {
-    each_bit(masks.bitmask_x64(k => rows_of(first + k) != 0), k => {
-      each_bit(rows_of(first + k), row => visit((first + k) * page_size + row * row_size))
-    })
-  }
-}
-
 // The lowest set bit from a position on, or 64 if there's none.
 pub spec fn next_bit(mask: u64, from: Int) -> Int {
   opaque
@@ -297,4 +288,27 @@ pub proof fn same_bits_are_equal(a: u64, b: u64) {
 
   some_bit_is_set(a ^ b)
   prove every k in 0..64 { has_bit(a ^ b, k) == (has_bit(a, k) != has_bit(b, k)) } by bits
+}
+
+// The marked row that has `position` others before it, among the first `limit`.
+pub spec fn row_of_rank(marks: [Bool], position: Int, limit: Int) -> Int {
+  opaque
+
+  require 0 <= limit <= marks.size
+  decreases limit
+  claim 0 <= result < max(limit, 1)
+  claim if 0 <= position < rank(marks, limit) { marks[result] and rank(marks, result) == position }
+
+  if limit == 0 {
+    0
+  } else if position < rank(marks, limit - 1) {
+    row_of_rank(marks, position, limit - 1)
+  } else {
+    limit - 1
+  }
+}
+
+pub proof fn product_grows(a: Int, b: Int, factor: Int) {
+  require a <= b, factor >= 0
+  claim a * factor <= b * factor
 }

@@ -100,11 +100,6 @@ spec fn Layout.is_shifted(self, before: Layout, moved: Int, shift: Int) -> Bool 
     }
 }
 
-proof fn product_grows(a: Int, b: Int, factor: Int) {
-  require a <= b, factor >= 0
-  claim a * factor <= b * factor
-}
-
 proof fn run_is_in_order(layout: Layout, low: Int, high: Int) {
   require layout.is_in_runs(), 0 <= low <= high < layout.count
   require high < layout.wrapped or layout.wrapped <= low
