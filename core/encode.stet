@@ -8,9 +8,13 @@
 //
 // Masks are little-endian, lowest bit first. A full state is its differences from all zeros.
 
+part proofs/encode
+
 import leb128
 import masks
-import ./pages { Row, block_pages, block_rows, block_size, page_size, row_size }
+import ./difference { Difference, is_copy_of, row_bytes, row_of }
+import ./format { ones_below }
+import ./pages { Row, block_pages, block_rows, block_size, page_size, rank, row_size }
 import ./ring { Depth, Ring }
 import ./survey { Survey, all_same, group_size }
 
@@ -66,8 +70,10 @@ pub fn Encoder.start_tick(edit self) {
 pub fn Encoder.write_differences(edit self, states: Ring, since: Size?, edit out: [u8]) -> Size {
   require states.size > 0 and (since else 0) < states.size
   require out.size >= max_size(states.world_size)
+  proved require states.is_sound()
 
-  age = since else return write_full(states.newest, edit out)
+  change: ProofOnly<Difference> = proof_only(states.change_since(since))
+  age = since else return write_full(states.newest, edit out, change)
   if age == 0 { return 0 }
 
   @oldest_asked = max(@oldest_asked, age)
@@ -138,13 +144,13 @@ simd fn Batch.write(
   // Only the first page can need a long number, so `out` starts at that number's last byte.
   var page = Int(@offsets[1]) / page_size
   skipped = block * block_pages + page - cursor.next_page
-  start = cursor.size + write_leb128(skipped, edit output[cursor.size..]) - 1
+  start = write_leb128(skipped, edit output, cursor.size) - 1
   edit out = output[start..]
 
   @lay_out(count, out)
   for i in 0..count {
     at = Int(@positions[i])
-    write_row(@changed[i], pages.row_at(values, @places[i]), edit out[at..at + max_row_bytes])
+    write_row(@changed[i], pages.row_at(values, @places[i]), edit out, at)
   }
 
   // Each page after the first ends the one before it.
@@ -229,10 +235,18 @@ inline fn running(lanes: Lanes, before: Lanes, combine: fn(u32, u32) -> u32) -> 
   a
 }
 
-simd fn write_full(world: [u8], edit out: [u8]) -> Size {
+simd fn write_full(world: [u8], edit out: [u8], change: ProofOnly<Difference>) -> Size {
+  proved require is_copy_of(world, change.after, 0), world.size == change.page_count() * page_size
+  proved require starts_from_zeros(change), out.size >= change.page_count() * max_page_bytes
+  claim never panics
+  claim terminates
+  claim result <= out.size and out[..result] == change.bytes()
+
   var cursor = Cursor {}
   for number in 0..world.size / page_size {
-    write_full_page(number, world.chunk(number, page_size), edit cursor, edit out)
+    invariant cursor.has_reached(change, number, out)
+
+    write_full_page(number, world.chunk(number, page_size), edit cursor, edit out, change)
   }
 
   cursor.size
@@ -240,59 +254,197 @@ simd fn write_full(world: [u8], edit out: [u8]) -> Size {
 
 type RowBytes = u16 where it <= max_row_bytes
 
-// Every row is written, and one that's all zeros is then overwritten by the next.
-inline fn write_full_page(number: Size, page: [u8], edit cursor: Cursor, edit output: [u8]) {
+inline fn write_full_page(
+  number: Size,
+  page: [u8],
+  edit cursor: Cursor,
+  edit output: [u8],
+  change: ProofOnly<Difference>,
+) {
   require page.size == page_size
+  proved require number < change.page_count(), is_copy_of(page, change.after, number * page_size)
+  proved require starts_from_zeros(change), output.size >= change.page_count() * max_page_bytes
+  proved require cursor.has_reached(change, number, output)
+  claim never panics
+  claim terminates
+  claim cursor.has_reached(change, number + 1, output)
 
-  var bytes = [u8(0); 64], changed = [u16(0); 32], sizes: [RowBytes; 32] = [0; 32]
+  changed = nonzero_bytes(page)
+  rows = masks.bitmask_x32(row => changed[row] != 0)
+  proof nonzero_bytes_differ(change, number, page, changed, rows)
+  if rows == 0 {
+    proof difference.page_is_skipped(change, number)
+    return
+  }
+
+  proof difference.head_is_placed(change, number)
+  mask_at = write_leb128(number - cursor.next_page, edit output, cursor.size)
+  proof both_have(
+    output,
+    change.bytes(),
+    difference.number_bytes(number - cursor.next_page),
+    cursor.size,
+  )
+  write_mask(rows, edit output, mask_at)
+  proof both_have(output, change.bytes(), rows.le_bytes(), mask_at)
+  start = mask_at + 4
+  size = write_full_rows(
+    page,
+    changed,
+    edit output[start..start + 32 * max_row_bytes],
+    change,
+    proof_only(number),
+  )
+  proof difference.body_is_placed(change, 32 * number + 31)
+  cursor = Cursor { size: start + size, next_page: number + 1 }
+}
+
+// A mask for each of a page's rows.
+inline fn nonzero_bytes(page: [u8]) -> [u16; 32] {
+  require page.size == page_size
+  claim never panics
+  claim every row in 0..32 {
+    every k in 0..row_size { has_bit(result[row], k) == (page[row * row_size + k] != 0) }
+  }
+
+  var bytes = [u8(0); 64], changed = [u16(0); 32]
   for line in 0..8 {
-    bytes.store_le64(8 * line, masks.bitmask_x64(k => page[64 * line + k] != 0))
+    invariant every i in 0..64 * line {
+      has_bit(bytes.load_le64(i / 64 * 8), i % 64) == (page[i] != 0)
+    }
+
+    mask = masks.bitmask_x64(k => page[64 * line + k] != 0)
+    spec was = bytes
+    bytes.store_le64(8 * line, mask)
+    prove every earlier in 0..line { bytes.load_le64(earlier * 8) == was.load_le64(earlier * 8) }
   }
 
   for row in 0..32 { changed[row] = bytes.load_le16(2 * row) }
-  rows = masks.bitmask_x32(row => changed[row] != 0)
-  if rows == 0 { return }
+  prove every row in 0..32 {
+    every k in 0..row_size { has_bit(changed[row], k) == (page[row * row_size + k] != 0) }
+  } by {
+    quarter_has_bit(bytes, row, k)
+    prove has_bit(bytes.load_le64((row * row_size + k) / 64 * 8), (row * row_size + k) % 64)
+      == (page[row * row_size + k] != 0)
+  }
+
+  changed
+}
+
+// Every row is written, and one that's all zeros is then overwritten by the next. Returns their
+// size.
+inline fn write_full_rows(
+  page: [u8],
+  changed: [u16; 32],
+  edit out: [u8],
+  change: ProofOnly<Difference>,
+  number: ProofOnly<Size>,
+) -> Size {
+  require page.size == page_size, out.size == 32 * max_row_bytes
+  spec start = change.start_of(32 * number)
+  proved require number < change.page_count(), is_copy_of(page, change.after, number * page_size)
+  proved require every row in 0..32 { changed[row] == change.changed(32 * number + row) }
+  claim never panics
+  claim result <= out.size and start + result == change.size_before(32 * number + 32)
+  claim is_copy_of(out[..result], change.bytes(), start)
+
+  var sizes: [RowBytes; 32] = [0; 32]
   for row in 0..32 {
+    invariant every done in 0..row { sizes[done] == change.body(32 * number + done).size }
+
     sizes[row] = if changed[row] == 0 { 0 } else { u16(changed[row].count_ones()) + 2 }
   }
 
-  mask_at = cursor.size + write_leb128(number - cursor.next_page, edit output[cursor.size..])
-  output.store_le32(mask_at, rows)
-  edit out = output[mask_at + 4..][..32 * max_row_bytes]
   for line in 0..8 { out.prefetch(2048 + 64 * line) }
   var at: Size = 0
   for row in 0..32 {
-    write_row(changed[row], pages.row_at(page, row * row_size), edit out[at..at + max_row_bytes])
+    invariant at <= row * max_row_bytes
+    invariant start + at
+      == if row < 32 {
+        change.start_of(32 * number + row)
+      } else {
+        change.size_before(32 * number + 32)
+      }
+
+    invariant every i in 0..at { out[i] == format.byte_at(change.bytes(), start + i) }
+
+    values = pages.row_at(page, row * row_size)
+    prove values == change.values(32 * number + row)
+    write_row(changed[row], values, edit out, at)
+    proof body_is_written(change, 32 * number + row, out, at)
     at += sizes[row]
   }
 
-  cursor = Cursor { size: mask_at + 4 + at, next_page: number + 1 }
+  at
 }
 
-// std's version appends to a List, which could allocate.
-inline fn write_leb128(number: Size, edit out: [u8]) -> Size {
-  var left = number, last: Size = 0
+// Returns where the number ends. std's version appends to a List, which could allocate.
+inline fn write_leb128(number: Size, edit out: [u8], start: Size) -> Size {
+  spec bytes = difference.number_bytes(number)
+  proved require start + bytes.size <= out.size
+  claim never panics
+  claim terminates
+  claim result == start + bytes.size
+    and appears_at(out, bytes, start)
+    and agree(out, old out, 0, start)
+
+  var left = number, at = start
   while left >= 0x80 {
-    out[last] = u8.wrap(left) | 0x80
+    invariant start <= at < start + bytes.size and bytes[at - start..] == leb128.encoding(left)
+    invariant every i in 0..at {
+      out[i] == if i < start { (old out)[i] } else { bytes[i - start] }
+    }
+
+    prove leb128.encoding(left) == [u8.wrap(left) | 0x80] + leb128.encoding(left >> 7)
+    out[at] = u8.wrap(left) | 0x80
     left >>= 7
-    last += 1
+    at += 1
   }
 
-  out[last] = u8(left)
-  last + 1
+  out[at] = u8(left)
+  at + 1
+}
+
+inline fn write_mask(rows: pages.RowMask, edit out: [u8], at: Size) {
+  claim appears_at(out, rows.le_bytes(), at)
+    and agree(out, old out, 0, at)
+    and agree(out, old out, at + 4, out.size)
+
+  out.store_le32(at, rows)
 }
 
 // One shuffle packs the changed bytes, and the next row is then written over the unused ones.
-inline fn write_row(changed: u16, values: Row, edit out: [u8]) {
-  require out.size == max_row_bytes
+inline fn write_row(changed: u16, values: Row, edit output: [u8], at: Size) {
+  claim appears_at(output, row_bytes(changed, values), at) and agree(output, old output, 0, at)
 
+  edit out = output[at..at + max_row_bytes]
+  packed = pages.shuffle(values, byte_picks[changed])
   out.store_le16(0, changed)
-  out[2..].copy_from(pages.shuffle(values, byte_picks[changed]))
+  out[2..].copy_from(packed)
+  prove every k in 0..row_size {
+    if has_bit(changed, k) {
+      format.byte_at(output, at + 2 + ones_below(changed, k)) == values[k]
+    }
+  } by {
+    bit_is_picked(byte_picks, changed, k)
+  }
+
+  proof difference.row_appears(output, at, changed, values)
 }
 
 // For each mask, the positions of its set bits. This takes 1 MiB, of which a game uses a small
 // part, and makes a tick a tenth faster than putting the picks together from a table for each half.
-const byte_picks = list_byte_picks()
+const byte_picks: BytePicks = list_byte_picks()
+
+// The build checks this of every mask.
+type BytePicks = [Row; 1 << 16]
+  where every mask in 0..1 << 16 { are_picks_for(u16(mask), it[mask]) }
+
+fn are_picks_for(mask: u16, picks: Row) -> Bool {
+  every k in 0..row_size {
+    ((mask >> k) & 1) == 0 or picks.get(mask.count_ones() - (mask >> k).count_ones()) == u8(k)
+  }
+}
 
 // The same for a mask of 8 lanes, each of which has two bytes.
 const lane_picks = list_lane_picks()

@@ -66,6 +66,12 @@ spec fn Ring.has_sizes(self) -> Bool {
     and @is_used.size == pages.count_for(@world_size)
 }
 
+// The differences from the state of that age, or from zeros if it's none, to the newest.
+pub spec fn Ring.change_since(self, since: Size?) -> Difference {
+  before = if since is some(age) { @worlds.get(age) else [] } else { repeated_byte(0, @world_size) }
+  Difference { before, after: @worlds.get(0) else [] }
+}
+
 // What changed when the state of that age was recorded.
 pub spec fn step_at(worlds: [List<u8>], age: Int) -> Difference {
   require 0 <= age < worlds.size - 1
