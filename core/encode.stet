@@ -8,7 +8,7 @@
 //
 // Masks are little-endian, lowest bit first. A full state is its differences from all zeros.
 
-part proofs/encode
+part proofs/encode, proofs/encode_batch
 
 import leb128
 import masks
@@ -50,12 +50,25 @@ const batch_size = block_rows + 64
 type Cursor { size: Size = 0, next_page: Size = 0 }
 
 pub fn Encoder.new(world_size: Size, depth: Depth) -> Encoder {
+  claim result.has_room_for(world_size, depth) and result.is_blank()
+
   Encoder {
     survey: Survey.new(world_size, depth),
     oldest_asked: 0,
     likely_reach: 0,
     batch: Box.of(Batch {}),
   }
+}
+
+pub spec fn Encoder.has_room_for(self, world_size: Size, depth: Int) -> Bool {
+  @survey.has_room_for(world_size, depth) and @oldest_asked < depth
+}
+
+pub spec fn Encoder.is_blank(self) -> Bool { @survey.reach == 0 }
+
+// Whatever it has worked out is true of those states.
+pub spec fn Encoder.is_for(self, states: Ring) -> Bool {
+  @has_room_for(states.world_size, states.depth()) and @survey.is_of(states.worlds)
 }
 
 // Has to be called whenever the ring has a new state.
@@ -70,11 +83,19 @@ pub fn Encoder.start_tick(edit self) {
 pub fn Encoder.write_differences(edit self, states: Ring, since: Size?, edit out: [u8]) -> Size {
   require states.size > 0 and (since else 0) < states.size
   require out.size >= max_size(states.world_size)
-  proved require states.is_sound()
+  proved require states.is_sound(), @is_for(states)
+  claim never panics
+  claim terminates
+  claim @is_for(states)
+  claim result <= max_size(states.world_size)
+    and out[..result] == states.change_since(since).bytes()
 
   change: ProofOnly<Difference> = proof_only(states.change_since(since))
   age = since else return write_full(states.newest, edit out, change)
-  if age == 0 { return 0 }
+  if age == 0 {
+    proof nothing_differs(change, change.page_count())
+    return 0
+  }
 
   @oldest_asked = max(@oldest_asked, age)
   if age > @survey.reach {
@@ -85,12 +106,21 @@ pub fn Encoder.write_differences(edit self, states: Ring, since: Size?, edit out
   var cursor = Cursor {}
   block_count = pages.blocks_for(states.world_size)
   for number in 0..block_count {
+    invariant cursor.has_reached(change, number * block_pages, out)
+
     (offsets, values, same) = @survey.rows_in(number, age, states)
     (_, _, next) = @survey.rows_in(min(number + 1, block_count - 1), age, states)
     count = @batch.select(offsets, same, next)
-    if count > 0 { @batch.write(count, values, number, edit cursor, edit out) }
+    spec listed = survey.Listing { worlds: states.worlds, reach: @survey.reach, number }.marks()
+    proof differing_rows_are_taken(@batch, count, offsets, values, same, listed, change, number)
+    if count > 0 {
+      @batch.write(count, values, number, edit cursor, edit out, change)
+    } else {
+      proof block_is_skipped(change, number)
+    }
   }
 
+  proof nothing_is_past_the_end(change, block_count * block_pages)
   cursor.size
 }
 
@@ -98,35 +128,96 @@ pub fn Encoder.write_differences(edit self, states: Ring, since: Size?, edit out
 // load the masks that come `next`.
 simd fn Batch.select(edit self, offsets: [u16], same: [u16], next: [u16]) -> Size {
   require offsets.size == same.size, same.size <= block_rows
+  proved require same.size % group_size == 0
+  claim never panics
+  claim result == rank(differing(same), same.size) and @has_taken(result, offsets, same)
 
   var count: Size = 0, places = [u16(0), 16, 32, 48, 64, 80, 96, 112]
   for group in 0..same.size / group_size {
+    invariant count <= group * group_size
+    invariant count == rank(differing(same), group * group_size)
+      and @has_taken(count, offsets, same)
+    invariant are_places_from(places, group * group_size)
+
     next.prefetch(group * group_size)
-    (group_offsets, group_same) = (offsets.chunk(group, group_size), same.chunk(group, group_size))
-    differing = masks.bitmask_x16(k => group_same[k] != all_same)
+    group_same = same.chunk(group, group_size)
+    kept = masks.bitmask_x16(k => group_same[k] != all_same)
     for half in 0..2 {
-      kept = u8.wrap(differing >> (8 * half))
-      keep_lanes(kept, k => ~group_same[8 * half + k], edit @changed[count..count + 8])
-      keep_lanes(kept, k => group_offsets[8 * half + k], edit @offsets[count + 1..count + 9])
-      keep_lanes(kept, k => places[k], edit @places[count..count + 8])
-      for k in 0..8 { places[k] +%= 8 * row_size }
-      count += kept.count_ones()
+      invariant count <= group * group_size + 8 * half
+      invariant count == rank(differing(same), group * group_size + 8 * half)
+        and @has_taken(count, offsets, same)
+      invariant are_places_from(places, group * group_size + 8 * half)
+
+      half_kept = u8.wrap(kept >> (8 * half))
+      prove every k in 0..8 { has_bit(half_kept, k) == has_bit(kept, 8 * half + k) } by bits
+      @take_eight(count, half_kept, group * group_size + 8 * half, offsets, same, places)
+      places = next_places(places)
+      count += half_kept.count_ones()
     }
   }
 
   count
 }
 
-// Writes the lanes that a mask names to the start of `out`, and anything to the rest.
-inline fn keep_lanes(kept: u8, lane: fn(Int) -> u16, edit out: [u16]) {
-  require out.size == 8
+inline fn next_places(places: [u16; 8]) -> [u16; 8] {
+  claim every k in 0..8 { result[k] == (places[k] + 8 * row_size) % block_size }
 
-  var lanes = [u16(0); 8], bytes = [u8(0); row_size]
-  for k in 0..8 { lanes[k] = lane(k) }
+  var next = [u16(0); 8]
+  for k in 0..8 { next[k] = places[k] +% 8 * row_size }
+  next
+}
+
+// Of the eight rows from `first`, puts those that are `kept` after the batch's first `count`.
+inline fn Batch.take_eight(
+  edit self,
+  count: Size,
+  kept: u8,
+  first: Size,
+  offsets: [u16],
+  same: [u16],
+  places: [u16; 8],
+) {
+  proved require offsets.size == same.size,
+    first + 8 <= same.size <= block_rows,
+    are_places_from(places, first)
+  proved require count == rank(differing(same), first), @has_taken(count, offsets, same)
+  proved require every k in 0..8 { has_bit(kept, k) == differing(same)[first + k] }
+  claim never panics
+  claim count + kept.count_ones() == rank(differing(same), first + 8)
+  claim @has_taken(count + kept.count_ones(), offsets, same)
+
+  var changed = [u16(0); 8], starts = [u16(0); 8]
+  for k in 0..8 { changed[k] = ~same[first + k] }
+  for k in 0..8 { starts[k] = offsets[first + k] }
+  @changed[count..count + 8].copy_from(keep_lanes(kept, changed))
+  @offsets[count + 1..count + 9].copy_from(keep_lanes(kept, starts))
+  @places[count..count + 8].copy_from(keep_lanes(kept, places))
+  proof bits_are_ranked(differing(same), first, kept, 8)
+  prove every i in count..count + kept.count_ones() { @is_taken(i, offsets, same) } by {
+    lane = kept_lane(kept, i - count)
+    bits_are_ranked(differing(same), first, kept, lane)
+    prove @places[i] == (first + lane) * row_size
+  }
+}
+
+// Moves the lanes that a mask names to the start, and leaves anything in the rest.
+inline fn keep_lanes(kept: u8, lanes: [u16; 8]) -> [u16; 8] {
+  claim never panics
+  claim every i in 0..kept.count_ones() { result[i] == lanes[kept_lane(kept, i)] }
+
+  var bytes = [u8(0); row_size], moved = [u16(0); 8]
   for k in 0..8 { bytes.store_le16(2 * k, lanes[k]) }
+  prove every k in 0..8 { bytes.load_le16(2 * k) == lanes[k] }
   packed = pages.shuffle(bytes, lane_picks[kept])
-  for k in 0..8 { lanes[k] = packed.load_le16(2 * k) }
-  out.copy_from(lanes)
+  prove every i in 0..kept.count_ones() {
+    packed.load_le16(2 * i) == lanes[kept_lane(kept, i)]
+  } by {
+    lane_is_picked(lane_picks, kept, i)
+    prove packed.load_le16(2 * i) == bytes.load_le16(2 * kept_lane(kept, i))
+  }
+
+  for k in 0..8 { moved[k] = packed.load_le16(2 * k) }
+  moved
 }
 
 // Pages have too few rows for a loop over each one's to be predicted. So this works out where every
@@ -138,41 +229,131 @@ simd fn Batch.write(
   block: Size,
   edit cursor: Cursor,
   edit output: [u8],
+  change: ProofOnly<Difference>,
 ) {
   require 0 < count <= block_rows, values.size == block_size + row_size
+  proved require @plan(count).is_of(change, block), @has_values(count, values, change, block)
+  proved require cursor.has_reached(change, block * block_pages, output),
+    output.size >= change.page_count() * max_page_bytes
+  claim never panics
+  claim terminates
+  claim cursor.has_reached(change, (block + 1) * block_pages, output)
+
+  spec plan = @plan(count)
+  proof first_page_is_placed(plan, change, block)
 
   // Only the first page can need a long number, so `out` starts at that number's last byte.
-  var page = Int(@offsets[1]) / page_size
-  skipped = block * block_pages + page - cursor.next_page
+  skipped = block * block_pages + Int(@offsets[1]) / page_size - cursor.next_page
   start = write_leb128(skipped, edit output, cursor.size) - 1
+  proof both_have(output, change.bytes(), difference.number_bytes(skipped), cursor.size)
+  prove start == plan.origin(change, block) and agree(output, change.bytes(), 0, start + 1)
+  target: ProofOnly<List<u8>> = proof_only(change.bytes()[start..])
+  proof batch_is_placed(self, count, values, change, block)
+
   edit out = output[start..]
-
   @lay_out(count, out)
-  for i in 0..count {
-    at = Int(@positions[i])
-    write_row(@changed[i], pages.row_at(values, @places[i]), edit out, at)
-  }
+  @write_rows(count, values, edit out, target)
+  @write_heads(count, edit out, target)
+  proof last_row_ends_the_block(plan, change, block)
+  cursor.size = start + @positions[count - 1] + 2 + @changed[count - 1].count_ones()
+  cursor.next_page = block * block_pages + Int(@offsets[count]) / page_size + 1
+  prove cursor.size == start + plan.end(count)
+}
 
-  // Each page after the first ends the one before it.
-  var mask_at: Int = 1, bits_before = u32(0)
+inline fn Batch.write_rows(
+  self,
+  count: Size,
+  values: [u8],
+  edit out: [u8],
+  target: ProofOnly<List<u8>>,
+) {
+  require count <= block_rows, values.size == block_size + row_size
+  spec plan = @plan(count)
+  proved require @is_laid_out(plan, count), @are_rows_in(count, values, target, out.size)
+  claim never panics
+  claim agree(out, old out, 0, min(out.size, 1)) and plan.are_rows_written(count, out, target)
+
+  for i in 0..count {
+    invariant agree(out, old out, 0, min(out.size, 1)) and plan.are_rows_written(i, out, target)
+    invariant every earlier in 0..i { plan.end(earlier + 1) <= plan.end(i) }
+
+    proof row_follows(plan, i)
+    (at, row) = (Int(@positions[i]), pages.row_at(values, @places[i]))
+    prove at == plan.position(i) and row == row_of(values, @places[i] / row_size)
+    write_row(@changed[i], row, edit out, at)
+    proof both_have(out, target, row_bytes(@changed[i], row), at)
+  }
+}
+
+// Each page after the first ends the one before it.
+inline fn Batch.write_heads(self, count: Size, edit out: [u8], target: ProofOnly<List<u8>>) {
+  require 0 < count <= block_rows
+  spec plan = @plan(count)
+  proved require @is_laid_out(plan, count), plan.are_heads_in(target)
+  proved require agree(out, target, 0, 1), plan.are_rows_written(count, out, target)
+  claim never panics
+  claim terminates
+  claim agree(out, target, 0, plan.end(count))
+
+  var open = OpenPage { index: Int(@offsets[1]) / page_size, mask_at: 1, bits_before: 0 }
+  proof first_page_opens(plan)
   for word in 0..count.ceil_div(64) {
-    var firsts = @firsts.load_le64(8 * word)
-    if word == 0 { firsts &= ~u64(1) }
-    if count - 64 * word < 64 { firsts &= (u64(1) << (count - 64 * word)) - 1 }
+    invariant open.is_at(plan, min(max(64 * word, 1), count), old out, out, target)
+
+    firsts = @firsts_in(word, count)
+    proof page_goes_on(plan, max(64 * word, 1), min(64 * word + pages.next_bit(firsts, 0), count))
     pages.each_bit(firsts, k => {
+      invariant open.is_at(plan, min(64 * word + k, count), old out, out, target)
+
       i = 64 * word + k
-      out.store_le32(mask_at, @row_bits[i] ^ bits_before)
-      bits_before = @row_bits[i]
+      prove 0 < i < count and plan.is_first(i)
+      proof page_goes_on(plan, i + 1, min(64 * word + pages.next_bit(firsts, k + 1), count))
+      spec unended = out
+      proof page_can_end(plan, i, old out, target)
+      write_mask(@row_bits[i] ^ open.bits_before, edit out, open.mask_at)
+      proof page_ends(open, plan, i, old out, unended, out, target)
+
+      index = Int(@offsets[i + 1]) / page_size
       mask_at = Int(@positions[i]) - 4
-      next_page = Int(@offsets[i + 1]) / page_size
-      out[mask_at - 1] = u8(next_page - page - 1)
-      page = next_page
+      out[mask_at - 1] = u8(index - open.index - 1)
+      open = OpenPage { index, mask_at, bits_before: @row_bits[i] }
+      prove open.is_at(plan, i + 1, old out, out, target)
     })
   }
 
-  out.store_le32(mask_at, @row_bits[count] ^ bits_before)
-  cursor.size = start + @positions[count - 1] + 2 + @changed[count - 1].count_ones()
-  cursor.next_page = block * block_pages + page + 1
+  spec unended = out
+  proof page_can_end(plan, count, old out, target)
+  write_mask(@row_bits[count] ^ open.bits_before, edit out, open.mask_at)
+  proof page_ends(open, plan, count, old out, unended, out, target)
+}
+
+// A page whose row mask is still to be written.
+type OpenPage { index: Int, mask_at: Int, bits_before: u32 }
+
+// Which of 64 rows start a page, apart from the batch's first.
+inline fn Batch.firsts_in(self, word: Size, count: Size) -> u64 {
+  require 64 * word < count <= block_rows
+  proved require @is_laid_out(@plan(count), count)
+  claim never panics
+  claim every i in 64 * word..64 * word + 64 {
+    has_bit(result, i - 64 * word) == (0 < i < count and @plan(count).is_first(i))
+  } by {
+    quarter_has_bit(@firsts, i / 16, i % 16)
+  }
+
+  bits_between(@firsts.load_le64(8 * word), word == 0, count - 64 * word)
+}
+
+inline fn bits_between(mask: u64, skips_first: Bool, limit: Size) -> u64 {
+  claim never panics
+  claim every k in 0..64 {
+    has_bit(result, k) == (has_bit(mask, k) and k < limit and (k > 0 or not skips_first))
+  }
+
+  var kept = mask
+  if skips_first { kept &= ~u64(1) }
+  if limit < 64 { kept &= (u64(1) << limit) - 1 }
+  kept
 }
 
 type Lanes = [u32; group_size]
@@ -180,36 +361,146 @@ type Lanes = [u32; group_size]
 // Sets `positions`, `firsts` and `row_bits`, and starts to load the output that comes later.
 inline fn Batch.lay_out(edit self, count: Size, out: [u8]) {
   require 0 < count <= block_rows
+  spec plan = (old self).plan(count)
+  claim never panics
+  claim identical(@plan(count), plan) and @is_laid_out(plan, count)
 
   // The first row starts a page.
   @offsets[0] = ~@offsets[1]
+  prove @offsets[1..] == plan.offsets
 
   var ends = [u32(0); group_size], bits = [u32(0); group_size]
   for group in 0..(count + group_size - 1) / group_size {
+    invariant @is_laid_out(plan, group * group_size)
+    invariant ends[15] == plan.end(group * group_size) and bits[15] == plan.bits(group * group_size)
+
     i = group * group_size
     out.prefetch(4096 + 8 * i)
     out.prefetch(4096 + 8 * i + 64)
 
-    var heads = [u16(0); group_size], sizes = [u32(0); group_size], steps = [u32(0); group_size]
-    for k in 0..group_size {
-      heads[k] = if (@offsets[i + k] ^ @offsets[i + k + 1]) >= page_size { head_size } else { 0 }
-    }
-
-    @firsts.store_le16(2 * group, masks.bitmask_x16(k => heads[k] != 0))
-    for k in 0..group_size { sizes[k] = u32(u16(@changed[i + k].count_ones()) + 2) }
-    for k in 0..group_size { steps[k] = sizes[k] + u32(heads[k]) }
-
-    // These can't wrap, since there are at most 4,096 steps of at most 23.
-    ends = running(steps, ends, (a, b) => a +% b)
-    for k in 0..group_size { @positions[i + k] = ends[k] -% sizes[k] }
-
-    for k in 0..group_size {
-      steps[k] = u32(1) << (u32(@offsets[i + k + 1]) / row_size % 32)
-    }
-
-    bits = running(steps, bits, (a, b) => a ^ b)
-    for k in 0..group_size { @row_bits[i + k + 1] = bits[k] }
+    heads = @head_sizes(i, count)
+    note_firsts(heads, group, edit @firsts)
+    ends = place_group(heads, @changed, i, ends, edit @positions, proof_only(plan))
+    bits = add_row_bits(@offsets, i, bits, edit @row_bits, proof_only(plan))
   }
+}
+
+// The size of the head that comes before each row of the group from `first`.
+inline fn Batch.head_sizes(self, first: Size, count: Size) -> [u16; group_size] {
+  require first < block_rows
+  proved require @offsets[0] == ~@offsets[1]
+  claim never panics
+  claim every k in 0..group_size { result[k] == @plan(count).head_size(first + k) } by {
+    pages_differ(@offsets[first + k], @offsets[first + k + 1])
+  }
+
+  var heads = [u16(0); group_size]
+  for k in 0..group_size {
+    heads[k] = if (@offsets[first + k] ^ @offsets[first + k + 1]) >= page_size {
+      head_size
+    } else {
+      0
+    }
+  }
+
+  heads
+}
+
+inline fn note_firsts(heads: [u16; group_size], group: Size, edit firsts: [u8; batch_size / 8]) {
+  require group < block_rows / group_size
+  claim never panics
+  claim every i in 0..(group + 1) * group_size {
+    has_first(firsts, i)
+      == if i < group * group_size {
+        has_first(old firsts, i)
+      } else {
+        heads[i - group * group_size] != 0
+      }
+  }
+
+  firsts.store_le16(2 * group, masks.bitmask_x16(k => heads[k] != 0))
+  prove every earlier in 0..group {
+    format.changed_at(firsts, 2 * earlier) == format.changed_at(old firsts, 2 * earlier)
+  }
+}
+
+// Sets the positions of a group's rows, and returns where they end.
+inline fn place_group(
+  heads: [u16; group_size],
+  changed: [u16; batch_size],
+  first: Size,
+  ends_before: Lanes,
+  edit positions: [u32; batch_size],
+  plan: ProofOnly<Plan>,
+) -> Lanes {
+  require first < block_rows
+  proved require plan.changed == changed, ends_before[15] == plan.end(first)
+  proved require every k in 0..group_size { heads[k] == plan.head_size(first + k) }
+  claim never panics
+  claim result[15] == plan.end(first + group_size)
+  claim every i in 0..first + group_size {
+    positions[i] == if i < first { Int((old positions)[i]) } else { plan.position(i) }
+  }
+
+  var sizes = [u32(0); group_size], steps = [u32(0); group_size]
+  for k in 0..group_size { sizes[k] = u32(u16(changed[first + k].count_ones()) + 2) }
+  for k in 0..group_size { steps[k] = sizes[k] + u32(heads[k]) }
+
+  // These can't wrap, since there are at most 4,096 steps of at most 23.
+  ends = running_sums(steps, ends_before)
+  proof sums_are_ends(plan, first, steps, ends_before[15], ends, group_size)
+  prove every k in 0..group_size { ends[k] -% sizes[k] == plan.position(first + k) } by {
+    row_follows(plan, first + k)
+  }
+
+  for k in 0..group_size { positions[first + k] = ends[k] -% sizes[k] }
+  ends
+}
+
+// Sets the `row_bits` of a group's rows, and returns them.
+inline fn add_row_bits(
+  offsets: [u16; batch_size],
+  first: Size,
+  bits_before: Lanes,
+  edit row_bits: [u32; batch_size],
+  plan: ProofOnly<Plan>,
+) -> Lanes {
+  require first < block_rows
+  proved require plan.offsets == offsets[1..], bits_before[15] == plan.bits(first)
+  claim never panics
+  claim result[15] == plan.bits(first + group_size)
+  claim every i in 1..first + group_size + 1 {
+    row_bits[i] == if i <= first { (old row_bits)[i] } else { plan.bits(i) }
+  }
+
+  var steps = [u32(0); group_size]
+  for k in 0..group_size { steps[k] = row_bit(offsets[first + k + 1]) }
+  bits = running_xors(steps, bits_before)
+  proof xors_are_bits(plan, first, steps, bits_before[15], bits, group_size)
+  for k in 0..group_size { row_bits[first + k + 1] = bits[k] }
+  bits
+}
+
+inline fn row_bit(offset: u16) -> u32 { u32(1) << (u32(offset) / row_size % 32) }
+
+inline fn running_sums(lanes: Lanes, before: Lanes) -> Lanes {
+  claim every k in 0..group_size {
+    result[k] == (if k == 0 { before[15] } else { result[k - 1] }) +% lanes[k]
+  } by {
+    cases k
+  }
+
+  running(lanes, before, (a, b) => a +% b)
+}
+
+inline fn running_xors(lanes: Lanes, before: Lanes) -> Lanes {
+  claim every k in 0..group_size {
+    result[k] == (if k == 0 { before[15] } else { result[k - 1] }) ^ lanes[k]
+  } by {
+    cases k
+  }
+
+  running(lanes, before, (a, b) => a ^ b)
 }
 
 // Combines each lane with all those before it, and with the last lane of `before`.
@@ -447,7 +738,23 @@ fn are_picks_for(mask: u16, picks: Row) -> Bool {
 }
 
 // The same for a mask of 8 lanes, each of which has two bytes.
-const lane_picks = list_lane_picks()
+const lane_picks: LanePicks = list_lane_picks()
+
+type LanePicks = [Row; 256] where every mask in 0..256 { are_lane_picks_for(u16(mask), it[mask]) }
+
+fn are_lane_picks_for(mask: u16, picks: Row) -> Bool {
+  every i in 0..8 {
+    i >= mask.count_ones() or is_lane_pick(mask, i, picks[2 * i], picks[2 * i + 1])
+  }
+}
+
+fn is_lane_pick(mask: u16, position: Int, low: u8, high: u8) -> Bool {
+  low < 16
+    and low % 2 == 0
+    and high == low + 1
+    and ((mask >> (low / 2)) & 1) == 1
+    and mask.count_ones() - (mask >> (low / 2)).count_ones() == position
+}
 
 fn list_byte_picks() -> [Row; 1 << 16] {
   var halves = [u64(0); 256], all = [[u8(0); row_size]; 1 << 16]

@@ -47,13 +47,18 @@ proof fn body_is_written(change: Difference, row: Int, out: [u8], at: Int) {
   prove every i in at..at + change.body(row).size { out[i] == change.body(row)[i - at] }
 }
 
-proof fn quarter_has_bit(bytes: [u8; 64], row: Int, k: Int) {
-  require 0 <= row < 32, 0 <= k < 16
-  claim has_bit(bytes.load_le16(2 * row), k)
-    == has_bit(bytes.load_le64(row / 4 * 8), row % 4 * 16 + k)
+proof fn quarter_has_bit(bytes: [u8], quarter: Int, k: Int) {
+  require 0 <= quarter, quarter / 4 * 8 + 8 <= bytes.size, 0 <= k < 16
+  claim has_bit(bytes.load_le16(2 * quarter), k)
+    == has_bit(bytes.load_le64(quarter / 4 * 8), quarter % 4 * 16 + k)
 
-  prove bytes.load_le16(2 * row) == u16.wrap(bytes.load_le64(row / 4 * 8) >> (row % 4 * 16)) by {
-    cases row
+  quarter_is_in_word(bytes, quarter / 4 * 8, quarter % 4)
+}
+
+proof fn quarter_is_in_word(bytes: [u8], at: Int, quarter: Int) {
+  require 0 <= at <= bytes.size - 8, 0 <= quarter < 4
+  claim bytes.load_le16(at + 2 * quarter) == u16.wrap(bytes.load_le64(at) >> (quarter * 16)) by {
+    cases quarter
   }
 }
 
@@ -80,4 +85,26 @@ proof fn nonzero_bytes_differ(
   }
 
   pages.same_bits_are_equal(rows, change.rows(number))
+}
+
+proof fn nothing_differs(change: Difference, count: Int) {
+  require change.before == change.after, count >= 0
+  claim change.size_before(32 * count) == 0
+
+  prove every row in 0..32 * count { change.changed(row) == 0 } by {
+    difference.row_is_unchanged(change, row)
+  }
+
+  difference.rows_are_skipped(change, 0, 32 * count)
+}
+
+proof fn nothing_is_past_the_end(change: Difference, count: Int) {
+  require change.before.size == change.after.size, count >= change.page_count()
+  claim change.size_before(32 * count) == change.bytes().size
+
+  prove every row in 32 * change.page_count()..32 * count { change.changed(row) == 0 } by {
+    difference.nothing_differs_from(change, row)
+  }
+
+  difference.rows_are_skipped(change, 32 * change.page_count(), 32 * count)
 }
