@@ -6,11 +6,21 @@ part proofs/difference
 import leb128
 import masks
 import ./format { Bookmark, Reading, byte_at, ones_below }
-import ./header
+import ./header { Header }
 import ./pages { RowMask, block_rows, page_size, row_size }
+import ./ring { Tick }
 
 // A world is all zeros past its end. Rows and pages count from its start.
 pub spec data Difference { before: List<u8>, after: List<u8> }
+
+// Whether some bytes are the whole update that brings a player from `baseline` to `tick`.
+pub spec fn Difference.is_sent_as(self, bytes: [u8], tick: Tick, baseline: Tick?) -> Bool {
+  opaque
+  bytes.size >= header.size
+    and header.parse(bytes)
+      == Header { tick, baseline, checksum: header.checksum_for(tick, @after) }
+    and bytes[header.size..] == @bytes()
+}
 
 // Any player who has the one world gets exactly the other.
 pub proof fn reads_back(update: [u8], before: [u8], after: [u8]) {

@@ -25,7 +25,7 @@ const max_page_bytes = leb128.max_size + 4 + 32 * max_row_bytes
 const head_size = 5
 
 // The room that `write_differences` needs, whatever the two states are.
-pub fn max_size(world_size: Size) -> Size { pages.count_for(world_size) * max_page_bytes }
+pub fn max_size(world_size: Size) -> Int { pages.count_for(world_size) * max_page_bytes }
 
 // The survey is made when it's first needed in a tick, and has to be made again if it doesn't reach
 // far enough. So `likely_reach` goes a little past the oldest age that the last tick asked for.
@@ -73,6 +73,8 @@ pub spec fn Encoder.is_for(self, states: Ring) -> Bool {
 
 // Has to be called whenever the ring has a new state.
 pub fn Encoder.start_tick(edit self) {
+  claim @is_blank()
+
   @survey.clear()
   @likely_reach = @oldest_asked + @oldest_asked / 4 + 2
   @oldest_asked = 0

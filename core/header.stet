@@ -52,6 +52,11 @@ pub fn Header.write(self, edit out: [u8]) {
   out.store_le32(16, @checksum)
 }
 
+pub proof fn rest_is_not_parsed(update: [u8]) {
+  require update.size >= size
+  claim parse(update) == parse(update[..size])
+}
+
 pub fn parse(update: [u8]) -> Header? {
   claim never panics
   claim if result is not none { update.size >= size }

@@ -1,5 +1,6 @@
 // The server's side: it records each tick, and builds each player's update.
 
+import ./difference { Difference }
 import ./encode { Encoder }
 import ./header { Header }
 import ./pages
@@ -21,6 +22,26 @@ pub type History {
   output_size: Size,
   built: List<Span?>,
 } where states.size > 0
+  claim @states.is_sound() and @encoder.is_for(@states)
+  claim @built.size == @states.depth() + 1
+  claim @output.size == @built.size * largest_update(@states.world_size)
+  claim @output_size <= @built.count(span => span is not none) * largest_update(@states.world_size)
+
+  // A buffer that's shared is the one for this tick and that baseline.
+  claim every index in 0..@built.size {
+    if @built[index] is some(span) {
+      span.start <= span.end <= min(@output_size, @output.size)
+        and is_update_at(@states, index, @output[span.start..span.end])
+    }
+  }
+
+fn largest_update(world_size: Size) -> Int { header.size + encode.max_size(world_size) }
+
+spec fn is_update_at(states: Ring, index: Size, bytes: [u8]) -> Bool {
+  since: Size? = if index < states.size { index } else { none }
+  states.size > 0
+    and states.change_since(since).is_sent_as(bytes, states.held()[0], states.held().get(index))
+}
 
 data Span { start: Size, end: Size }
 
@@ -28,12 +49,12 @@ data Span { start: Size, end: Size }
 // aside all the memory that the History will ever use.
 pub fn History.new(tick: Tick, world: [u8], depth: Depth = ring.default_depth) -> History {
   claim result.ticks() == [tick] and result.depth() == depth
+  claim result.world_at(tick) == world and result.world_size() == world.size
 
-  largest_update = header.size + encode.max_size(world.size)
   History {
     states: Ring.new(tick, world, depth),
     encoder: Encoder.new(world.size, depth),
-    output: List.filled((depth + 1) * largest_update, u8(0)),
+    output: List.filled((depth + 1) * largest_update(world.size), u8(0)),
     output_size: 0,
     built: List<Span?>.filled(depth + 1, none),
   }
@@ -49,6 +70,18 @@ pub fn History.depth(self) -> Size { @states.depth() }
 
 pub fn History.world_size(self) -> Size { @states.world_size }
 
+// The world that was recorded at a tick, or none if it isn't held. A full state starts from zeros.
+pub spec fn History.world_at(self, baseline: Tick?) -> List<u8>? {
+  tick = baseline else return repeated_byte(0, @world_size())
+  @states.worlds[try @ticks().find(tick)]
+}
+
+// Whether this History's `update_for` has returned that since the last `record`.
+pub spec fn History.has_built(self, update: Update) -> Bool {
+  index = if update.baseline is some(tick) { @ticks().find(tick) } else { some(@depth()) }
+  update.tick == @tick() and index is some(at) and @built[at] == update.span
+}
+
 // How many bytes of pages the ring holds now. A page that several ticks share counts once. An older
 // version of a page counts in full, though only its differing rows take any room.
 pub fn History.stored_bytes(self) -> Int { @states.stored_pages() * pages.page_size }
@@ -57,8 +90,14 @@ pub fn History.stored_bytes(self) -> Int { @states.stored_pages() * pages.page_s
 pub fn History.record(edit self, tick: Tick, world: [u8]) {
   require tick > @tick(), world.size == @world_size()
   claim never allocates
+  claim never panics
+  claim terminates
   claim @ticks() == [tick] + (old self).ticks().first_items(@depth() - 1)
-  claim @depth() == (old self).depth()
+  claim @depth() == (old self).depth() and @world_size() == (old self).world_size()
+  claim @world_at(tick) == world
+  claim every older in @ticks() {
+    older == tick or @world_at(older) == (old self).world_at(older)
+  }
 
   @states.record(tick, world)
   @encoder.start_tick()
@@ -70,7 +109,16 @@ pub fn History.record(edit self, tick: Tick, world: [u8]) {
 // it, and the others with the same starting point get the same one.
 pub fn History.update_for(edit self, edit player: Player) -> Update {
   claim never allocates
-  claim result.tick == (old self).tick()
+  claim never panics
+  claim terminates
+  claim result.tick == (old self).tick() and @has_built(result)
+
+  // This tick's other updates stay good, and one with the same starting point is this very one.
+  claim every other: Update {
+    if (old self).has_built(other) {
+      @has_built(other) and (other.baseline != result.baseline or other == result)
+    }
+  }
 
   // It's never based on a tick that the player hasn't confirmed.
   claim result.baseline is none or result.baseline == old player.confirmed
@@ -87,12 +135,11 @@ pub fn History.update_for(edit self, edit player: Player) -> Update {
 
   claim player.confirmed == old player.confirmed
   claim @ticks() == (old self).ticks() and @depth() == (old self).depth()
+  claim every tick: Tick? { @world_at(tick) == (old self).world_at(tick) }
 
   age = if player.confirmed is some(tick) { @ticks().find(tick) } else { none }
   baseline = if age is none { none } else { player.confirmed }
-  index = age else @depth()
-  span = @built[index] else { @build(age, baseline) }
-  @built[index] = span
+  span = @built[age else @depth()] else { @build(age, baseline) }
 
   player.note_sent(@tick())
   Update { tick: @tick(), baseline, span }
@@ -103,14 +150,47 @@ pub fn History.bytes_of(self, update: Update) -> [u8] {
   from self
   require update.tick == @tick()
   claim never allocates
+  claim if @has_built(update) {
+    @world_at(update.baseline) is some(before)
+      and @world_at(update.tick) is some(after)
+      and Difference { before, after }.is_sent_as(result, update.tick, update.baseline)
+  }
 
   @output[update.span.start..update.span.end]
 }
 
 fn History.build(edit self, age: Size?, baseline: Tick?) -> Span {
+  spec index = age else (old self).depth()
+  proved require (age else 0) < @states.size, baseline == @ticks().get(index), @built[index] is none
+  claim never panics
+  claim terminates
+  claim @built == (old @built).with_item_at(index, result)
+
+  proof count_with(@built, index, some(Span { start: 0, end: 0 }), span => span is not none)
+  proof pages.product_grows(
+    @built.count(span => span is not none) + 1,
+    @built.size,
+    largest_update(@states.world_size),
+  )
   start = @output_size
   body = start + header.size
   Header { tick: @tick(), baseline, checksum: @states.checksum }.write(edit @output[start..body])
-  @output_size = body + @encoder.write_differences(@states, age, edit @output[body..])
-  Span { start, end: @output_size }
+  spec head = @output[start..body]
+  end = body + @encoder.write_differences(@states, age, edit @output[body..])
+
+  prove is_update_at(@states, index, @output[start..end]) by {
+    header.rest_is_not_parsed(@output[start..end])
+    prove @output[start..end][..header.size] == head
+    prove @output[start..end][header.size..] == @states.change_since(age).bytes()
+  }
+
+  prove every other in 0..@built.size {
+    if @built[other] is some(span) {
+      @output[span.start..span.end] == (old @output)[span.start..span.end]
+    }
+  }
+
+  @output_size = end
+  @built[age else @states.depth()] = Span { start, end }
+  Span { start, end }
 }
