@@ -1,6 +1,7 @@
 // This file is only here for its proofs, which are about a whole connection and not just one call.
 
-import ./snapshots { History, Player, Tick }
+import ./core/difference { Difference }
+import ./snapshots { Depth, History, Player, Refusal, Replica, Tick }
 
 // An acknowledgment may be any number at all, at any time.
 pub type Event = record(Tick, List<u8>) | send | acknowledge(Int)
@@ -29,4 +30,213 @@ pub fn baselines_sent(edit history: History, events: [Event]) -> List<Tick> {
   }
 
   baselines
+}
+
+// A server and a player, on a network that may lose, repeat, delay or reorder any message. Its
+// claims hold after its methods are called in any order, with any worlds.
+//
+// `recorded` has every state that the server has had, and the other fields name one by its place
+// there. `applied` has the player's acknowledgments, and `confirmed` the newest that has arrived.
+pub type Connection {
+  history: History,
+  player: Player,
+  replica: Replica,
+  recorded: List<State>,
+  sent: List<Message> = [],
+  applied: List<Size> = [],
+  confirmed: Size? = none,
+}
+  // The player's world is exactly the server's at that tick.
+  claim if @applied.last() is some(place) {
+    place < @recorded.size
+      and @replica.tick() == @recorded[place].tick
+      and @replica.world() == @recorded[place].world
+  } else {
+    @replica.tick() is none
+  }
+
+  claim are_in_order(@recorded, @history.world_size()) and server_holds(@history, @recorded)
+  claim @replica.world().size == @history.world_size() and @replica.depth() >= @history.depth()
+  claim every place in @applied {
+    player_holds(@replica, @recorded, place, @applied.last() else 0)
+  }
+  claim every message in @sent { message.is_sound(@recorded, @applied, @history.depth()) }
+  claim if @confirmed is some(place) {
+    @applied.has(place) and place < @recorded.size and @player.confirmed == @recorded[place].tick
+  } else {
+    @player.confirmed is none
+  }
+
+data State { tick: Tick, world: List<u8> }
+data Message { place: Size, baseline: Size?, bytes: List<u8> }
+
+pub fn Connection.new(tick: Tick, world: [u8], depth: Depth, player_depth: Depth) -> Connection {
+  require player_depth >= depth
+
+  Connection {
+    history: History.new(tick, world, depth),
+    player: Player.new(),
+    replica: Replica.new(world.size, player_depth),
+    recorded: [State { tick, world }],
+  }
+}
+
+pub fn Connection.record(edit self, tick: Tick, world: [u8]) {
+  @history.record(tick, world)
+  @recorded.push(State { tick, world })
+  prove server_holds(@history, @recorded)
+}
+
+pub fn Connection.send(edit self) {
+  claim never panics
+  claim @sent.last() is some(message) and message.place == @recorded.size - 1
+
+  update = @history.update_for(edit @player)
+  baseline = if update.baseline is none { none } else { @confirmed }
+  proof if baseline is some(place) { held_tick_is_recent(@history, @recorded, place) }
+  message = Message { place: @recorded.size - 1, baseline, bytes: @history.bytes_of(update) }
+  prove message.is_sound(@recorded, @applied, @history.depth())
+  @sent.push(message)
+}
+
+// Other players share the server's buffers, and may have acknowledged anything.
+pub fn Connection.serve_another(edit self, edit other: Player) {
+  _ = @history.update_for(edit other)
+}
+
+pub fn Connection.deliver_update(edit self, number: Size) fails Refusal {
+  // An update that the server sent is never refused. It's applied unless the player is already that
+  // far, so the newest always brings them up to date.
+  claim succeeds and @applied.last() == max(old @applied.last() else 0, @sent[number].place)
+
+  message = @sent[number]
+  proof message_is_accepted(self, message)
+  if @replica.apply(message.bytes) is none { return }
+  @applied.push(message.place)
+  prove every place in old @applied { player_holds(@replica, @recorded, place, message.place) } by {
+    prove player_holds(old @replica, @recorded, place, old @applied.last() else 0)
+    tick_gets_older((old @replica).ticks(), @replica.ticks(), @recorded[place].tick)
+  }
+}
+
+// Bytes that the player doesn't accept, such as a damaged update, do no harm then or later.
+pub fn Connection.deliver_noise(edit self, bytes: [u8]) {
+  proved require @replica.verdict_on(bytes) is not :accept(_, _)
+
+  _ = @replica.apply(bytes) catch _ { none }
+}
+
+pub fn Connection.deliver_acknowledgment(edit self, number: Size) {
+  place = @applied[number]
+  if @player.acknowledge(@recorded[place].tick) is :advanced { @confirmed = place }
+}
+
+spec fn are_in_order(recorded: [State], world_size: Size) -> Bool {
+  (every state in recorded { state.world.size == world_size }) and every later in 0..recorded.size {
+    every earlier in 0..later { recorded[earlier].tick < recorded[later].tick }
+  }
+}
+
+spec fn server_holds(history: History, recorded: [State]) -> Bool {
+  history.ticks().size <= recorded.size and every age, tick in history.ticks() {
+    state = recorded[recorded.size - 1 - age]
+    tick == state.tick and history.world_at(tick) == state.world
+  }
+}
+
+// A state that was applied is still held, unless it's too old for the server to start from.
+spec fn player_holds(replica: Replica, recorded: [State], place: Size, newest: Size) -> Bool {
+  place <= newest < recorded.size
+    and if newest - place < replica.depth() {
+      replica.ticks().find(recorded[place].tick) is some(age)
+        and age <= newest - place
+        and replica.world_at(recorded[place].tick) == recorded[place].world
+    }
+}
+
+spec fn Message.is_sound(self, recorded: [State], applied: [Size], depth: Int) -> Bool {
+  state = recorded.get(@place) else return false
+  if @baseline is some(start) {
+    applied.has(start)
+      and 0 <= @place - start < depth
+      and Difference { before: recorded[start].world, after: state.world }.is_sent_as(
+        @bytes,
+        state.tick,
+        recorded[start].tick,
+      )
+  } else {
+    Difference { before: repeated_byte(0, state.world.size), after: state.world }.is_sent_as(
+      @bytes, state.tick, none,
+    )
+  }
+}
+
+proof fn held_tick_is_recent(history: History, recorded: [State], place: Size) {
+  require are_in_order(recorded, history.world_size()), server_holds(history, recorded)
+  require place < recorded.size, history.ticks().has(recorded[place].tick)
+  claim recorded.size - 1 - place < history.depth()
+    and history.world_at(recorded[place].tick) == recorded[place].world
+
+  prove history.ticks().find(recorded[place].tick) is some(age) and age == recorded.size - 1 - place
+}
+
+proof fn tick_gets_older(before: [Tick], after: [Tick], tick: Tick) {
+  require 0 < after.size <= before.size + 1, after[1..] == before[..after.size - 1]
+  claim if before.find(tick) is some(age) and age + 1 < after.size {
+    after[age + 1] == tick and after.find(tick) is some(now) and now <= age + 1
+  }
+}
+
+proof fn message_is_accepted(connection: Connection, message: Message) {
+  require message.is_sound(connection.recorded, connection.applied, connection.history.depth())
+
+  spec state = connection.recorded[message.place]
+  spec verdict = connection.replica.verdict_on(message.bytes)
+  claim if message.place > (connection.applied.last() else -1) {
+    verdict is :accept(tick, world) and tick == state.tick and world == state.world
+  } else {
+    verdict is :ignore
+  }
+
+  if message.baseline is some(start) {
+    prove player_holds(
+      connection.replica,
+      connection.recorded,
+      start,
+      connection.applied.last() else 0,
+    )
+    before = connection.recorded[start]
+    update_is_accepted(
+      connection.replica, message.bytes, state.tick, before.tick, before.world, state.world,
+    )
+  } else {
+    update_is_accepted(
+      connection.replica,
+      message.bytes,
+      state.tick,
+      none,
+      repeated_byte(0, state.world.size),
+      state.world,
+    )
+  }
+}
+
+// This doesn't count on the checksum to tell two worlds apart.
+pub proof fn update_is_accepted(
+  replica: Replica,
+  bytes: [u8],
+  tick: Tick,
+  baseline: Tick?,
+  before: [u8],
+  after: [u8],
+) {
+  require Difference { before, after }.is_sent_as(bytes, tick, baseline), before.size == after.size
+  claim if tick <= (replica.tick() else -1) {
+    replica.verdict_on(bytes) is :ignore
+  } else if replica.world_at(baseline) == before {
+    replica.verdict_on(bytes) is :accept(applied, world) and applied == tick and world == after
+  }
+
+  unfold Difference { before, after }.is_sent_as(bytes, tick, baseline)
+  difference.reads_back(bytes, before, after)
 }
