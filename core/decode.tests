@@ -1,4 +1,5 @@
-import ./helpers { Edits, WorldSize, make_edits, plain_apply, plain_differences }
+import random
+import ./helpers { Edits, LargeSize, WorldSize, churn, make_edits, plain_apply, plain_differences }
 
 // Applies differences to a world that's also their baseline, and as a full state, and compares both
 // with the plain version.
@@ -27,6 +28,23 @@ test "differences turn one world into the other" (size: WorldSize, earlier: Edit
   make_edits(edit target, later)
 
   expect apply_differences(plain_differences(world, target), edit world)
+  expect world == target
+}
+
+test "the same for a large world, whole or damaged" (size: LargeSize, seed: u32) {
+  var rng = random.new(seed), world = rng.bytes(size.bytes)
+  var target = copy world
+  for _ in 0..3 { churn(edit target, edit rng) }
+  differences = plain_differences(world, target)
+
+  // Damage is harder on the decoder in a page's head, and the first of those is at the start.
+  for reach in [8, differences.size] {
+    var damaged = copy differences, scratch = copy world
+    if edit damaged.get(rng.below(reach + 1)) is some(byte) { byte = u8(rng.below(256)) }
+    _ = apply_differences(damaged, edit scratch)
+  }
+
+  expect apply_differences(differences, edit world)
   expect world == target
 }
 

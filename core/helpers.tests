@@ -1,6 +1,7 @@
 // Generated worlds for the tests, and plain versions of the encoder and the decoder.
 
 import leb128
+import random
 
 // Sizes on both sides of a row's end and a page's end. They're small, so that edits often meet.
 pub table WorldSize | bytes: Size {
@@ -26,6 +27,38 @@ pub fn make_edits(edit world: [u8], edits: [Edit]) {
       :fill(at, count, value) => world[Int(at) * 37 % world.size..].first_items(count).fill(value)
       :invert_all => for edit byte in world { byte = ~byte }
       :clear_all => world.fill(0)
+    }
+  }
+}
+
+// Sizes on both sides of a block's end.
+pub table LargeSize | bytes: Size {
+  over_two_blocks   | 2 * 65_536 + 700
+  under_a_block     | 65_535
+  one_block         | 65_536
+  over_a_block      | 65_537
+  two_blocks        | 2 * 65_536
+}
+
+pub table AnyDepth | ticks: Size {
+  usual            | 32
+  least            | 2
+  shallow          | 7
+  deep             | 40
+}
+
+// Changes none of a world, all of it or anything between, so that what's stored rises and falls.
+pub fn churn(edit world: [u8], edit rng: random.Rng) {
+  match rng.below(8) {
+    0 => {}
+    1 => make_edits(edit world, [:invert_all])
+    2 => world[rng.below(world.size)..].first_items(rng.below(world.size)).fill(u8(rng.below(3)))
+    3 | 4 => for _ in 0..rng.below(20) {
+      near_an_end = rng.below(3) * 65_536 + rng.between(-40, 40)
+      world[near_an_end.floor_mod(world.size)] = u8(rng.below(3))
+    }
+    else => for _ in 0..rng.below(1 << rng.below(12)) {
+      world[rng.below(world.size)] = u8(rng.below(3))
     }
   }
 }

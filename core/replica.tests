@@ -1,6 +1,8 @@
 import random
 import ./header { Header }
-import ./helpers { Edits, WorldSize, make_edits, plain_apply, plain_differences }
+import ./helpers {
+  AnyDepth, Edits, LargeSize, WorldSize, churn, make_edits, plain_apply, plain_differences,
+}
 import ./pages { block_size }
 
 // A Replica that keeps a whole copy of each world, newest first.
@@ -94,6 +96,35 @@ test "the same, for a world of several blocks" {
 
     pair.send(world, rng.below(6), damage)
   }
+}
+
+// A refused update is followed by one from the oldest state, which it would be likeliest to spoil.
+test "the same, for a large world all the way round a deep ring" (
+  size: LargeSize,
+  depth: AnyDepth,
+  seed: u32,
+) {
+  set_time_limit(120s)
+  var pair = Pair(size.bytes, depth.ticks), rng = random.new(seed)
+  var world = List.filled(size.bytes, u8(0))
+  for _ in 0..depth.ticks + 12 {
+    churn(edit world, edit rng)
+    held = pair.plain.states.map(state => state.0)
+    if rng.chance(0.2) {
+      at = u16(rng.below(1 << 16))
+      pair.send(
+        world,
+        rng.below(depth.ticks + 2),
+        if rng.chance(0.5) { :flip(at, 0x81) } else { :cut(at) },
+      )
+      pair.send(world, pair.sent.size - (held.last() else pair.sent.size), :intact)
+    } else {
+      start = held.get(rng.below(held.size + 1)) else pair.sent.size
+      pair.send(world, pair.sent.size - start, :intact)
+    }
+  }
+
+  expect pair.plain.states.size == depth.ticks
 }
 
 test "differences after a long run of full states" {

@@ -1,8 +1,8 @@
 // A server and three players on a network that loses, repeats and reorders everything. The model is
 // SPEC.md's rules over a list of whole worlds.
 import random
-import snapshots { History, Player, Replica, Update }
-import ../core/helpers { Edits, WorldSize, make_edits }
+import snapshots { Depth, History, Player, Replica, Update }
+import ../core/helpers { AnyDepth, Edits, LargeSize, WorldSize, churn, make_edits }
 
 type Who = Int where 0 <= it < 3
 type SmallDepth = Int where 2 <= it <= 6
@@ -27,15 +27,15 @@ type Link {
 }
 
 // Ticks count in twos, so `worlds[tick / 2]` is the world at a tick.
-type Network { depth: SmallDepth, history: History, worlds: List<List<u8>>, links: List<Link> }
+type Network { depth: Depth, history: History, worlds: List<List<u8>>, links: List<Link> }
 
-fn Link.new(world_size: Size, depth: SmallDepth) -> Link {
+fn Link.new(world_size: Size, depth: Depth) -> Link {
   Link { player: Player.new(), replica: Replica.new(world_size, depth) }
 }
 
-fn Network.new(size: WorldSize, depth: SmallDepth) -> Network {
-  world = List.filled_by(size.bytes, at => u8(at % 3))
-  links = List.filled_by(3, _ => Link.new(size.bytes, depth))
+fn Network.new(size: Size, depth: Depth) -> Network {
+  world = List.filled_by(size, at => u8(at % 3))
+  links = List.filled_by(3, _ => Link.new(size, depth))
   Network { depth, history: History.new(0, world, depth), worlds: [world], links }
 }
 
@@ -43,17 +43,19 @@ fn Network.now(self) -> Int { 2 * (@worlds.size - 1) }
 
 fn Network.run(edit self, step: Step) {
   match step {
-    :tick(edits) => {
-      var world = copy @worlds[@worlds.size - 1]
-      make_edits(edit world, edits)
-      @history.record(@now() + 2, world)
-      @worlds.push(world)
-    }
+    :tick(edits) => @tick((edit world) => make_edits(edit world, edits))
     :send(who) => @send(who)
     :deliver_update(who, back) => @deliver_update(who, back)
     :deliver_ack(who, back) => @deliver_ack(who, back)
     :reconnect(who) => @links[who] = Link.new(@worlds[0].size, @depth)
   }
+}
+
+fn Network.tick(edit self, change: fn(edit [u8])) {
+  var world = copy @worlds[@worlds.size - 1]
+  change(edit world)
+  @history.record(@now() + 2, world)
+  @worlds.push(world)
 }
 
 fn Network.send(edit self, who: Who) {
@@ -102,14 +104,14 @@ fn Network.expect_everyone_catches_up(edit self) {
 }
 
 test "any order of events" (size: WorldSize, depth: SmallDepth, steps: List<Step>) {
-  var network = Network(size, depth)
+  var network = Network(size.bytes, depth)
   for step in steps { network.run(step) }
   network.expect_everyone_catches_up()
 }
 
 // Generated steps seldom go around the ring with acknowledgments flowing, and these do.
 test "a long game with losses and delays" (seed: u32, depth: SmallDepth) {
-  var network = Network(:several_pages, depth), rng = random.new(seed)
+  var network = Network(WorldSize.several_pages.bytes, depth), rng = random.new(seed)
   for _ in 0..40 {
     network.run(:tick(List.filled_by(3, _ => :set(u16(rng.below(100)), u8(rng.below(3))))))
     for who in 0..3 {
@@ -119,6 +121,29 @@ test "a long game with losses and delays" (seed: u32, depth: SmallDepth) {
       arrives = 0.9 - 0.3 * F64(who)
       if rng.chance(arrives) { network.deliver_update(who, u8(rng.below(who + 2))) }
       if rng.chance(arrives) { network.deliver_ack(who, u8(rng.below(who + 1))) }
+    }
+  }
+
+  network.expect_everyone_catches_up()
+}
+
+test "the same, for a large world all the way round a deep ring" (
+  size: LargeSize,
+  depth: AnyDepth,
+  seed: u32,
+) {
+  set_time_limit(120s)
+  var network = Network(size.bytes, depth.ticks), rng = random.new(seed)
+  for _ in 0..depth.ticks + 12 {
+    network.tick((edit world) => churn(edit world, edit rng))
+    for who in 0..3 {
+      network.send(who)
+      if rng.chance(0.9) { network.deliver_update(who, u8(Int(rng.chance(0.1)))) }
+
+      // The last player's acknowledgments arrive about when their ticks fall off the ring.
+      lag = who * (depth.ticks - 2) / 2
+      back = min(lag, network.links[who].applied.size - 1)
+      if back >= 0 and rng.chance(0.8) { network.deliver_ack(who, u8(back)) }
     }
   }
 
