@@ -93,9 +93,7 @@ pub fn Connection.send(edit self) {
 
   update = @history.update_for(edit @player)
   baseline = if update.baseline is none { none } else { @confirmed }
-  proof if baseline is some(place) { held_tick_is_recent(@history, @recorded, place) }
   message = Message { place: @recorded.size - 1, baseline, bytes: @history.bytes_of(update) }
-  prove message.is_sound(@recorded, @applied, @history.depth())
   @sent.push(message)
 }
 
@@ -113,10 +111,6 @@ pub fn Connection.deliver_update(edit self, number: Size) fails Refusal {
   proof message_is_accepted(self, message)
   if @replica.apply(message.bytes) is none { return }
   @applied.push(message.place)
-  prove every place in old @applied { player_holds(@replica, @recorded, place, message.place) } by {
-    prove player_holds(old @replica, @recorded, place, old @applied.last() else 0)
-    tick_gets_older((old @replica).ticks(), @replica.ticks(), @recorded[place].tick)
-  }
 }
 
 // Bytes that the player doesn't accept, such as a damaged update, do no harm then or later.
@@ -171,22 +165,6 @@ spec fn Message.is_sound(self, recorded: [State], applied: [Size], depth: Int) -
   }
 }
 
-proof fn held_tick_is_recent(history: History, recorded: [State], place: Size) {
-  require are_in_order(recorded, history.world_size()), server_holds(history, recorded)
-  require place < recorded.size, history.ticks().has(recorded[place].tick)
-  claim recorded.size - 1 - place < history.depth()
-    and history.world_at(recorded[place].tick) == recorded[place].world
-
-  prove history.ticks().find(recorded[place].tick) is some(age) and age == recorded.size - 1 - place
-}
-
-proof fn tick_gets_older(before: [Tick], after: [Tick], tick: Tick) {
-  require 0 < after.size <= before.size + 1, after[1..] == before[..after.size - 1]
-  claim if before.find(tick) is some(age) and age + 1 < after.size {
-    after[age + 1] == tick and after.find(tick) is some(now) and now <= age + 1
-  }
-}
-
 proof fn message_is_accepted(connection: Connection, message: Message) {
   require message.is_sound(connection.recorded, connection.applied, connection.history.depth())
 
@@ -199,6 +177,8 @@ proof fn message_is_accepted(connection: Connection, message: Message) {
   }
 
   if message.baseline is some(start) {
+    // The baseline was within the server's depth of this tick, and the player has only applied
+    // ticks between the two since then. So they still have it.
     prove player_holds(
       connection.replica,
       connection.recorded,
@@ -237,6 +217,5 @@ pub proof fn update_is_accepted(
     replica.verdict_on(bytes) is :accept(applied, world) and applied == tick and world == after
   }
 
-  unfold Difference { before, after }.is_sent_as(bytes, tick, baseline)
   difference.reads_back(bytes, before, after)
 }

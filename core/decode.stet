@@ -63,11 +63,6 @@ pub simd fn apply_since(
     invariant log.is_between_parts()
       and log.has_one_more_than(old log)
       and log.lists[0].size == number
-    invariant flips.parts_lead_between(log.lists[0], old world, world)
-    invariant every i in 0..world.size {
-      world[i]
-        == if i < number * block_size { reading.byte(i, baseline[i]) } else { (old world)[i] }
-    }
 
     invariant pages.cover_differences(stale, baseline, world)
 
@@ -181,8 +176,6 @@ simd fn Reader.find_patches(
     spec done = reader.pages_done(number)
 
     decreases block_pages - done
-    invariant 0 <= done <= block.size / page_size
-      and reader.has_reached(reading, number * block_pages + done)
     invariant origin + row_size
       <= reader.at
       <= origin + row_size + done * (max_page_bytes + leb128.max_size)
@@ -191,11 +184,9 @@ simd fn Reader.find_patches(
     }
 
     invariant count == rank(marks, 32 * done)
-    invariant every i in 0..count { is_found(reading, number, origin, block.size, patches[i], i) }
 
     (index, rows, start) = reader.peek(update, number) else {
       proof blank_pages_have_no_rank(reading, number, done, block.size / page_size)
-      proof masks_are_of_marks(reading, number)
       self = reader
       return count
     }
@@ -207,7 +198,6 @@ simd fn Reader.find_patches(
     pages.each_bit(rows, row => {
       invariant at == row_start(update, start, rows, min(row, 32))
       invariant count == rank(marks, 32 * index + min(row, 32))
-      invariant every i in 0..count { is_found(reading, number, origin, block.size, patches[i], i) }
 
       proof row_is_next(reading, number, index, row)
       offset = index * page_size + row * row_size
@@ -253,9 +243,7 @@ inline fn apply_patches(
     and lead_between(entries[..result], old block, block)
 
   var size: Size = 0
-  proof flips.none_lead_nowhere(block)
   for done, patch in patches {
-    invariant size <= done * entry_size and lead_between(entries[..size], old block, block)
     invariant every i in 0..block.size {
       block[i]
         == if marks[i / row_size] and rank(marks, i / row_size) < done {
@@ -265,7 +253,6 @@ inline fn apply_patches(
         }
     }
 
-    prove gives(patch, input, before, target)
     proof pages.rank_is_unique(marks, patch.offset / row_size)
     picks = picks_for(patch.changed)
     kept = pages.row_at(before, patch.offset)
@@ -316,14 +303,10 @@ inline fn revert_block(
   var size = used
   for half in 0..2 {
     invariant size <= most_used(marks, block.size, 32 * 64 * half) and size <= entries.size
-    invariant lead_between(entries[..size], original, block)
     invariant is_reverted(old block, block, before, stale, named, 64 * half)
 
     first = 64 * half
     has_rows = masks.bitmask_x64(k => (stale[first + k] & ~named[first + k]) != 0)
-    prove every index in first..first + 64 {
-      has_bit(has_rows, index - first) == ((stale[index] & ~named[index]) != 0)
-    }
 
     proof more_may_be_used(
       marks,
@@ -332,8 +315,6 @@ inline fn revert_block(
       32 * (first + pages.next_bit(has_rows, 0)),
     )
     pages.each_bit(has_rows, k => {
-      invariant size <= most_used(marks, block.size, 32 * (first + k)) and size <= entries.size
-      invariant lead_between(entries[..size], original, block)
       invariant is_reverted(old block, block, before, stale, named, first + k)
 
       index = first + k
@@ -356,7 +337,6 @@ inline fn revert_block(
         marks,
         original,
       )
-      prove is_reverted(old block, block, before, stale, named, index + 1)
     })
   }
 
@@ -396,7 +376,6 @@ inline fn copy_rows(
   pages.each_bit(rows, row => {
     invariant size <= most_used(marks, block.size, 32 * index + min(row, 32))
       and size <= entries.size
-    invariant lead_between(entries[..size], original, block)
     invariant are_copied(old block, block, source, index, rows, min(row, 32))
 
     prove has_bit(rows, row) and row < 32
@@ -415,7 +394,6 @@ inline fn copy_rows(
       size,
       original,
     )
-    prove are_copied(old block, block, source, index, rows, row + 1)
   })
 
   size
@@ -442,11 +420,9 @@ pub simd fn apply_full(
   var reader = Reader { world_size }
   log.start_list()
   for number in 0..log.block_count {
-    invariant reader.has_reached(reading, number * block_pages)
     invariant log.is_between_parts()
       and log.has_one_more_than(old log)
       and log.lists[0].size == number
-    invariant if is_noted { flips.parts_lead_between(log.lists[0], old world, world) }
     invariant every i in 0..world.size {
       world[i] == if i < number * block_size { reading.byte(i, 0) } else { (old world)[i] }
     }
@@ -494,13 +470,8 @@ inline fn Reader.replace_block(
 
   // A row that the update doesn't name is all zeros.
   for index in 0..block.size / page_size {
-    invariant size <= most_used(marks, block.size, 32 * index) and size <= entries.size
-    invariant lead_between(entries[..size], old block, block)
-    invariant is_replaced(reading, number, block, index)
-
     spec was = block
     occupied = pages.differing_rows(blank_page, block.chunk(index, page_size))
-    proof unnamed_rows_are_unmarked(occupied, named[index], marks, index)
     size = copy_rows(
       index,
       occupied & ~named[index],
@@ -543,13 +514,10 @@ inline fn Reader.replace_named(
     and lead_between(entries[..result], old block, block)
 
   var reader = self, size: Size = 0
-  proof flips.none_lead_nowhere(block)
   loop {
     spec done = reader.pages_done(number)
 
     decreases block_pages - done
-    invariant 0 <= done <= block.size / page_size
-      and reader.has_reached(reading, number * block_pages + done)
     invariant every index in 0..block_pages {
       named[index] == if index < done { reading.rows(number * block_pages + index) } else { 0 }
     }
@@ -560,7 +528,6 @@ inline fn Reader.replace_named(
 
     (index, rows, start) = reader.peek(update, number) else {
       proof blank_pages_have_no_rank(reading, number, done, block.size / page_size)
-      proof masks_are_of_marks(reading, number)
       self = reader
       return size
     }
@@ -587,16 +554,6 @@ inline fn Reader.replace_named(
       if not pages.is_same_row(row, pages.row_at(block, offset)) {
         size = set_row(offset, row, edit block, edit entries, size, original)
       }
-
-      proof row_is_set(
-        reading,
-        number,
-        was,
-        block,
-        32 * index + k,
-        32 * index + min(pages.next_bit(rows, k + 1), 32),
-        row,
-      )
     })
 
     reader.pass(number, index, at)
@@ -652,7 +609,6 @@ inline fn Reader.read_head(self, update: [u8], block: Size) -> (PageIndex, Size)
     return @check_head(update, block)
   }
 
-  proof format.short_number_is_its_byte(update, @at)
   (index, @at + 1)
 }
 

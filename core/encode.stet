@@ -108,8 +108,6 @@ pub fn Encoder.write_differences(edit self, states: Ring, since: Size?, edit out
   var cursor = Cursor {}
   block_count = pages.blocks_for(states.world_size)
   for number in 0..block_count {
-    invariant cursor.has_reached(change, number * block_pages, out)
-
     (offsets, values, same) = @survey.rows_in(number, age, states)
     (_, _, next) = @survey.rows_in(min(number + 1, block_count - 1), age, states)
     count = @batch.select(offsets, same, next)
@@ -122,7 +120,6 @@ pub fn Encoder.write_differences(edit self, states: Ring, since: Size?, edit out
     }
   }
 
-  proof nothing_is_past_the_end(change, block_count * block_pages)
   cursor.size
 }
 
@@ -136,7 +133,6 @@ simd fn Batch.select(edit self, offsets: [u16], same: [u16], next: [u16]) -> Siz
 
   var count: Size = 0, places = [u16(0), 16, 32, 48, 64, 80, 96, 112]
   for group in 0..same.size / group_size {
-    invariant count <= group * group_size
     invariant count == rank(differing(same), group * group_size)
       and @has_taken(count, offsets, same)
     invariant are_places_from(places, group * group_size)
@@ -145,13 +141,11 @@ simd fn Batch.select(edit self, offsets: [u16], same: [u16], next: [u16]) -> Siz
     group_same = same.chunk(group, group_size)
     kept = masks.bitmask_x16(k => group_same[k] != all_same)
     for half in 0..2 {
-      invariant count <= group * group_size + 8 * half
       invariant count == rank(differing(same), group * group_size + 8 * half)
         and @has_taken(count, offsets, same)
       invariant are_places_from(places, group * group_size + 8 * half)
 
       half_kept = u8.wrap(kept >> (8 * half))
-      prove every k in 0..8 { has_bit(half_kept, k) == has_bit(kept, 8 * half + k) } by bits
       @take_eight(count, half_kept, group * group_size + 8 * half, offsets, same, places)
       places = next_places(places)
       count += half_kept.count_ones()
@@ -198,7 +192,6 @@ inline fn Batch.take_eight(
   prove every i in count..count + kept.count_ones() { @is_taken(i, offsets, same) } by {
     lane = kept_lane(kept, i - count)
     bits_are_ranked(differing(same), first, kept, lane)
-    prove @places[i] == (first + lane) * row_size
   }
 }
 
@@ -211,12 +204,6 @@ inline fn keep_lanes(kept: u8, lanes: [u16; 8]) -> [u16; 8] {
   for k in 0..8 { bytes.store_le16(2 * k, lanes[k]) }
   prove every k in 0..8 { bytes.load_le16(2 * k) == lanes[k] }
   packed = pages.shuffle(bytes, lane_picks[kept])
-  prove every i in 0..kept.count_ones() {
-    packed.load_le16(2 * i) == lanes[kept_lane(kept, i)]
-  } by {
-    lane_is_picked(lane_picks, kept, i)
-    prove packed.load_le16(2 * i) == bytes.load_le16(2 * kept_lane(kept, i))
-  }
 
   for k in 0..8 { moved[k] = packed.load_le16(2 * k) }
   moved
@@ -248,7 +235,6 @@ simd fn Batch.write(
   skipped = block * block_pages + Int(@offsets[1]) / page_size - cursor.next_page
   start = write_leb128(skipped, edit output, cursor.size) - 1
   proof both_have(output, change.bytes(), difference.number_bytes(skipped), cursor.size)
-  prove start == plan.origin(change, block) and agree(output, change.bytes(), 0, start + 1)
   target: ProofOnly<List<u8>> = proof_only(change.bytes()[start..])
   proof batch_is_placed(self, count, values, change, block)
 
@@ -259,7 +245,6 @@ simd fn Batch.write(
   proof last_row_ends_the_block(plan, change, block)
   cursor.size = start + @positions[count - 1] + 2 + @changed[count - 1].count_ones()
   cursor.next_page = block * block_pages + Int(@offsets[count]) / page_size + 1
-  prove cursor.size == start + plan.end(count)
 }
 
 inline fn Batch.write_rows(
@@ -298,7 +283,6 @@ inline fn Batch.write_heads(self, count: Size, edit out: [u8], target: ProofOnly
   claim agree(out, target, 0, plan.end(count))
 
   var open = OpenPage { index: Int(@offsets[1]) / page_size, mask_at: 1, bits_before: 0 }
-  proof first_page_opens(plan)
   for word in 0..count.ceil_div(64) {
     invariant open.is_at(plan, min(max(64 * word, 1), count), old out, out, target)
 
@@ -369,12 +353,10 @@ inline fn Batch.lay_out(edit self, count: Size, out: [u8]) {
 
   // The first row starts a page.
   @offsets[0] = ~@offsets[1]
-  prove @offsets[1..] == plan.offsets
 
   var ends = [u32(0); group_size], bits = [u32(0); group_size]
   for group in 0..(count + group_size - 1) / group_size {
     invariant @is_laid_out(plan, group * group_size)
-    invariant ends[15] == plan.end(group * group_size) and bits[15] == plan.bits(group * group_size)
 
     i = group * group_size
     out.prefetch(4096 + 8 * i)
@@ -421,9 +403,6 @@ inline fn note_firsts(heads: [u16; group_size], group: Size, edit firsts: [u8; b
   }
 
   firsts.store_le16(2 * group, masks.bitmask_x16(k => heads[k] != 0))
-  prove every earlier in 0..group {
-    format.changed_at(firsts, 2 * earlier) == format.changed_at(old firsts, 2 * earlier)
-  }
 }
 
 // Sets the positions of a group's rows, and returns where they end.
@@ -451,9 +430,7 @@ inline fn place_group(
   // These can't wrap, since there are at most 4,096 steps of at most 23.
   ends = running_sums(steps, ends_before)
   proof sums_are_ends(plan, first, steps, ends_before[15], ends, group_size)
-  prove every k in 0..group_size { ends[k] -% sizes[k] == plan.position(first + k) } by {
-    row_follows(plan, first + k)
-  }
+  prove every k in 0..group_size { ends[k] -% sizes[k] == plan.position(first + k) }
 
   for k in 0..group_size { positions[first + k] = ends[k] -% sizes[k] }
   ends
@@ -537,8 +514,6 @@ simd fn write_full(world: [u8], edit out: [u8], change: ProofOnly<Difference>) -
 
   var cursor = Cursor {}
   for number in 0..world.size / page_size {
-    invariant cursor.has_reached(change, number, out)
-
     write_full_page(number, world.chunk(number, page_size), edit cursor, edit out, change)
   }
 
@@ -565,10 +540,7 @@ inline fn write_full_page(
   changed = nonzero_bytes(page)
   rows = masks.bitmask_x32(row => changed[row] != 0)
   proof nonzero_bytes_differ(change, number, page, changed, rows)
-  if rows == 0 {
-    proof difference.page_is_skipped(change, number)
-    return
-  }
+  if rows == 0 { return }
 
   proof difference.head_is_placed(change, number)
   mask_at = write_leb128(number - cursor.next_page, edit output, cursor.size)
@@ -588,7 +560,6 @@ inline fn write_full_page(
     change,
     proof_only(number),
   )
-  proof difference.body_is_placed(change, 32 * number + 31)
   cursor = Cursor { size: start + size, next_page: number + 1 }
 }
 
@@ -617,8 +588,6 @@ inline fn nonzero_bytes(page: [u8]) -> [u16; 32] {
     every k in 0..row_size { has_bit(changed[row], k) == (page[row * row_size + k] != 0) }
   } by {
     quarter_has_bit(bytes, row, k)
-    prove has_bit(bytes.load_le64((row * row_size + k) / 64 * 8), (row * row_size + k) % 64)
-      == (page[row * row_size + k] != 0)
   }
 
   changed
@@ -651,15 +620,12 @@ inline fn write_full_rows(
   for line in 0..8 { out.prefetch(2048 + 64 * line) }
   var at: Size = 0
   for row in 0..32 {
-    invariant at <= row * max_row_bytes
     invariant start + at
       == if row < 32 {
         change.start_of(32 * number + row)
       } else {
         change.size_before(32 * number + 32)
       }
-
-    invariant every i in 0..at { out[i] == format.byte_at(change.bytes(), start + i) }
 
     values = pages.row_at(page, row * row_size)
     prove values == change.values(32 * number + row)

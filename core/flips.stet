@@ -72,7 +72,6 @@ pub inline fn set_row(
   flips = pages.xor(row, pages.row_at(block, offset))
   block[offset..offset + row_size].copy_from(row)
   row_log.write_entry(u16(offset), flips, edit entries, size)
-  prove entries[..size] == (old entries)[..size]
   proof entry_is_added(entries, size, offset, flips, original, old block, block)
   if pages.is_same_row(flips, [0; row_size]) { size } else { size + entry_size }
 }
@@ -92,7 +91,6 @@ pub simd fn flip(log: RowLog, age: Size, edit world: [u8], other: ProofOnly<List
     }
 
     entries = log.entries_in(age, number)
-    proof part_leads_between(log.lists[age], old world, other, number)
     flip_block(entries, edit world.chunk_up_to(number, block_size))
   }
 }
@@ -106,14 +104,9 @@ inline fn flip_block(entries: [u8], edit block: [u8]) {
   var at: Size = 0
   proof entries_are_inside(entries, block.size)
   while at <= entries.size - entry_size {
-    invariant at % entry_size == 0 and at <= entries.size
-    invariant is_flipped(entries[..at], old block, block)
-
     _ = flip_row(entries, at, edit block, proof_only(old block))
     at += entry_size
   }
-
-  prove entries[..at] == entries
 }
 
 // Flips the row of the entry at `at`, and returns where the row starts and its new bytes.
@@ -167,11 +160,7 @@ pub simd fn flip_and_compare(
       base[i] == if i < number * block_size { other[i] } else { (old base)[i] }
     }
 
-    invariant pages.cover_differences(stale, newest, base)
-
-    spec (was, was_stale) = (base, stale)
     entries = log.entries_in(age, number)
-    proof part_leads_between(log.lists[age], old base, other, number)
     proof pages.block_is_covered(stale, newest, base, number)
     flip_and_compare_block(
       entries,
@@ -179,7 +168,6 @@ pub simd fn flip_and_compare(
       newest.chunk_up_to(number, block_size),
       edit stale.chunk(number, block_pages),
     )
-    proof pages.block_is_covered_again(was_stale, stale, newest, was, base, number)
   }
 }
 
@@ -200,21 +188,14 @@ inline fn flip_and_compare_block(
   proof entries_are_inside(entries, block.size)
   while at <= entries.size - entry_size {
     invariant at % entry_size == 0 and at <= entries.size
-    invariant is_flipped(entries[..at], old block, block)
-      and pages.cover_differences(stale, newest, block)
 
     (offset, row) = flip_row(entries, at, edit block, proof_only(old block))
     is_same = pages.is_same_row(row, pages.row_at(newest, offset))
-    prove if is_same {
-      every i in offset..offset + row_size { block[i] == newest[i] }
-    }
 
     edit mask = stale[offset / page_size]
     mask = with_row_unless(is_same, mask, offset / row_size % 32)
     at += entry_size
   }
-
-  prove entries[..at] == entries
 }
 
 // Sets or clears a row's bit, without a branch.

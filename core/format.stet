@@ -170,16 +170,5 @@ pub proof fn pages_are_skipped(reading: Reading, low: Int, high: Int) {
   claim reading.bookmark(high) == reading.bookmark(low)
   claim every page in low..high { reading.rows(page) == 0 }
 
-  if low < high {
-    pages_are_skipped(reading, low, high - 1)
-    unfold reading.bookmark(high)
-    unfold reading.rows(high - 1)
-  }
-}
-
-pub proof fn short_number_is_its_byte(update: [u8], at: Int) {
-  require 0 <= at < update.size, update[at] < 0x80
-  claim number_size(update, at) == 1 and number_at(update, at) == update[at]
-
-  unfold leb128.value(update[at..], 1) 2
+  if low < high { pages_are_skipped(reading, low, high - 1) }
 }

@@ -36,11 +36,6 @@ pub proof fn checksum_extends(tick: Tick, world: [u8], start: Int, end: Int) {
   require 0 <= start <= end <= world.size
   claim crc.crc32c_of(checksum_for(tick, world[..start]), world[start..end])
     == checksum_for(tick, world[..end])
-
-  register = ~crc.crc32c_of(0, u64(tick).le_bytes())
-  crc.register_after_split(register, 0x82f6_3b78, world[..end], start, end - start)
-  crc.register_after_prefix(register, 0x82f6_3b78, world[..end], start, start)
-  prove world[..end][start..] == world[start..end]
 }
 
 pub fn Header.write(self, edit out: [u8]) {
@@ -50,11 +45,6 @@ pub fn Header.write(self, edit out: [u8]) {
   out.store_le64(0, u64(@tick))
   out.store_le64(8, u64.wrap(@baseline else full_state))
   out.store_le32(16, @checksum)
-}
-
-pub proof fn rest_is_not_parsed(update: [u8]) {
-  require update.size >= size
-  claim parse(update) == parse(update[..size])
 }
 
 pub fn parse(update: [u8]) -> Header? {

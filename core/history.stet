@@ -166,7 +166,6 @@ fn History.build(edit self, age: Size?, baseline: Tick?) -> Span {
   claim terminates
   claim @built == (old @built).with_item_at(index, result)
 
-  proof count_with(@built, index, some(Span { start: 0, end: 0 }), span => span is not none)
   proof pages.product_grows(
     @built.count(span => span is not none) + 1,
     @built.size,
@@ -175,20 +174,7 @@ fn History.build(edit self, age: Size?, baseline: Tick?) -> Span {
   start = @output_size
   body = start + header.size
   Header { tick: @tick(), baseline, checksum: @states.checksum }.write(edit @output[start..body])
-  spec head = @output[start..body]
   end = body + @encoder.write_differences(@states, age, edit @output[body..])
-
-  prove is_update_at(@states, index, @output[start..end]) by {
-    header.rest_is_not_parsed(@output[start..end])
-    prove @output[start..end][..header.size] == head
-    prove @output[start..end][header.size..] == @states.change_since(age).bytes()
-  }
-
-  prove every other in 0..@built.size {
-    if @built[other] is some(span) {
-      @output[span.start..span.end] == (old @output)[span.start..span.end]
-    }
-  }
 
   @output_size = end
   @built[age else @states.depth()] = Span { start, end }

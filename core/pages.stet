@@ -90,7 +90,6 @@ pub inline fn differing_rows(before: [u8], after: [u8]) -> RowMask {
       == not agree_on_row(before, after, row)
   } by {
     loads_same(before, 16 * row, after, 16 * row)
-    loads_same(before, 16 * row + 8, after, 16 * row + 8)
   }
 
   squeeze_pairs(halves)

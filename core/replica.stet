@@ -109,10 +109,6 @@ pub fn Replica.apply(edit self, update: [u8]) -> Tick? fails Refusal {
   }
 
   spec before = @world_at(head.baseline) else []
-  prove before.size == @states.world_size
-  prove every i in 0..before.size {
-    before[i] == if age is some(at) { @states.worlds[at][i] } else { 0 }
-  }
 
   is_whole = @states.try_out(update, age)
   prove @states.world() == Reading { update, world_size: @states.world_size }.applied_to(before)

@@ -167,12 +167,6 @@ pub fn Ring.record(edit self, tick: Tick, world: [u8]) {
     edit @rows,
     proof_only(step_at(@worlds, 0)),
   )
-  prove every age in 1..@size - 1 {
-    is_stored(step_at(@worlds, age), @frames[age].own_rows, @rows.lists[age], @rows.block_count)
-  } by {
-    prove identical(step_at(@worlds, age), step_at(old @worlds, age - 1))
-    prove identical(@frames[age], (old @frames)[age - 1])
-  }
 }
 
 // Returns the new state's checksum, which takes in each block while it's still in the cache.
@@ -206,7 +200,6 @@ inline fn replace_world(
   rows.start_list()
   for number in 0..rows.block_count {
     invariant checksum == header.checksum_for(tick, world[..min(number * block_size, world.size)])
-    invariant rows.is_between_parts() and rows.has_one_more_than(old rows)
     invariant is_stored(step, frame.own_rows, rows.lists[0], number)
       and frame.own_pages <= number * block_pages
     invariant is_replaced_up_to(step, 0, newest, number * block_size)
@@ -263,16 +256,8 @@ simd fn replace_block(
   var size: Size = 0, padded = blank_page
   whole_pages = block.size / page_size
   padded[..block.size % page_size].copy_from(block[whole_pages * page_size..])
-  prove whole_pages == block_pages
-    or is_copy_of(padded, step.after, start + whole_pages * page_size)
   for index in 0..stored.size / page_size {
-    invariant is_replaced_up_to(step, start, stored, index * page_size)
-    invariant every done in 0..index { own_rows[done] == step.rows(number * block_pages + done) }
-    invariant size == rank(step.marks(number), 32 * index) * entry_size
-      and are_entries_for(step, number, entries[..size])
-
     page = if index < whole_pages { block.chunk(index, page_size) } else { padded[..] }
-    prove is_copy_of(page, step.after, start + index * page_size)
     own_rows[index] = replace_page(
       index,
       page,

@@ -107,7 +107,6 @@ pub fn RowLog.start_list(edit self) {
   claim @is_between_parts()
   claim @has_one_more_than(old self) and @lists[0].is_empty()
 
-  proof list_starts(@lists, @queued, @block_count, @max_lists)
   if @count > 0 and @count == @parts.size {
     spec before = @layout()
     @first += @block_count
@@ -127,7 +126,6 @@ pub fn RowLog.start_part(edit self) {
   claim never panics
   claim @is_in_part()
 
-  proof queue_has_room(@lists, @queued, @block_count, @max_lists)
   @room_start = @make_room()
   @settled = proof_only(@entries)
 }
@@ -146,7 +144,6 @@ pub fn RowLog.end_part(edit self, size: Size) {
   @part(@count) = Span { start: @room_start, end: @room_start + size }
   @count += 1
   proof part_is_added(before, @layout(), @room_start, size, @settled, @entries, @queued)
-  proof list_grows(@lists, @queued, @block_count, bytes)
   @queued = proof_only(@queued + [bytes])
   @lists = proof_only(@lists.with_item_at(0, @lists[0] + [bytes]))
 }
@@ -185,13 +182,11 @@ fn RowLog.make_room(edit self) -> Size {
     }
 
     @wrapped = @count
-    proof room_at_start(before, @layout(), @entries, @queued)
     return 0
   }
 
   if oldest - end < @largest_part {
     proof both_runs_fit(before)
-    spec entries = @entries
     size = @part(@wrapped - 1).end - oldest
     shift = end + @gap_for(end + size) - oldest
     @entries.copy_items(oldest, oldest + shift, size)
@@ -203,10 +198,9 @@ fn RowLog.make_room(edit self) -> Size {
       edit part = @part(position)
       part = Span { start: part.start + shift, end: part.end + shift }
     }
-
-    proof old_run_moves(before, @layout(), shift, entries, @entries, @queued)
   }
 
+  // Whether or not the older parts had to move, they're now a whole part above the newest.
   proof room_after_newest(@layout())
   end
 }

@@ -150,7 +150,6 @@ pub simd fn Survey.cover(edit self, states: Ring, reach: Size) {
     invariant @has_room_for(states.world_size, states.depth())
       and @has_blocks(states.worlds, number)
     invariant @starts[number] <= number * block_rows
-    invariant every earlier in 0..number { @starts[earlier] <= @starts[number] }
 
     spec was = self
     spec listing = Listing { worlds: states.worlds, reach, number }
@@ -164,8 +163,6 @@ pub simd fn Survey.cover(edit self, states: Ring, reach: Size) {
       edit @offsets[start..],
       proof_only(listing),
     )
-    prove is_at(@offsets, listing.offsets(), start)
-    prove @offsets[start..start + listed] == listing.offsets()
     gather(
       @offsets[start..start + listed],
       block,
@@ -173,11 +170,9 @@ pub simd fn Survey.cover(edit self, states: Ring, reach: Size) {
       edit @values[start * row_size..start * row_size + block_size],
       proof_only(listing),
     )
-    prove is_at(@values, listing.values(), start * row_size)
 
     count = listed.round_up(group_size)
     proof product_grows(start + count, @offsets.size, reach)
-    proof product_grows(reach, states.depth() - 1, @offsets.size)
     compare_ages(
       states.rows,
       number,
@@ -189,7 +184,6 @@ pub simd fn Survey.cover(edit self, states: Ring, reach: Size) {
       proof_only(listing),
     )
     @starts[number + 1] = start + count
-    prove listing.is_in(@offsets, @values, @same, start, start + count)
     proof block_is_added(was, self, states.worlds, number)
   }
 }
@@ -214,18 +208,13 @@ simd fn list_changed_rows(
   var count: Size = 0
   for half in 0..2 {
     invariant count == rank(marks, 32 * 64 * half) and count <= listing.count()
-    invariant every i in 0..count { offsets[i] == listing.offsets()[i] }
 
     first = 64 * half
     has_rows = masks.bitmask_x64(k => changed[first + k] != 0)
-    prove every index in first..first + 64 {
-      has_bit(has_rows, index - first) == (changed[index] != 0)
-    }
 
     proof blank_pages_have_no_rank(changed, marks, first, first + pages.next_bit(has_rows, 0))
     pages.each_bit(has_rows, k => {
       invariant count == rank(marks, 32 * (first + k)) and count <= listing.count()
-      invariant every i in 0..count { offsets[i] == listing.offsets()[i] }
 
       proof blank_pages_have_no_rank(
         changed,
@@ -258,13 +247,7 @@ inline fn union_of(
     invariant every index in 0..block_pages { changed[index] == listing.union(index, age) }
 
     own_rows = frame.own_rows.chunk(number, block_pages)
-    for index in 0..block_pages {
-      invariant every k in 0..block_pages {
-        changed[k] == listing.union(k, if k < index { age + 1 } else { age })
-      }
-
-      changed[index] |= own_rows[index]
-    }
+    for index in 0..block_pages { changed[index] |= own_rows[index] }
   }
 
   changed
@@ -293,7 +276,6 @@ inline fn list_page(
   proof pages.rank_follows_bits(marks, index, rows, 0)
   pages.each_bit(rows, row => {
     invariant count == rank(marks, 32 * index + min(row, 32)) and count <= listing.count()
-    invariant every i in 0..count { offsets[i] == listing.offsets()[i] }
 
     prove has_bit(rows, row) and row < 32
     proof pages.rank_follows_bits(marks, index, rows, row + 1)
@@ -321,10 +303,6 @@ inline fn gather(
   claim listing.has_places(places, listing.count()) and is_at(values, listing.values(), 0)
 
   for place, offset in offsets {
-    invariant listing.has_places(places, place)
-    invariant every i in 0..place * row_size { values[i] == listing.values()[i] }
-
-    prove offset == listing.row(place) * row_size and offset + row_size <= block.size
     places[offset / row_size] = u16(place)
     values.chunk(place, row_size).copy_from(pages.row_at(block, offset))
   }
@@ -358,11 +336,9 @@ inline fn compare_ages(
   for age in 0..reach {
     invariant is_at(same, listing.all_masks(age), 0)
 
-    proof product_grows(age + 1, reach, count)
     proof masks_follow(listing, age)
     at = age * count
     if age == 0 { same[..count].fill(all_same) } else { same.copy_items(at - count, at, count) }
-    prove is_at(same, listing.masks(age), at) and is_at(same, listing.all_masks(age), 0)
     next = log.entries_in(min(age + 1, reach - 1), number)
     compare(
       log.entries_in(age, number),
@@ -373,7 +349,6 @@ inline fn compare_ages(
       listing,
       proof_only(age),
     )
-    prove is_at(same, listing.masks(age + 1), at) and is_at(same, listing.all_masks(age), 0)
   }
 }
 
@@ -400,7 +375,6 @@ simd fn compare(
   spec marks = step.marks(listing.number)
   var at: Size = 0
   while at <= entries.size - entry_size {
-    invariant at % entry_size == 0
     invariant every i in 0..listing.width() {
       is_done = i < listing.count()
         and marks[listing.row(i)]

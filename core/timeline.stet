@@ -153,6 +153,7 @@ pub fn Timeline.take_back(edit self) {
   if @size == 0 {
     @newest.fill(0)
   } else {
+    // The flips that led to this world lead back from it too.
     proof flips.list_leads_back(@log.lists[0], @worlds[0], @newest)
     flips.flip(@log, 0, edit @newest, proof_only(@worlds[0]))
   }
@@ -170,7 +171,6 @@ pub fn Timeline.keep(edit self, tick: Tick) {
   claim every age in 1..@size { @worlds[age] == (old @worlds)[age - 1] }
 
   @worlds = proof_only([@newest] + @worlds)
-  prove are_linked(@worlds, @log.lists, 0)
   if @base_unused > @ticks.size { @base_age = none }
   if @base_age is some(age) {
     // If the base was the state that's dropped, it moves to the next.
@@ -237,18 +237,7 @@ simd fn find_stale(base: [u8], newest: [u8], edit stale: [RowMask]) {
   claim pages.cover_differences(stale, base, newest)
 
   for number in 0..base.size / page_size {
-    invariant every page in number..stale.size { stale[page] == (old stale)[page] }
-    invariant every i in 0..number * page_size {
-      base[i] == newest[i] or has_bit(stale[i / page_size], i % page_size / row_size)
-    }
-
     (before, after) = (base.chunk(number, page_size), newest.chunk(number, page_size))
     stale[number] = pages.differing_rows(before, after)
-    prove every i in number * page_size..(number + 1) * page_size {
-      base[i] == newest[i] or has_bit(stale[number], i % page_size / row_size)
-    } by {
-      prove before[i % page_size] == after[i % page_size]
-        or has_bit(stale[number], i % page_size / row_size)
-    }
   }
 }

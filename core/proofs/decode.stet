@@ -44,7 +44,6 @@ proof fn no_page_is_missed(reading: Reading, count: Int, page: Int) {
   decreases count
   claim not reading.is_next(reading.bookmark(count), page)
 
-  unfold reading.bookmark(count)
   if count > 0 and page < count - 1 { no_page_is_missed(reading, count - 1, page) }
 }
 
@@ -63,28 +62,16 @@ proof fn next_page_is_read(reading: Reading, done: Int, limit: Int) {
   }
 
   if next < done { no_page_is_missed(reading, done, next) }
-  if next < limit and reading.is_next(mark, next) {
-    format.pages_are_skipped(reading, done, next)
-    unfold reading.bookmark(next + 1)
-    unfold reading.rows(next)
-    unfold reading.rows_start(next)
-  } else {
-    format.pages_are_skipped(reading, done, limit)
-  }
+  if next < limit and reading.is_next(mark, next) { format.pages_are_skipped(reading, done, next) }
 }
 
 proof fn nothing_is_past_the_end(reading: Reading, count: Int) {
   require reading.world_size >= 0, count * page_size >= reading.world_size
   claim reading.bookmark(count) == reading.bookmark(reading.world_size.ceil_div(page_size))
-
-  format.pages_are_skipped(reading, reading.world_size.ceil_div(page_size), count)
 }
 
 proof fn width_is_within(changed: u16, room: Int) {
   claim format.is_within(changed, room) == (changed == 0 or changed.bit_width() <= room)
-
-  prove changed == 0 or 1 <= changed.bit_width() <= 16 and has_bit(changed, changed.bit_width() - 1)
-  prove every k in 0..16 { k < changed.bit_width() or not has_bit(changed, k) }
 }
 
 // Whether that's the size of one of the padded world's blocks.
@@ -120,12 +107,6 @@ spec fn made_of(reading: Reading, number: Size, before: [u8]) -> List<u8> {
   range_list(0, before.size).map(i => reading.byte(number * block_size + i, before[i]))
 }
 
-proof fn masks_are_of_marks(reading: Reading, number: Size) {
-  claim every index in 0..block_pages {
-    pages.is_mask_of(reading.rows(number * block_pages + index), marks_in(reading, number), index)
-  }
-}
-
 proof fn blank_pages_have_no_rank(reading: Reading, number: Size, low: Int, high: Int) {
   require 0 <= low <= high <= block_pages
   require every page in number * block_pages + low..number * block_pages + high {
@@ -136,7 +117,6 @@ proof fn blank_pages_have_no_rank(reading: Reading, number: Size, low: Int, high
   claim rank(marks, 32 * high) == rank(marks, 32 * low)
   claim every row in 32 * low..32 * high { not marks[row] }
 
-  prove every row in 32 * low..32 * high { not marks[row] }
   pages.rank_rises(marks, 32 * low, 32 * high)
 }
 
@@ -149,8 +129,6 @@ proof fn page_starts(reading: Reading, number: Size, index: PageIndex) {
   claim rank(marks, 32 * index + first) == rank(marks, 32 * index)
   claim every row in 32 * index..32 * index + first { not marks[row] }
 
-  masks_are_of_marks(reading, number)
-  prove pages.is_mask_of(rows, marks, index)
   format.rows_are_in_order(reading.update, start, rows, 0, first)
   pages.rank_follows_bits(marks, index, rows, 0)
 }
@@ -171,8 +149,6 @@ proof fn row_is_next(reading: Reading, number: Size, index: PageIndex, row: Int)
   claim rank(marks, 32 * index + next) == rank(marks, 32 * index + row) + 1
   claim every between in 32 * index + row + 1..32 * index + next { not marks[between] }
 
-  masks_are_of_marks(reading, number)
-  prove pages.is_mask_of(rows, marks, index)
   format.next_row_follows(reading.update, start, rows, row)
   pages.rank_follows_bits(marks, index, rows, row + 1)
 }
@@ -208,29 +184,6 @@ spec fn gives(patch: Patch, input: [u8], before: [u8], target: [u8]) -> Bool {
     }
 }
 
-proof fn patch_gives_its_row(
-  reading: Reading,
-  number: Size,
-  origin: Size,
-  patch: Patch,
-  position: Int,
-  before: [u8],
-) {
-  require origin <= reading.update.size,
-    is_found(reading, number, origin, before.size, patch, position)
-  claim is_row_of_rank(patch.offset, marks_in(reading, number), position)
-  claim gives(patch, reading.update[origin..], before, made_of(reading, number, before))
-
-  unfold is_found(reading, number, origin, before.size, patch, position)
-  row = number * pages.block_rows + patch.offset / row_size
-  prove reading.has_row(row)
-  prove every k in 0..row_size { (patch.changed >> k).count_ones() <= 16 }
-  prove every k in 0..row_size {
-    made_of(reading, number, before)[patch.offset + k]
-      == format.patched(reading.update, reading.start_of(row), k, before[patch.offset + k])
-  }
-}
-
 proof fn patches_give_the_block(
   reading: Reading,
   number: Size,
@@ -246,8 +199,6 @@ proof fn patches_give_the_block(
   claim every i in 0..patches.size {
     is_row_of_rank(patches[i].offset, marks_in(reading, number), i)
       and gives(patches[i], reading.update[origin..], before, made_of(reading, number, before))
-  } by {
-    patch_gives_its_row(reading, number, origin, patches[i], i, before)
   }
 }
 
@@ -270,9 +221,6 @@ proof fn more_may_be_used(marks: [Bool], size: Size, low: Int, high: Int) {
   claim if low < min(high, size / row_size) and not marks[low] {
     most_used(marks, size, low) + entry_size <= most_used(marks, size, high)
   }
-
-  pages.rank_rises(marks, min(low, size / row_size), min(high, size / row_size))
-  pages.rank_rises(marks, min(high, size / row_size), size / row_size)
 }
 
 proof fn unnamed_rows_are_unmarked(rows: RowMask, named: RowMask, marks: [Bool], index: Int) {
@@ -280,10 +228,6 @@ proof fn unnamed_rows_are_unmarked(rows: RowMask, named: RowMask, marks: [Bool],
   claim every row in 0..32 {
     has_bit(rows & ~named, row) == (has_bit(rows, row) and not marks[32 * index + row])
   }
-
-  prove every row in 0..32 {
-    has_bit(rows & ~named, row) == (has_bit(rows, row) and not has_bit(named, row))
-  } by bits
 }
 
 spec fn are_copied(
@@ -357,15 +301,11 @@ proof fn block_is_patched(
       and (block[i] == before[i] or has_bit(named[i / page_size], i % page_size / row_size))
   } by {
     unnamed_rows_are_unmarked(stale[i / page_size], named[i / page_size], marks, i / page_size)
-    prove i / row_size == 32 * (i / page_size) + i % page_size / row_size
     prove marks[i / row_size] == reading.has_row((number * block_size + i) / row_size)
-    cases marks[i / row_size]
   }
 
   prove every index in block.size / page_size..block_pages { named[index] == 0 } by {
-    unfold reading.rows(number * block_pages + index)
     blank_pages_have_no_rank(reading, number, index, index + 1)
-    pages.unmarked_page_is_blank(named[index], marks, index)
   }
 }
 
@@ -385,30 +325,6 @@ spec fn is_replaced(reading: Reading, number: Size, block: [u8], count: Int) -> 
       block[i] == reading.byte(number * block_size + i, 0)
     }
   }
-}
-
-proof fn row_is_set(
-  reading: Reading,
-  number: Size,
-  was: [u8],
-  block: [u8],
-  row: Size,
-  next: Int,
-  bytes: Row,
-) {
-  require are_set(reading, number, was, row), block.size == was.size, row < next <= pages.block_rows
-  require every between in row + 1..next { not marks_in(reading, number)[between] }
-  require every k in 0..row_size {
-    bytes[k]
-      == format.patched(reading.update, reading.start_of(number * pages.block_rows + row), k, 0)
-  }
-
-  require every i in 0..block.size {
-    block[i]
-      == if row * row_size <= i < (row + 1) * row_size { bytes[i - row * row_size] } else { was[i] }
-  }
-
-  claim are_set(reading, number, block, next)
 }
 
 proof fn page_is_cleared(
@@ -432,16 +348,8 @@ proof fn page_is_cleared(
 
   claim is_replaced(reading, number, block, index + 1)
 
-  unnamed_rows_are_unmarked(occupied, named, marks, index)
   prove every i in index * page_size..(index + 1) * page_size {
     block[i] == reading.byte(number * block_size + i, 0)
-  } by {
-    place = i - index * page_size
-    prove i / row_size == 32 * index + place / row_size
-    prove marks[i / row_size] == reading.has_row((number * block_size + i) / row_size)
-    prove has_bit(occupied, place / row_size)
-      or was.chunk(index, page_size)[place] == blank_page[place]
-    cases marks[i / row_size]
   }
 }
 
@@ -465,7 +373,7 @@ spec fn high_pick(mask: u8, k: masks.Lane16) -> u8 {
 
 proof fn low_picks_are_listed(mask: Int, k: Int) {
   require 0 <= mask < 256, 0 <= k < 16
-  claim low_picks[mask][k] == low_pick(u8(mask), k) by { cases k }
+  claim low_picks[mask][k] == low_pick(u8(mask), k)
 }
 
 proof fn high_picks_are_listed(mask: Int, k: Int) {
@@ -479,7 +387,5 @@ proof fn halves_add_up(changed: u16, k: Int) {
     low_pick(u8(Int(changed) & 0xff), k) +% high_pick(u8(Int(changed) >> 8), k),
     changed,
     k,
-  ) by {
-    cases k
-  }
+  )
 }

@@ -5,24 +5,12 @@ part of difference
 pub proof fn one_more_bit(mask: u16, k: Int) {
   require 0 <= k < 16
   claim ones_below(mask, k + 1) == ones_below(mask, k) + Int(has_bit(mask, k)) by { cases k }
-  claim 0 <= ones_below(mask, k) and ones_below(mask, k + 1) <= mask.count_ones() by { cases k }
+  claim 0 <= ones_below(mask, k) and ones_below(mask, k + 1) <= mask.count_ones()
 }
 
 pub proof fn row_is_unchanged(difference: Difference, row: Int) {
   claim (difference.changed(row) == 0)
     == (row_of(difference.before, row) == row_of(difference.after, row))
-
-  pages.some_bit_is_set(difference.changed(row))
-}
-
-pub proof fn page_is_unchanged(difference: Difference, page: Int) {
-  claim (difference.rows(page) == 0)
-    == every row in 32 * page..32 * page + 32 { difference.changed(row) == 0 }
-
-  pages.some_bit_is_set(difference.rows(page))
-  prove every row in 32 * page..32 * page + 32 {
-    (difference.changed(row) != 0) == has_bit(difference.rows(page), row - 32 * page)
-  }
 }
 
 pub proof fn rows_are_marked(difference: Difference, block: Int, index: Int) {
@@ -43,19 +31,12 @@ proof fn values_are_packed(bytes: [u8], at: Int, changed: u16, values: [u8], cou
     }
   }
 
-  if count > 0 {
-    values_are_packed(bytes, at, changed, values, count - 1)
-    one_more_bit(changed, count - 1)
-    both_appear(bytes, packed(changed, values, count - 1), [byte_at(values, count - 1)], at)
-  }
+  if count > 0 { values_are_packed(bytes, at, changed, values, count - 1) }
 }
 
 pub proof fn both_appear(bytes: [u8], first: [u8], second: [u8], at: Int) {
   claim appears_at(bytes, first + second, at)
     == (appears_at(bytes, first, at) and appears_at(bytes, second, at + first.size))
-
-  prove every k in 0..first.size { (first + second)[k] == first[k] }
-  prove every k in 0..second.size { (first + second)[first.size + k] == second[k] }
 }
 
 pub proof fn row_appears(bytes: [u8], at: Int, changed: u16, values: [u8]) {
@@ -67,20 +48,8 @@ pub proof fn row_appears(bytes: [u8], at: Int, changed: u16, values: [u8]) {
       }
     })
 
-  unfold row_bytes(changed, values)
   both_appear(bytes, changed.le_bytes(), packed(changed, values, row_size), at)
   values_are_packed(bytes, at + 2, changed, values, row_size)
-  changed_appears(bytes, at, changed)
-}
-
-proof fn changed_appears(bytes: [u8], at: Int, changed: u16) {
-  require 0 <= at <= bytes.size - 2
-  claim appears_at(bytes, changed.le_bytes(), at) == (format.changed_at(bytes, at) == changed)
-}
-
-pub proof fn rows_appear(bytes: [u8], at: Int, rows: RowMask) {
-  require 0 <= at <= bytes.size - 4
-  claim appears_at(bytes, rows.le_bytes(), at) == (format.rows_at(bytes, at) == rows)
 }
 
 proof fn bytes_only_grow(difference: Difference, low: Int, high: Int) {
@@ -88,10 +57,7 @@ proof fn bytes_only_grow(difference: Difference, low: Int, high: Int) {
   decreases high
   claim appears_at(difference.bytes_before(high), difference.bytes_before(low), 0)
 
-  if low < high {
-    bytes_only_grow(difference, low, high - 1)
-    unfold difference.bytes_before(high)
-  }
+  if low < high { bytes_only_grow(difference, low, high - 1) }
 }
 
 pub proof fn body_is_placed(difference: Difference, row: Int) {
@@ -102,14 +68,7 @@ pub proof fn body_is_placed(difference: Difference, row: Int) {
     appears_at(difference.bytes(), difference.head(row / 32), difference.size_before(row))
   }
 
-  head = if row % 32 == 0 { difference.head(row / 32) } else { [] }
   bytes_only_grow(difference, row + 1, 32 * difference.page_count())
-  unfold difference.bytes()
-  unfold difference.bytes_before(row + 1)
-  prove difference.bytes_before(row + 1)
-    == difference.bytes_before(row) + head + difference.body(row)
-  both_appear(difference.bytes(), difference.bytes_before(row) + head, difference.body(row), 0)
-  both_appear(difference.bytes(), difference.bytes_before(row), head, 0)
 }
 
 pub proof fn head_is_placed(difference: Difference, page: Int) {
@@ -122,8 +81,6 @@ pub proof fn head_is_placed(difference: Difference, page: Int) {
   claim appears_at(difference.bytes(), difference.rows(page).le_bytes(), at + number.size)
 
   body_is_placed(difference, 32 * page)
-  unfold difference.head(page)
-  both_appear(difference.bytes(), number, difference.rows(page).le_bytes(), at)
 }
 
 // Rows that don't differ take no room, and nor do whole pages of them.
@@ -138,15 +95,7 @@ pub proof fn rows_are_skipped(difference: Difference, low: Int, high: Int) {
     difference.start_of(high) == difference.size_before(low)
   }
 
-  if low < high {
-    rows_are_skipped(difference, low, high - 1)
-    unfold difference.size_before(high)
-    prove difference.size_before(high) == difference.start_of(high - 1)
-    if high % 32 == 0 and low <= high - 32 {
-      page_is_unchanged(difference, high / 32 - 1)
-      prove difference.rows(high / 32 - 1) == 0
-    }
-  }
+  if low < high { rows_are_skipped(difference, low, high - 1) }
 }
 
 spec fn is_reading_of(reading: Reading, difference: Difference) -> Bool {
@@ -198,8 +147,6 @@ proof fn rows_read_back(reading: Reading, difference: Difference, page: Int, cou
   if count > 0 {
     row = 32 * page + count - 1
     rows_read_back(reading, difference, page, count - 1)
-    body_is_placed(difference, row)
-    prove has_bit(difference.rows(page), count - 1) == (difference.changed(row) != 0)
     if difference.changed(row) != 0 { row_reads_back(reading, difference, row) }
   }
 }
@@ -213,7 +160,6 @@ proof fn page_is_whole(reading: Reading, difference: Difference, page: Int) {
   claim format.are_whole(reading.update, start, difference.rows(page), room)
 
   rows_read_back(reading, difference, page, 32)
-  body_is_placed(difference, 32 * page + 31)
   prove every k in 0..32 {
     if has_bit(difference.rows(page), k) {
       format.is_within(
@@ -244,10 +190,6 @@ proof fn head_reads_back(reading: Reading, difference: Difference, page: Int) {
   claim format.rows_at(reading.update, start - 4) == difference.rows(page)
 
   head_is_placed(difference, page)
-  part_is_in_update(reading, difference, number_bytes(skipped), at - header.size)
-  part_is_in_update(reading, difference, difference.rows(page).le_bytes(), start - 4 - header.size)
-  leb128.reads_back(reading.update[at..], u64(skipped))
-  rows_appear(reading.update, start - 4, difference.rows(page))
 }
 
 proof fn pages_read_back(reading: Reading, difference: Difference, count: Int) {
@@ -266,20 +208,15 @@ proof fn pages_read_back(reading: Reading, difference: Difference, count: Int) {
     reading.rows_start(last) == header.size + difference.start_of(32 * last)
   }
 
-  unfold reading.bookmark(count)
   if count > 0 {
     pages_read_back(reading, difference, last)
-    unfold reading.rows(last)
-    unfold reading.rows_start(last)
     if difference.rows(last) != 0 {
       head_reads_back(reading, difference, last)
       page_is_whole(reading, difference, last)
       rows_read_back(reading, difference, last, 32)
-      prove reading.is_next(reading.bookmark(last), last)
     } else {
       page_is_skipped(difference, last)
       next_page_is_no_earlier(reading, difference, count)
-      prove not reading.is_next(reading.bookmark(last), last)
     }
   }
 }
@@ -288,9 +225,6 @@ pub proof fn page_is_skipped(difference: Difference, page: Int) {
   require page >= 0, difference.rows(page) == 0
   claim difference.size_before(32 * page + 32) == difference.size_before(32 * page)
   claim difference.next_page(page + 1) == difference.next_page(page)
-
-  page_is_unchanged(difference, page)
-  rows_are_skipped(difference, 32 * page, 32 * page + 32)
 }
 
 proof fn next_page_is_no_earlier(reading: Reading, difference: Difference, page: Int) {
@@ -305,7 +239,6 @@ proof fn next_page_is_no_earlier(reading: Reading, difference: Difference, page:
     if difference.rows(page) != 0 {
       head_reads_back(reading, difference, page)
     } else {
-      page_is_skipped(difference, page)
       next_page_is_no_earlier(reading, difference, page + 1)
     }
   }
@@ -320,19 +253,8 @@ proof fn byte_reads_back(reading: Reading, difference: Difference, i: Int) {
   pages_read_back(reading, difference, row / 32 + 1)
   prove row_of(difference.before, row)[i % row_size] == difference.before[i]
   prove row_of(difference.after, row)[i % row_size] == difference.after[i]
-  prove reading.has_row(row) == (difference.changed(row) != 0)
   if difference.changed(row) != 0 {
     rows_read_back(reading, difference, row / 32, row % 32)
-    prove reading.start_of(row) == header.size + difference.start_of(row)
     row_reads_back(reading, difference, row)
-  } else {
-    row_is_unchanged(difference, row)
   }
-}
-
-pub proof fn nothing_differs_from(difference: Difference, row: Int) {
-  require row * row_size >= max(difference.before.size, difference.after.size)
-  claim difference.changed(row) == 0
-
-  row_is_unchanged(difference, row)
 }

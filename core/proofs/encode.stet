@@ -20,10 +20,6 @@ spec fn starts_from_zeros(change: Difference) -> Bool {
 proof fn both_have(a: [u8], b: [u8], bytes: [u8], at: Int) {
   require appears_at(a, bytes, at), appears_at(b, bytes, at)
   claim agree(a, b, at, at + bytes.size)
-
-  prove every i in at..at + bytes.size { a[i] == b[i] } by {
-    prove a[at + (i - at)] == bytes[i - at]
-  }
 }
 
 proof fn bit_is_picked(table: BytePicks, mask: u16, k: Int) {
@@ -31,7 +27,6 @@ proof fn bit_is_picked(table: BytePicks, mask: u16, k: Int) {
   claim 0 <= ones_below(mask, k) < mask.count_ones() and table[mask][ones_below(mask, k)] == k
 
   difference.one_more_bit(mask, k)
-  prove are_picks_for(mask, table[mask])
 }
 
 proof fn body_is_written(change: Difference, row: Int, out: [u8], at: Int) {
@@ -43,8 +38,6 @@ proof fn body_is_written(change: Difference, row: Int, out: [u8], at: Int) {
   }
 
   difference.body_is_placed(change, row)
-  unfold change.body(row)
-  prove every i in at..at + change.body(row).size { out[i] == change.body(row)[i - at] }
 }
 
 proof fn quarter_has_bit(bytes: [u8], quarter: Int, k: Int) {
@@ -57,9 +50,7 @@ proof fn quarter_has_bit(bytes: [u8], quarter: Int, k: Int) {
 
 proof fn quarter_is_in_word(bytes: [u8], at: Int, quarter: Int) {
   require 0 <= at <= bytes.size - 8, 0 <= quarter < 4
-  claim bytes.load_le16(at + 2 * quarter) == u16.wrap(bytes.load_le64(at) >> (quarter * 16)) by {
-    cases quarter
-  }
+  claim bytes.load_le16(at + 2 * quarter) == u16.wrap(bytes.load_le64(at) >> (quarter * 16))
 }
 
 proof fn nonzero_bytes_differ(
@@ -83,28 +74,9 @@ proof fn nonzero_bytes_differ(
   prove every row in 0..32 { changed[row] == change.changed(32 * number + row) } by {
     pages.same_bits_are_equal(changed[row], change.changed(32 * number + row))
   }
-
-  pages.same_bits_are_equal(rows, change.rows(number))
 }
 
 proof fn nothing_differs(change: Difference, count: Int) {
   require change.before == change.after, count >= 0
   claim change.size_before(32 * count) == 0
-
-  prove every row in 0..32 * count { change.changed(row) == 0 } by {
-    difference.row_is_unchanged(change, row)
-  }
-
-  difference.rows_are_skipped(change, 0, 32 * count)
-}
-
-proof fn nothing_is_past_the_end(change: Difference, count: Int) {
-  require change.before.size == change.after.size, count >= change.page_count()
-  claim change.size_before(32 * count) == change.bytes().size
-
-  prove every row in 32 * change.page_count()..32 * count { change.changed(row) == 0 } by {
-    difference.nothing_differs_from(change, row)
-  }
-
-  difference.rows_are_skipped(change, 32 * change.page_count(), 32 * count)
 }

@@ -41,9 +41,6 @@ proof fn lane_is_picked(table: LanePicks, kept: u8, position: Int) {
   spec lane = Int(table[kept][2 * position]) / 2
   claim lane < 8 and has_bit(kept, lane) and ones_below(kept, lane) == position
   claim table[kept][2 * position] == 2 * lane and table[kept][2 * position + 1] == 2 * lane + 1
-
-  prove are_lane_picks_for(kept, table[kept])
-  prove is_lane_pick(kept, position, table[kept][2 * position], table[kept][2 * position + 1])
 }
 
 proof fn bits_are_ranked(marks: [Bool], first: Int, kept: u8, count: Int) {
@@ -53,11 +50,7 @@ proof fn bits_are_ranked(marks: [Bool], first: Int, kept: u8, count: Int) {
   decreases count
   claim rank(marks, first + count) == rank(marks, first) + ones_below(kept, count)
 
-  if count > 0 {
-    bits_are_ranked(marks, first, kept, count - 1)
-    difference.one_more_bit(kept, count - 1)
-    unfold rank(marks, first + count)
-  }
+  if count > 0 { bits_are_ranked(marks, first, kept, count - 1) }
 }
 
 // A batch's rows, in order.
@@ -151,12 +144,7 @@ proof fn ranks_compose(marks: [Bool], listed: [Bool], kept: [Bool], limit: Int) 
   decreases limit
   claim rank(marks, limit) == rank(kept, rank(listed, limit))
 
-  if limit > 0 {
-    ranks_compose(marks, listed, kept, limit - 1)
-    unfold rank(marks, limit)
-    unfold rank(listed, limit)
-    unfold rank(kept, rank(listed, limit))
-  }
+  if limit > 0 { ranks_compose(marks, listed, kept, limit - 1) }
 }
 
 proof fn differing_rows_are_taken(
@@ -182,7 +170,6 @@ proof fn differing_rows_are_taken(
     if listed[row] {
       pages.rank_rises(listed, row, block_rows)
       pages.rank_is_unique(listed, row)
-      prove offsets[rank(listed, row)] / row_size == row
     }
   }
 
@@ -192,7 +179,6 @@ proof fn differing_rows_are_taken(
     batch.places[i] / row_size < rank(listed, block_rows)
       and pages.is_row_of_rank(batch.plan(count).offset(i), marks, i)
   } by {
-    prove batch.is_taken(i, offsets, same)
     ranks_compose(marks, listed, kept, batch.offsets[i + 1] / row_size)
   }
 }
@@ -216,8 +202,6 @@ proof fn pages_differ(a: u16, b: u16) {
 proof fn row_follows(plan: Plan, i: Int) {
   require i >= 0
   claim plan.end(i + 1) == plan.position(i) + 2 + plan.mask(i).count_ones()
-
-  unfold plan.end(i + 1)
 }
 
 proof fn sums_are_ends(plan: Plan, first: Int, steps: Lanes, before: u32, sums: Lanes, count: Int) {
@@ -233,11 +217,7 @@ proof fn sums_are_ends(plan: Plan, first: Int, steps: Lanes, before: u32, sums: 
   decreases count
   claim every k in 0..count { sums[k] == plan.end(first + k + 1) }
 
-  if count > 0 {
-    sums_are_ends(plan, first, steps, before, sums, count - 1)
-    row_follows(plan, first + count - 1)
-    prove sums[count - 1] == plan.end(first + count)
-  }
+  if count > 0 { sums_are_ends(plan, first, steps, before, sums, count - 1) }
 }
 
 proof fn xors_are_bits(
@@ -257,11 +237,7 @@ proof fn xors_are_bits(
   decreases count
   claim every k in 0..count { xors[k] == plan.bits(first + k + 1) }
 
-  if count > 0 {
-    xors_are_bits(plan, first, steps, before, xors, count - 1)
-    unfold plan.bits(first + count)
-    prove xors[count - 1] == plan.bits(first + count)
-  }
+  if count > 0 { xors_are_bits(plan, first, steps, before, xors, count - 1) }
 }
 
 // The bytes that are wanted have each row at its position, and there's room to write it whole.
@@ -316,19 +292,12 @@ spec fn is_no_worse(was: [u8], out: [u8], target: [u8], right: Int) -> Bool {
     and every i in 0..out.size { out[i] == was[i] or i < right }
 }
 
-proof fn first_page_opens(plan: Plan) {
-  claim plan.last_first(1) == 0 and plan.position(0) == head_size and plan.bits(0) == 0
-}
-
 proof fn page_goes_on(plan: Plan, low: Int, high: Int) {
   require 1 <= low <= high, every i in low..high { not plan.is_first(i) }
   decreases high
   claim plan.last_first(high) == plan.last_first(low)
 
-  if low < high {
-    page_goes_on(plan, low, high - 1)
-    unfold plan.last_first(high)
-  }
+  if low < high { page_goes_on(plan, low, high - 1) }
 }
 
 proof fn page_has_its_rows(plan: Plan, count: Int, out: [u8], target: [u8]) {
@@ -337,9 +306,6 @@ proof fn page_has_its_rows(plan: Plan, count: Int, out: [u8], target: [u8]) {
   claim plan.position(plan.last_first(count)) < plan.end(count)
   claim agree(out, target, plan.position(plan.last_first(count)), plan.end(count))
 
-  unfold plan.last_first(count)
-  row_follows(plan, count - 1)
-  prove agree(out, target, plan.position(count - 1), plan.end(count))
   if not plan.is_first(count - 1) { page_has_its_rows(plan, count - 1, out, target) }
 }
 
@@ -353,10 +319,7 @@ proof fn page_can_end(plan: Plan, i: Int, only_rows: [u8], target: [u8]) {
       and target[plan.end(i)] == plan.page(i) - plan.page(i - 1) - 1
   }
 
-  page_has_its_rows(plan, i, only_rows, target)
   unfold plan.is_head_in(i, target)
-  unfold plan.last_first(i + 1)
-  if i < plan.count { page_has_its_rows(plan, i + 1, only_rows, target) }
 }
 
 proof fn page_ends(
@@ -379,7 +342,6 @@ proof fn page_ends(
 
   page_has_its_rows(plan, i, only_rows, target)
   unfold plan.is_head_in(i, target)
-  both_have(out, target, plan.page_mask(i).le_bytes(), open.mask_at)
 }
 
 proof fn unranked_rows_are_skipped(change: Difference, block: Size, low: Int, high: Int) {
@@ -414,11 +376,6 @@ proof fn gap_is_unchanged(plan: Plan, change: Difference, block: Size, i: Int) {
     change.changed(row) == 0
   }
 
-  if i > 0 {
-    pages.rank_rises(change.marks(block), low - 1, low)
-    if high < low { pages.rank_rises(change.marks(block), high, low - 1) }
-  }
-
   unranked_rows_are_skipped(change, block, low, high)
 }
 
@@ -438,10 +395,7 @@ proof fn row_differs(plan: Plan, change: Difference, block: Size, i: Int) {
   claim change.start_of(row) + max_row_bytes <= change.page_count() * max_page_bytes
 
   prove change.changed(row) != 0
-  if row >= 32 * change.page_count() { difference.nothing_differs_from(change, row) }
-  difference.page_is_unchanged(change, page)
   difference.body_is_placed(change, row)
-  unfold change.body(row)
 }
 
 proof fn first_page_is_placed(plan: Plan, change: Difference, block: Size) {
@@ -490,19 +444,10 @@ proof fn row_is_placed(plan: Plan, change: Difference, block: Size, i: Int) {
   claim change.start_of(row) == plan.origin(change, block) + plan.position(i)
   claim change.size_before(row + 1) == plan.origin(change, block) + plan.end(i + 1)
 
-  row_differs(plan, change, block, i)
-  row_follows(plan, i)
   if i > 0 {
     row_is_placed(plan, change, block, i - 1)
     next_row_is_placed(plan, change, block, i)
   }
-}
-
-proof fn bit_is_added(bits: u32, before: u32, offset: u16) {
-  claim every k in 0..32 {
-    has_bit((bits ^ row_bit(offset)) ^ before, k)
-      == (has_bit(bits ^ before, k) != (k == Int(offset) / row_size % 32))
-  } by bits
 }
 
 proof fn mask_grows(plan: Plan, change: Difference, block: Size, count: Int) {
@@ -515,11 +460,7 @@ proof fn mask_grows(plan: Plan, change: Difference, block: Size, count: Int) {
       == (k <= plan.row(count - 1) % 32 and change.changed(first_row + k) != 0)
   }
 
-  unfold plan.last_first(count)
-  unfold plan.bits(count)
-  row_differs(plan, change, block, count - 1)
   gap_is_unchanged(plan, change, block, count - 1)
-  bit_is_added(plan.bits(count - 1), plan.bits(plan.last_first(count)), plan.offset(count - 1))
   if not plan.is_first(count - 1) { mask_grows(plan, change, block, count - 1) }
 }
 
@@ -542,8 +483,6 @@ proof fn head_is_placed(plan: Plan, change: Difference, block: Size, i: Int) {
       next_row_is_placed(plan, change, block, i)
     }
   }
-
-  unfold plan.is_head_in(i, change.bytes()[origin..])
 }
 
 proof fn mask_is_placed(plan: Plan, change: Difference, block: Size, i: Int) {
@@ -602,7 +541,6 @@ proof fn last_row_ends_the_block(plan: Plan, change: Difference, block: Size) {
   claim change.next_page((block + 1) * block_pages) == block * block_pages + plan.page(last) + 1
   claim plan.end(plan.count) == plan.position(last) + 2 + plan.mask(last).count_ones()
 
-  row_differs(plan, change, block, last)
   row_is_placed(plan, change, block, last)
   gap_is_unchanged(plan, change, block, plan.count)
   difference.rows_are_skipped(

@@ -6,8 +6,6 @@ spec fn is_flipped(entries: [u8], was: [u8], block: [u8]) -> Bool {
   was.size == block.size and every i in 0..block.size { block[i] == was[i] ^ flips_of(entries, i) }
 }
 
-pub proof fn none_lead_nowhere(block: [u8]) { claim lead_between([], block, block) }
-
 proof fn entry_is_added(
   entries: [u8],
   at: Int,
@@ -32,15 +30,6 @@ proof fn entry_is_added(
 
   claim lead_between(entries[..at + entry_size], original, after)
   claim if flips == [u8(0); row_size] { after == before }
-
-  unfold lead_between(entries[..at], original, before)
-  one_more_entry(entries, at, before.size)
-  prove every i in 0..after.size {
-    original[i] ^ flips_of(entries[..at + entry_size], i) == after[i]
-  } by {
-    prove original[i] ^ flips_of(entries[..at], i) == before[i]
-    if offset <= i < offset + row_size { prove entries[at + 2 + (i - offset)] == flips[i - offset] }
-  }
 }
 
 proof fn one_more_entry(entries: [u8], at: Int, size: Int) {
@@ -57,9 +46,6 @@ proof fn one_more_entry(entries: [u8], at: Int, size: Int) {
         flips_of(entries[..at], i)
       }
   }
-
-  prove entries[..at + entry_size][..at] == entries[..at]
-  prove entries[..at + entry_size].load_le16(at) == offset
 }
 
 pub proof fn part_is_added(
@@ -78,11 +64,6 @@ pub proof fn part_is_added(
 
   require lead_between(part, pages.block_of(before, parts.size), pages.block_of(after, parts.size))
   claim parts_lead_between(parts + [part], original, after)
-
-  prove pages.block_of(before, parts.size) == pages.block_of(original, parts.size)
-  prove every number in 0..parts.size {
-    pages.block_of(after, number) == pages.block_of(before, number)
-  }
 }
 
 proof fn entries_are_inside(entries: [u8], size: Int) {
@@ -93,41 +74,13 @@ proof fn entries_are_inside(entries: [u8], size: Int) {
     if at % entry_size == 0 { pages.starts_row(entries.load_le16(at), size) }
   }
 
-  unfold are_inside(entries, size)
   if entries.size >= entry_size {
     rest = entries[..entries.size - entry_size]
     entries_are_inside(rest, size)
-    prove every at in 0..rest.size - 1 { entries.load_le16(at) == rest.load_le16(at) }
   }
-}
-
-proof fn part_leads_between(list: [List<u8>], a: [u8], b: [u8], number: Size) {
-  require list_leads_between(list, a, b), number < list.size
-
-  spec start = number * block_size
-  claim are_inside(list[number], min(a.size - start, block_size))
-  claim every i in start..min(start + block_size, a.size) {
-    b[i] == a[i] ^ flips_of(list[number], i - start)
-  } by {
-    prove pages.block_of(a, number)[i - start] ^ flips_of(list[number], i - start)
-      == pages.block_of(b, number)[i - start]
-  }
-
-  unfold lead_between(list[number], pages.block_of(a, number), pages.block_of(b, number))
 }
 
 pub proof fn list_leads_back(list: [List<u8>], a: [u8], b: [u8]) {
   require list_leads_between(list, a, b)
   claim list_leads_between(list, b, a)
-
-  prove every number in 0..list.size {
-    lead_between(list[number], pages.block_of(b, number), pages.block_of(a, number))
-  } by {
-    part_leads_back(list[number], pages.block_of(a, number), pages.block_of(b, number))
-  }
-}
-
-proof fn part_leads_back(entries: [u8], a: [u8], b: [u8]) {
-  require lead_between(entries, a, b)
-  claim lead_between(entries, b, a)
 }

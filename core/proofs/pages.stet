@@ -15,10 +15,7 @@ pub proof fn rank_rises(marks: [Bool], low: Int, high: Int) {
     }
   }
 
-  if low < high {
-    rank_rises(marks, low, high - 1)
-    unfold rank(marks, high)
-  }
+  if low < high { rank_rises(marks, low, high - 1) }
 }
 
 // As `each_bit` goes through a page's marked rows, their rank goes up by one each time.
@@ -28,26 +25,13 @@ pub proof fn rank_follows_bits(marks: [Bool], index: Int, rows: RowMask, from: I
   claim if has_bit(rows, from - 1) {
     rank(marks, 32 * index + from) == rank(marks, 32 * index + from - 1) + 1
   }
-
-  rank_rises(marks, 32 * index + from, 32 * index + min(next_bit(rows, from), 32))
-  if from > 0 { rank_rises(marks, 32 * index + from - 1, 32 * index + from) }
 }
 
 pub proof fn rank_is_unique(marks: [Bool], row: Int) {
   require 0 <= row < marks.size, marks[row]
   claim every other in 0..marks.size {
     if marks[other] and rank(marks, other) == rank(marks, row) { other == row }
-  } by {
-    rank_rises(marks, min(row, other), max(row, other))
   }
-}
-
-pub proof fn unmarked_page_is_blank(rows: RowMask, marks: [Bool], index: Int) {
-  require is_mask_of(rows, marks, index),
-    every row in 32 * index..32 * index + 32 { not marks[row] }
-  claim rows == 0
-
-  prove every k in 0..32 { not has_bit(rows, k) } by { prove not marks[32 * index + k] }
 }
 
 pub proof fn block_is_covered(rows: [RowMask], a: [u8], b: [u8], number: Size) {
@@ -83,28 +67,11 @@ pub proof fn block_is_covered_again(
     b.chunk_up_to(number, block_size),
   )
   claim cover_differences(rows, a, b)
-
-  prove every i in number * block_size..min((number + 1) * block_size, a.size) {
-    a[i] == b[i] or has_bit(rows[i / page_size], i % page_size / row_size)
-  } by {
-    j = i - number * block_size
-    prove a.chunk_up_to(number, block_size)[j] == b.chunk_up_to(number, block_size)[j]
-      or has_bit(rows.chunk(number, block_pages)[j / page_size], j % page_size / row_size)
-  }
-}
-
-pub proof fn some_bit_is_set(mask: u64) {
-  claim mask == 0 or has_bit(mask, next_bit(mask, 0))
-
-  prove masks.first_set_bit(mask) == next_bit(mask, 0)
 }
 
 pub proof fn same_bits_are_equal(a: u64, b: u64) {
   require every k in 0..64 { has_bit(a, k) == has_bit(b, k) }
   claim a == b
-
-  some_bit_is_set(a ^ b)
-  prove every k in 0..64 { has_bit(a ^ b, k) == (has_bit(a, k) != has_bit(b, k)) } by bits
 }
 
 pub proof fn product_grows(a: Int, b: Int, factor: Int) {

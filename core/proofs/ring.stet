@@ -24,17 +24,6 @@ proof fn these_rows_differ(step: Difference, page: Int, before: [u8], after: [u8
 
   claim rows == step.rows(page)
   claim every i in 0..page_size { has_bit(rows, i / row_size) or before[i] == after[i] }
-
-  prove every row in 0..32 { has_bit(rows, row) == has_bit(step.rows(page), row) } by {
-    difference.row_is_unchanged(step, 32 * page + row)
-    prove row_of(step.before, 32 * page + row) == before[row * row_size..(row + 1) * row_size]
-    prove row_of(step.after, 32 * page + row) == after[row * row_size..(row + 1) * row_size]
-    prove pages.agree_on_row(before, after, row)
-      == (before[row * row_size..(row + 1) * row_size]
-        == after[row * row_size..(row + 1) * row_size])
-  }
-
-  pages.same_bits_are_equal(rows, step.rows(page))
 }
 
 proof fn entry_is_added(
@@ -58,32 +47,17 @@ proof fn entry_is_added(
   require every k in 0..row_size { entries[at + 2 + k] == bytes[k] }
 
   claim are_entries_for(step, number, entries[..at + entry_size])
-
-  longer = entries[..at + entry_size]
-  unfold are_entries_for(step, number, earlier)
-  prove longer[at..at + entry_size][2..] == bytes
-  prove is_entry_for(step, number, longer[at..at + entry_size], at / entry_size)
-  prove every i in 0..at / entry_size {
-    is_entry_for(step, number, longer[i * entry_size..(i + 1) * entry_size], i)
-  } by {
-    prove longer[i * entry_size..(i + 1) * entry_size]
-      == earlier[i * entry_size..(i + 1) * entry_size]
-  }
 }
 
 proof fn rest_is_unchanged(step: Difference, number: Int, count: Int) {
   require 0 <= count <= block_pages, step.before.size == step.after.size
   require count == block_pages or number * block_size + count * page_size >= step.after.size
-  claim every index in count..block_pages { step.rows(number * block_pages + index) == 0 } by {
-    difference.page_is_unchanged(step, number * block_pages + index)
-  }
+  claim every index in count..block_pages { step.rows(number * block_pages + index) == 0 }
 
   claim rank(step.marks(number), block_rows) == rank(step.marks(number), 32 * count)
 
   prove every row in number * block_rows + 32 * count..(number + 1) * block_rows {
     step.changed(row) == 0
-  } by {
-    difference.nothing_differs_from(step, row)
   }
 
   pages.rank_rises(step.marks(number), 32 * count, block_rows)

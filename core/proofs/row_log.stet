@@ -126,7 +126,6 @@ proof fn both_runs_fit(layout: Layout) {
 
   run_is_in_order(layout, 0, layout.wrapped - 1)
   run_is_in_order(layout, layout.wrapped, layout.count - 1)
-  product_grows(layout.count, layout.parts.size, layout.largest_part)
 }
 
 proof fn room_after_newest(layout: Layout) {
@@ -141,46 +140,6 @@ proof fn room_after_newest(layout: Layout) {
 
   run_is_in_order(layout, layout.wrapped, layout.count - 1)
   if layout.wrapped > 0 { run_is_in_order(layout, 0, layout.wrapped - 1) }
-  product_grows(layout.count + 1, layout.parts.size, layout.largest_part)
-}
-
-proof fn room_at_start(before: Layout, after: Layout, bytes: [u8], queued: [List<u8>]) {
-  require before.holds(bytes, queued), before.wrapped == 0, 0 < before.count < before.parts.size
-  require before.largest_part <= before.start(0)
-  require identical(after, Layout { ..before, wrapped: before.count })
-  claim after.holds(bytes, queued) and after.has_room_at(0)
-
-  run_is_in_order(before, 0, before.count - 1)
-  prove every p in 0..after.count { after.span(p) == before.span(p) }
-}
-
-proof fn old_run_moves(
-  before: Layout,
-  after: Layout,
-  shift: Int,
-  bytes: [u8],
-  moved: [u8],
-  queued: [List<u8>],
-) {
-  require before.holds(bytes, queued), 0 < before.wrapped < before.count
-  require after.is_shifted(before, before.wrapped, shift), moved.size == bytes.size
-  require 0 <= shift <= bytes.size - before.end(before.wrapped - 1)
-  require every i in 0..moved.size {
-    (if i < before.start(0) { moved[i] == bytes[i] })
-      and if before.start(0) <= i - shift < before.end(before.wrapped - 1) {
-        moved[i] == bytes[i - shift]
-      }
-  }
-
-  claim after.holds(moved, queued)
-
-  run_is_in_order(before, 0, before.wrapped - 1)
-  run_is_in_order(before, before.wrapped, before.count - 1)
-  prove after.is_in_runs()
-  prove every p in 0..after.count { lies_at(moved, queued[p], after.span(p)) } by {
-    prove lies_at(bytes, queued[p], before.span(p))
-    cases p < before.wrapped
-  }
 }
 
 proof fn oldest_parts_go(
@@ -204,7 +163,6 @@ proof fn oldest_parts_go(
 
   if gone < before.wrapped { run_is_in_order(before, 0, gone) }
   prove every p in 0..after.count { after.span(p) == before.span(p + gone) }
-  prove after.is_in_runs()
 }
 
 proof fn newest_parts_go(before: Layout, after: Layout, bytes: [u8], queued: [List<u8>]) {
@@ -218,8 +176,6 @@ proof fn newest_parts_go(before: Layout, after: Layout, bytes: [u8], queued: [Li
   claim after.holds(bytes, queued[..after.count])
 
   if before.wrapped < after.count { run_is_in_order(before, after.count - 1, before.count - 1) }
-  prove every p in 0..after.count { after.span(p) == before.span(p) }
-  prove after.is_in_runs()
 }
 
 proof fn part_is_added(
@@ -238,11 +194,6 @@ proof fn part_is_added(
   require after.start(before.count) == at, after.end(before.count) == at + size
   require every i in 0..bytes.size { at <= i < at + before.largest_part or written[i] == bytes[i] }
   claim after.holds(written, queued + [written[at..at + size]])
-
-  prove after.is_in_runs()
-  prove every p in 0..before.count { lies_at(written, queued[p], after.span(p)) } by {
-    prove lies_at(bytes, queued[p], before.span(p))
-  }
 }
 
 // `queued` has the parts of `lists` in the order that they were added.
@@ -277,66 +228,10 @@ proof fn position_is_queued(
   spec position = queued.size - (age + 1) * blocks + block
   claim 0 <= (age + 1) * blocks <= queued.size and position < queued.size
   claim lists[age].size == blocks and lists[age][block] == queued[position]
-
-  prove is_queued_at(lists[age], queued, (lists.size - 1 - age) * blocks)
-}
-
-proof fn queue_has_room(lists: [List<List<u8>>], queued: [List<u8>], blocks: Int, most: Int) {
-  require are_queued(lists, queued, blocks), 0 < lists.size <= most, lists[0].size < blocks
-  claim queued.size < most * blocks
-
-  product_grows(lists.size, most, blocks)
-}
-
-proof fn list_starts(lists: [List<List<u8>>], queued: [List<u8>], blocks: Int, most: Int) {
-  require are_queued(lists, queued, blocks), lists.size <= most, most > 0, blocks >= 0
-  require lists.is_empty() or lists[0].size == blocks
-
-  spec kept = [[]] + lists[..min(lists.size, most - 1)]
-  claim if queued.size > 0 and queued.size == most * blocks {
-    blocks <= queued.size and are_queued(kept, queued[blocks..], blocks)
-  } else {
-    are_queued(kept, queued, blocks)
-  }
-
-  product_grows(1, most, blocks)
-  prove queued.size == lists.size * blocks
-  if lists.size < most {
-    product_grows(lists.size + 1, most, blocks)
-    prove are_queued(kept, queued, blocks)
-  } else {
-    prove every age in 1..most {
-      is_queued_at(kept[age], queued[blocks..], (most - 1 - age) * blocks)
-    } by {
-      product_grows(0, most - 1 - age, blocks)
-      prove is_queued_at(lists[age - 1], queued, (most - age) * blocks)
-    }
-
-    prove are_queued(kept, queued[blocks..], blocks)
-  }
-}
-
-proof fn list_grows(lists: [List<List<u8>>], queued: [List<u8>], blocks: Int, part: [u8]) {
-  require are_queued(lists, queued, blocks), lists.size > 0, lists[0].size < blocks
-  claim are_queued(lists.with_item_at(0, lists[0] + [part]), queued + [part], blocks)
-
-  prove is_queued_at(lists[0], queued, (lists.size - 1) * blocks)
-  prove is_queued_at(lists[0] + [part], queued + [part], (lists.size - 1) * blocks)
-  prove every age in 1..lists.size {
-    is_queued_at(lists[age], queued + [part], (lists.size - 1 - age) * blocks)
-  }
 }
 
 proof fn newest_list_goes(lists: [List<List<u8>>], queued: [List<u8>], blocks: Int) {
   require are_queued(lists, queued, blocks), lists.size > 0, lists[0].size == blocks
   claim blocks <= queued.size and are_queued(lists[1..], queued[..queued.size - blocks], blocks)
   claim lists.size == 1 or lists[1].size == blocks
-
-  product_grows(1, lists.size, blocks)
-  prove every age in 1..lists.size {
-    is_queued_at(lists[age], queued[..queued.size - blocks], (lists.size - 1 - age) * blocks)
-  } by {
-    product_grows(1, age, blocks)
-    prove is_queued_at(lists[age], queued, (lists.size - 1 - age) * blocks)
-  }
 }

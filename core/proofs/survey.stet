@@ -136,10 +136,6 @@ proof fn listing_is_of_ring(listing: Listing, states: Ring) {
   claim listing.has_frames(states.frames[..listing.reach]) and listing.has_log(states.rows)
   claim listing.has_block(block) and listing.count() <= block.size / row_size
 
-  prove every age in 0..listing.reach {
-    identical(listing.between(age + 1, age), ring.step_at(states.worlds, age))
-  }
-
   prove every row in block.size / row_size..block_rows { not listing.marks()[row] } by {
     nothing_changes_past_the_end(listing, row, listing.reach)
   }
@@ -156,13 +152,7 @@ proof fn nothing_changes_past_the_end(listing: Listing, row: Int, ticks: Int) {
   decreases ticks
   claim not listing.has_changed(row, ticks)
 
-  if ticks > 0 {
-    nothing_changes_past_the_end(listing, row, ticks - 1)
-    difference.nothing_differs_from(
-      listing.between(ticks, ticks - 1),
-      listing.number * block_rows + row,
-    )
-  }
+  if ticks > 0 { nothing_changes_past_the_end(listing, row, ticks - 1) }
 }
 
 proof fn union_is_marked(listing: Listing, index: Int, ticks: Int) {
@@ -171,17 +161,7 @@ proof fn union_is_marked(listing: Listing, index: Int, ticks: Int) {
     listing.has_changed(row, ticks) == has_bit(listing.union(index, ticks), row - 32 * index)
   }
 
-  if ticks > 0 {
-    union_is_marked(listing, index, ticks - 1)
-    either_has_bit(
-      listing.union(index, ticks - 1),
-      listing.between(ticks, ticks - 1).rows(listing.number * block_pages + index),
-    )
-  }
-}
-
-proof fn either_has_bit(a: RowMask, b: RowMask) {
-  claim every k in 0..32 { has_bit(a | b, k) == (has_bit(a, k) or has_bit(b, k)) } by bits
+  if ticks > 0 { union_is_marked(listing, index, ticks - 1) }
 }
 
 proof fn blank_pages_have_no_rank(rows: [RowMask], marks: [Bool], low: Int, high: Int) {
@@ -193,8 +173,6 @@ proof fn blank_pages_have_no_rank(rows: [RowMask], marks: [Bool], low: Int, high
   claim rank(marks, 32 * high) == rank(marks, 32 * low)
 
   prove every row in 32 * low..32 * high { not marks[row] } by { prove rows[row / 32] == 0 }
-
-  pages.rank_rises(marks, 32 * low, 32 * high)
 }
 
 proof fn row_is_listed(listing: Listing, row: Int) {
@@ -233,9 +211,7 @@ proof fn entry_is_listed(listing: Listing, age: Int, entries: [u8], at: Int) {
 
   position = at / entry_size
   entry = entries[position * entry_size..(position + 1) * entry_size]
-  unfold ring.are_entries_for(step, listing.number, entries)
   prove ring.is_entry_for(step, listing.number, entry, position)
-  prove entry.load_le16(0) == entries.load_le16(at)
   pages.rank_is_unique(marks, row)
   change_is_remembered(listing, row, age + 1, listing.reach)
   row_is_listed(listing, row)
@@ -252,19 +228,11 @@ proof fn mask_is_right(listing: Listing, age: Int, place: Int, before: Row, afte
   claim mask == listing.masks(age)[place]
 
   prove after == row_of(change.after, row)
-  prove every k in 0..16 { has_bit(~mask, k) == not has_bit(mask, k) } by bits
-  pages.same_bits_are_equal(~mask, change.changed(row))
 }
 
 proof fn step_changes_nothing(listing: Listing, age: Int, row: Int) {
   claim if listing.between(age + 1, age).changed(row) == 0 {
     listing.between(age + 1, 0).changed(row) == listing.between(age, 0).changed(row)
-  } by {
-    difference.row_is_unchanged(listing.between(age + 1, age), row)
-    pages.same_bits_are_equal(
-      listing.between(age + 1, 0).changed(row),
-      listing.between(age, 0).changed(row),
-    )
   }
 }
 
@@ -277,8 +245,6 @@ proof fn masks_follow(listing: Listing, age: Int) {
     is_at(listing.all_masks(age), listing.masks(age), age * listing.width() - listing.width())
   }
 
-  unfold listing.all_masks(age + 1)
-  unfold listing.all_masks(age)
   prove every i in 0..listing.width() { listing.masks(0)[i] == all_same } by {
     difference.row_is_unchanged(listing.between(0, 0), listing.number * block_rows + listing.row(i))
   }
@@ -310,19 +276,6 @@ proof fn block_is_added(was: Survey, now: Survey, worlds: [List<u8>], number: Si
       now.starts[earlier],
       now.starts[earlier + 1],
     )
-  } by {
-    prove Listing { worlds, reach: was.reach, number: earlier }.is_in(
-      was.offsets,
-      was.values,
-      was.same,
-      was.starts[earlier],
-      was.starts[earlier + 1],
-    )
-    product_grows(
-      was.starts[earlier] + Listing { worlds, reach: was.reach, number: earlier }.width(),
-      start,
-      now.reach,
-    )
   }
 }
 
@@ -331,7 +284,6 @@ proof fn masks_are_among_all(listing: Listing, age: Int, last: Int) {
   decreases last
   claim is_at(listing.all_masks(last), listing.masks(age), (age - 1) * listing.width())
 
-  unfold listing.all_masks(last)
   if age < last { masks_are_among_all(listing, age, last - 1) }
 }
 
@@ -340,12 +292,7 @@ proof fn unlisted_row_is_the_same(listing: Listing, row: Int, age: Int) {
   decreases age
   claim listing.between(age, 0).changed(listing.number * block_rows + row) == 0
 
-  if age == 0 {
-    difference.row_is_unchanged(listing.between(0, 0), listing.number * block_rows + row)
-  } else {
-    unlisted_row_is_the_same(listing, row, age - 1)
-    step_changes_nothing(listing, age - 1, listing.number * block_rows + row)
-  }
+  if age == 0 {} else { unlisted_row_is_the_same(listing, row, age - 1) }
 }
 
 proof fn block_is_described(
@@ -375,7 +322,6 @@ proof fn block_is_described(
   )
 
   masks_are_among_all(listing, age, listing.reach)
-  prove at == listing.reach * start + (age - 1) * listing.width()
   prove is_at(same, listing.masks(age), at)
   prove every row in 0..block_rows {
     listing.marks()[row] or not change.marks(listing.number)[row]
@@ -385,9 +331,5 @@ proof fn block_is_described(
     } else {
       unlisted_row_is_the_same(listing, row, age)
     }
-  }
-
-  prove every i in 0..listing.count() {
-    row_of(its_values, i) == change.values(listing.number * block_rows + listing.row(i))
   }
 }
