@@ -1,7 +1,7 @@
 // This file is only here for its proofs, which are about a whole connection and not just one call.
 
 import ./core/difference { Difference }
-import ./snapshots { Depth, History, Player, Refusal, Replica, Tick }
+import ./snapshots { Depth, History, Player, Refusal, Replica, Tick, Update }
 
 // An acknowledgment may be any number at all, at any time.
 pub type Event = record(Tick, List<u8>) | send | acknowledge(Int)
@@ -30,6 +30,14 @@ pub fn baselines_sent(edit history: History, events: [Event]) -> List<Tick> {
   }
 
   baselines
+}
+
+// An update can be read at any time until the next `record`, however many others are built.
+pub fn size_of(history: History, update: Update) -> Size {
+  proved require history.has_built(update)
+  claim never panics
+
+  history.bytes_of(update).size
 }
 
 // A server and a player, on a network that may lose, repeat, delay or reorder any message. Its
