@@ -3,6 +3,7 @@
 ## Open questions about the spec
 - **What is a world state?** SPEC.md doesn't say. Here it's a block of bytes whose size never changes, and every player sees all of it.
 - **Who cuts an update into packets?** Here the game's transport does. An update is one message, which is applied whole or not at all.
+- **Must a damaged update always be refused?** Here it's refused if it's malformed or its 32-bit checksum is wrong. So rule 7 has one exception: a forged update, or a very rare damaged one, can give a wrong world. It still can't crash the game.
 - **Must a tick's page list point at whole pages?** Here only the newest tick's are whole. An older tick's list says which pages it shares with the next tick, and for the others it keeps just the rows that differ.
 
 ## Rules that must always hold
@@ -17,6 +18,7 @@
 ## Other rules
 - An acknowledgment is ignored if its tick is before the player's first update or after their latest. Any tick between those is believed. A player who confirms one that they don't have can't apply updates until it falls off the ring, and nobody else is affected.
 - The depth counts recorded ticks, including the newest, and not tick numbers. It's at least 2.
+- An Update is only good for the History that returned it.
 - Ticks are never negative, and don't wrap around.
 - A full state is sent as differences from all zeros, so unused parts of a world cost nothing.
 - A player who has confirmed the newest tick gets an update with no differences, which their Replica ignores as a repeat.

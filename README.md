@@ -54,7 +54,7 @@ demo/main.stet shows three players who miss different updates (`stet run demo/ma
 ## Memory and speed
 The newest tick's 512-byte pages are stored whole. Each older tick is a page list, which shares the pages that didn't change with the tick after it. A page that did change still shares its other 16-byte rows. `history.stored_bytes()` counts each version of a page in full, so it's usually several times the room that they take.
 
-A History reserves its worst case when it's made, about 2.6 × depth × the world's size at a depth of 32, and a Replica about half of that. The system only supplies the part that gets used. With a 1 MiB world in which every byte changes on every tick, and 500 players at every lag, a server peaked at 83 MB. The encoder adds a 1 MiB table to the program. An update is at most 20 bytes, plus 590 for each page that differs.
+A History reserves its worst case when it's made, about 2.6 × depth × the world's size at a depth of 32, and a Replica about half of that. Some of it is reserved in whole blocks of 64 KiB. The system only supplies the part that gets used. With a 1 MiB world in which every byte changes on every tick, and 500 players at every lag, a server peaked at 83 MB. The encoder adds a 1 MiB table to the program. An update is at most 20 bytes, plus 590 for each page that differs.
 
 bench/ plays a minute's match with 500 players, a depth of 32 and a 1 MiB world, in which a tenth of the entities move on each tick. To run it, use `stet build bench/main.stet -o tmp/bench && bench/run.sh tmp/bench`. These are the best of several runs on one core of a shared Xeon, where others took up to twice as long. Memory is for the whole process, and varies with how the system uses huge pages.
 
@@ -68,18 +68,36 @@ bench/ plays a minute's match with 500 players, a depth of 32 and a 1 MiB world,
 On each tick, the first update that isn't a full state reads all the changes back to about the oldest baseline in use, and the others share that work. So the slowest player sets much of a tick's cost. If every byte of 1 MiB changes on every tick, one player who's 31 ticks behind takes 2.5 ms, and 500 at every lag take 10 ms.
 
 ## How sure it is
-**Proved**
-- An update's `baseline` is never a tick that the player hasn't acknowledged. It's the newest one that `acknowledge` accepted, whenever that's among the last `depth` ticks, and otherwise none.
-- No acknowledgment moves a player's starting point backward. One for an update that they were sent moves it forward, if it's newer.
-- `record`, `update_for`, `bytes_of`, `acknowledge` and `apply` never allocate, so no amount of lag takes more memory than was reserved.
-- An update that's refused or ignored leaves the replica's tick as it was, and one that's applied moves its tick forward.
-- No bytes can crash the code that parses a header.
+**Proved,** for worlds of any size and rings of any depth.
 
-**Checked on every call:** `apply` only accepts a world whose CRC-32C matches the one in the update.
+*A whole connection* (proved.stet), on a network that loses, repeats and reorders messages:
+- After a player applies an update, their world is exactly the server's at that tick. This doesn't rest on the checksum.
+- An update that arrives as it was sent is never refused, so the newest one always brings a player up to date. Refused bytes in between, and other players, make no difference.
+- An update never starts from a tick that the player hasn't acknowledged, or from an older one than an earlier update did.
+
+The first two suppose that the Replica has the server's world size and at least its depth, and that the player only acknowledges ticks that they applied.
+
+*The server* (core/history.stet, core/player.stet, core/ring.stet):
+- An update's `baseline` is the newest tick that `acknowledge` accepted, whenever that's among the last `depth` ticks, and otherwise none.
+- `bytes_of` gives a header with that baseline and the newest tick, and then exactly the differences between the worlds that were recorded at those two, or from zeros for a full state.
+- Players with the same starting point get the same buffer. For each older tick, the ring holds only the rows that differ from the next.
+- No acknowledgment moves a player's starting point backward. One for an update that they were sent moves it forward, if it's newer.
+- `record`, `update_for`, `bytes_of` and `acknowledge` never allocate, and the reserved room is always enough. They only panic as the table above says.
+
+*The player* (core/replica.stet), given any bytes at all:
+- `apply` never panics, never allocates and always ends.
+- An update that's refused or ignored leaves the world, its tick and every older state as they were, so later updates can still start from them.
+- An update is applied exactly when it's newer than the world, its baseline is held, it's well formed and its checksum matches. The older states stay as they were, and the oldest is only dropped to keep to the depth.
+
+**Where the proofs stop**
+- Damage is only noticed by the format and by a CRC-32C of the resulting world, which `apply` checks before it accepts any update. So a forged update can give a player a wrong world, and so can about one in four billion damaged ones.
+- An `Update` has to go to the History that returned it. Another History at the same tick may give the wrong bytes, or panic.
+- `History.new` and `Replica.new` can run out of memory, or panic at a size that no machine has. Nothing is proved about time, or about how much of the reserve the system has to supply.
+- The encoder's two tables aren't proved. Every build checks all of their entries, and the proofs go on from there.
 
 **Only tested**
-- Applying an update gives exactly the server's world, and an update's bytes really start from its `baseline`. The ring, the encoder, the decoder and the Replica are compared with plain versions, and the whole package with a model, on a network that loses, repeats and reorders messages.
-- A sound update is accepted, so a player can always catch up.
-- Unchanged pages and equal updates are shared, and the reserved memory is always enough.
-- An update that's refused or ignored leaves the replica's world as it was. Updates are applied in place, and undone if they're refused.
-- The rest of `apply` doesn't panic or loop forever on damaged input.
+- The count that `stored_bytes` returns, and that a quiet game stays near the start of its reserve.
+- The wire format is still that of the first version. The proofs have their own statement of it, in core/format.stet and core/difference.stet.
+- The built program, with its vector instructions, does what the source says. The scripts in test/ play matches with worlds of up to 1 MiB.
+
+The tests also compare the ring, the encoder, the decoder and the Replica with plain versions, and the whole package with a model. For the last three, they draw worlds of up to three blocks, and for the last two, depths of up to 40.
