@@ -219,11 +219,14 @@ pub proof fn update_is_accepted(
   after: [u8],
 ) {
   require Difference { before, after }.is_sent_as(bytes, tick, baseline), before.size == after.size
+  require after.size <= 1 << 48
   claim if tick <= (replica.tick() else -1) {
     replica.verdict_on(bytes) is :ignore
   } else if replica.world_at(baseline) == before {
     replica.verdict_on(bytes) is :accept(applied, world) and applied == tick and world == after
   }
 
+  // The bytes are a header and then the differences, which read back as the newer world.
+  unfold Difference { before, after }.is_sent_as(bytes, tick, baseline)
   difference.reads_back(bytes, before, after)
 }

@@ -26,7 +26,7 @@ pub spec fn Difference.is_sent_as(self, bytes: [u8], tick: Tick, baseline: Tick?
 pub proof fn reads_back(update: [u8], before: [u8], after: [u8]) {
   spec reading = Reading { update, world_size: after.size }
 
-  require before.size == after.size, update.size >= header.size
+  require before.size == after.size, after.size <= 1 << 48, update.size >= header.size
   require update[header.size..] == Difference { before, after }.bytes()
 
   claim reading.is_well_formed() and reading.applied_to(before) == after
