@@ -1,3 +1,5 @@
+import crc
+
 // A server and one player, who has applied and confirmed tick 1.
 type Game { history: History, player: Player, replica: Replica }
 
@@ -69,6 +71,37 @@ test "no flipped bit or lost end gives a wrong world" {
   }
 
   expect game.replica.apply(update) == 2 and game.replica.world() == after
+}
+
+// Each entity fills half a page, and ends with its own CRC-32C. All such worlds of one size have
+// the same CRC-32C, whatever their entities hold.
+fn self_checked_world(entities: [u8]) -> List<u8> {
+  var world = List<u8>()
+  for value in entities {
+    var fields = [u8(0); 252]
+    fields[0] = value
+    world.extend(fields)
+    world.put_le32(crc.crc32c(0, fields))
+  }
+
+  world
+}
+
+test "a lost page is noticed, though the entities have their own checksums" {
+  var game = Game(self_checked_world([1, 1, 1, 1]))
+  update = game.advance(self_checked_world([2, 1, 2, 1]))
+  first_page_end = 20 + (update.size - 20) / 2
+  expect game.replica.apply(update[..first_page_end]) fails :wrong_checksum
+}
+
+test "a damaged baseline is noticed, though the entities have their own checksums" {
+  var game = Game(self_checked_world([1, 1]))
+  expect game.replica.apply(game.advance(self_checked_world([2, 1]))) == 2
+  expect game.player.acknowledge(2) == :advanced
+
+  var update = game.advance(self_checked_world([2, 3]))
+  update.store_le64(8, 1)
+  expect game.replica.apply(update) fails :wrong_checksum
 }
 
 test "an update for a world of another size is refused" {
