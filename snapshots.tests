@@ -50,6 +50,18 @@ test "a full state clears what the player had" {
   expect game.replica.world() == [0, 8]
 }
 
+// The update with each end that could be lost, and with each bit flipped.
+fn damaged_copies(update: [u8]) -> List<List<u8>> {
+  var damaged = List.filled_by(update.size, size => copy update[..size])
+  for bit in 0..8 * update.size {
+    var flipped = copy update
+    flipped[bit / 8] ^= u8(1) << (bit % 8)
+    damaged.push(flipped)
+  }
+
+  damaged
+}
+
 test "no flipped bit or lost end gives a wrong world" {
   before = List.filled(600, u8(1))
   var after = copy before
@@ -58,14 +70,7 @@ test "no flipped bit or lost end gives a wrong world" {
   var game = Game(before)
   update = game.advance(after)
 
-  var damaged = List.filled_by(update.size, size => copy update[..size])
-  for bit in 0..8 * update.size {
-    var flipped = copy update
-    flipped[bit / 8] ^= u8(1) << (bit % 8)
-    damaged.push(flipped)
-  }
-
-  for bytes in damaged {
+  for bytes in damaged_copies(update) {
     expect (game.replica.apply(bytes) catch _ { none }) is none
     expect game.replica.tick() == 1 and game.replica.world() == before
   }
@@ -102,6 +107,28 @@ test "a damaged baseline is noticed, though the entities have their own checksum
   var update = game.advance(self_checked_world([2, 3]))
   update.store_le64(8, 1)
   expect game.replica.apply(update) fails :wrong_checksum
+}
+
+// With so few values, an entity is often the same in two ticks.
+type Entity = u8 where it <= 2
+type Lag = Int where 1 <= it <= 4
+
+test "no damaged update is applied, even if all the worlds have the same CRC" (
+  ticks: [[Entity; 4]; 5],
+  lag: Lag,
+) {
+  worlds = ticks.map(entities => self_checked_world(entities))
+  var game = Game(worlds[0])
+  for world in worlds[1..4] { _ = game.replica.apply(game.advance(world)) }
+
+  // The longest lag is off the ring, and gets a full state.
+  _ = game.player.acknowledge(5 - lag)
+  update = game.advance(worlds[4])
+  for bytes in damaged_copies(update) {
+    expect (game.replica.apply(bytes) catch _ { none }) is none
+  }
+
+  expect game.replica.apply(update) == 5 and game.replica.world() == worlds[4]
 }
 
 test "an update for a world of another size is refused" {
