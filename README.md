@@ -60,12 +60,12 @@ bench/ plays a minute's match with 500 players, a depth of 32 and a 1 MiB world,
 
 | Who | Time | Peak memory |
 |-|-:|-:|
-| The server: `record`, the acknowledgments and all 500 updates | 0.65 ms a tick | 10 to 18 MB |
-| The same without AVX-512 | 0.7 ms a tick | the same |
+| The server: `record`, the acknowledgments and all 500 updates | 0.7 ms a tick | 10 to 18 MB |
+| The same without AVX-512 | 0.75 ms a tick | the same |
 | A player with a round trip of 2 to 24 ticks: `apply`, and reading every entity | 0.045 to 0.085 ms | 5 to 7 MB |
 | A player who only gets full states | 0.19 ms | 5 MB |
 
-On each tick, the first update that isn't a full state reads all the changes back to about the oldest baseline in use, and the others share that work. So the slowest player sets much of a tick's cost. If every byte of 1 MiB changes on every tick, one player who's 31 ticks behind takes 2.5 ms, and 500 at every lag take 10 ms.
+On each tick, the first update that isn't a full state reads all the changes back to about the oldest baseline in use, and the others share that work. So the slowest player sets much of a tick's cost. If every byte of 1 MiB changes on every tick, one player who's 31 ticks behind takes 2.5 ms, and 500 at every lag take 12 ms.
 
 ## How sure it is
 **Proved,** for worlds of any size and rings of any depth.
@@ -90,14 +90,14 @@ The first two suppose that the Replica has the server's world size and at least 
 - An update is applied exactly when it's newer than the world, its baseline is held, it's well formed and its checksum matches. The older states stay as they were, and the oldest is only dropped to keep to the depth.
 
 **Where the proofs stop**
-- Damage is only noticed by the format and by a CRC-32C of the resulting world, which `apply` checks before it accepts any update. So a forged update can give a player a wrong world, and so can about one in four billion damaged ones.
+- Damage is only noticed by the format and by a CRC-32C of the update and the resulting world, which `apply` checks before it accepts any update. So a forged update can give a player a wrong world, and so can about one in four billion damaged ones.
 - An `Update` has to go to the History that returned it. Another History at the same tick may give the wrong bytes, or panic.
 - `History.new` and `Replica.new` can run out of memory, or panic at a size that no machine has. Nothing is proved about time, or about how much of the reserve the system has to supply.
 - The encoder's two tables aren't proved. Every build checks all of their entries, and the proofs go on from there.
 
 **Only tested**
 - The count that `stored_bytes` returns, and that a quiet game stays near the start of its reserve.
-- The wire format is still that of the first version. The proofs have their own statement of it, in core/format.stet and core/difference.stet.
+- The wire format doesn't change by accident. The proofs have their own statement of it, in core/format.stet and core/difference.stet.
 - The built program, with its vector instructions, does what the source says. The scripts in test/ play matches with worlds of up to 1 MiB.
 
 The tests also compare the ring, the encoder, the decoder and the Replica with plain versions, and the whole package with a model. For the last three, they draw worlds of up to three blocks, and for the last two, depths of up to 40.

@@ -16,9 +16,9 @@ pub spec data Difference { before: List<u8>, after: List<u8> }
 // Whether some bytes are the whole update that brings a player from `baseline` to `tick`.
 pub spec fn Difference.is_sent_as(self, bytes: [u8], tick: Tick, baseline: Tick?) -> Bool {
   opaque
+  checksum = header.update_checksum(header.checksum_for(tick, @after), baseline, @bytes())
   bytes.size >= header.size
-    and header.parse(bytes)
-      == Header { tick, baseline, checksum: header.checksum_for(tick, @after) }
+    and header.parse(bytes) == Header { tick, baseline, checksum }
     and bytes[header.size..] == @bytes()
 }
 

@@ -2,10 +2,12 @@
 //
 //   8 bytes   the tick
 //   8 bytes   the tick that the differences start from, or all ones for a full state
-//   4 bytes   the CRC-32C of the tick's 8 bytes and then the whole world at that tick
+//   4 bytes   the CRC-32C of the tick's 8 bytes, the whole world at that tick, the baseline's
+//             8 bytes and the differences, in that order
 //
-// The checksum is of the result, and not of the update. So it's worked out once for all players,
-// and it catches differences that were applied to the wrong state, as well as damage on the way.
+// The world is in the checksum to catch differences that were applied to the wrong state, and that
+// part is worked out once for all players. It isn't enough to catch damage, since entities that end
+// with their own CRC-32C can change without changing the world's.
 
 import crc
 import ./ring { Tick }
@@ -36,6 +38,19 @@ pub proof fn checksum_extends(tick: Tick, world: [u8], start: Int, end: Int) {
   require 0 <= start <= end <= world.size
   claim crc.crc32c_of(checksum_for(tick, world[..start]), world[start..end])
     == checksum_for(tick, world[..end])
+}
+
+// Turns the checksum of a tick's world into that of an update which leads to it.
+pub fn update_checksum(world_checksum: u32, baseline: Tick?, differences: [u8]) -> u32 {
+  start = u64.wrap(baseline else full_state)
+  crc.crc32c(crc.crc32c(world_checksum, start.le_bytes()), differences)
+}
+
+// Whether the checksum is right for this header's update, and for the world that it led to.
+pub fn Header.matches(self, world_checksum: u32, update: [u8]) -> Bool {
+  require update.size >= size
+
+  @checksum == update_checksum(world_checksum, @baseline, update[size..])
 }
 
 pub fn Header.write(self, edit out: [u8]) {

@@ -173,8 +173,9 @@ fn History.build(edit self, age: Size?, baseline: Tick?) -> Span {
   )
   start = @output_size
   body = start + header.size
-  Header { tick: @tick(), baseline, checksum: @states.checksum }.write(edit @output[start..body])
   end = body + @encoder.write_differences(@states, age, edit @output[body..])
+  checksum = header.update_checksum(@states.checksum, baseline, @output[body..end])
+  Header { tick: @tick(), baseline, checksum }.write(edit @output[start..body])
 
   @output_size = end
   @built[age else @states.depth()] = Span { start, end }

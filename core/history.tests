@@ -21,8 +21,8 @@ test "a new player gets a full state, and then differences from what they confir
   expect update.tick == 8 and update.baseline == 5
   bytes = history.bytes_of(update)
   expect bytes[..16] == [8, 0, 0, 0, 0, 0, 0, 0, 5, 0, 0, 0, 0, 0, 0, 0]
-  expect bytes.le32(16) == crc.crc32c(0, [8, 0, 0, 0, 0, 0, 0, 0, 1, 9, 4])
   expect bytes[20..] == [0, 1, 0, 0, 0, 0b110, 0, 9, 4]
+  expect bytes.le32(16) == crc.crc32c(0, concat([bytes[..8], [1, 9, 4], bytes[8..16], bytes[20..]]))
 }
 
 test "a player gets a full state as soon as their tick falls off the ring" {

@@ -62,7 +62,10 @@ pub spec fn Replica.verdict_on(self, update: [u8]) -> Verdict {
   reading = Reading { update, world_size: @states.world_size }
   if not reading.is_well_formed() { return :refuse(:malformed) }
   after = reading.applied_to(before)
-  if header.checksum_for(head.tick, after) != head.checksum { return :refuse(:wrong_checksum) }
+  if not head.matches(header.checksum_for(head.tick, after), update) {
+    return :refuse(:wrong_checksum)
+  }
+
   :accept(head.tick, after)
 }
 
@@ -112,7 +115,7 @@ pub fn Replica.apply(edit self, update: [u8]) -> Tick? fails Refusal {
 
   is_whole = @states.try_out(update, age)
   prove @states.world() == Reading { update, world_size: @states.world_size }.applied_to(before)
-  if not is_whole or header.checksum_of(head.tick, @states.world()) != head.checksum {
+  if not is_whole or not head.matches(header.checksum_of(head.tick, @states.world()), update) {
     @states.take_back()
     fail if is_whole { Refusal.wrong_checksum } else { Refusal.malformed }
   }

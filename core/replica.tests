@@ -1,3 +1,4 @@
+import crc
 import random
 import ./header { Header }
 import ./helpers {
@@ -22,10 +23,16 @@ fn PlainReplica.apply(edit self, update: [u8]) -> Outcome {
   if head.tick <= (@tick() else -1) { return :ignored }
   var world = @world_at(head.baseline) else return :refused(:missing_baseline(head.baseline else 0))
   if not plain_apply(update[header.size..], edit world) { return :refused(:malformed) }
-  if header.checksum_of(head.tick, world) != head.checksum { return :refused(:wrong_checksum) }
+  checksum = plain_checksum(head.tick, world, head.baseline, update[header.size..])
+  if checksum != head.checksum { return :refused(:wrong_checksum) }
   @states.insert(0, (head.tick, world))
   @states.truncate(@depth)
   :applied(head.tick)
+}
+
+fn plain_checksum(tick: Tick, world: [u8], baseline: Tick?, differences: [u8]) -> u32 {
+  start = u64.wrap(baseline else -1)
+  crc.crc32c(0, concat([u64(tick).le_bytes(), world, start.le_bytes(), differences]))
 }
 
 type Pair { fast: Replica, plain: PlainReplica, sent: List<List<u8>> = [] }
@@ -43,8 +50,10 @@ fn Pair.send(edit self, world: [u8], back: Size, damage: Damage) {
   baseline: Tick? = if 0 < back <= tick { tick - back } else { none }
   before = if baseline is some(start) { @sent[start] } else { List.filled(world.size, u8(0)) }
   var update = List.filled(header.size, u8(0))
-  Header { tick, baseline, checksum: header.checksum_of(tick, world) }.write(edit update)
-  update.extend(plain_differences(before, world))
+  differences = plain_differences(before, world)
+  checksum = plain_checksum(tick, world, baseline, differences)
+  Header { tick, baseline, checksum }.write(edit update)
+  update.extend(differences)
   @sent.push(world)
 
   size = update.size

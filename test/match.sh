@@ -1,6 +1,6 @@
 #!/bin/sh
-# Plays matches through the built program, which checks the players' worlds. The CRCs are of the
-# updates that the package's first version sent, so the wire format can't drift.
+# Plays matches through the built program, which checks the players' worlds. The CRCs are of all
+# the updates that are sent, so the wire format can't drift.
 set -e
 stet build bench/main.stet -o tmp/match > /dev/null
 
@@ -11,7 +11,7 @@ expect() {
   [ "$found" = "$wanted" ] || { echo "$*: $found, and not $wanted"; exit 1; }
 }
 
-expect 3666 75cd9232 ticks=400
-expect 29292 df9a4202 ticks=3600 places=1 players=10
-expect 8790 f6740087 ticks=1000 places=1037 players=40 depth=2
-expect 2583 e79d4b0d ticks=300 places=5003 players=40 depth=100 percent_moving=100
+expect 3666 521e3925 ticks=400
+expect 29292 ad7caced ticks=3600 places=1 players=10
+expect 8790 77e70022 ticks=1000 places=1037 players=40 depth=2
+expect 2583 9b2a7d5c ticks=300 places=5003 players=40 depth=100 percent_moving=100
