@@ -81,7 +81,7 @@ The first two suppose that the Replica has the server's world size and at least 
 - An update's `baseline` is the newest tick that `acknowledge` accepted, whenever that's among the last `depth` ticks, and otherwise none.
 - `bytes_of` gives a header with that baseline and the newest tick, and then exactly the differences between the worlds that were recorded at those two, or from zeros for a full state.
 - Players with the same starting point get the same buffer. For each older tick, the ring holds only the rows that differ from the next.
-- No acknowledgment moves a player's starting point backward. One for an update that they were sent moves it forward, if it's newer.
+- No acknowledgment moves a player's starting point backward. One for an update that they were sent moves it forward, if it's newer. One from before their first update or after their latest is ignored.
 - `record`, `update_for`, `bytes_of` and `acknowledge` never allocate, and the reserved room is always enough. They only panic as the table above says.
 
 *The player* (core/replica.stet), given any bytes at all:

@@ -133,6 +133,12 @@ pub fn History.update_for(edit self, edit player: Player) -> Update {
     if (old player).may_have(tick) { player.may_have(tick) }
   }
 
+  // They can't acknowledge a tick before their first update, or after their latest.
+  claim every tick: Int {
+    (first, last) = (old player).sent_range() else (result.tick, result.tick)
+    if player.may_have(tick) { min(first, result.tick) <= tick <= max(last, result.tick) }
+  }
+
   claim player.confirmed == old player.confirmed
   claim @ticks() == (old self).ticks() and @depth() == (old self).depth()
   claim every tick: Tick? { @world_at(tick) == (old self).world_at(tick) }

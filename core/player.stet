@@ -54,6 +54,12 @@ internal fn Player.note_sent(edit self, tick: Tick) {
   }
 }
 
+// The ticks of the player's first update and their latest.
+pub spec fn Player.sent_range(self) -> (Tick, Tick)? {
+  sent = try @sent
+  (sent.first, sent.last)
+}
+
 // Whether a tick is between the player's first update and their latest.
 pub spec fn Player.may_have(self, tick: Int) -> Bool {
   @sent is some(sent) and sent.first <= tick <= sent.last
