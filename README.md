@@ -97,6 +97,7 @@ The first two suppose that the Replica has the server's world size and at least 
 
 **Only tested**
 - The count that `stored_bytes` returns, and that a quiet game stays near the start of its reserve.
+- `bytes_of` panics on an update from before the last `record`.
 - The wire format doesn't change by accident. The proofs have their own statement of it, in core/format.stet and core/difference.stet.
 - The built program, with its vector instructions, does what the source says. The scripts in test/ play matches with worlds of up to 1 MiB.
 

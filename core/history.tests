@@ -1,4 +1,6 @@
 import crc
+import sim
+import tasks
 
 fn confirmed_now(edit history: History) -> Player {
   var player = Player.new()
@@ -66,4 +68,15 @@ test "there's room for the largest update from every starting point at once" {
         == 20 + if update.baseline == tick { 0 } else { 2 * (5 + 32 * 18) }
     }
   }
+}
+
+test "an update from before the last record is never given another's bytes" {
+  sim.allow_panics(1)
+  var history = History.new(0, [1]), player = Player.new()
+  stale = history.update_for(edit player)
+  history.record(1, [2])
+  fresh = history.update_for(edit player)
+
+  expect tasks.isolated(() => history.bytes_of(fresh).le_i64(0)) == 1
+  expect tasks.isolated(() => history.bytes_of(stale).le_i64(0)) fails tasks.StopReport { .. }
 }
