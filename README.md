@@ -47,7 +47,7 @@ fn main() {
 | `replica.apply(bytes)` | Returns the tick to acknowledge, or none for a late or repeated update. Fails with a `Refusal` if it's damaged or doesn't fit. |
 | `replica.world()`, `replica.tick()` | The newest world that was applied, and its tick. |
 
-A Player and its Replica belong to one connection to one History, so make both anew when a player reconnects. The checksum catches accidents and not forgery, so authenticate packets in your transport.
+A Player and its Replica belong to one connection to one History, so make both anew when a player reconnects. An update doesn't say which match it's from, so your transport has to drop messages that are left over from an earlier one. The checksum catches accidents and not forgery, so authenticate packets in your transport.
 
 demo/main.stet shows three players who miss different updates (`stet run demo/main.stet`). The wire format is at the top of core/header.stet and core/encode.stet.
 
@@ -75,7 +75,7 @@ On each tick, the first update that isn't a full state reads all the changes bac
 - An update that arrives as it was sent is never refused, so the newest one always brings a player up to date. Refused bytes in between, and other players, make no difference.
 - An update never starts from a tick that the player hasn't acknowledged, or from an older one than an earlier update did.
 
-The first two suppose that the Replica has the server's world size and at least its depth, and that the player only acknowledges ticks that they applied.
+The first two suppose that the Replica has the server's world size and at least its depth, that it gets no updates from another History, and that the player only acknowledges ticks that they applied.
 
 *The server* (core/history.stet, core/player.stet, core/ring.stet):
 - An update's `baseline` is the newest tick that `acknowledge` accepted, whenever that's among the last `depth` ticks, and otherwise none.
@@ -91,7 +91,8 @@ The first two suppose that the Replica has the server's world size and at least 
 
 **Where the proofs stop**
 - Damage is only noticed by the format and by a CRC-32C of the update and the resulting world, which `apply` checks before it accepts any update. So a forged update can give a player a wrong world, and so can about one in four billion damaged ones.
-- An `Update` has to go to the History that returned it. Another History at the same tick may give the wrong bytes, or panic.
+- A Replica applies another match's full state if its tick is newer and its world is the same size. It then ignores its own server until that passes the tick.
+- An `Update` has to go to the History that returned it. Another History at the same tick may give the wrong bytes, or panic. Updates from two Histories can also be equal, though their bytes differ.
 - `History.new` and `Replica.new` can run out of memory, or panic at a size that no machine has. Nothing is proved about time, or about how much of the reserve the system has to supply.
 - The encoder's two tables aren't proved. Every build checks all of their entries, and the proofs go on from there.
 

@@ -8,7 +8,7 @@ import ./player { Player }
 import ./ring { Depth, Ring, Tick }
 
 // Names an update that a History has built, whose `bytes_of` gives what to send. `baseline` is the
-// tick that it starts from, or none for a full state. Equal Updates have the same buffer.
+// tick that it starts from, or none for a full state. A History's equal Updates share a buffer.
 pub type Update { pub readonly tick: Tick, pub readonly baseline: Tick?, span: Span }
 
 pub Update is Equal
