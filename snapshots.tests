@@ -1,16 +1,22 @@
 import crc
 
-// A server and one player, who has applied and confirmed tick 1.
+// A server and one player, who has applied tick 1.
 type Game { history: History, player: Player, replica: Replica }
 
-fn Game.new(world: [u8], depth: Depth = 4) -> Game {
+fn Game.unconfirmed(world: [u8], depth: Depth, replica_depth: Depth) -> Game {
   var game = Game {
     history: History.new(1, world, depth),
     player: Player.new(),
-    replica: Replica.new(world.size, depth),
+    replica: Replica.new(world.size, replica_depth),
   }
 
   expect game.replica.apply(game.update()) == 1
+  game
+}
+
+// Here they've confirmed it too.
+fn Game.new(world: [u8], depth: Depth = 4) -> Game {
+  var game = Game.unconfirmed(world, depth, depth)
   expect game.player.acknowledge(1) == :advanced
   game
 }
@@ -151,6 +157,36 @@ test "a player who confirms a tick that they lack recovers when it falls off the
   expect game.replica.apply(game.advance([3])) fails :missing_baseline(2)
   expect game.replica.apply(game.advance([4])) fails :missing_baseline(2)
   expect game.replica.apply(game.advance([5])) == 5 and game.replica.world() == [5]
+}
+
+test "a player who confirms a tick that they were never sent recovers with a true one" {
+  world = List.filled(1024, u8(1))
+  var game = Game.unconfirmed(world, depth: 32, replica_depth: 32)
+  game.history.record(2, world)
+  expect game.replica.apply(game.advance(world)) == 3
+
+  expect game.player.acknowledge(2) == :advanced
+  expect game.replica.apply(game.advance(world)) fails :missing_baseline(2)
+
+  expect game.player.acknowledge(3) == :advanced
+  expect game.replica.apply(game.advance(world)) == 5 and game.replica.world() == world
+}
+
+test "a Replica that's shallower than its server refuses what it can't start from" {
+  world = List.filled(1024, u8(1))
+  var game = Game.unconfirmed(world, depth: 4, replica_depth: 2)
+  for tick in 2..=3 {
+    full = game.advance(world)
+    expect full.le_i64(8) == -1 and game.replica.apply(full) == tick
+  }
+
+  expect game.player.acknowledge(1) == :advanced
+  expect game.replica.apply(game.advance(world)) fails :missing_baseline(1)
+
+  expect game.player.acknowledge(3) == :advanced
+  fifth = game.advance(world)
+  expect fifth.le_i64(8) == 3
+  expect game.replica.apply(fifth) == 5 and game.replica.world() == world
 }
 
 test "the first and the last tick there can be" {
