@@ -8,13 +8,16 @@ A world is a block of bytes of a fixed size, such as an array of entities. The p
 Add this folder to your project with `stet add DIR game/snapshots`.
 
 ```stet
-import game/snapshots { History, Player, Replica }
+import game/snapshots { History, MatchId, Player, Replica }
 
 fn main() {
+  // The server draws an id for each match, and tells it to the players as they join.
+  match_id = MatchId(Random.bytes(8).load_le64(0))
+
   // The server has one History, and a Player for each connection. Each client has a Replica.
   var world = List.filled(4096, u8(1))
-  var history = History.new(0, world), player = Player.new()
-  var replica = Replica.new(world.size)
+  var history = History.new(match_id, 0, world), player = Player.new()
+  var replica = Replica.new(match_id, world.size)
 
   for tick in 1..=3 {
     // The server records the tick, and sends each player their bytes.
@@ -38,14 +41,16 @@ fn main() {
 
 | Call | What it does |
 |-|-|
-| `History.new(tick, world, depth = 32)` | Starts a ring of `depth` ticks. Make it longer than a slow player's round trip, or they'll only get full states. |
+| `MatchId(number)` | Names a match by any `number` from 0 to 2^64 − 1. |
+| `History.new(match_id, tick, world, depth = 32)` | Starts a ring of `depth` ticks. Make it longer than a slow player's round trip, or they'll only get full states. |
 | `history.record(tick, world)` | Adds a tick. It panics unless the tick is later than the last, and the world is the same size. |
 | `history.update_for(edit player)` | Returns an `Update`, with its `tick` and its `baseline`, which is none for a full state. |
 | `history.bytes_of(update)` | Lends the shared buffer. It panics if a later tick has been recorded since. |
 | `player.acknowledge(tick)` | Takes any number from the network, and returns `:advanced`, `:outdated` or `:never_sent`. |
-| `Replica.new(world_size, depth = 32)` | Needs the server's world size, and at least its depth. |
+| `Replica.new(match_id, world_size, depth = 32)` | Needs the server's match id and world size. With less than the server's depth, it refuses the updates that start too far back. |
 | `replica.apply(bytes)` | Returns the tick to acknowledge, or none for a late or repeated update. Fails with a `Refusal` if it's damaged or doesn't fit. |
 | `replica.world()`, `replica.tick()` | The newest world that was applied, and its tick. |
+| `history.match_id()`, `replica.match_id()` | The id that each was made with. |
 
 A Player and its Replica belong to one connection to one History, so make both anew when a player reconnects. An update doesn't say which match it's from, so your transport has to drop messages that are left over from an earlier one. The checksum catches accidents and not forgery, so authenticate packets in your transport.
 

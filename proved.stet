@@ -1,7 +1,7 @@
 // This file is only here for its proofs, which are about a whole connection and not just one call.
 
 import ./core/difference { Difference }
-import ./snapshots { Depth, History, Player, Refusal, Replica, Tick, Update }
+import ./snapshots { Depth, History, MatchId, Player, Refusal, Replica, Tick, Update }
 
 // An acknowledgment may be any number at all, at any time.
 pub type Event = record(Tick, List<u8>) | send | acknowledge(Int)
@@ -78,13 +78,19 @@ pub type Connection {
 data State { tick: Tick, world: List<u8> }
 data Message { place: Size, baseline: Size?, bytes: List<u8> }
 
-pub fn Connection.new(tick: Tick, world: [u8], depth: Depth, player_depth: Depth) -> Connection {
+pub fn Connection.new(
+  match_id: MatchId,
+  tick: Tick,
+  world: [u8],
+  depth: Depth,
+  player_depth: Depth,
+) -> Connection {
   require player_depth >= depth
 
   Connection {
-    history: History.new(tick, world, depth),
+    history: History.new(match_id, tick, world, depth),
     player: Player.new(),
-    replica: Replica.new(world.size, player_depth),
+    replica: Replica.new(match_id, world.size, player_depth),
     recorded: [State { tick, world }],
   }
 }

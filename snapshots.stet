@@ -4,9 +4,13 @@
 pub module
 
 import ./core/history
+import ./core/match_id
 import ./core/player
 import ./core/replica
 import ./core/ring
+
+// The game's own number for a match, as in `MatchId(7)`. No two matches should have the same one.
+pub type MatchId = match_id.MatchId
 
 // The game's own number for a moment. Ticks have to rise, and may skip numbers.
 pub type Tick = ring.Tick

@@ -1,13 +1,15 @@
 import crc
 
+const our_match = MatchId(1)
+
 // A server and one player, who has applied tick 1.
 type Game { history: History, player: Player, replica: Replica }
 
 fn Game.unconfirmed(world: [u8], depth: Depth, replica_depth: Depth) -> Game {
   var game = Game {
-    history: History.new(1, world, depth),
+    history: History.new(our_match, 1, world, depth),
     player: Player.new(),
-    replica: Replica.new(world.size, replica_depth),
+    replica: Replica.new(our_match, world.size, replica_depth),
   }
 
   expect game.replica.apply(game.update()) == 1
@@ -138,7 +140,9 @@ test "no damaged update is applied, even if all the worlds have the same CRC" (
 }
 
 test "an update for a world of another size is refused" {
-  var game = Game([1, 2, 3]), smaller = Replica.new(2), larger = Replica.new(4)
+  var game = Game([1, 2, 3])
+  var smaller = Replica.new(our_match, 2)
+  var larger = Replica.new(our_match, 4)
   game.player = Player.new()
   expect smaller.apply(game.update()) fails :malformed
   expect larger.apply(game.update()) fails :wrong_checksum
@@ -190,7 +194,9 @@ test "a Replica that's shallower than its server refuses what it can't start fro
 }
 
 test "the first and the last tick there can be" {
-  var history = History.new(0, [1]), player = Player.new(), replica = Replica.new(1)
+  var history = History.new(our_match, 0, [1])
+  var player = Player.new()
+  var replica = Replica.new(our_match, 1)
   full = history.update_for(edit player)
   expect replica.apply(history.bytes_of(full)) == 0 and player.acknowledge(0) == :advanced
 
@@ -201,7 +207,7 @@ test "the first and the last tick there can be" {
 
 test "ticks share the pages that didn't change" {
   var world = List.filled(4096, u8(1))
-  var history = History.new(0, world)
+  var history = History.new(our_match, 0, world)
   world[0] = 2
   for tick in 1..10 { history.record(tick, world) }
   expect history.stored_bytes() == 4096 + 512

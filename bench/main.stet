@@ -8,10 +8,12 @@
 // An option is NAME=NUMBER, for any field of Options.
 
 import crc
-import snapshots { History, Player, Replica }
+import snapshots { History, MatchId, Player, Replica }
 import system { Stdin, Stdout }
 import ./game { Game, entity_size }
 import ./network { Message, Network, watched_round_trips }
+
+const match_id = MatchId(1)
 
 type Options { ticks: Int, players: Size, depth: Size, places: Size, percent_moving: Int }
 
@@ -33,7 +35,8 @@ type Event = sent(Message, [u8], [u8]) | arrived(Message)
 
 fn play(options: Options, notice: fn(Event)) -> Times {
   var game = Game.new(options.places, options.percent_moving), times = Times {}
-  var history = History.new(0, game.world, options.depth), net = Network.new(options.players)
+  var history = History.new(match_id, 0, game.world, options.depth)
+  var net = Network.new(options.players)
   var players = List.filled_by(options.players, _ => Player.new())
 
   for tick in 1..=options.ticks {
@@ -92,7 +95,7 @@ fn Flights.at(self, message: Message) -> edit Flight {
 fn check(options: Options) {
   var flights = Flights.new(), digest = u32(0), applied = 0
   var replicas =
-    watched_round_trips.map(_ => Replica.new(options.places * entity_size, options.depth))
+    watched_round_trips.map(_ => Replica.new(match_id, options.places * entity_size, options.depth))
   _ = play(options, event => match event {
     :sent(message, bytes, world) => {
       digest = crc.crc32c(digest, bytes)
@@ -139,7 +142,7 @@ fn read_exactly(edit bytes: [u8]) -> Bool {
 }
 
 fn time_player(options: Options) {
-  var replica = Replica.new(options.places * entity_size, options.depth)
+  var replica = Replica.new(match_id, options.places * entity_size, options.depth)
   var size = [u8(0); 4], buffer = List<u8>(), applying = 0s, total = 0s
   var received = 0, seen = u32(0)
   while read_exactly(edit size) {

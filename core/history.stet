@@ -3,6 +3,7 @@
 import ./difference { Difference }
 import ./encode { Encoder }
 import ./header { Header }
+import ./match_id { MatchId }
 import ./pages
 import ./player { Player }
 import ./ring { Depth, Ring, Tick }
@@ -16,6 +17,7 @@ pub Update is Equal
 // This tick's updates lie end to end in `output`, which has room for one from every starting
 // point. `built` says where each is, by the age of its baseline, with the full state last.
 pub type History {
+  match_id: MatchId,
   states: Ring,
   encoder: Encoder,
   output: List<u8>,
@@ -47,11 +49,17 @@ data Span { start: Size, end: Size }
 
 // Starts with the world as it is at `tick`. Every later state has to be the same size. This sets
 // aside all the memory that the History will ever use.
-pub fn History.new(tick: Tick, world: [u8], depth: Depth = ring.default_depth) -> History {
-  claim result.ticks() == [tick] and result.depth() == depth
+pub fn History.new(
+  match_id: MatchId,
+  tick: Tick,
+  world: [u8],
+  depth: Depth = ring.default_depth,
+) -> History {
+  claim result.match_id() == match_id and result.ticks() == [tick] and result.depth() == depth
   claim result.world_at(tick) == world and result.world_size() == world.size
 
   History {
+    match_id,
     states: Ring.new(tick, world, depth),
     encoder: Encoder.new(world.size, depth),
     output: List.filled((depth + 1) * largest_update(world.size), u8(0)),
@@ -59,6 +67,8 @@ pub fn History.new(tick: Tick, world: [u8], depth: Depth = ring.default_depth) -
     built: List<Span?>.filled(depth + 1, none),
   }
 }
+
+pub fn History.match_id(self) -> MatchId { @match_id }
 
 // The newest tick.
 pub fn History.tick(self) -> Tick { @states.held()[0] }

@@ -2,6 +2,8 @@ import crc
 import sim
 import tasks
 
+const our_match = MatchId(0x0807_0605_0403_0201)
+
 fn confirmed_now(edit history: History) -> Player {
   var player = Player.new()
   tick = history.update_for(edit player).tick
@@ -10,7 +12,7 @@ fn confirmed_now(edit history: History) -> Player {
 }
 
 test "a new player gets a full state, and then differences from what they confirm" {
-  var history = History.new(5, [1, 2, 3]), player = Player.new()
+  var history = History.new(our_match, 5, [1, 2, 3]), player = Player.new()
   expect history.update_for(edit player).baseline is none
 
   // Being sent a tick isn't confirming it.
@@ -28,7 +30,7 @@ test "a new player gets a full state, and then differences from what they confir
 }
 
 test "a player gets a full state as soon as their tick falls off the ring" {
-  var history = History.new(0, [0], depth: 3)
+  var history = History.new(our_match, 0, [0], depth: 3)
   var player = confirmed_now(edit history)
   for tick in 1..6 {
     history.record(tick, [u8(tick)])
@@ -37,7 +39,7 @@ test "a player gets a full state as soon as their tick falls off the ring" {
 }
 
 test "players with the same starting point share one buffer" {
-  var history = History.new(0, [1, 1], depth: 3), players = List<Player>()
+  var history = History.new(our_match, 0, [1, 1], depth: 3), players = List<Player>()
   for tick in 1..5 {
     for _ in 0..50 {
       players.push(confirmed_now(edit history))
@@ -57,7 +59,7 @@ test "players with the same starting point share one buffer" {
 
 test "there's room for the largest update from every starting point at once" {
   world_size = 2 * pages.page_size
-  var history = History.new(1, List.filled(world_size, u8(1)), depth: 4)
+  var history = History.new(our_match, 1, List.filled(world_size, u8(1)), depth: 4)
   var players = [Player.new(), confirmed_now(edit history)].list()
   for tick in 2..10 {
     history.record(tick, List.filled(world_size, u8(tick)))
@@ -72,7 +74,7 @@ test "there's room for the largest update from every starting point at once" {
 
 test "an update from before the last record is never given another's bytes" {
   sim.allow_panics(1)
-  var history = History.new(0, [1]), player = Player.new()
+  var history = History.new(our_match, 0, [1]), player = Player.new()
   stale = history.update_for(edit player)
   history.record(1, [2])
   fresh = history.update_for(edit player)

@@ -2,12 +2,13 @@
 
 import ./format { Reading }
 import ./header
+import ./match_id { MatchId }
 import ./ring { Depth, Tick }
 import ./timeline { Timeline }
 
 // Acknowledgments take time to arrive, so an update usually starts from an older state than the
 // newest here, and `states` keeps those.
-pub type Replica { states: Timeline }
+pub type Replica { match_id: MatchId, states: Timeline }
   claim @states.is_sound()
 
 // Why an update wasn't applied. The Replica is as it was, so the game can wait for the next one.
@@ -24,14 +25,20 @@ Refusal is Shown {
   }
 }
 
-// `world_size` has to be the server's, and `depth` at least the server's. This sets aside all the
-// memory that the Replica will ever use.
-pub fn Replica.new(world_size: Size, depth: Depth = ring.default_depth) -> Replica {
-  claim result.tick() is none and result.ticks().is_empty()
+// `match_id` and `world_size` have to be the server's. With less than its `depth`, some updates may
+// be refused. This sets aside all the memory that the Replica will ever use.
+pub fn Replica.new(
+  match_id: MatchId,
+  world_size: Size,
+  depth: Depth = ring.default_depth,
+) -> Replica {
+  claim result.match_id() == match_id and result.tick() is none and result.ticks().is_empty()
   claim result.world().size == world_size and result.depth() == depth
 
-  Replica { states: Timeline.new(world_size, depth) }
+  Replica { match_id, states: Timeline.new(world_size, depth) }
 }
+
+pub fn Replica.match_id(self) -> MatchId { @match_id }
 
 // The newest tick that has been applied, which is the one to acknowledge.
 pub fn Replica.tick(self) -> Tick? { @states.held().first() }

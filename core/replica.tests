@@ -6,6 +6,8 @@ import ./helpers {
 }
 import ./pages { block_size }
 
+const our_match = MatchId(0x0807_0605_0403_0201)
+
 // A Replica that keeps a whole copy of each world, newest first.
 type PlainReplica { world_size: Size, depth: Size, states: List<(Tick, List<u8>)> = [] }
 
@@ -38,7 +40,10 @@ fn plain_checksum(tick: Tick, world: [u8], baseline: Tick?, differences: [u8]) -
 type Pair { fast: Replica, plain: PlainReplica, sent: List<List<u8>> = [] }
 
 fn Pair.new(world_size: Size, depth: Depth) -> Pair {
-  Pair { fast: Replica.new(world_size, depth), plain: PlainReplica { world_size, depth } }
+  Pair {
+    fast: Replica.new(our_match, world_size, depth),
+    plain: PlainReplica { world_size, depth },
+  }
 }
 
 type Damage = intact | also_intact | flip(u16, u8) | cut(u16)

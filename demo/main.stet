@@ -1,7 +1,8 @@
 // A server and three players, in one program. Minjun and Seoyeon hear everything, apart from one
 // update that Seoyeon loses. Jiho goes through a tunnel for longer than the ring lasts.
-import snapshots { History, Player, Replica }
+import snapshots { History, MatchId, Player, Replica }
 
+const match_id = MatchId(1)
 const world_size = 4096
 const depth = 4
 
@@ -9,7 +10,12 @@ const depth = 4
 type Connection { name: Text, lost_ticks: List<Int>, player: Player, replica: Replica }
 
 fn connect(name: Str, lost_ticks: [Int]) -> Connection {
-  Connection { name, lost_ticks, player: Player.new(), replica: Replica.new(world_size, depth) }
+  Connection {
+    name,
+    lost_ticks,
+    player: Player.new(),
+    replica: Replica.new(match_id, world_size, depth),
+  }
 }
 
 // The world is 64 monsters of 64 bytes. Each starts with its position, and one moves on each tick.
@@ -17,7 +23,7 @@ fn move_a_monster(edit world: [u8], tick: Int) { world.store_le32(64 * tick, u32
 
 fn main() {
   var world = List.filled_by(world_size, at => u8(at % 7))
-  var history = History.new(0, world, depth)
+  var history = History.new(match_id, 0, world, depth)
   var connections = [connect("Minjun", []), connect("Seoyeon", [3]), connect("Jiho", [2, 3, 4, 5])]
 
   for tick in 1..=7 {

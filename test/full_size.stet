@@ -2,8 +2,9 @@
 // long it took. Arguments: the world's size in KiB, and the percentage of entities that move in a
 // tick.
 import random
-import snapshots { History, Player, Replica }
+import snapshots { History, MatchId, Player, Replica }
 
+const match_id = MatchId(1)
 const player_count = 500
 const tick_count = 300
 const entity_size = 64
@@ -32,7 +33,7 @@ fn connect(number: Int, world_size: Size) -> Connection {
     acks.push_back(none)
   }
 
-  replica = if number % replica_spacing == 0 { Replica.new(world_size) } else { none }
+  replica = if number % replica_spacing == 0 { Replica.new(match_id, world_size) } else { none }
   Connection { player: Player.new(), replica, acks }
 }
 
@@ -62,7 +63,7 @@ fn main() {
   var rng = random.new(1), totals = Totals {}
   var world = rng.bytes(argument(0, 1024) * 1024)
   percent = argument(1, 5)
-  var history = History.new(0, world)
+  var history = History.new(match_id, 0, world)
   var connections = List.filled_by(player_count, number => connect(number, world.size))
 
   for tick in 1..=tick_count {

@@ -1,8 +1,10 @@
 // A server and three players on a network that loses, repeats and reorders everything. The model is
 // SPEC.md's rules over a list of whole worlds.
 import random
-import snapshots { Depth, History, Player, Replica, Update }
+import snapshots { Depth, History, MatchId, Player, Replica, Update }
 import ../core/helpers { AnyDepth, Edits, LargeSize, WorldSize, churn, make_edits }
+
+const match_id = MatchId(1)
 
 type Who = Int where 0 <= it < 3
 type SmallDepth = Int where 2 <= it <= 6
@@ -30,13 +32,13 @@ type Link {
 type Network { depth: Depth, history: History, worlds: List<List<u8>>, links: List<Link> }
 
 fn Link.new(world_size: Size, depth: Depth) -> Link {
-  Link { player: Player.new(), replica: Replica.new(world_size, depth) }
+  Link { player: Player.new(), replica: Replica.new(match_id, world_size, depth) }
 }
 
 fn Network.new(size: Size, depth: Depth) -> Network {
   world = List.filled_by(size, at => u8(at % 3))
   links = List.filled_by(3, _ => Link.new(size, depth))
-  Network { depth, history: History.new(0, world, depth), worlds: [world], links }
+  Network { depth, history: History.new(match_id, 0, world, depth), worlds: [world], links }
 }
 
 fn Network.now(self) -> Int { 2 * (@worlds.size - 1) }
