@@ -64,6 +64,7 @@ pub type Connection {
   }
 
   claim are_in_order(@recorded, @history.world_size()) and server_holds(@history, @recorded)
+  claim @replica.match_id() == @history.match_id()
   claim @replica.world().size == @history.world_size() and @replica.depth() >= @history.depth()
   claim every place in @applied {
     player_holds(@replica, @recorded, place, @applied.last() else 0)
@@ -132,6 +133,14 @@ pub fn Connection.deliver_noise(edit self, bytes: [u8]) {
   proved require @replica.verdict_on(bytes) is not :accept(_, _)
 
   _ = @replica.apply(bytes) catch _ { none }
+}
+
+// Nor does any update from another match, whatever its tick, its baseline or its world.
+pub fn Connection.deliver_stray(edit self, other: History, update: Update) fails Refusal {
+  proved require other.match_id() != @history.match_id(), other.has_built(update)
+  claim fails
+
+  _ = @replica.apply(other.bytes_of(update))
 }
 
 pub fn Connection.deliver_acknowledgment(edit self, number: Size) {
