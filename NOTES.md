@@ -8,6 +8,7 @@
 5. However badly players lag, the server's memory stays within what it set aside at the start.
 6. A page that didn't change is stored once, and players with the same starting point are sent the same buffer.
 7. A late, repeated or damaged update never crashes my game or spoils the world that I have. The exception is one that's well formed and has the right 32-bit checksum, because it was forged or by a very rare accident. That can give me a wrong world, but still can't crash my game.
+8. An update from another match never changes my world, and never stops me applying my own match's updates.
 
 ## Other rules
 - A world is a block of bytes whose size never changes, and every player sees all of it.
@@ -21,3 +22,4 @@
 - Ticks are never negative, and don't wrap around.
 - A full state is sent as differences from all zeros, so unused parts of a world cost nothing.
 - A player who has confirmed the newest tick gets an update with no differences, which their Replica ignores as a repeat.
+- The id is compared before the checksum, so an update whose id was damaged is refused as `wrong_match`, with the damaged id.

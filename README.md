@@ -48,18 +48,18 @@ fn main() {
 | `history.bytes_of(update)` | Lends the shared buffer. It panics if a later tick has been recorded since. |
 | `player.acknowledge(tick)` | Takes any number from the network, and returns `:advanced`, `:outdated` or `:never_sent`. |
 | `Replica.new(match_id, world_size, depth = 32)` | Needs the server's match id and world size. With less than the server's depth, it refuses the updates that start too far back. |
-| `replica.apply(bytes)` | Returns the tick to acknowledge, or none for a late or repeated update. Fails with a `Refusal` if it's damaged or doesn't fit. |
+| `replica.apply(bytes)` | Returns the tick to acknowledge, or none for a late or repeated update. Fails with a `Refusal` if it's damaged or doesn't fit. Another match's update is refused as `:wrong_match(id)`, whatever its tick, so long as its header can be read. |
 | `replica.world()`, `replica.tick()` | The newest world that was applied, and its tick. |
 | `history.match_id()`, `replica.match_id()` | The id that each was made with. |
 
-A Player and its Replica belong to one connection to one History, so make both anew when a player reconnects. An update doesn't say which match it's from, so your transport has to drop messages that are left over from an earlier one. The checksum catches accidents and not forgery, so authenticate packets in your transport.
+A Player and its Replica belong to one connection to one History, so make both anew when a player reconnects. The checksum catches accidents and not forgery, so authenticate packets in your transport.
 
 demo/main.stet shows three players who miss different updates (`stet run demo/main.stet`). The wire format is at the top of core/header.stet and core/encode.stet.
 
 ## Memory and speed
 The newest tick's 512-byte pages are stored whole. Each older tick is a page list, which shares the pages that didn't change with the tick after it. A page that did change still shares its other 16-byte rows. `history.stored_bytes()` counts each version of a page in full, so it's usually several times the room that they take.
 
-A History reserves its worst case when it's made, about 2.6 × depth × the world's size at a depth of 32, and a Replica about half of that. Some of it is reserved in whole blocks of 64 KiB. The system only supplies the part that gets used. With a 1 MiB world in which every byte changes on every tick, and 500 players at every lag, a server peaked at 83 MB. The encoder adds a 1 MiB table to the program. An update is at most 20 bytes, plus 590 for each page that differs.
+A History reserves its worst case when it's made, about 2.6 × depth × the world's size at a depth of 32, and a Replica about half of that. Some of it is reserved in whole blocks of 64 KiB. The system only supplies the part that gets used. With a 1 MiB world in which every byte changes on every tick, and 500 players at every lag, a server peaked at 83 MB. The encoder adds a 1 MiB table to the program. An update is at most 28 bytes, plus 590 for each page that differs.
 
 bench/ plays a minute's match with 500 players, a depth of 32 and a 1 MiB world, in which a tenth of the entities move on each tick. To run it, use `stet build bench/main.stet -o tmp/bench && bench/run.sh tmp/bench`. These are the best of several runs on one core of a shared Xeon, where others took up to twice as long. Memory is for the whole process, and varies with how the system uses huge pages.
 
@@ -78,9 +78,10 @@ On each tick, the first update that isn't a full state reads all the changes bac
 *A whole connection* (proved.stet), on a network that loses, repeats and reorders messages:
 - After a player applies an update, their world is exactly the server's at that tick. This doesn't rest on the checksum.
 - An update that arrives as it was sent is never refused, so the newest one always brings a player up to date. Refused bytes in between, and other players, make no difference.
+- Any update from a History with another id is refused as `wrong_match`, with that id. It changes neither the player's world nor which of their own updates they can apply.
 - An update never starts from a tick that the player hasn't acknowledged, or from an older one than an earlier update did.
 
-The first two suppose that the Replica has the server's world size and at least its depth, that it gets no updates from another History, and that the player only acknowledges ticks that they applied.
+The first three suppose that the Replica has the server's match id, its world size and at least its depth, that it gets no updates from another History with the same id, and that the player only acknowledges ticks that they applied.
 
 *The server* (core/history.stet, core/player.stet, core/ring.stet):
 - An update's `baseline` is the newest tick that `acknowledge` accepted, whenever that's among the last `depth` ticks, and otherwise none.
@@ -92,11 +93,10 @@ The first two suppose that the Replica has the server's world size and at least 
 *The player* (core/replica.stet), given any bytes at all:
 - `apply` never panics, never allocates and always ends.
 - An update that's refused or ignored leaves the world, its tick and every older state as they were, so later updates can still start from them.
-- An update is applied exactly when it's newer than the world, its baseline is held, it's well formed and its checksum matches. The older states stay as they were, and the oldest is only dropped to keep to the depth.
+- An update is applied exactly when it has the Replica's match id, it's newer than the world, its baseline is held, it's well formed and its checksum matches. The older states stay as they were, and the oldest is only dropped to keep to the depth.
 
 **Where the proofs stop**
 - Damage is only noticed by the format and by a CRC-32C of the update and the resulting world, which `apply` checks before it accepts any update. So a forged update can give a player a wrong world, and so can about one in four billion damaged ones.
-- A Replica applies another match's full state if its tick is newer and its world is the same size. It then ignores its own server until that passes the tick.
 - An `Update` has to go to the History that returned it. Another History at the same tick may give the wrong bytes, or panic. Updates from two Histories can also be equal, though their bytes differ.
 - `History.new` and `Replica.new` can run out of memory, or panic at a size that no machine has. Nothing is proved about time, or about how much of the reserve the system has to supply.
 - The encoder's two tables aren't proved. Every build checks all of their entries, and the proofs go on from there.

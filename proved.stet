@@ -69,7 +69,9 @@ pub type Connection {
   claim every place in @applied {
     player_holds(@replica, @recorded, place, @applied.last() else 0)
   }
-  claim every message in @sent { message.is_sound(@recorded, @applied, @history.depth()) }
+  claim every message in @sent {
+    message.is_sound(@history.match_id(), @recorded, @applied, @history.depth())
+  }
   claim if @confirmed is some(place) {
     @applied.has(place) and place < @recorded.size and @player.confirmed == @recorded[place].tick
   } else {
@@ -138,7 +140,7 @@ pub fn Connection.deliver_noise(edit self, bytes: [u8]) {
 // Nor does any update from another match, whatever its tick, its baseline or its world.
 pub fn Connection.deliver_stray(edit self, other: History, update: Update) fails Refusal {
   proved require other.match_id() != @history.match_id(), other.has_built(update)
-  claim fails
+  claim fails :wrong_match(id) and id == other.match_id()
 
   _ = @replica.apply(other.bytes_of(update))
 }
@@ -171,25 +173,37 @@ spec fn player_holds(replica: Replica, recorded: [State], place: Size, newest: S
     }
 }
 
-spec fn Message.is_sound(self, recorded: [State], applied: [Size], depth: Int) -> Bool {
+spec fn Message.is_sound(
+  self,
+  match_id: MatchId,
+  recorded: [State],
+  applied: [Size],
+  depth: Int,
+) -> Bool {
   state = recorded.get(@place) else return false
   if @baseline is some(start) {
     applied.has(start)
       and 0 <= @place - start < depth
       and Difference { before: recorded[start].world, after: state.world }.is_sent_as(
         @bytes,
+        match_id,
         state.tick,
         recorded[start].tick,
       )
   } else {
     Difference { before: repeated_byte(0, state.world.size), after: state.world }.is_sent_as(
-      @bytes, state.tick, none,
+      @bytes, match_id, state.tick, none,
     )
   }
 }
 
 proof fn message_is_accepted(connection: Connection, message: Message) {
-  require message.is_sound(connection.recorded, connection.applied, connection.history.depth())
+  require message.is_sound(
+    connection.history.match_id(),
+    connection.recorded,
+    connection.applied,
+    connection.history.depth(),
+  )
 
   spec state = connection.recorded[message.place]
   spec verdict = connection.replica.verdict_on(message.bytes)
@@ -233,8 +247,8 @@ pub proof fn update_is_accepted(
   before: [u8],
   after: [u8],
 ) {
-  require Difference { before, after }.is_sent_as(bytes, tick, baseline), before.size == after.size
-  require after.size <= 1 << 48
+  require Difference { before, after }.is_sent_as(bytes, replica.match_id(), tick, baseline)
+  require before.size == after.size, after.size <= 1 << 48
   claim if tick <= (replica.tick() else -1) {
     replica.verdict_on(bytes) is :ignore
   } else if replica.world_at(baseline) == before {
@@ -242,6 +256,6 @@ pub proof fn update_is_accepted(
   }
 
   // The bytes are a header and then the differences, which read back as the newer world.
-  unfold Difference { before, after }.is_sent_as(bytes, tick, baseline)
+  unfold Difference { before, after }.is_sent_as(bytes, replica.match_id(), tick, baseline)
   difference.reads_back(bytes, before, after)
 }

@@ -103,7 +103,7 @@ fn self_checked_world(entities: [u8]) -> List<u8> {
 test "a lost page is noticed, though the entities have their own checksums" {
   var game = Game(self_checked_world([1, 1, 1, 1]))
   update = game.advance(self_checked_world([2, 1, 2, 1]))
-  first_page_end = 20 + (update.size - 20) / 2
+  first_page_end = 28 + (update.size - 28) / 2
   expect game.replica.apply(update[..first_page_end]) fails :wrong_checksum
 }
 
@@ -148,7 +148,7 @@ test "an update for a world of another size is refused" {
   expect larger.apply(game.update()) fails :wrong_checksum
 }
 
-test "differences from another game's tick 1 are refused" {
+test "differences from tick 1 of another game with the same id are refused" {
   var game = Game([1, 1]), other = Game([5, 5])
   expect game.replica.apply(other.advance([5, 6])) fails :wrong_checksum
   expect game.replica.world() == [1, 1]

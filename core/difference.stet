@@ -7,18 +7,25 @@ import leb128
 import masks
 import ./format { Bookmark, Reading, byte_at, ones_below }
 import ./header { Header }
+import ./match_id { MatchId }
 import ./pages { RowMask, block_rows, page_size, row_size }
 import ./ring { Tick }
 
 // A world is all zeros past its end. Rows and pages count from its start.
 pub spec data Difference { before: List<u8>, after: List<u8> }
 
-// Whether some bytes are the whole update that brings a player from `baseline` to `tick`.
-pub spec fn Difference.is_sent_as(self, bytes: [u8], tick: Tick, baseline: Tick?) -> Bool {
+// Whether some bytes are a match's whole update that brings a player from `baseline` to `tick`.
+pub spec fn Difference.is_sent_as(
+  self,
+  bytes: [u8],
+  match_id: MatchId,
+  tick: Tick,
+  baseline: Tick?,
+) -> Bool {
   opaque
-  checksum = header.update_checksum(header.checksum_for(tick, @after), baseline, @bytes())
+  checksum = header.update_checksum(header.checksum_for(tick, @after), baseline, match_id, @bytes())
   bytes.size >= header.size
-    and header.parse(bytes) == Header { tick, baseline, checksum }
+    and header.parse(bytes) == Header { tick, baseline, match_id, checksum }
     and bytes[header.size..] == @bytes()
 }
 

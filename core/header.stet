@@ -2,21 +2,23 @@
 //
 //   8 bytes   the tick
 //   8 bytes   the tick that the differences start from, or all ones for a full state
+//   8 bytes   the match's id
 //   4 bytes   the CRC-32C of the tick's 8 bytes, the whole world at that tick, the baseline's
-//             8 bytes and the differences, in that order
+//             8 bytes, the id's 8 bytes and the differences, in that order
 //
 // The world is in the checksum to catch differences that were applied to the wrong state, and that
 // part is worked out once for all players. It isn't enough to catch damage, since entities that end
 // with their own CRC-32C can change without changing the world's.
 
 import crc
+import ./match_id { MatchId }
 import ./ring { Tick }
 
-pub const size = 20
+pub const size = 28
 
 const full_state = -1
 
-pub data Header { tick: Tick, baseline: Tick?, checksum: u32 }
+pub data Header { tick: Tick, baseline: Tick?, match_id: MatchId, checksum: u32 }
 
 pub spec fn checksum_for(tick: Tick, world: [u8]) -> u32 {
   opaque
@@ -41,16 +43,22 @@ pub proof fn checksum_extends(tick: Tick, world: [u8], start: Int, end: Int) {
 }
 
 // Turns the checksum of a tick's world into that of an update which leads to it.
-pub fn update_checksum(world_checksum: u32, baseline: Tick?, differences: [u8]) -> u32 {
+pub fn update_checksum(
+  world_checksum: u32,
+  baseline: Tick?,
+  match_id: MatchId,
+  differences: [u8],
+) -> u32 {
   start = u64.wrap(baseline else full_state)
-  crc.crc32c(crc.crc32c(world_checksum, start.le_bytes()), differences)
+  with_start = crc.crc32c(world_checksum, start.le_bytes())
+  crc.crc32c(crc.crc32c(with_start, match_id.number.le_bytes()), differences)
 }
 
 // Whether the checksum is right for this header's update, and for the world that it led to.
 pub fn Header.matches(self, world_checksum: u32, update: [u8]) -> Bool {
   require update.size >= size
 
-  @checksum == update_checksum(world_checksum, @baseline, update[size..])
+  @checksum == update_checksum(world_checksum, @baseline, @match_id, update[size..])
 }
 
 pub fn Header.write(self, edit out: [u8]) {
@@ -59,7 +67,8 @@ pub fn Header.write(self, edit out: [u8]) {
 
   out.store_le64(0, u64(@tick))
   out.store_le64(8, u64.wrap(@baseline else full_state))
-  out.store_le32(16, @checksum)
+  out.store_le64(16, @match_id.number)
+  out.store_le32(24, @checksum)
 }
 
 pub fn parse(update: [u8]) -> Header? {
@@ -69,5 +78,6 @@ pub fn parse(update: [u8]) -> Header? {
   tick = try Tick.of(try update.le_i64(0))
   start = try update.le_i64(8)
   baseline: Tick? = if start == full_state { none } else { try Tick.of(start) }
-  Header { tick, baseline, checksum: try update.le32(16) }
+  match_id = MatchId(try update.le64(16))
+  Header { tick, baseline, match_id, checksum: try update.le32(24) }
 }

@@ -33,16 +33,17 @@ pub type History {
   claim every index in 0..@built.size {
     if @built[index] is some(span) {
       span.start <= span.end <= min(@output_size, @output.size)
-        and is_update_at(@states, index, @output[span.start..span.end])
+        and is_update_at(@match_id, @states, index, @output[span.start..span.end])
     }
   }
 
 fn largest_update(world_size: Size) -> Int { header.size + encode.max_size(world_size) }
 
-spec fn is_update_at(states: Ring, index: Size, bytes: [u8]) -> Bool {
+spec fn is_update_at(match_id: MatchId, states: Ring, index: Size, bytes: [u8]) -> Bool {
   since: Size? = if index < states.size { index } else { none }
   states.size > 0
-    and states.change_since(since).is_sent_as(bytes, states.held()[0], states.held().get(index))
+    and states.change_since(since)
+      .is_sent_as(bytes, match_id, states.held()[0], states.held().get(index))
 }
 
 data Span { start: Size, end: Size }
@@ -169,7 +170,7 @@ pub fn History.bytes_of(self, update: Update) -> [u8] {
   claim if @has_built(update) {
     @world_at(update.baseline) is some(before)
       and @world_at(update.tick) is some(after)
-      and Difference { before, after }.is_sent_as(result, update.tick, update.baseline)
+      and Difference { before, after }.is_sent_as(result, @match_id(), update.tick, update.baseline)
   }
 
   @output[update.span.start..update.span.end]
@@ -190,8 +191,8 @@ fn History.build(edit self, age: Size?, baseline: Tick?) -> Span {
   start = @output_size
   body = start + header.size
   end = body + @encoder.write_differences(@states, age, edit @output[body..])
-  checksum = header.update_checksum(@states.checksum, baseline, @output[body..end])
-  Header { tick: @tick(), baseline, checksum }.write(edit @output[start..body])
+  checksum = header.update_checksum(@states.checksum, baseline, @match_id, @output[body..end])
+  Header { tick: @tick(), baseline, match_id: @match_id, checksum }.write(edit @output[start..body])
 
   @output_size = end
   @built[age else @states.depth()] = Span { start, end }

@@ -25,8 +25,9 @@ test "a new player gets a full state, and then differences from what they confir
   expect update.tick == 8 and update.baseline == 5
   bytes = history.bytes_of(update)
   expect bytes[..16] == [8, 0, 0, 0, 0, 0, 0, 0, 5, 0, 0, 0, 0, 0, 0, 0]
-  expect bytes[20..] == [0, 1, 0, 0, 0, 0b110, 0, 9, 4]
-  expect bytes.le32(16) == crc.crc32c(0, concat([bytes[..8], [1, 9, 4], bytes[8..16], bytes[20..]]))
+  expect bytes[16..24] == [1, 2, 3, 4, 5, 6, 7, 8]
+  expect bytes[28..] == [0, 1, 0, 0, 0, 0b110, 0, 9, 4]
+  expect bytes.le32(24) == crc.crc32c(0, concat([bytes[..8], [1, 9, 4], bytes[8..24], bytes[28..]]))
 }
 
 test "a player gets a full state as soon as their tick falls off the ring" {
@@ -67,7 +68,7 @@ test "there's room for the largest update from every starting point at once" {
     for edit player in players {
       update = history.update_for(edit player)
       expect history.bytes_of(update).size
-        == 20 + if update.baseline == tick { 0 } else { 2 * (5 + 32 * 18) }
+        == 28 + if update.baseline == tick { 0 } else { 2 * (5 + 32 * 18) }
     }
   }
 }

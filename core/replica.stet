@@ -12,12 +12,14 @@ pub type Replica { match_id: MatchId, states: Timeline }
   claim @states.is_sound()
 
 // Why an update wasn't applied. The Replica is as it was, so the game can wait for the next one.
-pub type Refusal = malformed | missing_baseline(Tick) | wrong_checksum
+// `wrong_match` has the id that the update carried.
+pub type Refusal = malformed | wrong_match(MatchId) | missing_baseline(Tick) | wrong_checksum
 
 Refusal is Shown {
   fn text(self) -> Text {
     match self {
       :malformed => "the update is damaged, or is for a larger world"
+      :wrong_match(id) => "the update is for match {id.number}, which isn't this replica's"
       :missing_baseline(tick) =>
         "the update starts from tick {tick}, which this replica doesn't have"
       :wrong_checksum => "the update is damaged, or is for another world"
@@ -64,6 +66,7 @@ pub spec type Verdict = accept(Tick, List<u8>) | ignore | refuse(Refusal)
 // What `apply` has to do with any bytes at all.
 pub spec fn Replica.verdict_on(self, update: [u8]) -> Verdict {
   head = header.parse(update) else return :refuse(:malformed)
+  if head.match_id != @match_id() { return :refuse(:wrong_match(head.match_id)) }
   if head.tick <= (@tick() else -1) { return :ignore }
   before = @world_at(head.baseline) else return :refuse(:missing_baseline(head.baseline else 0))
   reading = Reading { update, world_size: @states.world_size }
@@ -85,10 +88,12 @@ pub fn Replica.apply(edit self, update: [u8]) -> Tick? fails Refusal {
     :accept(tick, world) => succeeds and result == tick and @world() == world
     :ignore => succeeds and result is none
     :refuse(:malformed) => fails :malformed
+    :refuse(:wrong_match(id)) => fails :wrong_match(named) and named == id
     :refuse(:missing_baseline(tick)) => fails :missing_baseline(named) and named == tick
     :refuse(:wrong_checksum) => fails :wrong_checksum
   }
 
+  claim @match_id() == (old self).match_id()
   claim @depth() == (old self).depth() and @world().size == (old self).world().size
 
   // An update that's refused or ignored changes neither the world nor any older state.
@@ -111,6 +116,7 @@ pub fn Replica.apply(edit self, update: [u8]) -> Tick? fails Refusal {
   }
 
   head = header.parse(update) else fail :malformed
+  if head.match_id != @match_id { fail :wrong_match(head.match_id) }
   if @tick() is some(newest) and head.tick <= newest { return none }
 
   var age: Size? = none

@@ -22,6 +22,7 @@ fn PlainReplica.tick(self) -> Tick? { (try @states.first()).0 }
 
 fn PlainReplica.apply(edit self, update: [u8]) -> Outcome {
   head = header.parse(update) else return :refused(:malformed)
+  if head.match_id != our_match { return :refused(:wrong_match(head.match_id)) }
   if head.tick <= (@tick() else -1) { return :ignored }
   var world = @world_at(head.baseline) else return :refused(:missing_baseline(head.baseline else 0))
   if not plain_apply(update[header.size..], edit world) { return :refused(:malformed) }
@@ -34,7 +35,8 @@ fn PlainReplica.apply(edit self, update: [u8]) -> Outcome {
 
 fn plain_checksum(tick: Tick, world: [u8], baseline: Tick?, differences: [u8]) -> u32 {
   start = u64.wrap(baseline else -1)
-  crc.crc32c(0, concat([u64(tick).le_bytes(), world, start.le_bytes(), differences]))
+  id = our_match.number
+  crc.crc32c(0, concat([u64(tick).le_bytes(), world, start.le_bytes(), id.le_bytes(), differences]))
 }
 
 type Pair { fast: Replica, plain: PlainReplica, sent: List<List<u8>> = [] }
@@ -57,7 +59,7 @@ fn Pair.send(edit self, world: [u8], back: Size, damage: Damage) {
   var update = List.filled(header.size, u8(0))
   differences = plain_differences(before, world)
   checksum = plain_checksum(tick, world, baseline, differences)
-  Header { tick, baseline, checksum }.write(edit update)
+  Header { tick, baseline, match_id: our_match, checksum }.write(edit update)
   update.extend(differences)
   @sent.push(world)
 

@@ -15,6 +15,15 @@ fn full_state(match_id: MatchId, tick: Size, world: [u8]) -> List<u8> {
   bytes_for(edit history, edit player)
 }
 
+// The id that `wrong_match` gives, or none if the update isn't refused as that.
+fn refused_id(edit replica: Replica, update: [u8]) -> u64? {
+  _ = replica.apply(update) catch refusal {
+    return if refusal is :wrong_match(id) { id.number } else { none }
+  }
+
+  none
+}
+
 // A server whose world never changes, and one player.
 type Room { world: List<u8>, history: History, player: Player, replica: Replica }
 
@@ -48,7 +57,51 @@ test "a History and a Replica can be asked for their match" (number: u64) {
 test "a late full state from the last match doesn't freeze a player" {
   var room = Room(MatchId(2), twos)
   room.play_to(3)
-  _ = room.replica.apply(full_state(MatchId(1), 5000, ones)) catch _ { none }
+  expect refused_id(edit room.replica, full_state(MatchId(1), 5000, ones)) == 1
   expect room.replica.tick() == 3 and room.replica.world() == twos
   room.play_to(1000)
+}
+
+test "a new Replica refuses that full state too" {
+  var replica = Replica.new(MatchId(2), world_size)
+  expect refused_id(edit replica, full_state(MatchId(1), 5000, ones)) == 1
+  expect replica.tick() is none and replica.world() == List.filled(world_size, u8(0))
+}
+
+test "another match's update is refused at any tick, unless its header can't be read" {
+  var first = Room(MatchId(1), ones), second = Room(MatchId(2), twos)
+  tick = each(2, 3, 4)
+  first.play_to(tick - 1)
+  second.play_to(3)
+
+  differences = first.advance()
+  expect differences.le_i64(8) == tick - 1
+  for update in [differences, full_state(MatchId(1), tick, ones)] {
+    expect refused_id(edit second.replica, update) == 1
+    expect refused_id(edit second.replica, concat([update, [0]])) == 1
+    for size in 0..28 { expect second.replica.apply(update[..size]) fails :malformed }
+  }
+
+  second.play_to(4)
+}
+
+test "the whole id tells matches apart, though their worlds and ticks are the same" {
+  numbers = [u64(0), 1 << 32, u64.max_value()]
+  own = each(numbers)
+  var replica = Replica.new(MatchId(own), world_size)
+  for other in numbers.filter(number => number != own) {
+    expect refused_id(edit replica, full_state(MatchId(other), 7, ones)) == other
+  }
+
+  update = full_state(MatchId(own), 7, ones)
+  expect update.size <= 1190
+  expect replica.apply(update) == 7 and replica.world() == ones
+}
+
+test "an update whose id is overwritten is refused by both matches" {
+  var update = full_state(MatchId(1), 7, ones)
+  update.store_le64(16, 2)
+  var first = Replica.new(MatchId(1), world_size), second = Replica.new(MatchId(2), world_size)
+  expect second.apply(update) fails :wrong_checksum
+  expect refused_id(edit first, update) == 2
 }
