@@ -1,18 +1,21 @@
 // Several matches at once, whose updates, Updates and Players get mixed up.
-import snapshots { History, MatchId, Player, Replica }
+import sim
+import snapshots { History, MatchId, Player, Replica, Update }
+import tasks { StopReport }
 
 const world_size = 1024
 const ones = List.filled(world_size, u8(1))
 const twos = List.filled(world_size, u8(2))
 
-fn bytes_for(edit history: History, edit player: Player) -> List<u8> {
-  update = history.update_for(edit player)
-  copy history.bytes_of(update)
+fn first_update(edit history: History) -> Update {
+  var player = Player.new()
+  history.update_for(edit player)
 }
 
 fn full_state(match_id: MatchId, tick: Size, world: [u8]) -> List<u8> {
-  var history = History.new(match_id, tick, world), player = Player.new()
-  bytes_for(edit history, edit player)
+  var history = History.new(match_id, tick, world)
+  update = first_update(edit history)
+  copy history.bytes_of(update)
 }
 
 // The id that `wrong_match` gives, or none if the update isn't refused as that.
@@ -38,7 +41,8 @@ fn Room.new(match_id: MatchId, world: [u8]) -> Room {
 
 fn Room.advance(edit self) -> List<u8> {
   @history.record(@history.tick() + 1, @world)
-  bytes_for(edit @history, edit @player)
+  update = @history.update_for(edit @player)
+  copy @history.bytes_of(update)
 }
 
 // The player applies and confirms every tick.
@@ -104,4 +108,22 @@ test "an update whose id is overwritten is refused by both matches" {
   var first = Replica.new(MatchId(1), world_size), second = Replica.new(MatchId(2), world_size)
   expect second.apply(update) fails :wrong_checksum
   expect refused_id(edit first, update) == 2
+}
+
+test "bytes_of panics on another match's Update of the same tick" {
+  sim.allow_panics(1)
+  var first = History.new(MatchId(1), 7, ones), second = History.new(MatchId(2), 7, twos)
+  update = first_update(edit first)
+  has_built_its_own = each(false, true)
+  if has_built_its_own { _ = first_update(edit second) }
+
+  expect tasks.isolated(() => first.bytes_of(update).size) == 1190
+  expect tasks.isolated(() => second.bytes_of(update).size) fails StopReport { reason: :panic, .. }
+}
+
+test "Updates are only equal within a match" {
+  var first = History.new(MatchId(1), 7, ones), second = History.new(MatchId(2), 7, twos)
+  update = first_update(edit first)
+  expect first_update(edit first) == update
+  expect first_update(edit second) != update
 }
