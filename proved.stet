@@ -40,6 +40,26 @@ pub fn size_of(history: History, update: Update) -> Size {
   history.bytes_of(update).size
 }
 
+// Asks one History for the bytes of another's Update.
+pub fn size_from_another(edit builder: History, reader: History, edit player: Player) -> Size {
+  // It only returns if they're of one match.
+  claim reader.match_id() == (old builder).match_id()
+
+  reader.bytes_of(builder.update_for(edit player)).size
+}
+
+pub fn get_equal_updates(
+  edit first: History,
+  edit second: History,
+  edit first_player: Player,
+  edit second_player: Player,
+) -> Bool {
+  // Updates of different matches are never equal, so a game can cache by Update.
+  claim if result { (old first).match_id() == (old second).match_id() }
+
+  first.update_for(edit first_player) == second.update_for(edit second_player)
+}
+
 // A server and a player, on a network that may lose, repeat, delay or reorder any message. Its
 // claims hold after its methods are called in any order, with any worlds.
 //
