@@ -45,7 +45,7 @@ fn main() {
 | `History.new(match_id, tick, world, depth = 32)` | Starts a ring of `depth` ticks. Make it longer than a slow player's round trip, or they'll only get full states. |
 | `history.record(tick, world)` | Adds a tick. It panics unless the tick is later than the last, and the world is the same size. |
 | `history.update_for(edit player)` | Returns an `Update`, with its `tick` and its `baseline`, which is none for a full state. |
-| `history.bytes_of(update)` | Lends the shared buffer. It panics if a later tick has been recorded since. |
+| `history.bytes_of(update)` | Lends the shared buffer. It panics on another match's Update, or if a later tick has been recorded since. |
 | `player.acknowledge(tick)` | Takes any number from the network, and returns `:advanced`, `:outdated` or `:never_sent`. |
 | `Replica.new(match_id, world_size, depth = 32)` | Needs the server's match id and world size. With less than the server's depth, it refuses the updates that start too far back. |
 | `replica.apply(bytes)` | Returns the tick to acknowledge, or none for a late or repeated update. Fails with a `Refusal` if it's damaged or doesn't fit. Another match's update is refused as `:wrong_match(id)`, whatever its tick, so long as its header can be read. |
@@ -87,6 +87,7 @@ The first three suppose that the Replica has the server's match id, its world si
 - An update's `baseline` is the newest tick that `acknowledge` accepted, whenever that's among the last `depth` ticks, and otherwise none.
 - `bytes_of` gives a header with that baseline and the newest tick, and then exactly the differences between the worlds that were recorded at those two, or from zeros for a full state.
 - Players with the same starting point get the same buffer. For each older tick, the ring holds only the rows that differ from the next.
+- `bytes_of` never gives bytes for another match's Update, and Updates of different matches are never equal.
 - No acknowledgment moves a player's starting point backward. One for an update that they were sent moves it forward, if it's newer. One from before their first update or after their latest is ignored.
 - `record`, `update_for`, `bytes_of` and `acknowledge` never allocate, and the reserved room is always enough. They only panic as the table above says.
 
@@ -97,7 +98,7 @@ The first three suppose that the Replica has the server's match id, its world si
 
 **Where the proofs stop**
 - Damage is only noticed by the format and by a CRC-32C of the update and the resulting world, which `apply` checks before it accepts any update. So a forged update can give a player a wrong world, and so can about one in four billion damaged ones.
-- An `Update` has to go to the History that returned it. Another History at the same tick may give the wrong bytes, or panic. Updates from two Histories can also be equal, though their bytes differ.
+- An `Update` has to go to the History that returned it. Another History with the same id and tick may give the wrong bytes, or panic. Their Updates can also be equal, though their bytes differ.
 - `History.new` and `Replica.new` can run out of memory, or panic at a size that no machine has. Nothing is proved about time, or about how much of the reserve the system has to supply.
 - The encoder's two tables aren't proved. Every build checks all of their entries, and the proofs go on from there.
 

@@ -9,8 +9,14 @@ import ./player { Player }
 import ./ring { Depth, Ring, Tick }
 
 // Names an update that a History has built, whose `bytes_of` gives what to send. `baseline` is the
-// tick that it starts from, or none for a full state. A History's equal Updates share a buffer.
-pub type Update { pub readonly tick: Tick, pub readonly baseline: Tick?, span: Span }
+// tick that it starts from, or none for a full state. A History's equal Updates share a buffer,
+// and those of different matches are never equal.
+pub type Update {
+  pub readonly tick: Tick,
+  pub readonly baseline: Tick?,
+  match_id: MatchId,
+  span: Span,
+}
 
 pub Update is Equal
 
@@ -90,7 +96,10 @@ pub spec fn History.world_at(self, baseline: Tick?) -> List<u8>? {
 // Whether this History's `update_for` has returned that since the last `record`.
 pub spec fn History.has_built(self, update: Update) -> Bool {
   index = if update.baseline is some(tick) { @ticks().find(tick) } else { some(@depth()) }
-  update.tick == @tick() and index is some(at) and @built[at] == update.span
+  update.match_id == @match_id()
+    and update.tick == @tick()
+    and index is some(at)
+    and @built[at] == update.span
 }
 
 // How many bytes of pages the ring holds now. A page that several ticks share counts once. An older
@@ -105,6 +114,7 @@ pub fn History.record(edit self, tick: Tick, world: [u8]) {
   claim terminates
   claim @ticks() == [tick] + (old self).ticks().first_items(@depth() - 1)
   claim @depth() == (old self).depth() and @world_size() == (old self).world_size()
+  claim @match_id() == (old self).match_id()
   claim @world_at(tick) == world
   claim every older in @ticks() {
     older == tick or @world_at(older) == (old self).world_at(older)
@@ -151,6 +161,7 @@ pub fn History.update_for(edit self, edit player: Player) -> Update {
   }
 
   claim player.confirmed == old player.confirmed
+  claim @match_id() == (old self).match_id()
   claim @ticks() == (old self).ticks() and @depth() == (old self).depth()
   claim every tick: Tick? { @world_at(tick) == (old self).world_at(tick) }
 
@@ -159,13 +170,14 @@ pub fn History.update_for(edit self, edit player: Player) -> Update {
   span = @built[age else @depth()] else { @build(age, baseline) }
 
   player.note_sent(@tick())
-  Update { tick: @tick(), baseline, span }
+  Update { tick: @tick(), baseline, match_id: @match_id, span }
 }
 
-// The shared buffer itself, and not a copy. An Update is only good until the next `record`.
+// The shared buffer itself, and not a copy. An Update is only good in its own match, and until the
+// next `record`.
 pub fn History.bytes_of(self, update: Update) -> [u8] {
   from self
-  require update.tick == @tick()
+  require update.match_id == @match_id(), update.tick == @tick()
   claim never allocates
   claim if @has_built(update) {
     @world_at(update.baseline) is some(before)
