@@ -12,6 +12,11 @@ fn first_update(edit history: History) -> Update {
   history.update_for(edit player)
 }
 
+// This takes copies, since an isolated call can't change what it captures.
+fn baseline_for(take history: History, take player: Player) -> Int? {
+  history.update_for(edit player).baseline
+}
+
 fn full_state(match_id: MatchId, tick: Size, world: [u8]) -> List<u8> {
   var history = History.new(match_id, tick, world)
   update = first_update(edit history)
@@ -126,4 +131,17 @@ test "Updates are only equal within a match" {
   update = first_update(edit first)
   expect first_update(edit first) == update
   expect first_update(edit second) != update
+}
+
+test "update_for panics on another match's Player, whether or not they've acknowledged" {
+  sim.allow_panics(1)
+  var first = History.new(MatchId(1), 7, ones), second = History.new(MatchId(2), 7, twos)
+  var player = Player.new()
+  _ = first.update_for(edit player)
+  has_acknowledged = each(true, false)
+  if has_acknowledged { expect player.acknowledge(7) == :advanced }
+  second.record(8, twos)
+
+  expect tasks.isolated(() => baseline_for(second, player)) fails StopReport { reason: :panic, .. }
+  expect tasks.isolated(() => baseline_for(second, Player.new())) is none
 }
