@@ -60,6 +60,21 @@ pub fn get_equal_updates(
   first.update_for(edit first_player) == second.update_for(edit second_player)
 }
 
+// Takes a player from one History to another, after any acknowledgments.
+pub fn move_player(
+  edit first: History,
+  edit second: History,
+  edit player: Player,
+  acknowledgments: [Int],
+) -> Update {
+  // It only returns if they're of one match, so a confirmation never counts in another.
+  claim (old second).match_id() == (old first).match_id()
+
+  _ = first.update_for(edit player)
+  for tick in acknowledgments { _ = player.acknowledge(tick) }
+  second.update_for(edit player)
+}
+
 // A server and a player, on a network that may lose, repeat, delay or reorder any message. Its
 // claims hold after its methods are called in any order, with any worlds.
 //
