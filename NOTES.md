@@ -9,7 +9,7 @@
 6. A page that didn't change is stored once, and players with the same starting point are sent the same buffer.
 7. A late, repeated or damaged update never crashes my game or spoils the world that I have. The exception is one that's well formed and has the right 32-bit checksum, because it was forged or by a very rare accident. That can give me a wrong world, but still can't crash my game.
 8. An update from another match never changes my world, and never stops me applying my own match's updates.
-9. A History never gives bytes for another match's Update.
+9. A History never gives bytes for another match's Update, or differences from a tick that I confirmed in another match.
 
 ## Other rules
 - A world is a block of bytes whose size never changes, and every player sees all of it.

@@ -44,15 +44,20 @@ fn main() {
 | `MatchId(number)` | Names a match by any `number` from 0 to 2^64 − 1. |
 | `History.new(match_id, tick, world, depth = 32)` | Starts a ring of `depth` ticks. Make it longer than a slow player's round trip, or they'll only get full states. |
 | `history.record(tick, world)` | Adds a tick. It panics unless the tick is later than the last, and the world is the same size. |
-| `history.update_for(edit player)` | Returns an `Update`, with its `tick` and its `baseline`, which is none for a full state. |
+| `history.update_for(edit player)` | Returns an `Update`, with its `tick` and its `baseline`, which is none for a full state. It panics on a Player who got their first update from another match. |
 | `history.bytes_of(update)` | Lends the shared buffer. It panics on another match's Update, or if a later tick has been recorded since. |
 | `player.acknowledge(tick)` | Takes any number from the network, and returns `:advanced`, `:outdated` or `:never_sent`. |
+| `player.match_id()` | The match that gave them their first update, or none before that. |
 | `Replica.new(match_id, world_size, depth = 32)` | Needs the server's match id and world size. With less than the server's depth, it refuses the updates that start too far back. |
 | `replica.apply(bytes)` | Returns the tick to acknowledge, or none for a late or repeated update. Fails with a `Refusal` if it's damaged or doesn't fit. Another match's update is refused as `:wrong_match(id)`, whatever its tick, so long as its header can be read. |
 | `replica.world()`, `replica.tick()` | The newest world that was applied, and its tick. |
 | `history.match_id()`, `replica.match_id()` | The id that each was made with. |
 
-A Player and its Replica belong to one connection to one History, so make both anew when a player reconnects. The checksum catches accidents and not forgery, so authenticate packets in your transport.
+A Player and its Replica belong to one connection to one History, so make both anew when a player reconnects or starts their next match. The checksum catches accidents and not forgery, so authenticate packets in your transport.
+
+Match ids keep rooms and successive matches apart, with two limits:
+- **Matches with the same id can't be told apart.** Give each History an id that's never used again: 64 random bits, as above, or a counter that all your servers share and that survives a restart. A room's number won't do, since its next match would have it too. Tell players the id as they join, and don't read it from the first update to arrive, which may be the last match's.
+- **An acknowledgment is a bare tick,** so your game has to drop those from another match. Send the id with each one, and compare it with `history.match_id()` before you call `acknowledge`. One that gets through may be believed, and that player then refuses updates until they confirm a later tick, or that one falls off the ring.
 
 demo/main.stet shows three players who miss different updates (`stet run demo/main.stet`). The wire format is at the top of core/header.stet and core/encode.stet.
 
@@ -85,9 +90,10 @@ The first three suppose that the Replica has the server's match id, its world si
 
 *The server* (core/history.stet, core/player.stet, core/ring.stet):
 - An update's `baseline` is the newest tick that `acknowledge` accepted, whenever that's among the last `depth` ticks, and otherwise none.
-- `bytes_of` gives a header with that baseline and the newest tick, and then exactly the differences between the worlds that were recorded at those two, or from zeros for a full state.
+- `bytes_of` gives a header with the match's id, that baseline and the newest tick, and then exactly the differences between the worlds that were recorded at those two, or from zeros for a full state.
 - Players with the same starting point get the same buffer. For each older tick, the ring holds only the rows that differ from the next.
 - `bytes_of` never gives bytes for another match's Update, and Updates of different matches are never equal.
+- Once a Player has had an update, no other match's `update_for` gives them one, whatever they acknowledge.
 - No acknowledgment moves a player's starting point backward. One for an update that they were sent moves it forward, if it's newer. One from before their first update or after their latest is ignored.
 - `record`, `update_for`, `bytes_of` and `acknowledge` never allocate, and the reserved room is always enough. They only panic as the table above says.
 
@@ -98,6 +104,7 @@ The first three suppose that the Replica has the server's match id, its world si
 
 **Where the proofs stop**
 - Damage is only noticed by the format and by a CRC-32C of the update and the resulting world, which `apply` checks before it accepts any update. So a forged update can give a player a wrong world, and so can about one in four billion damaged ones.
+- The proofs know a match only by its id, and take any tick that's given to `acknowledge` as meant for that Player's match. Those are the two limits above.
 - An `Update` has to go to the History that returned it. Another History with the same id and tick may give the wrong bytes, or panic. Their Updates can also be equal, though their bytes differ.
 - `History.new` and `Replica.new` can run out of memory, or panic at a size that no machine has. Nothing is proved about time, or about how much of the reserve the system has to supply.
 - The encoder's two tables aren't proved. Every build checks all of their entries, and the proofs go on from there.

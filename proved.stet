@@ -100,6 +100,7 @@ pub type Connection {
 
   claim are_in_order(@recorded, @history.world_size()) and server_holds(@history, @recorded)
   claim @replica.match_id() == @history.match_id()
+  claim @player.match_id() is none or @player.match_id() == @history.match_id()
   claim @replica.world().size == @history.world_size() and @replica.depth() >= @history.depth()
   claim every place in @applied {
     player_holds(@replica, @recorded, place, @applied.last() else 0)

@@ -127,8 +127,10 @@ pub fn History.record(edit self, tick: Tick, world: [u8]) {
 }
 
 // Returns what brings a player to the newest tick. It's only built for the first player who needs
-// it, and the others with the same starting point get the same one.
+// it, and the others with the same starting point get the same one. A player belongs to the match
+// that gave them their first update.
 pub fn History.update_for(edit self, edit player: Player) -> Update {
+  require player.match_id() is none or player.match_id() == @match_id()
   claim never allocates
   claim never panics
   claim terminates
@@ -141,8 +143,9 @@ pub fn History.update_for(edit self, edit player: Player) -> Update {
     }
   }
 
-  // It's never based on a tick that the player hasn't confirmed.
+  // It's never based on a tick that the player hasn't confirmed, or confirmed in another match.
   claim result.baseline is none or result.baseline == old player.confirmed
+  claim result.baseline is none or (old player).match_id() == @match_id()
 
   // It's a full state exactly when the ring doesn't have the tick that they confirmed.
   claim (result.baseline is not none)
@@ -160,7 +163,7 @@ pub fn History.update_for(edit self, edit player: Player) -> Update {
     if player.may_have(tick) { min(first, result.tick) <= tick <= max(last, result.tick) }
   }
 
-  claim player.confirmed == old player.confirmed
+  claim player.confirmed == old player.confirmed and player.match_id() == @match_id()
   claim @match_id() == (old self).match_id()
   claim @ticks() == (old self).ticks() and @depth() == (old self).depth()
   claim every tick: Tick? { @world_at(tick) == (old self).world_at(tick) }
@@ -169,7 +172,7 @@ pub fn History.update_for(edit self, edit player: Player) -> Update {
   baseline = if age is none { none } else { player.confirmed }
   span = @built[age else @depth()] else { @build(age, baseline) }
 
-  player.note_sent(@tick())
+  player.note_sent(@match_id, @tick())
   Update { tick: @tick(), baseline, match_id: @match_id, span }
 }
 

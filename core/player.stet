@@ -1,15 +1,19 @@
 // What the server knows about one player. It's a few numbers however far behind they are, and the
 // game keeps it with their connection.
 
+import ./match_id { MatchId }
 import ./ring { Tick }
 
 pub type Player {
   // The newest tick that the player has acknowledged.
   pub readonly confirmed: Tick?,
-  sent: TickRange?,
+  sent: Sent?,
 }
+  // A player who has confirmed a tick belongs to a match.
+  claim @confirmed is none or @sent is not none
 
-type TickRange { first: Tick, last: Tick }
+// The match that a player's updates came from, and the ticks of their first and their latest.
+type Sent { match_id: MatchId, first: Tick, last: Tick }
 
 // What came of an acknowledgment. Only `advanced` changes anything. `outdated` is a late or
 // repeated one, and `never_sent` is from before the player's first update or after their latest.
@@ -21,6 +25,9 @@ pub fn Player.new() -> Player {
 
   Player { confirmed: none, sent: none }
 }
+
+// The match that gave the player their first update, or none if they haven't had one.
+pub fn Player.match_id(self) -> MatchId? { @sent?.match_id }
 
 // Takes a number straight from the network. One that can't be true is ignored, since a tick far in
 // the future would otherwise make all of the player's real acknowledgments look late.
@@ -47,8 +54,9 @@ pub fn Player.acknowledge(edit self, tick: Int) -> Acknowledgment {
   :advanced
 }
 
-internal fn Player.note_sent(edit self, tick: Tick) {
-  @sent = TickRange {
+internal fn Player.note_sent(edit self, match_id: MatchId, tick: Tick) {
+  @sent = Sent {
+    match_id,
     first: min(@sent?.first else tick, tick),
     last: max(@sent?.last else tick, tick),
   }

@@ -1,6 +1,6 @@
 fn sent(ticks: [Tick]) -> Player {
   var player = Player.new()
-  for tick in ticks { player.note_sent(tick) }
+  for tick in ticks { player.note_sent(MatchId(1), tick) }
   player
 }
 

@@ -50,12 +50,14 @@ fn Room.advance(edit self) -> List<u8> {
   copy @history.bytes_of(update)
 }
 
-// The player applies and confirms every tick.
+// The player has to apply the update, and then confirms it.
+fn Room.receive(edit self, update: [u8], tick: Int) {
+  expect @replica.apply(update) == tick and @replica.world() == @world
+  expect @player.acknowledge(tick) == :advanced
+}
+
 fn Room.play_to(edit self, last: Int) {
-  for tick in @history.tick() + 1..=last {
-    expect @replica.apply(@advance()) == tick and @replica.world() == @world
-    expect @player.acknowledge(tick) == :advanced
-  }
+  for tick in @history.tick() + 1..=last { @receive(@advance(), tick) }
 }
 
 test "a History and a Replica can be asked for their match" (number: u64) {
@@ -144,4 +146,38 @@ test "update_for panics on another match's Player, whether or not they've acknow
 
   expect tasks.isolated(() => baseline_for(second, player)) fails StopReport { reason: :panic, .. }
   expect tasks.isolated(() => baseline_for(second, Player.new())) is none
+}
+
+type Side = Int where 0 <= it <= 1
+type Step = advance(Side) | deliver(number: u8, to: Side)
+data Message { sender: Side, tick: Int, bytes: List<u8> }
+
+test "two matches share a network, where any update may reach either player" (
+  id: u64,
+  differing_bit: u8,
+  steps: List<Step>,
+) {
+  ids = [id, id ^ (u64(1) << (differing_bit % 64))]
+  var rooms = [Room(MatchId(ids[0]), ones), Room(MatchId(ids[1]), twos)], sent = List<Message>()
+  for step in steps {
+    match step {
+      :advance(sender) => {
+        bytes = rooms[sender].advance()
+        sent.push(Message { sender, tick: rooms[sender].history.tick(), bytes })
+      }
+      :deliver(number, to) => if not sent.is_empty() {
+        message = sent[Int(number) % sent.size]
+        edit room = rooms[to]
+        if message.sender != to {
+          before = copy room.replica.world()
+          expect refused_id(edit room.replica, message.bytes) == ids[message.sender]
+          expect room.replica.world() == before
+        } else if message.tick > (room.player.confirmed else -1) {
+          room.receive(message.bytes, message.tick)
+        }
+      }
+    }
+  }
+
+  for edit room in rooms { room.play_to(room.history.tick() + 1) }
 }
