@@ -11,6 +11,8 @@
 8. An update from another match never changes my world, and never stops me applying my own match's updates.
 9. A History never gives bytes for another match's Update, or differences from a tick that I confirmed in another match.
 
+Rules 8 and 9 count on the game to give matches different ids, and to drop another match's acknowledgments.
+
 ## Other rules
 - A world is a block of bytes whose size never changes, and every player sees all of it.
 - An update is one message, which is applied whole or not at all. The game's transport cuts it into packets.

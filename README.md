@@ -112,7 +112,9 @@ The first three suppose that the Replica has the server's match id, its world si
 **Only tested**
 - The count that `stored_bytes` returns, and that a quiet game stays near the start of its reserve.
 - `bytes_of` panics on an update from before the last `record`.
-- The wire format doesn't change by accident. The proofs have their own statement of it, in core/format.stet and core/difference.stet.
+- A Replica that's shallower than its server, and a player who confirms a tick that they don't have, catch up again with the right world.
+- The checksum covers the match id.
+- The wire format doesn't change by accident. The proofs have their own statement of it, in core/format.stet and core/difference.stet, but share the header's layout with the code.
 - The built program, with its vector instructions, does what the source says. The scripts in test/ play matches with worlds of up to 1 MiB.
 
 The tests also compare the ring, the encoder, the decoder and the Replica with plain versions, and the whole package with a model. For the last three, they draw worlds of up to three blocks, and for the last two, depths of up to 40.
