@@ -1,28 +1,39 @@
 # Notes
 
+## Open questions
+- Is a packet from another match that was also made with other settings `malformed` or `wrong_match`? The ticket could mean either. It's `malformed` for now, since it isn't sound.
+- Should an update that fits in one packet need one of the four places? It does for now, like any other. So it's never begun while three newer differences are being gathered, and it drops the oldest of three even if it's then refused.
+
 ## Rules that must always hold
 1. After I apply an update, my world is the server's world at that tick, byte for byte.
 2. The server never sends me differences from a tick that I haven't confirmed.
 3. A late or repeated acknowledgment never moves my starting point backward.
-4. I get differences from the newest tick that I confirmed for as long as the ring has it, and a full state when it doesn't. So I can always catch up.
+4. I get differences from the newest tick that I confirmed for as long as the ring has it, and a full state when it doesn't. So I can always catch up, though with packets that takes a budget, spares and a depth that suit my link.
 5. However badly players lag, the server's memory stays within what it set aside at the start.
-6. A page that didn't change is stored once, and players with the same starting point are sent the same buffer.
+6. A page that didn't change is stored once, and players with the same starting point are sent the same buffer, or the same packets.
 7. A late, repeated or damaged update never crashes my game or spoils the world that I have. The exception is one that's well formed and has the right 32-bit checksum, because it was forged or by a very rare accident. That can give me a wrong world, but still can't crash my game.
 8. An update from another match never changes my world, and never stops me applying my own match's updates.
 9. A History never gives bytes for another match's Update, or differences from a tick that I confirmed in another match.
+10. Once enough of an update that I'm gathering has arrived, I have exactly the server's world at that tick, whichever packets were lost.
+11. No unfinished update, and no late, repeated, damaged or stray packet, changes my world or crashes my game. Rule 7's exception applies here too.
+12. However many packets are lost, both sides stay within the memory that they set aside at the start.
 
-Rules 8 and 9 count on the game to give matches different ids, and to drop another match's acknowledgments.
+Rules 8 and 9 cover packets too. They count on the game to give matches different ids, and to drop another match's acknowledgments.
 
 ## Other rules
 - A world is a block of bytes whose size never changes, and every player sees all of it.
-- An update is one message, which is applied whole or not at all. The game's transport cuts it into packets.
+- An update is applied whole or not at all, whether it comes as one message or as packets.
 - Only the newest tick's pages have to be whole. An older tick may keep only the rows that differ from the next.
 - Stopping forged updates is the transport's job.
 - A Replica may be shallower than its server. It refuses an update that it can't start from as `missing_baseline`, and never has a wrong world.
 - Any acknowledgment between a player's first update and their latest is believed, since a false one only delays that player.
 - The depth counts recorded ticks, including the newest, and not tick numbers. It's at least 2.
-- An Update is only good for the History that returned it.
+- An Update or Packets is only good for the History that returned it.
 - Ticks are never negative, and don't wrap around.
 - A full state is sent as differences from all zeros, so unused parts of a world cost nothing.
 - A player who has confirmed the newest tick gets an update with no differences, which their Replica ignores as a repeat.
-- The id is compared before the checksum, so an update whose id was damaged is refused as `wrong_match`, with the damaged id.
+- The id is compared before the checksum, so an update whose id was damaged is refused as `wrong_match`, with the damaged id. A packet's checksum comes first, so such a packet is `malformed`.
+- Packet `n` is in group `n` modulo the number of groups, whether it's data or a spare.
+- Every packet of an update is as long as the first, except that the last data packet may be shorter.
+- A packet is `malformed` if its update is too long for the Replica's world, or isn't as long as the one that's being gathered with the same tick and baseline.
+- A full state's packets never take the place of differences that are being gathered, or the other way round.
