@@ -1,0 +1,55 @@
+// How an update is cut into packets. They're numbered from 0, data first, and dealt to the groups
+// in turn. So packet `n` is in group `n % group_count`, where its *position* is `n / group_count`.
+
+// Both sides have to use the same. `size` is the most bytes that a packet has, and `spare_percent`
+// says how many spares there are for each hundred data packets.
+pub data PacketSettings { size: PacketSize = 1200, spare_percent: Percent = 20 }
+
+pub type PacketSize = Int where 256 <= it <= 65_507
+pub type Percent = Int where 0 <= it <= 100
+
+// A packet is a header of this size, and then a *piece*, which is part of the update or a spare.
+pub const overhead = 47
+
+// The most data packets in a group. It may have as many spares again.
+pub const max_group_size = 64
+
+// An update always has its own header, so it's never empty.
+pub type UpdateSize = Size where it > 0
+
+// Every piece has `piece_size` bytes, though the last of the data is sent without its padding.
+pub type Layout {
+  pub readonly settings: PacketSettings,
+  pub readonly update_size: UpdateSize,
+  pub readonly piece_size: Size,
+  pub readonly data_count: Size,
+  pub readonly group_count: Size,
+  pub readonly spares_each: Size,
+} where piece_size > 0, group_count > 0
+
+pub fn Layout.new(settings: PacketSettings, update_size: UpdateSize) -> Layout {
+  piece_size = min(update_size, settings.size - overhead)
+  data_count = update_size.ceil_div(settings.size - overhead)
+  group_count = data_count.ceil_div(max_group_size)
+  spares_each = (data_count.ceil_div(group_count) * settings.spare_percent).ceil_div(100)
+  Layout { settings, update_size, piece_size, data_count, group_count, spares_each }
+}
+
+// How many packets there are, with the spares.
+pub fn Layout.count(self) -> Int { @data_count + @group_count * @spares_each }
+
+// How many of a group's packets are data, which is how many of any kind it needs.
+pub fn Layout.data_in(self, group: Size) -> Int { (@data_count - group).ceil_div(@group_count) }
+
+// How many bytes of its piece a packet carries.
+pub fn Layout.sent_size(self, number: Size) -> Int {
+  if number == @data_count - 1 { @update_size - number * @piece_size } else { @piece_size }
+}
+
+// No update of up to that size has more packets than this. A shorter one can have more than a
+// longer one does, since its groups may be fuller.
+pub fn most_packets(settings: PacketSettings, largest_update: UpdateSize) -> Int {
+  largest = Layout.new(settings, largest_update)
+  spares_each = (min(largest.data_count, max_group_size) * settings.spare_percent).ceil_div(100)
+  largest.data_count + largest.group_count * spares_each
+}
