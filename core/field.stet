@@ -1,0 +1,61 @@
+// Arithmetic on bytes in which any but 0 can be divided by, which is known as GF(256). To add or
+// subtract is to XOR.
+
+// Every byte but 0 is a power of 2, and there are this many.
+const order = 255
+
+pub fn times(a: u8, b: u8) -> u8 {
+  if a == 0 or b == 0 { 0 } else { powers[Int(logs[a]) + Int(logs[b])] }
+}
+
+// What a byte has to be multiplied by to make 1. Nothing does that to 0, which gives 0.
+pub fn inverse(a: u8) -> u8 {
+  if a == 0 { 0 } else { powers[order - Int(logs[a])] }
+}
+
+// Adds each of some bytes, times a factor, to its sum. The two lookups are a shuffle each.
+pub simd fn add_multiple(edit sums: [u8], bytes: [u8], factor: u8) {
+  require sums.size == bytes.size
+
+  var low = [u8(0); 16], high = [u8(0); 16]
+  low.copy_from(products[factor].low)
+  high.copy_from(products[factor].high)
+  for at, byte in bytes { sums[at] ^= low[byte & 15] ^ high[byte >> 4] }
+}
+
+fn doubled(a: u8) -> u8 {
+  (a <<% 1) ^ if a >= 0x80 { 0x1d } else { 0 }
+}
+
+// This goes round twice, so that a sum of two logarithms is an index.
+const powers: [u8; 512] = list_powers()
+const logs: [u8; 256] = list_logs()
+
+// A factor's product with each value of a byte's low half, and of its high half.
+data Products { low: [u8; 16], high: [u8; 16] }
+
+const products: [Products; 256] = list_products()
+
+fn list_powers() -> [u8; 512] {
+  var all = [u8(1); 512]
+  for exponent in 1..all.size { all[exponent] = doubled(all[exponent - 1]) }
+  all
+}
+
+fn list_logs() -> [u8; 256] {
+  var all = [u8(0); 256]
+  for exponent in 0..order { all[powers[exponent]] = u8(exponent) }
+  all
+}
+
+fn list_products() -> [Products; 256] {
+  var all = [Products { low: [0; 16], high: [0; 16] }; 256]
+  for factor in 0..256 {
+    for half in 0..16 {
+      all[factor].low[half] = times(u8(factor), u8(half))
+      all[factor].high[half] = times(u8(factor), u8(16 * half))
+    }
+  }
+
+  all
+}
