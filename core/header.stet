@@ -16,7 +16,7 @@ import ./ring { Tick }
 
 pub const size = 28
 
-const full_state = -1
+pub const full_state = -1
 
 pub data Header { tick: Tick, baseline: Tick?, match_id: MatchId, checksum: u32 }
 
