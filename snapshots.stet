@@ -4,6 +4,7 @@
 pub module
 
 import ./core/history
+import ./core/layout
 import ./core/match_id
 import ./core/player
 import ./core/replica
@@ -25,6 +26,15 @@ pub type Acknowledgment = player.Acknowledgment
 // The server's side. `record` each tick, and send each player their `update_for`.
 pub type History = history.History
 pub type Update = history.Update
+
+// To send updates as packets, give both sides the same settings, as in `PacketSettings {}`.
+pub type PacketSettings = layout.PacketSettings
+pub type PacketSize = layout.PacketSize
+pub type Percent = layout.Percent
+
+// What `packets_for` takes and returns.
+pub type Budget = history.Budget
+pub type Packets = history.Packets
 
 // The player's side. `apply` each update, and acknowledge the tick that it returns.
 pub type Replica = replica.Replica

@@ -3,7 +3,10 @@
 import ./difference { Difference }
 import ./encode { Encoder }
 import ./header { Header }
+import ./layout { Layout, PacketSettings }
 import ./match_id { MatchId }
+import ./outbox { Outbox, Parcel }
+import ./packet { Label }
 import ./pages
 import ./player { Player }
 import ./ring { Depth, Ring, Tick }
@@ -20,8 +23,33 @@ pub type Update {
 
 pub Update is Equal
 
+// Names the `size` packets that one request gave a player, whose bytes `packet_of` gives. They're
+// of the update from `baseline` to `tick`, which for a full state may not be the newest. A
+// History's equal Packets share their buffers, and those of different matches are never equal.
+pub type Packets {
+  pub readonly tick: Tick,
+  pub readonly baseline: Tick?,
+  pub readonly size: Size,
+  first: Size,
+  parcel: Parcel,
+  asked_at: Tick,
+}
+
+pub Packets is Equal
+
+// The most packets of a full state that one request gives.
+pub type Budget = Int where it >= 1
+
+// Which of its update's packets is at that index.
+pub fn Packets.number_at(self, index: Size) -> Size {
+  require index < @size
+
+  (@first + index) % @parcel.label.layout.count()
+}
+
 // This tick's updates lie end to end in `output`, which has room for one from every starting
-// point. `built` says where each is, by the age of its baseline, with the full state last.
+// point. `built` says where each is, by the age of its baseline, with the full state last. Only a
+// game that uses packets has an `outbox`.
 pub type History {
   match_id: MatchId,
   states: Ring,
@@ -29,6 +57,7 @@ pub type History {
   output: List<u8>,
   output_size: Size,
   built: List<Span?>,
+  outbox: Outbox?,
 } where states.size > 0
   claim @states.is_sound() and @encoder.is_for(@states)
   claim @built.size == @states.depth() + 1
@@ -55,12 +84,13 @@ spec fn is_update_at(match_id: MatchId, states: Ring, index: Size, bytes: [u8]) 
 data Span { start: Size, end: Size }
 
 // Starts with the world as it is at `tick`. Every later state has to be the same size. This sets
-// aside all the memory that the History will ever use.
+// aside all the memory that the History will ever use, with room for packets if they have settings.
 pub fn History.new(
   match_id: MatchId,
   tick: Tick,
   world: [u8],
   depth: Depth = ring.default_depth,
+  packets: PacketSettings? = none,
 ) -> History {
   claim result.match_id() == match_id and result.ticks() == [tick] and result.depth() == depth
   claim result.world_at(tick) == world and result.world_size() == world.size
@@ -72,6 +102,7 @@ pub fn History.new(
     output: List.filled((depth + 1) * largest_update(world.size), u8(0)),
     output_size: 0,
     built: List<Span?>.filled(depth + 1, none),
+    outbox: packets.map(settings => Outbox.new(settings, largest_update(world.size), depth)),
   }
 }
 
@@ -86,6 +117,8 @@ pub fn History.ticks(self) -> [Tick] { @states.held() }
 pub fn History.depth(self) -> Size { @states.depth() }
 
 pub fn History.world_size(self) -> Size { @states.world_size }
+
+pub fn History.packet_settings(self) -> PacketSettings? { @outbox?.settings }
 
 // The world that was recorded at a tick, or none if it isn't held. A full state starts from zeros.
 pub spec fn History.world_at(self, baseline: Tick?) -> List<u8>? {
@@ -124,6 +157,7 @@ pub fn History.record(edit self, tick: Tick, world: [u8]) {
   @encoder.start_tick()
   @output_size = 0
   @built.fill(none)
+  if edit @outbox is some(packed) { packed.start_tick() }
 }
 
 // Returns what brings a player to the newest tick. It's only built for the first player who needs
@@ -189,6 +223,49 @@ pub fn History.bytes_of(self, update: Update) -> [u8] {
   }
 
   @output[update.span.start..update.span.end]
+}
+
+// Returns all the packets of a player's differences. If they need a full state, it returns their
+// next few of the one that's kept for everyone, going round again after the last.
+pub fn History.packets_for(edit self, edit player: Player, budget: Budget) -> Packets {
+  require @packet_settings() is not none
+  require player.match_id() is none or player.match_id() == @match_id()
+
+  age = if player.confirmed is some(tick) { @ticks().find(tick) } else { none }
+  parcel = @packed(age) else { @pack(age) }
+  (tick, baseline, count) = (parcel.label.tick, parcel.label.baseline, parcel.label.layout.count())
+  size = if age is none { min(budget, count) } else { count }
+  first = if age is none { player.take_turn(tick, size, count) } else { 0 }
+
+  player.note_sent(@match_id, tick)
+  Packets { tick, baseline, size, first, parcel, asked_at: @tick() }
+}
+
+// The shared buffer of one of some Packets, by its index among them. They're only good in their own
+// match, and until the next `record`.
+pub fn History.packet_of(self, packets: Packets, index: Size) -> [u8] {
+  from self
+  require packets.parcel.label.match_id == @match_id(), packets.asked_at == @tick()
+  require @packet_settings() is not none, index < packets.size
+
+  (@outbox else never).bytes_of(packets.parcel, packets.number_at(index))
+}
+
+// The packets that there are for a baseline of that age, or of a full state that's young enough.
+fn History.packed(self, age: Size?) -> Parcel? {
+  packed = try @outbox
+  if age is some(index) { return packed.differences[index] }
+  full = try packed.full_state
+  if (try @ticks().find(full.label.tick)) < @depth() / 2 { full } else { none }
+}
+
+fn History.pack(edit self, age: Size?) -> Parcel {
+  (tick, baseline) = (@tick(), @ticks().get(age else @depth()))
+  span = @built[age else @depth()] else { @build(age, baseline) }
+  edit packed = @outbox else never
+  cut = Layout.new(packed.settings, span.end - span.start)
+  label = Label { match_id: @match_id, tick, baseline, layout: cut }
+  packed.pack(age, label, @output[span.start..span.end])
 }
 
 fn History.build(edit self, age: Size?, baseline: Tick?) -> Span {

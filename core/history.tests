@@ -83,3 +83,92 @@ test "an update from before the last record is never given another's bytes" {
   expect tasks.isolated(() => history.bytes_of(fresh).le_i64(0)) == 1
   expect tasks.isolated(() => history.bytes_of(stale).le_i64(0)) fails tasks.StopReport { .. }
 }
+
+fn packet_server(world_size: Size, depth: Depth = 32) -> History {
+  History.new(our_match, 1, List.filled(world_size, u8(1)), depth, PacketSettings {})
+}
+
+// Records a tick on which the first byte becomes its number.
+fn History.step(edit self, tick: Tick) {
+  var world = List.filled(@world_size(), u8(1))
+  world[0] = u8(tick)
+  @record(tick, world)
+}
+
+fn Packets.numbers(self) -> List<Size> { List.filled_by(@size, index => @number_at(index)) }
+
+test "the data packets carry the bytes of the whole update" {
+  var history = packet_server(10_000), player = Player.new(), carried = List<u8>()
+  packets = history.packets_for(edit player, 12)
+  for index in 0..10 {
+    carried.extend(history.packet_of(packets, index)[layout.overhead..])
+  }
+
+  update = history.update_for(edit player)
+  expect carried == history.bytes_of(update)
+}
+
+test "a full state goes round within the budget, with no packet twice in a request" {
+  var history = packet_server(10_000), player = Player.new()
+  expect history.packets_for(edit player, 5).numbers() == [0, 1, 2, 3, 4]
+  expect history.packets_for(edit player, 1).numbers() == [5]
+  history.step(2)
+  expect history.packets_for(edit player, 8).numbers() == [6, 7, 8, 9, 10, 11, 0, 1]
+  expect history.packets_for(edit player, Int.max_value()).numbers()
+    == [2, 3, 4, 5, 6, 7, 8, 9, 10, 11, 0, 1]
+}
+
+test "a full state is replaced when it's half the depth old, counting recorded ticks" {
+  (depth, life) = each((2, 1), (3, 1), (4, 2), (7, 3), (32, 16))
+  var history = packet_server(100_000, depth), player = Player.new()
+  for age in 0..=2 * life {
+    if age > 0 { history.step(1 + 5 * age) }
+    packets = history.packets_for(edit player, 1)
+    expect packets.tick == 1 + 5 * (age - age % life) and packets.numbers() == [age % life]
+  }
+}
+
+test "a full state that nobody asked for while it fell off the ring is replaced" {
+  var history = packet_server(100, depth: 4), player = Player.new()
+  _ = history.packets_for(edit player, 1)
+  for tick in 2..=9 { history.step(tick) }
+  packets = history.packets_for(edit player, 1)
+  expect packets.tick == 9 and packets.numbers() == [0]
+}
+
+test "there's room for the packets of the largest update from every starting point at once" {
+  world_size = 2 * pages.page_size
+  settings = PacketSettings { size: 256, spare_percent: 100 }
+  var history = History.new(our_match, 1, List.filled(world_size, u8(1)), 4, settings)
+  var players = [Player.new(), confirmed_now(edit history)].list()
+  for tick in 2..10 {
+    history.record(tick, List.filled(world_size, u8(tick)))
+    players.push(confirmed_now(edit history))
+    var all = List<Packets>()
+    for edit player in players { all.push(history.packets_for(edit player, 99)) }
+    for packets in all {
+      expect packets.size == if packets.baseline == tick { 2 } else { 12 }
+      for index in 0..packets.size {
+        expect packet.parse(history.packet_of(packets, index), settings)
+          == (packets.parcel.label, packets.number_at(index))
+      }
+    }
+  }
+}
+
+test "packets are only good in their own match, and until the next record" {
+  sim.allow_panics(2)
+  var history = packet_server(100), player = Player.new()
+  other = History.new(MatchId(9), 1, List.filled(100, u8(1)), packets: PacketSettings {})
+  stale = history.packets_for(edit player, 1)
+  expect tasks.isolated(() => other.packet_of(stale, 0).size) fails tasks.StopReport { .. }
+
+  // That goes for a full state's too, though it's still kept.
+  history.step(2)
+  expect tasks.isolated(() => history.packet_of(stale, 0).size) fails tasks.StopReport { .. }
+}
+
+test "a server without packet settings sets nothing aside for them" {
+  history = History.new(our_match, 1, [1])
+  expect history.outbox is none and history.packet_settings() is none
+}

@@ -86,6 +86,15 @@ pub fn Pieces.fill_in(edit self, count: Size) {
   }
 }
 
+// Starts on a whole update, and works out its spares.
+pub fn Pieces.cut_up(edit self, cut: Layout, update: [u8]) {
+  require update.size == cut.update_size
+
+  @start(cut)
+  for number in 0..cut.data_count { @add(number, update.chunk_up_to(number, cut.piece_size)) }
+  @fill_in(cut.count())
+}
+
 // What a packet carries, once its piece has been given or filled in.
 pub fn Pieces.sent(self, number: Size) -> [u8] {
   @bytes.chunk(number, @layout.piece_size)[..@layout.sent_size(number)]

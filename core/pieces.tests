@@ -3,12 +3,7 @@ import random
 // What each of an update's packets carries.
 fn cut_up(cut: Layout, update: [u8]) -> List<List<u8>> {
   var pieces = Pieces.new(cut.settings, update.size)
-  pieces.start(cut)
-  for number in 0..cut.data_count {
-    pieces.add(number, update.chunk_up_to(number, cut.piece_size))
-  }
-
-  pieces.fill_in(cut.count())
+  pieces.cut_up(cut, update)
   List.filled_by(cut.count(), number => copy pieces.sent(number))
 }
 

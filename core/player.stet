@@ -8,12 +8,16 @@ pub type Player {
   // The newest tick that the player has acknowledged.
   pub readonly confirmed: Tick?,
   sent: Sent?,
+  joining: Joining? = none,
 }
   // A player who has confirmed a tick belongs to a match.
   claim @confirmed is none or @sent is not none
 
 // The match that a player's updates came from, and the ticks of their first and their latest.
 type Sent { match_id: MatchId, first: Tick, last: Tick }
+
+// The tick of the last full state that a player was sent as packets, and which of those is next.
+type Joining { tick: Tick, next: Size }
 
 // What came of an acknowledgment. Only `advanced` changes anything. `outdated` is a late or
 // repeated one, and `never_sent` is from before the player's first update or after their latest.
@@ -60,6 +64,14 @@ internal fn Player.note_sent(edit self, match_id: MatchId, tick: Tick) {
     first: min(@sent?.first else tick, tick),
     last: max(@sent?.last else tick, tick),
   }
+}
+
+// Moves a player on by `size` of the `count` packets in a tick's full state. Returns the number of
+// the first of those.
+internal fn Player.take_turn(edit self, tick: Tick, size: Size, count: Size) -> Size {
+  first = if @joining is some(joining) and joining.tick == tick { joining.next % count } else { 0 }
+  @joining = Joining { tick, next: (first + size) % count }
+  first
 }
 
 // The ticks of the player's first update and their latest.
