@@ -36,7 +36,8 @@ pub type Percent = layout.Percent
 pub type Budget = history.Budget
 pub type Packets = history.Packets
 
-// The player's side. `apply` each update, and acknowledge the tick that it returns.
+// The player's side. `apply` each update or `receive` each packet, and acknowledge the tick that it
+// returns.
 pub type Replica = replica.Replica
 pub type Refusal = replica.Refusal
 

@@ -72,7 +72,8 @@ pub type History {
     }
   }
 
-fn largest_update(world_size: Size) -> Int { header.size + encode.max_size(world_size) }
+// The most bytes that an update can have.
+pub fn largest_update(world_size: Size) -> Int { header.size + encode.max_size(world_size) }
 
 spec fn is_update_at(match_id: MatchId, states: Ring, index: Size, bytes: [u8]) -> Bool {
   since: Size? = if index < states.size { index } else { none }

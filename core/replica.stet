@@ -2,17 +2,21 @@
 
 import ./format { Reading }
 import ./header
+import ./history { largest_update }
+import ./inbox { Inbox }
+import ./layout { PacketSettings }
 import ./match_id { MatchId }
+import ./packet
 import ./ring { Depth, Tick }
 import ./timeline { Timeline }
 
 // Acknowledgments take time to arrive, so an update usually starts from an older state than the
-// newest here, and `states` keeps those.
-pub type Replica { match_id: MatchId, states: Timeline }
+// newest here, and `states` keeps those. Only a game that uses packets has an `inbox`.
+pub type Replica { match_id: MatchId, states: Timeline, inbox: Inbox? }
   claim @states.is_sound()
 
-// Why an update wasn't applied. The Replica is as it was, so the game can wait for the next one.
-// `wrong_match` has the id that the update carried.
+// Why an update or a packet was refused. The world is as it was, so the game can wait for the next.
+// `wrong_match` has the id that it carried.
 pub type Refusal = malformed | wrong_match(MatchId) | missing_baseline(Tick) | wrong_checksum
 
 Refusal is Shown {
@@ -27,20 +31,28 @@ Refusal is Shown {
   }
 }
 
-// `match_id` and `world_size` have to be the server's. With less than its `depth`, some updates may
-// be refused. This sets aside all the memory that the Replica will ever use.
+// `match_id`, `world_size` and any settings for `packets` have to be the server's. With less than
+// its `depth`, some updates may be refused. This sets aside all the memory that the Replica will
+// ever use.
 pub fn Replica.new(
   match_id: MatchId,
   world_size: Size,
   depth: Depth = ring.default_depth,
+  packets: PacketSettings? = none,
 ) -> Replica {
   claim result.match_id() == match_id and result.tick() is none and result.ticks().is_empty()
   claim result.world().size == world_size and result.depth() == depth
 
-  Replica { match_id, states: Timeline.new(world_size, depth) }
+  Replica {
+    match_id,
+    states: Timeline.new(world_size, depth),
+    inbox: packets.map(settings => Inbox.new(settings, largest_update(world_size))),
+  }
 }
 
 pub fn Replica.match_id(self) -> MatchId { @match_id }
+
+pub fn Replica.packet_settings(self) -> PacketSettings? { @inbox?.settings }
 
 // The newest tick that has been applied, which is the one to acknowledge.
 pub fn Replica.tick(self) -> Tick? { @states.held().first() }
@@ -135,4 +147,27 @@ pub fn Replica.apply(edit self, update: [u8]) -> Tick? fails Refusal {
 
   @states.keep(head.tick)
   head.tick
+}
+
+// Takes one packet. If that finishes an update, the answer is what `apply` gives for it. Any other
+// sound packet gives none.
+pub fn Replica.receive(edit self, bytes: [u8]) -> Tick? fails Refusal {
+  require @packet_settings() is not none
+
+  edit gathering = @inbox else never
+  (label, number) = packet.parse(bytes, gathering.settings) else fail :malformed
+  if label.match_id != @match_id { fail :wrong_match(label.match_id) }
+  if label.tick <= (@states.held().first() else -1) { return none }
+  if not gathering.can_take(label) { fail :malformed }
+  slot = try gathering.add(label, number, bytes[layout.overhead..])
+
+  // `apply` would be given a copy of the update if that were still part of this Replica.
+  gathered = @inbox.take() else never
+  answer = @apply(gathered.update_in(slot)) catch refusal {
+    @inbox = gathered
+    fail refusal
+  }
+
+  @inbox = gathered
+  answer
 }
