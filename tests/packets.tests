@@ -217,3 +217,65 @@ test "a later player shares the full state, until it's half the depth old" {
 
   expect replica.tick() == 17 and replica.world() == world_at(100_000, 17)
 }
+
+// Players who've confirmed ticks 1 to 4, and their packets for tick 5. Only the last of those
+// differences starts from a tick that the Replica lacks.
+fn from_four_baselines(edit replica: Replica) -> List<List<List<u8>>> {
+  var history = server(10_000), players = List<Player>()
+  for tick in 1..=4 {
+    var player = Player.new()
+    update = history.update_for(edit player)
+    if tick < 4 { expect replica.apply(history.bytes_of(update)) == tick }
+    expect player.acknowledge(tick) == :advanced
+    players.push(player)
+    history.record(tick + 1, filled(10_000, tick + 1))
+  }
+
+  var sent = List<List<List<u8>>>()
+  for edit player in players { sent.push(request(edit history, edit player)) }
+  sent
+}
+
+test "of one tick's differences, those with the earliest baseline are dropped or never begun" {
+  var replica = client(10_000)
+  sent = from_four_baselines(edit replica)
+  for at in each([0, 1, 2, 3], [3, 2, 1, 0]) { expect deliver(edit replica, sent[at][..9]) == [] }
+  expect deliver(edit replica, sent[0]) == []
+  expect replica.receive(sent[1][9]) == 5 and replica.world() == filled(10_000, 5)
+}
+
+test "an update that's refused is forgotten, and can be gathered again" {
+  var replica = client(10_000)
+  refused = from_four_baselines(edit replica)[3]
+  for _ in 0..2 {
+    expect deliver(edit replica, refused[..9]) == []
+    expect replica.receive(refused[9]) fails :missing_baseline(4)
+    expect replica.tick() == 3 and replica.world() == filled(10_000, 3)
+  }
+}
+
+test "another match's packet is refused as that, whatever its tick or its world" {
+  var history = server(100), replica = client(100)
+  _ = join(edit history, edit replica)
+  world = filled(each(1, 100, 100_000), 9)
+  stray = full_state(History.new(MatchId(9), each(0, 1, 2), world, packets: PacketSettings {}))
+  expect replica.receive(stray[0]) fails :wrong_match(MatchId { number: 9 })
+}
+
+test "a packet for a world of another size doesn't disturb the update that's being gathered" {
+  packets = full_state(server(10_000))
+  var replica = client(10_000)
+  expect deliver(edit replica, packets[..9]) == []
+  expect replica.receive(full_state(server(each(9_999, 100_000)))[9]) fails :malformed
+  expect replica.receive(packets[9]) == 1 and replica.world() == filled(10_000, 1)
+}
+
+test "the smallest and the largest packets carry any world, even an empty one" {
+  size = each(0, 1, 70_000)
+  settings = PacketSettings { size: each(256, 65_507), spare_percent: 100 }
+  packets = full_state(server(size, settings))
+  expect packets.all(bytes => bytes.size <= settings.size)
+
+  var replica = client(size, settings)
+  expect deliver(edit replica, packets.reversed()) == [1] and replica.world() == filled(size, 1)
+}
