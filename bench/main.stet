@@ -1,6 +1,7 @@
 // Plays a match, and times the server or one player. bench/run.sh does both.
 //
 //   main server [OPTIONS]     times the server
+//   main packets [OPTIONS]    times a server that sends packets
 //   main check [OPTIONS]      checks the watched players' worlds, and prints a CRC of every update
 //   main feed N [OPTIONS]     writes the updates that reach watched player N, each after its size
 //   main player [OPTIONS]     times a player who reads those, so it has a process of its own
@@ -8,7 +9,7 @@
 // An option is NAME=NUMBER, for any field of Options.
 
 import crc
-import snapshots { History, MatchId, Player, Replica }
+import snapshots { History, MatchId, PacketSettings, Player, Replica }
 import system { Stdin, Stdout }
 import ./game { Game, entity_size }
 import ./network { Message, Network, watched_round_trips }
@@ -55,7 +56,7 @@ fn play(options: Options, notice: fn(Event)) -> Times {
     times.recording += recorded - start
     times.updating += Clock.monotonic() - recorded
 
-    for number in 0..players.size { net.send_update(number, tick) }
+    for number in 0..players.size { net.send_update(Message { player: number, tick }, tick) }
     net.deliver_updates(tick, message => notice(:arrived(message)))
   }
 
@@ -73,6 +74,38 @@ fn time_server(options: Options) {
   recording = micros(times.recording, options.ticks)
   size = sent / (options.ticks * options.players)
   Console.print("server: {total} a tick, with {recording} to record, and {size} bytes an update")
+}
+
+// The network loses a request's packets together or not at all, so the budget has no limit.
+fn time_packets(options: Options) {
+  var game = Game.new(options.places, options.percent_moving), net = Network.new(options.players)
+  var history = History.new(match_id, 0, game.world, options.depth, PacketSettings {})
+  var players = List.filled_by(options.players, _ => Player.new())
+  var total = 0s, longest = 0s, count = 0, sent = 0
+
+  for tick in 1..=options.ticks {
+    game.advance()
+    if net.come_and_go(tick) is some(number) { players[number] = Player.new() }
+
+    start = Clock.monotonic()
+    history.record(tick, game.world)
+    net.deliver_acks(tick, ack => { _ = players[ack.player].acknowledge(ack.tick) })
+    for number in 0..players.size {
+      packets = history.packets_for(edit players[number], Int.max_value())
+      for index in 0..packets.size { sent += history.packet_of(packets, index).size }
+      count += packets.size
+      net.send_update(Message { player: number, tick: packets.tick }, tick)
+    }
+
+    took = Clock.monotonic() - start
+    total += took
+    longest = max(longest, took)
+    net.deliver_updates(tick, _ => {})
+  }
+
+  updates = options.ticks * options.players
+  times = "{micros(total, options.ticks)} a tick, and at most {micros(longest, 1)}"
+  Console.print("packets: {times}, with {count / updates} and {sent / updates} bytes an update")
 }
 
 // An update on its way to a watched player, and the CRC of the world that it should give them.
@@ -176,6 +209,7 @@ fn main() {
 
   match Env.args() {
     ["server", ..] => time_server(options)
+    ["packets", ..] => time_packets(options)
     ["check", ..] => check(options)
     ["feed", number, ..] => feed(options, number.to_int() else panic("N is a number"))
     ["player", ..] => time_player(options)

@@ -63,9 +63,9 @@ pub fn Network.come_and_go(edit self, now: Int) -> Size? {
   player
 }
 
-pub fn Network.send_update(edit self, player: Size, now: Int) {
-  delay = @links[player].round_trip / 2
-  post(edit @updates, Message { player, tick: now }, now + delay, edit @rng)
+pub fn Network.send_update(edit self, message: Message, now: Int) {
+  delay = @links[message.player].round_trip / 2
+  post(edit @updates, message, now + delay, edit @rng)
 }
 
 pub fn Network.deliver_updates(edit self, now: Int, receive: fn(Message)) {
