@@ -261,6 +261,8 @@ fn History.packed(self, age: Size?) -> Parcel? {
 }
 
 fn History.pack(edit self, age: Size?) -> Parcel {
+  proved require (age else 0) < @states.size
+
   (tick, baseline) = (@tick(), @ticks().get(age else @depth()))
   span = @built[age else @depth()] else { @build(age, baseline) }
   edit packed = @outbox else never
