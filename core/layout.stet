@@ -13,6 +13,7 @@ pub const overhead = 47
 
 // The most data packets in a group. It may have as many spares again.
 pub const max_group_size = 64
+pub const max_positions = 2 * max_group_size
 
 // An update always has its own header, so it's never empty.
 pub type UpdateSize = Size where it > 0

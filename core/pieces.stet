@@ -6,9 +6,7 @@
 // value at the spare's position. Any `k` of those values give the same polynomial.
 
 import ./field { inverse, times }
-import ./layout { Layout, PacketSettings, UpdateSize, max_group_size }
-
-const max_positions = 2 * max_group_size
+import ./layout { Layout, PacketSettings, UpdateSize, max_positions }
 
 // `bytes` has a place for each piece, in order, so it starts with the update. `sums` has room for
 // the piece that's being worked out.

@@ -97,3 +97,7 @@ pub proof fn factors_swap(a: u8, b: u8, c: u8) {
   associates(a, c, b)
   commutes(b, c)
 }
+
+pub proof fn sums_regroup(a: u8, b: u8, c: u8, d: u8) {
+  claim (a ^ b) ^ (c ^ d) == (a ^ c) ^ (b ^ d) by bits
+}
