@@ -4,7 +4,7 @@
 // Nothing has to drop an update when the world passes its tick. Its packets no longer get this far,
 // and it's older than any that do, so it's the first to give up its slot.
 
-import ./layout { PacketSettings, UpdateSize }
+import ./layout { Layout, PacketSettings, UpdateSize }
 import ./packet { Label }
 import ./pieces { Pieces }
 
@@ -23,7 +23,7 @@ data Slot { label: Label?, pieces: Pieces }
 pub fn Inbox.new(settings: PacketSettings, largest_update: UpdateSize) -> Inbox {
   slots = List.filled_by(slot_count, _ => Slot {
     label: none,
-    pieces: Pieces.new(settings, largest_update),
+    pieces: Pieces.new(Layout.new(settings, largest_update)),
   })
 
   Inbox { settings, largest_update, slots }

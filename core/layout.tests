@@ -44,5 +44,5 @@ test "the packets are as the rules say, when they're dealt one at a time" (
 test "there's room for a shorter update that has more packets than the longest" {
   settings = PacketSettings { size: 256, spare_percent: 11 }
   (shorter, longest) = (Layout.new(settings, 640 * 209), Layout.new(settings, 641 * 209))
-  expect longest.count() < shorter.count() <= most_packets(settings, longest.update_size)
+  expect longest.count() < shorter.count() <= longest.most_packets()
 }

@@ -24,13 +24,13 @@ pub type Outbox {
 pub data Parcel { label: Label, start: Size }
 
 pub fn Outbox.new(settings: PacketSettings, largest_update: UpdateSize, depth: Depth) -> Outbox {
-  place_size = overhead + Layout.new(settings, largest_update).piece_size
-  most_packets = layout.most_packets(settings, largest_update)
+  largest = Layout.new(settings, largest_update)
+  (place_size, most_packets) = (overhead + largest.piece_size, largest.most_packets())
   Outbox {
     settings,
     full_state: none,
     differences: List<Parcel?>.filled(depth, none),
-    pieces: Pieces.new(settings, largest_update),
+    pieces: Pieces.new(largest),
     output: List.filled((depth + 1) * most_packets * place_size, u8(0)),
     place_size,
     most_packets,

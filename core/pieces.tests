@@ -1,8 +1,9 @@
 import random
+import ./layout { PacketSettings }
 
 // What each of an update's packets carries.
 fn cut_up(cut: Layout, update: [u8]) -> List<List<u8>> {
-  var pieces = Pieces.new(cut.settings, update.size)
+  var pieces = Pieces.new(cut)
   pieces.cut_up(cut, update)
   List.filled_by(cut.count(), number => copy pieces.sent(number))
 }
@@ -21,7 +22,7 @@ test "any five of ten pieces give the update, and no four do" {
   update = rng.bytes(900)
   cut = Layout.new(PacketSettings { size: 256, spare_percent: 100 }, update.size)
   sent = cut_up(cut, update)
-  var pieces = Pieces.new(cut.settings, update.size)
+  var pieces = Pieces.new(cut)
   for arrived in 0..1 << 10 {
     pieces.bytes.fill(0xee)
     pieces.start(cut)
@@ -57,7 +58,7 @@ test "an update is finished just when each group has enough, in any order and wi
   cut = Layout.new(PacketSettings { size: 256, spare_percent }, update.size)
   sent = cut_up(cut, update)
 
-  var pieces = Pieces.new(cut.settings, 209 * 131)
+  var pieces = Pieces.new(Layout.new(cut.settings, 209 * 131))
   pieces.bytes.fill(0xee)
   pieces.start(cut)
   var arrived = List.filled(cut.group_count, Set<Int>())

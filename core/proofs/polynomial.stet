@@ -189,7 +189,7 @@ pub proof fn rank_changes(has: [Bool], at: Int, mark: Bool, end: Int) {
   if end > 0 { rank_changes(has, at, mark, end - 1) }
 }
 
-proof fn first_are_ranked(has: [Bool], k: Int) {
+pub proof fn first_are_ranked(has: [Bool], k: Int) {
   require 0 <= k <= has.size, every i in 0..k { has[i] }
   decreases k
   claim rank(has, k) == k
