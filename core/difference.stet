@@ -23,9 +23,11 @@ pub spec fn Difference.is_sent_as(
   baseline: Tick?,
 ) -> Bool {
   opaque
+
+  // No real buffer is longer than this, and the checksum can only be taken of one that's real.
+  if bytes.size > 1 << 48 or bytes.size != header.size + @bytes().size { return false }
   checksum = header.update_checksum(header.checksum_for(tick, @after), baseline, match_id, @bytes())
-  bytes.size >= header.size
-    and header.parse(bytes) == Header { tick, baseline, match_id, checksum }
+  header.parse(bytes) == Header { tick, baseline, match_id, checksum }
     and bytes[header.size..] == @bytes()
 }
 

@@ -1,5 +1,7 @@
 // The server's side: it records each tick, and builds each player's update.
 
+part proofs/history
+
 import ./difference { Difference }
 import ./encode { Encoder }
 import ./header { Header }
@@ -34,17 +36,26 @@ pub type Packets {
   parcel: Parcel,
   asked_at: Tick,
 }
+  claim @tick == @parcel.label.tick and @baseline == @parcel.label.baseline
+  claim 0 < @size <= @count() and @first < @count()
 
 pub Packets is Equal
 
 // The most packets of a full state that one request gives.
 pub type Budget = Int where it >= 1
 
+// How many packets the whole update has, with its spares.
+pub fn Packets.count(self) -> Int { @parcel.label.layout.count() }
+
+pub spec fn label_of(packets: Packets) -> Label { packets.parcel.label }
+
 // Which of its update's packets is at that index.
 pub fn Packets.number_at(self, index: Size) -> Size {
   require index < @size
+  claim never panics
+  claim result == if @first + index < @count() { @first + index } else { @first + index - @count() }
 
-  (@first + index) % @parcel.label.layout.count()
+  (@first + index) % @count()
 }
 
 // This tick's updates lie end to end in `output`, which has room for one from every starting
@@ -72,6 +83,8 @@ pub type History {
     }
   }
 
+  claim if @outbox is some(packed) { is_outbox_for(@match_id, @states, packed) }
+
 // The most bytes that an update can have.
 pub fn largest_update(world_size: Size) -> Int { header.size + encode.max_size(world_size) }
 
@@ -95,6 +108,7 @@ pub fn History.new(
 ) -> History {
   claim result.match_id() == match_id and result.ticks() == [tick] and result.depth() == depth
   claim result.world_at(tick) == world and result.world_size() == world.size
+  claim result.packet_settings() == packets
 
   History {
     match_id,
@@ -103,7 +117,9 @@ pub fn History.new(
     output: List.filled((depth + 1) * largest_update(world.size), u8(0)),
     output_size: 0,
     built: List<Span?>.filled(depth + 1, none),
-    outbox: packets.map(settings => Outbox.new(settings, largest_update(world.size), depth)),
+    outbox: packets.map(
+      settings => Outbox.new(Layout.new(settings, largest_update(world.size)), depth)
+    ),
   }
 }
 
@@ -119,7 +135,7 @@ pub fn History.depth(self) -> Size { @states.depth() }
 
 pub fn History.world_size(self) -> Size { @states.world_size }
 
-pub fn History.packet_settings(self) -> PacketSettings? { @outbox?.settings }
+pub fn History.packet_settings(self) -> PacketSettings? { @outbox?.largest().settings }
 
 // The world that was recorded at a tick, or none if it isn't held. A full state starts from zeros.
 pub spec fn History.world_at(self, baseline: Tick?) -> List<u8>? {
@@ -136,6 +152,24 @@ pub spec fn History.has_built(self, update: Update) -> Bool {
     and @built[at] == update.span
 }
 
+// The same for `packets_for`.
+pub spec fn History.has_given(self, packets: Packets) -> Bool {
+  age = if packets.baseline is some(tick) { @ticks().find(tick) } else { none }
+  packets.asked_at == @tick()
+    and (age is none) == (packets.baseline is none)
+    and @packed(age) == packets.parcel
+}
+
+// The bytes that those Packets were made from.
+pub spec fn History.update_in(self, packets: Packets) -> List<u8> {
+  index = if packets.baseline is some(tick) { @ticks().find(tick) else 0 } else { @depth() }
+  packed = @outbox else return []
+  packed.updates.get(index) else []
+}
+
+// The tick of the full state whose packets are kept, if there is one.
+pub spec fn History.kept_tick(self) -> Tick? { (try (try @outbox).parcels[@depth()]).label.tick }
+
 // How many bytes of pages the ring holds now. A page that several ticks share counts once. An older
 // version of a page counts in full, though only its differing rows take any room.
 pub fn History.stored_bytes(self) -> Int { @states.stored_pages() * pages.page_size }
@@ -149,6 +183,8 @@ pub fn History.record(edit self, tick: Tick, world: [u8]) {
   claim @ticks() == [tick] + (old self).ticks().first_items(@depth() - 1)
   claim @depth() == (old self).depth() and @world_size() == (old self).world_size()
   claim @match_id() == (old self).match_id()
+  claim @packet_settings() == (old self).packet_settings()
+    and @kept_tick() == (old self).kept_tick()
   claim @world_at(tick) == world
   claim every older in @ticks() {
     older == tick or @world_at(older) == (old self).world_at(older)
@@ -158,7 +194,11 @@ pub fn History.record(edit self, tick: Tick, world: [u8]) {
   @encoder.start_tick()
   @output_size = 0
   @built.fill(none)
-  if edit @outbox is some(packed) { packed.start_tick() }
+  if edit @outbox is some(packed) {
+    spec was = packed
+    packed.start_tick()
+    proof outbox_ages(@match_id, old @states, @states, was, packed)
+  }
 }
 
 // Returns what brings a player to the newest tick. It's only built for the first player who needs
@@ -231,9 +271,64 @@ pub fn History.bytes_of(self, update: Update) -> [u8] {
 pub fn History.packets_for(edit self, edit player: Player, budget: Budget) -> Packets {
   require @packet_settings() is not none
   require player.match_id() is none or player.match_id() == @match_id()
+  claim never allocates
+  claim never panics
+  claim terminates
+  claim @has_given(result)
+
+  // This tick's other packets and updates stay good, and those of one starting point are shared.
+  claim every other: Update {
+    if (old self).has_built(other) { @has_built(other) }
+  }
+
+  claim every other: Packets {
+    if (old self).has_given(other) {
+      @has_given(other) and (other.baseline != result.baseline or other.parcel == result.parcel)
+    }
+  }
+
+  // They start from the tick that the player confirmed in this match, if the ring has it.
+  claim result.baseline is none or (old player).match_id() == @match_id()
+  claim result.baseline
+    == if old player.confirmed is some(tick) and (old self).ticks().has(tick) {
+      old player.confirmed
+    } else {
+      none
+    }
+
+  // Differences come whole, and leave the full state alone.
+  claim if result.baseline is not none {
+    result.tick == @tick()
+      and result.size == result.count()
+      and result.number_at(0) == 0
+      and @kept_tick() == (old self).kept_tick()
+  }
+
+  // A full state is replaced once it's half the depth old, and goes on from where the player was.
+  claim if result.baseline is none {
+    kept = (old self).kept_tick()
+    is_young = kept is some(tick) and @ticks().first_items(@depth() / 2).has(tick)
+    result.tick == (if is_young { kept } else { @tick() })
+      and @kept_tick() == result.tick
+      and result.size == min(budget, result.count())
+      and result.number_at(0) == (old player).next_packet(result.tick) % result.count()
+      and player.next_packet(result.tick) == (result.number_at(0) + result.size) % result.count()
+  }
+
+  // They count as sent at their own tick.
+  claim player.sent_range() == {
+    (first, last) = (old player).sent_range() else (result.tick, result.tick)
+    (min(first, result.tick), max(last, result.tick))
+  }
+
+  claim player.confirmed == old player.confirmed and player.match_id() == @match_id()
+  claim @match_id() == (old self).match_id() and @packet_settings() == (old self).packet_settings()
+  claim @ticks() == (old self).ticks() and @depth() == (old self).depth()
+  claim every tick: Tick? { @world_at(tick) == (old self).world_at(tick) }
 
   age = if player.confirmed is some(tick) { @ticks().find(tick) } else { none }
   parcel = @packed(age) else { @pack(age) }
+  proof parcel_is_labeled(self, age, parcel)
   (tick, baseline, count) = (parcel.label.tick, parcel.label.baseline, parcel.label.layout.count())
   size = if age is none { min(budget, count) } else { count }
   first = if age is none { player.take_turn(tick, size, count) } else { 0 }
@@ -248,27 +343,71 @@ pub fn History.packet_of(self, packets: Packets, index: Size) -> [u8] {
   from self
   require packets.parcel.label.match_id == @match_id(), packets.asked_at == @tick()
   require @packet_settings() is not none, index < packets.size
+  claim never allocates
+  claim if @has_given(packets) {
+    packet.is_packet(result, label_of(packets), @update_in(packets), packets.number_at(index))
+      and label_of(packets).match_id == @match_id()
+      and @packet_settings() == label_of(packets).layout.settings
+      and result.size <= label_of(packets).layout.settings.size
+      and @world_at(packets.baseline) is some(before)
+      and @world_at(packets.tick) is some(after)
+      and Difference { before, after }.is_sent_as(
+        @update_in(packets),
+        @match_id(),
+        packets.tick,
+        packets.baseline,
+      )
+  }
 
   (@outbox else never).bytes_of(packets.parcel, packets.number_at(index))
 }
 
-// The packets that there are for a baseline of that age, or of a full state that's young enough.
+// The packets that there are for a baseline of that age, or for none, unless their tick is half the
+// depth old. Only a full state's ever get that far.
 fn History.packed(self, age: Size?) -> Parcel? {
-  packed = try @outbox
-  if age is some(index) { return packed.differences[index] }
-  full = try packed.full_state
-  if (try @ticks().find(full.label.tick)) < @depth() / 2 { full } else { none }
+  parcel = try (try @outbox).parcels[age else @depth()]
+  if (try @ticks().find(parcel.label.tick)) < @depth() / 2 { parcel } else { none }
 }
 
 fn History.pack(edit self, age: Size?) -> Parcel {
-  proved require (age else 0) < @states.size
+  proved require (age else 0) < @states.size, @outbox is not none, @packed(age) is none
+  claim never panics
+  claim terminates
+  claim @packed(age) == result and result.label.tick == @tick()
+  claim @packet_settings() == (old self).packet_settings()
+  claim every other: Packets {
+    if (old self).has_given(other) { @has_given(other) }
+  }
+
+  claim every other: Update {
+    if (old self).has_built(other) { @has_built(other) }
+  }
 
   (tick, baseline) = (@tick(), @ticks().get(age else @depth()))
   span = @built[age else @depth()] else { @build(age, baseline) }
+  proof update_fits(@match_id, @states, age else @depth(), @output[span.start..span.end])
   edit packed = @outbox else never
-  cut = Layout.new(packed.settings, span.end - span.start)
+  cut = Layout.new(packed.largest().settings, span.end - span.start)
   label = Label { match_id: @match_id, tick, baseline, layout: cut }
-  packed.pack(age, label, @output[span.start..span.end])
+  prove is_parcel_at(
+    @match_id,
+    @states,
+    age else @states.depth(),
+    label,
+    @output[span.start..span.end],
+  )
+  spec was = packed
+  parcel = packed.pack(age, label, @output[span.start..span.end])
+  proof outbox_gains(
+    @match_id,
+    @states,
+    was,
+    packed,
+    age else @states.depth(),
+    parcel,
+    @output[span.start..span.end],
+  )
+  parcel
 }
 
 fn History.build(edit self, age: Size?, baseline: Tick?) -> Span {

@@ -1,72 +1,180 @@
 // The packets that a server has made: this tick's differences, and one full state that it keeps
 // across ticks.
 
-import ./layout { Layout, PacketSettings, UpdateSize, overhead }
+import ./layout { Layout, overhead }
 import ./packet { Label }
-import ./pieces { Pieces }
+import ./pieces { Pieces, place_in }
 import ./ring { Depth }
 
-// `output` is a row of places for packets, with `most_packets` of them for every starting point.
-// The full state's come first, and this tick's differences follow end to end, up to `used`.
-// `differences` is indexed by the age of the baseline.
+// `output` is a row of places for packets, with enough for the largest update from every starting
+// point. The full state's come first, and this tick's differences follow end to end, up to `used`.
+// `parcels` says where each is, by the age of its baseline, with the full state last.
+//
+// For proofs, `updates` has the bytes that each parcel was made from.
 pub type Outbox {
-  pub readonly settings: PacketSettings,
-  pub readonly full_state: Parcel?,
-  pub readonly differences: List<Parcel?>,
+  pub readonly parcels: List<Parcel?>,
   pieces: Pieces,
   output: List<u8>,
-  place_size: Size,
-  most_packets: Size,
   used: Size,
-}
+  pub readonly updates: ProofOnly<List<List<u8>>>,
+} where parcels.size > 0
+  claim @updates.size == @parcels.size
+  claim @output.size == @parcels.size * @largest().most_packets() * @place_size()
+  claim @largest().most_packets()
+    <= @used
+    <= (1 + @parcels[..@depth()].count(parcel => parcel is not none)) * @largest().most_packets()
+
+  claim every index in 0..@parcels.size {
+    if @parcels[index] is some(parcel) {
+      @largest().covers(parcel.label.layout)
+        and (if index == @depth() {
+          parcel.start == 0
+        } else {
+          @largest().most_packets() <= parcel.start and parcel.end() <= @used
+        })
+        and parcel.is_in(@output, @place_size(), @updates[index])
+    }
+  }
 
 // All of an update's packets, which are in the places from `start` on.
 pub data Parcel { label: Label, start: Size }
 
-pub fn Outbox.new(settings: PacketSettings, largest_update: UpdateSize, depth: Depth) -> Outbox {
-  largest = Layout.new(settings, largest_update)
-  (place_size, most_packets) = (overhead + largest.piece_size, largest.most_packets())
-  Outbox {
-    settings,
-    full_state: none,
-    differences: List<Parcel?>.filled(depth, none),
-    pieces: Pieces.new(largest),
-    output: List.filled((depth + 1) * most_packets * place_size, u8(0)),
-    place_size,
-    most_packets,
-    used: most_packets,
+spec fn Parcel.end(self) -> Int { @start + @label.layout.count() }
+
+spec fn Parcel.is_in(self, output: [u8], place_size: Size, update: [u8]) -> Bool {
+  every place in @start..@end() {
+    @starts(place_in(output, place, place_size), update, place - @start)
   }
 }
 
+spec fn Parcel.starts(self, place: [u8], update: [u8], number: Int) -> Bool {
+  opaque
+  0 <= number < @label.layout.count()
+    and overhead + @label.layout.sent_size(number) <= place.size
+    and packet.is_packet(
+      place[..overhead + @label.layout.sent_size(number)],
+      @label,
+      update,
+      number,
+    )
+}
+
+pub fn Outbox.new(largest: Layout, depth: Depth) -> Outbox {
+  claim result.largest() == largest and result.depth() == depth
+  claim every parcel in result.parcels { parcel is none }
+
+  Outbox {
+    parcels: List<Parcel?>.filled(depth + 1, none),
+    pieces: Pieces.new(largest),
+    output: List.filled(
+      (depth + 1) * largest.most_packets() * (overhead + largest.piece_size),
+      u8(0),
+    ),
+    used: largest.most_packets(),
+    updates: proof_only(range_list(0, depth + 1).map(_ => repeated_byte(0, 0))),
+  }
+}
+
+pub fn Outbox.largest(self) -> Layout { @pieces.largest }
+
+pub fn Outbox.depth(self) -> Size { @parcels.size - 1 }
+
+fn Outbox.place_size(self) -> Size { overhead + @largest().piece_size }
+
 // Has to be called whenever the ring has a new state.
 pub fn Outbox.start_tick(edit self) {
-  @differences.fill(none)
-  @used = @most_packets
+  claim never panics
+  claim @depth() == (old self).depth() and @parcels[@depth()] == (old @parcels)[@depth()]
+  claim every age in 0..@depth() { @parcels[age] is none }
+
+  depth = @depth()
+  @used = @largest().most_packets()
+  @parcels[..depth].fill(none)
 }
 
 // Makes the packets of the differences since that age, or of a new full state if it's none.
 pub fn Outbox.pack(edit self, age: Size?, label: Label, update: [u8]) -> Parcel {
+  spec index = age else (old self).depth()
+  proved require @largest().covers(label.layout), update.size == label.layout.update_size
+  proved require if age is some(at) { at < @depth() and @parcels[at] is none }
+  claim never panics
+  claim terminates
+  claim result.label == label and @largest() == (old self).largest()
+  claim @parcels == (old @parcels).with_item_at(index, result)
+  claim @updates == (old @updates).with_item_at(index, update)
+
+  (depth, place_size) = (@depth(), @place_size())
   parcel = Parcel { label, start: if age is none { 0 } else { @used } }
+  spec most = @largest().most_packets()
+  proof layout.room_is_enough(@largest(), label.layout)
+  spec packed = @parcels[..depth].count(other => other is not none)
+  prove age is none or packed < depth
+  proof scaling_keeps_order(if age is none { 1 } else { packed + 2 }, depth + 1, most)
+  proof scaling_keeps_order(parcel.end(), (depth + 1) * most, place_size)
+  prove every other in 0..=depth {
+    if @parcels[other] is some(made) { made.label.layout.count() <= most }
+  } by {
+    if @parcels[other] is some(made) { layout.room_is_enough(@largest(), made.label.layout) }
+  }
+
   @pieces.cut_up(label.layout, update)
-  for number in 0..label.layout.count() {
-    sent = @pieces.sent(number)
-    edit place = @output.chunk(parcel.start + number, @place_size)
-    packet.write(label, number, sent, edit place[..overhead + sent.size])
-  }
-
-  if age is some(index) {
-    @differences[index] = parcel
-    @used += label.layout.count()
-  } else {
-    @full_state = parcel
-  }
-
+  write_packets(parcel, @pieces, place_size, edit @output, proof_only(update))
+  if age is not none { @used += label.layout.count() }
+  @parcels[age else depth] = parcel
+  @updates = proof_only(@updates.with_item_at(index, update))
   parcel
+}
+
+fn write_packets(
+  parcel: Parcel,
+  cut_up: Pieces,
+  place_size: Size,
+  edit output: [u8],
+  update: ProofOnly<List<u8>>,
+) {
+  spec cut = parcel.label.layout
+  proved require cut_up.layout == cut,
+    update.size == cut.update_size,
+    every number in 0..cut.count() { cut_up.holds(update, number) }
+  proved require overhead + cut.piece_size <= place_size, parcel.end() * place_size <= output.size
+  claim never panics
+  claim terminates
+  claim parcel.is_in(output, place_size, update)
+  claim every place: Int {
+    parcel.start <= place < parcel.end()
+      or place_in(output, place, place_size) == place_in(old output, place, place_size)
+  }
+
+  for number in 0..cut_up.layout.count() {
+    invariant every place in parcel.start..parcel.start + number {
+      parcel.starts(place_in(output, place, place_size), update, place - parcel.start)
+    }
+
+    invariant every place: Int {
+      parcel.start <= place < parcel.end()
+        or place_in(output, place, place_size) == place_in(old output, place, place_size)
+    }
+
+    spec before = output
+    proof scaling_keeps_order(parcel.start + number, parcel.end(), place_size)
+    sent = cut_up.sent(number)
+    edit place = output.chunk(parcel.start + number, place_size)
+    packet.write(parcel.label, number, sent, edit place[..overhead + sent.size])
+    prove parcel.starts(place, update, number)
+    prove place_in(output, parcel.start + number, place_size) == place
+    proof pieces.other_places_stay(before, output, parcel.start + number, place_size)
+  }
 }
 
 pub fn Outbox.bytes_of(self, parcel: Parcel, number: Size) -> [u8] {
   from self
+  claim every index in 0..@parcels.size {
+    if @parcels[index] == parcel and number < parcel.label.layout.count() {
+      packet.is_packet(result, parcel.label, @updates[index], number)
+    }
+  }
 
-  place = @output.chunk(parcel.start + number, @place_size)
+  place = @output.chunk(parcel.start + number, @place_size())
+  prove place == place_in(@output, parcel.start + number, @place_size())
   place[..overhead + parcel.label.layout.sent_size(number)]
 }

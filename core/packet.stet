@@ -13,14 +13,29 @@ import crc
 import ./header { full_state }
 import ./layout { Layout, PacketSettings, UpdateSize, overhead }
 import ./match_id { MatchId }
+import ./pieces
 import ./ring { Tick }
 
 // What all of an update's packets say about it.
 pub data Label { match_id: MatchId, tick: Tick, baseline: Tick?, layout: Layout }
 
+// Whether some bytes are that packet of an update.
+pub spec fn is_packet(bytes: [u8], label: Label, update: [u8], number: Int) -> Bool {
+  0 <= number < label.layout.count()
+    and bytes.size == overhead + label.layout.sent_size(number)
+    and parse(bytes, label.layout.settings) is some((read_label, read_number))
+    and read_label == label
+    and read_number == number
+    and pieces.is_sent_for(bytes[overhead..], label.layout, update, number)
+}
+
 // `sent` is what the packet carries of its piece.
 pub fn write(label: Label, number: Size, sent: [u8], edit out: [u8]) {
   require out.size == overhead + sent.size
+  proved require number < label.layout.count(), sent.size == label.layout.sent_size(number)
+  claim never panics
+  claim terminates
+  claim parse(out, label.layout.settings) == (label, number) and out[overhead..] == sent
 
   out.store_le64(4, u64(label.tick))
   out.store_le64(12, u64.wrap(label.baseline else full_state))
@@ -30,12 +45,23 @@ pub fn write(label: Label, number: Size, sent: [u8], edit out: [u8]) {
   out.store_le16(44, u16(label.layout.settings.size))
   out[46] = u8(label.layout.settings.spare_percent)
   out[overhead..].copy_from(sent)
+  spec checked = out[4..]
   out.store_le32(0, crc.crc32c(0, out[4..]))
+  prove out[4..] == checked
+  proof layout.is_settled(label.layout, Layout.new(label.layout.settings, label.layout.update_size))
 }
 
 // Returns a packet's label and its number, or none if it's damaged, cut short or made with other
 // settings.
 pub fn parse(bytes: [u8], settings: PacketSettings) -> (Label, Size)? {
+  claim never panics
+  claim terminates
+  claim if result is some((label, number)) {
+    label.layout.settings == settings
+      and number < label.layout.count()
+      and bytes.size == overhead + label.layout.sent_size(number)
+  }
+
   if bytes.size < overhead or bytes.load_le32(0) != crc.crc32c(0, bytes[4..]) { return none }
   if bytes.load_le16(44) != settings.size or bytes[46] != settings.spare_percent { return none }
 

@@ -66,10 +66,15 @@ internal fn Player.note_sent(edit self, match_id: MatchId, tick: Tick) {
   }
 }
 
+// Which packet of a tick's full state they're due. It's 0 unless that's the last one that they had.
+internal fn Player.next_packet(self, tick: Tick) -> Size {
+  if @joining is some(joining) and joining.tick == tick { joining.next } else { 0 }
+}
+
 // Moves a player on by `size` of the `count` packets in a tick's full state. Returns the number of
 // the first of those.
 internal fn Player.take_turn(edit self, tick: Tick, size: Size, count: Size) -> Size {
-  first = if @joining is some(joining) and joining.tick == tick { joining.next % count } else { 0 }
+  first = @next_packet(tick) % count
   @joining = Joining { tick, next: (first + size) % count }
   first
 }

@@ -188,3 +188,16 @@ proof fn given_is_right(pieces: Pieces, update: [u8], group: Size, position: Int
   prove pieces.has(number) and pieces.holds(update, number)
   prove piece_of(cut, update, number)[at] == pieces.bytes[number * cut.piece_size + at]
 }
+
+pub proof fn other_places_stay(before: [u8], after: [u8], number: Int, size: Size) {
+  require before.size == after.size
+  require every i in 0..after.size {
+    number * size <= i < number * size + size or after[i] == before[i]
+  }
+
+  claim every other: Int {
+    other == number or place_in(after, other, size) == place_in(before, other, size)
+  } by {
+    scaling_keeps_order(other, number, size)
+  }
+}
