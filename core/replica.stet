@@ -4,9 +4,10 @@ import ./format { Reading }
 import ./header
 import ./history { largest_update }
 import ./inbox { Inbox }
-import ./layout { PacketSettings }
+import ./layout { Layout, PacketSettings, overhead }
 import ./match_id { MatchId }
-import ./packet
+import ./packet { Label }
+import ./pieces
 import ./ring { Depth, Tick }
 import ./timeline { Timeline }
 
@@ -14,6 +15,9 @@ import ./timeline { Timeline }
 // newest here, and `states` keeps those. Only a game that uses packets has an `inbox`.
 pub type Replica { match_id: MatchId, states: Timeline, inbox: Inbox? }
   claim @states.is_sound()
+  claim if @inbox is some(gathering) {
+    gathering.largest.update_size == largest_update(@states.world_size)
+  }
 
 // Why an update or a packet was refused. The world is as it was, so the game can wait for the next.
 // `wrong_match` has the id that it carried.
@@ -42,17 +46,21 @@ pub fn Replica.new(
 ) -> Replica {
   claim result.match_id() == match_id and result.tick() is none and result.ticks().is_empty()
   claim result.world().size == world_size and result.depth() == depth
+  claim result.packet_settings() == packets
+  claim if result.inbox is some(gathering) {
+    every label: Label { not gathering.is_gathering(label) }
+  }
 
   Replica {
     match_id,
     states: Timeline.new(world_size, depth),
-    inbox: packets.map(settings => Inbox.new(settings, largest_update(world_size))),
+    inbox: packets.map(settings => Inbox.new(Layout.new(settings, largest_update(world_size)))),
   }
 }
 
 pub fn Replica.match_id(self) -> MatchId { @match_id }
 
-pub fn Replica.packet_settings(self) -> PacketSettings? { @inbox?.settings }
+pub fn Replica.packet_settings(self) -> PacketSettings? { @inbox?.largest.settings }
 
 // The newest tick that has been applied, which is the one to acknowledge.
 pub fn Replica.tick(self) -> Tick? { @states.held().first() }
@@ -149,17 +157,81 @@ pub fn Replica.apply(edit self, update: [u8]) -> Tick? fails Refusal {
   head.tick
 }
 
+pub spec type Arrival = gathered(Label, Size) | late | refused(Refusal)
+
+// What `receive` has to make of any bytes at all. This and the next aren't methods, since they
+// would show a game the package's own types.
+pub spec fn arrival_of(receiver: Replica, bytes: [u8]) -> Arrival {
+  gathering = receiver.inbox else return :refused(:malformed)
+  (label, number) = packet.parse(bytes, gathering.largest.settings) else return :refused(:malformed)
+  if label.match_id != receiver.match_id { return :refused(:wrong_match(label.match_id)) }
+  if label.tick <= (receiver.tick() else -1) { return :late }
+  if gathering.can_take(label) { :gathered(label, number) } else { :refused(:malformed) }
+}
+
+pub spec fn inbox_of(receiver: Replica) -> Inbox? { receiver.inbox }
+
 // Takes one packet. If that finishes an update, the answer is what `apply` gives for it. Any other
 // sound packet gives none.
 pub fn Replica.receive(edit self, bytes: [u8]) -> Tick? fails Refusal {
   require @packet_settings() is not none
+  claim never allocates
+  claim never panics
+  claim terminates
+  claim old @inbox is some(before) and @inbox is some(after) and match arrival_of(old self, bytes) {
+    :refused(:wrong_match(id)) =>
+      fails :wrong_match(named) and named == id and identical(after, before)
+    :refused(_) => fails :malformed and identical(after, before)
+    :late => succeeds and result is none and identical(after, before)
+    :gathered(label, number) => after.follows(before, label, number, bytes[overhead..])
+      and (before.is_finished_by(label, number) or (succeeds and result is none))
+  }
+
+  // Whichever of an update's packets finish it, the answer is that of the whole update.
+  claim every update: List<u8> {
+    if arrival_of(old self, bytes) is :gathered(label, number)
+        and old @inbox is some(before)
+        and before.is_finished_by(label, number)
+        and before.agrees_with(label, update)
+        and pieces.is_sent_for(bytes[overhead..], label.layout, update, number) {
+      match (old self).verdict_on(update) {
+        :accept(tick, world) => succeeds and result == tick and @world() == world
+        :ignore => succeeds and result is none
+        :refuse(:malformed) => fails :malformed
+        :refuse(:wrong_match(id)) => fails :wrong_match(named) and named == id
+        :refuse(:missing_baseline(tick)) => fails :missing_baseline(named) and named == tick
+        :refuse(:wrong_checksum) => fails :wrong_checksum
+      }
+    }
+  }
+
+  claim @match_id() == (old self).match_id() and @packet_settings() == (old self).packet_settings()
+  claim @depth() == (old self).depth() and @world().size == (old self).world().size
+
+  // A packet that gives no tick changes neither the world nor any older state.
+  claim if fails or result is none {
+    @world() == (old self).world()
+      and @ticks() == (old self).ticks()
+      and every tick: Tick { @world_at(tick) == (old self).world_at(tick) }
+  }
+
+  // One that does moves time forward, as `apply` does.
+  claim if succeeds and result is some(tick) {
+    @tick() == tick
+      and tick > ((old self).tick() else -1)
+      and @ticks() == [tick] + (old self).ticks()[..min((old self).ticks().size, @depth() - 1)]
+      and @world_at(tick) == @world()
+      and every older in @ticks() {
+        older == tick or @world_at(older) == (old self).world_at(older)
+      }
+  }
 
   edit gathering = @inbox else never
-  (label, number) = packet.parse(bytes, gathering.settings) else fail :malformed
+  (label, number) = packet.parse(bytes, gathering.largest.settings) else fail :malformed
   if label.match_id != @match_id { fail :wrong_match(label.match_id) }
   if label.tick <= (@states.held().first() else -1) { return none }
   if not gathering.can_take(label) { fail :malformed }
-  slot = try gathering.add(label, number, bytes[layout.overhead..])
+  slot = try gathering.add(label, number, bytes[overhead..])
 
   // `apply` would be given a copy of the update if that were still part of this Replica.
   gathered = @inbox.take() else never
