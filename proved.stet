@@ -1,7 +1,15 @@
 // This file is only here for its proofs, which are about a whole connection and not just one call.
 
 import ./core/difference { Difference }
-import ./snapshots { Depth, History, MatchId, Player, Refusal, Replica, Tick, Update }
+import ./core/header
+import ./core/history { label_of, largest_update, packet_is_there }
+import ./core/inbox { novelty }
+import ./core/layout
+import ./core/packet { Label, is_packet }
+import ./core/replica { arrival_of, inbox_of }
+import ./snapshots {
+  Budget, Depth, History, MatchId, PacketSettings, Packets, Player, Refusal, Replica, Tick, Update,
+}
 
 // An acknowledgment may be any number at all, at any time.
 pub type Event = record(Tick, List<u8>) | send | acknowledge(Int)
@@ -38,6 +46,30 @@ pub fn size_of(history: History, update: Update) -> Size {
   claim never panics
 
   history.bytes_of(update).size
+}
+
+// So can a packet.
+pub fn packet_size_of(history: History, packets: Packets, index: Size) -> Size {
+  proved require history.has_given(packets), index < packets.size
+  claim never panics
+  claim history.packet_settings() is some(settings) and result <= settings.size
+
+  proof packet_is_there(history, packets, index)
+  history.packet_of(packets, index).size
+}
+
+// Asks one History for a packet that another gave.
+pub fn packet_size_from_another(
+  edit builder: History,
+  reader: History,
+  edit player: Player,
+  budget: Budget,
+  index: Size,
+) -> Size {
+  // It only returns if they're of one match.
+  claim reader.match_id() == (old builder).match_id()
+
+  reader.packet_of(builder.packets_for(edit player, budget), index).size
 }
 
 // Asks one History for the bytes of another's Update.
@@ -86,6 +118,7 @@ pub type Connection {
   replica: Replica,
   recorded: List<State>,
   sent: List<Message> = [],
+  packets: List<Packet> = [],
   applied: List<Size> = [],
   confirmed: Size? = none,
 }
@@ -114,8 +147,28 @@ pub type Connection {
     @player.confirmed is none
   }
 
+  claim @replica.packet_settings() == @history.packet_settings()
+  claim every sent in @packets {
+    sent.is_labeled(
+      @history.match_id(),
+      @recorded,
+      @history.packet_settings(),
+      @history.world_size(),
+    ) and sent.whole.is_sound(@history.match_id(), @recorded, @applied, @history.depth())
+  }
+  claim if inbox_of(@replica) is some(gathering) { has_only(gathering, @packets) }
+
 data State { tick: Tick, world: List<u8> }
 data Message { place: Size, baseline: Size?, bytes: List<u8> }
+
+// `whole` is the update that it's a packet of.
+data Packet {
+  place: Size,
+  number: Size,
+  bytes: List<u8>,
+  label: ProofOnly<Label>,
+  whole: ProofOnly<Message>,
+}
 
 pub fn Connection.new(
   match_id: MatchId,
@@ -123,13 +176,14 @@ pub fn Connection.new(
   world: [u8],
   depth: Depth,
   player_depth: Depth,
+  settings: PacketSettings?,
 ) -> Connection {
   require player_depth >= depth
 
   Connection {
-    history: History.new(match_id, tick, world, depth),
+    history: History.new(match_id, tick, world, depth, settings),
     player: Player.new(),
-    replica: Replica.new(match_id, world.size, player_depth),
+    replica: Replica.new(match_id, world.size, player_depth, settings),
     recorded: [State { tick, world }],
   }
 }
@@ -179,6 +233,82 @@ pub fn Connection.deliver_stray(edit self, other: History, update: Update) fails
   claim fails :wrong_match(id) and id == other.match_id()
 
   _ = @replica.apply(other.bytes_of(update))
+}
+
+// Makes a request, and sends one of its packets. Any number of calls can send the others.
+pub fn Connection.send_packet(edit self, budget: Budget, index: Size) {
+  request = @history.packets_for(edit @player, budget)
+
+  // So the next line doesn't leave any request out.
+  prove @history.ticks().has(request.tick)
+  age = @history.ticks().find(request.tick) else never
+  place = @recorded.size - 1 - age
+  baseline = if request.baseline is none { none } else { @confirmed }
+  bytes = @history.packet_of(request, index)
+  sent = Packet {
+    place,
+    number: request.number_at(index),
+    bytes,
+    label: proof_only(label_of(request)),
+    whole: proof_only(Message { place, baseline, bytes: @history.update_in(request) }),
+  }
+
+  prove sent.is_labeled(
+    @history.match_id(),
+    @recorded,
+    @history.packet_settings(),
+    @history.world_size(),
+  )
+  prove sent.whole.is_sound(@history.match_id(), @recorded, @applied, @history.depth())
+  proof label_names_one_update(@history, @recorded, @applied, @packets, sent)
+  @packets.push(sent)
+}
+
+pub fn Connection.serve_another_packets(edit self, edit other: Player, budget: Budget) {
+  _ = @history.packets_for(edit other, budget)
+}
+
+pub fn Connection.deliver_packet(edit self, number: Size) fails Refusal {
+  proved require number < @packets.size
+  spec sent = (old @packets)[number]
+
+  // A packet that the server sent is never refused. If it's the last that's needed of an update
+  // that's being gathered, the player then has that tick, whichever packets came before it.
+  claim succeeds
+    and inbox_of(old @replica) is some(gathering)
+    and @applied
+      == if sent.place > (old @applied.last() else -1)
+          and gathering.is_finished_by(sent.label, sent.number) {
+            old @applied + [sent.place]
+          } else {
+            old @applied
+          }
+
+  arrived = @packets[number]
+  proof message_is_accepted(self, arrived.whole)
+  proof packet_is_gathered(self, arrived)
+  if @replica.receive(arrived.bytes) is none { return }
+  @applied.push(arrived.place)
+}
+
+// Bytes that aren't gathered, such as a damaged packet, do no harm then or later.
+pub fn Connection.deliver_packet_noise(edit self, bytes: [u8]) {
+  proved require arrival_of(@replica, bytes) is not :gathered(_, _)
+
+  _ = @replica.receive(bytes) catch _ { none }
+}
+
+// Nor does any packet from another match.
+pub fn Connection.deliver_stray_packet(edit self, other: History, request: Packets, index: Size)
+    fails Refusal {
+  proved require other.match_id() != @history.match_id(), other.has_given(request)
+  claim if other.packet_settings() == @history.packet_settings() {
+    fails :wrong_match(id) and id == other.match_id()
+  } else {
+    fails :malformed
+  }
+
+  _ = @replica.receive(other.packet_of(request, index))
 }
 
 pub fn Connection.deliver_acknowledgment(edit self, number: Size) {
@@ -231,6 +361,104 @@ spec fn Message.is_sound(
       @bytes, match_id, state.tick, none,
     )
   }
+}
+
+spec fn Packet.is_labeled(
+  self,
+  match_id: MatchId,
+  recorded: [State],
+  settings: PacketSettings?,
+  world_size: Size,
+) -> Bool {
+  is_packet(@bytes, @label, @whole.bytes, @number)
+    and @whole.place == @place
+    and @label.match_id == match_id
+    and settings == @label.layout.settings
+    and @label.layout.update_size <= largest_update(world_size)
+    and @place < recorded.size
+    and @label.tick == recorded[@place].tick
+    and if @whole.baseline is some(start) {
+      start < recorded.size and @label.baseline == recorded[start].tick
+    } else {
+      @label.baseline is none
+    }
+}
+
+// Everything that's being gathered came from those packets.
+spec fn has_only(gathering: inbox.Inbox, packets: [Packet]) -> Bool {
+  (every sent in packets { gathering.agrees_with(sent.label, sent.whole.bytes) })
+    and every label: Label {
+      if gathering.is_gathering(label) {
+        any sent in packets { sent.label == label }
+      }
+    }
+}
+
+// Packets with the same tick and baseline are of the same bytes, whenever they were sent.
+proof fn label_names_one_update(
+  server: History,
+  recorded: [State],
+  applied: [Size],
+  packets: [Packet],
+  one: Packet,
+) {
+  spec match_id = server.match_id()
+
+  require are_in_order(recorded, server.world_size())
+  require one.is_labeled(match_id, recorded, server.packet_settings(), server.world_size()),
+    one.whole.is_sound(match_id, recorded, applied, server.depth())
+  require every sent in packets {
+    sent.is_labeled(match_id, recorded, server.packet_settings(), server.world_size())
+      and sent.whole.is_sound(match_id, recorded, applied, server.depth())
+  }
+
+  claim every sent in packets {
+    if novelty(sent.label) == novelty(one.label) {
+      sent.whole.bytes == one.whole.bytes and sent.label == one.label
+    }
+  } by {
+    prove sent.place == one.place and sent.whole.baseline == one.whole.baseline
+    message_is_unique(sent.whole, one.whole, match_id, recorded, applied, server.depth())
+    layout.is_settled(sent.label.layout, one.label.layout)
+  }
+}
+
+proof fn message_is_unique(
+  a: Message,
+  b: Message,
+  match_id: MatchId,
+  recorded: [State],
+  applied: [Size],
+  depth: Int,
+) {
+  require a.is_sound(match_id, recorded, applied, depth),
+    b.is_sound(match_id, recorded, applied, depth)
+  require a.place == b.place, a.baseline == b.baseline
+  claim a.bytes == b.bytes
+
+  prove header.parse(a.bytes) == header.parse(b.bytes)
+    and a.bytes[header.size..] == b.bytes[header.size..]
+
+  header.is_unique(a.bytes, b.bytes)
+}
+
+proof fn packet_is_gathered(connection: Connection, one: Packet) {
+  require connection.packets.has(one)
+  claim if one.place > (connection.applied.last() else -1) {
+    arrival_of(connection.replica, one.bytes) is :gathered(label, number)
+      and label == one.label
+      and number == one.number
+  } else {
+    arrival_of(connection.replica, one.bytes) is :late
+  }
+
+  claim every sent in connection.packets {
+    if sent.label == one.label { sent.whole.bytes == one.whole.bytes }
+  }
+
+  label_names_one_update(
+    connection.history, connection.recorded, connection.applied, connection.packets, one,
+  )
 }
 
 proof fn message_is_accepted(connection: Connection, message: Message) {

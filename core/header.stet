@@ -71,6 +71,17 @@ pub fn Header.write(self, edit out: [u8]) {
   out.store_le32(24, @checksum)
 }
 
+// A header can only be written in one way.
+pub proof fn is_unique(a: [u8], b: [u8]) {
+  require a.size <= 1 << 48, b.size <= 1 << 48, parse(a) is not none, parse(a) == parse(b)
+  claim a[..size] == b[..size]
+
+  loads_same(a, 0, b, 0)
+  loads_same(a, 8, b, 8)
+  loads_same(a, 16, b, 16)
+  prove a.load_le32(24) == b.load_le32(24)
+}
+
 pub fn parse(update: [u8]) -> Header? {
   claim never panics
   claim if result is not none { update.size >= size }

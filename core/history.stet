@@ -348,6 +348,7 @@ pub fn History.packet_of(self, packets: Packets, index: Size) -> [u8] {
     packet.is_packet(result, label_of(packets), @update_in(packets), packets.number_at(index))
       and label_of(packets).match_id == @match_id()
       and @packet_settings() == label_of(packets).layout.settings
+      and label_of(packets).layout.update_size <= largest_update(@world_size())
       and result.size <= label_of(packets).layout.settings.size
       and @world_at(packets.baseline) is some(before)
       and @world_at(packets.tick) is some(after)
@@ -365,6 +366,9 @@ pub fn History.packet_of(self, packets: Packets, index: Size) -> [u8] {
 // The packets that there are for a baseline of that age, or for none, unless their tick is half the
 // depth old. Only a full state's ever get that far.
 fn History.packed(self, age: Size?) -> Parcel? {
+  proved require (age else 0) < @states.size
+  claim never panics
+
   parcel = try (try @outbox).parcels[age else @depth()]
   if (try @ticks().find(parcel.label.tick)) < @depth() / 2 { parcel } else { none }
 }

@@ -178,3 +178,24 @@ pub fn Outbox.bytes_of(self, parcel: Parcel, number: Size) -> [u8] {
   prove place == place_in(@output, parcel.start + number, @place_size())
   place[..overhead + parcel.label.layout.sent_size(number)]
 }
+
+// Whether `bytes_of` can give that packet without a panic.
+pub spec fn Outbox.has_place_for(self, parcel: Parcel, number: Size) -> Bool {
+  0 <= (parcel.start + number) * @place_size() <= @output.size - @place_size()
+    and overhead + parcel.label.layout.sent_size(number) <= @place_size()
+}
+
+pub proof fn packet_has_place(packed: Outbox, index: Size, number: Size) {
+  require index < packed.parcels.size
+  claim if packed.parcels[index] is some(parcel) and number < parcel.label.layout.count() {
+    packed.has_place_for(parcel, number)
+  }
+
+  if packed.parcels[index] is some(parcel) and number < parcel.label.layout.count() {
+    prove parcel.starts(
+      place_in(packed.output, parcel.start + number, packed.place_size()),
+      packed.updates[index],
+      number,
+    )
+  }
+}

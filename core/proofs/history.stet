@@ -113,3 +113,18 @@ proof fn parcel_is_labeled(history: History, age: Size?, parcel: Parcel) {
     prove is_parcel_at(history.match_id, history.states, index, parcel.label, packed.updates[index])
   }
 }
+
+pub proof fn packet_is_there(history: History, packets: Packets, index: Size) {
+  require history.has_given(packets), index < packets.size
+
+  spec parcel = packets.parcel
+  spec number = packets.number_at(index)
+  claim parcel.label.match_id == history.match_id
+  claim history.outbox is some(packed) and packed.has_place_for(parcel, number)
+
+  spec age = if packets.baseline is some(tick) { history.ticks().find(tick) } else { none }
+  parcel_is_labeled(history, age, parcel)
+  if history.outbox is some(packed) {
+    outbox.packet_has_place(packed, age else history.depth(), number)
+  }
+}
