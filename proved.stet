@@ -417,7 +417,6 @@ proof fn label_names_one_update(
       sent.whole.bytes == one.whole.bytes and sent.label == one.label
     }
   } by {
-    prove sent.place == one.place and sent.whole.baseline == one.whole.baseline
     message_is_unique(sent.whole, one.whole, match_id, recorded, applied, server.depth())
     layout.is_settled(sent.label.layout, one.label.layout)
   }
@@ -435,9 +434,6 @@ proof fn message_is_unique(
     b.is_sound(match_id, recorded, applied, depth)
   require a.place == b.place, a.baseline == b.baseline
   claim a.bytes == b.bytes
-
-  prove header.parse(a.bytes) == header.parse(b.bytes)
-    and a.bytes[header.size..] == b.bytes[header.size..]
 
   header.is_unique(a.bytes, b.bytes)
 }

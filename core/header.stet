@@ -76,6 +76,7 @@ pub proof fn is_unique(a: [u8], b: [u8]) {
   require a.size <= 1 << 48, b.size <= 1 << 48, parse(a) is not none, parse(a) == parse(b)
   claim a[..size] == b[..size]
 
+  // Each field gives back its own bytes.
   loads_same(a, 0, b, 0)
   loads_same(a, 8, b, 8)
   loads_same(a, 16, b, 16)

@@ -393,13 +393,6 @@ fn History.pack(edit self, age: Size?) -> Parcel {
   edit packed = @outbox else never
   cut = Layout.new(packed.largest().settings, span.end - span.start)
   label = Label { match_id: @match_id, tick, baseline, layout: cut }
-  prove is_parcel_at(
-    @match_id,
-    @states,
-    age else @states.depth(),
-    label,
-    @output[span.start..span.end],
-  )
   spec was = packed
   parcel = packed.pack(age, label, @output[span.start..span.end])
   proof outbox_gains(

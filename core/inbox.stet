@@ -214,7 +214,6 @@ fn Slot.add(edit self, label: Label, number: Size, sent: [u8]) -> Bool {
   prove every update: List<u8> {
     if finished.are_of(update) { @pieces.update() == update }
   } by {
-    unfold finished.are_of(update)
     pieces.update_is_whole(@pieces, update)
   }
 

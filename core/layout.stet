@@ -54,8 +54,6 @@ pub fn Layout.new(settings: PacketSettings, update_size: UpdateSize) -> Layout {
   data_count = update_size.ceil_div(settings.size - overhead)
   group_count = data_count.ceil_div(max_group_size)
   largest_group = data_count.ceil_div(group_count)
-  proof groups_are_small(data_count, group_count, settings.spare_percent)
-  prove data_count <= 1 << 49
   spares_each = (largest_group * settings.spare_percent).ceil_div(100)
   Layout { settings, update_size, piece_size, data_count, group_count, spares_each }
 }
@@ -76,7 +74,6 @@ pub fn Layout.sent_size(self, number: Size) -> Int {
   claim never panics
   claim 0 < result <= @piece_size
 
-  proof data_is_covered(self)
   if number == @data_count - 1 { @update_size - number * @piece_size } else { @piece_size }
 }
 

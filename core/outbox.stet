@@ -150,13 +150,7 @@ fn write_packets(
       parcel.starts(place_in(output, place, place_size), update, place - parcel.start)
     }
 
-    invariant every place: Int {
-      parcel.start <= place < parcel.end()
-        or place_in(output, place, place_size) == place_in(old output, place, place_size)
-    }
-
     spec before = output
-    proof scaling_keeps_order(parcel.start + number, parcel.end(), place_size)
     sent = cut_up.sent(number)
     edit place = output.chunk(parcel.start + number, place_size)
     packet.write(parcel.label, number, sent, edit place[..overhead + sent.size])

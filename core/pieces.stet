@@ -249,6 +249,8 @@ fn Pieces.work_out(edit self, index: Size, target: Size, weights: Weights) {
 
     if not has[source] { continue }
     factor = times(weights[target], inverse(times(weights[source], u8(source) ^ u8(target))))
+
+    // This is where the code meets the formula in polynomial.stet.
     prove factor == polynomial.factor(has, source, target)
     proof source_is_in_column(@layout, @bytes, index, source)
     piece = @bytes.chunk(source * @layout.group_count + index, sums.size)
@@ -297,7 +299,6 @@ pub fn Pieces.sent(self, number: Size) -> [u8] {
   claim never panics
   claim result == place_in(@bytes, number, @layout.piece_size)[..@layout.sent_size(number)]
 
-  proof scaling_keeps_order(number, @layout.count(), @layout.piece_size)
   @bytes.chunk(number, @layout.piece_size)[..@layout.sent_size(number)]
 }
 
@@ -320,11 +321,8 @@ fn put(piece: [u8], edit bytes: [u8], number: Size, cut: Layout) {
   claim every other: Int {
     other == number
       or place_in(bytes, other, cut.piece_size) == place_in(old bytes, other, cut.piece_size)
-  } by {
-    scaling_keeps_order(other, number, cut.piece_size)
   }
 
-  proof scaling_keeps_order(number, cut.count(), cut.piece_size)
   edit place = bytes.chunk(number, cut.piece_size)
   place[..piece.size].copy_from(piece)
   place[piece.size..].fill(0)
@@ -337,14 +335,8 @@ fn weights_for(has: Marks) -> Weights {
 
   var weights = [u8(1); max_positions]
   for given in 0..max_positions {
-    invariant every i in 0..max_positions { weights[i] == polynomial.weight(has, i, given) }
-
     if not has[given] { continue }
     for position in 0..max_positions {
-      invariant every i in 0..max_positions {
-        weights[i] == polynomial.weight(has, i, if i < position { given + 1 } else { given })
-      }
-
       if position != given {
         weights[position] = times(weights[position], u8(position) ^ u8(given))
       }

@@ -78,6 +78,8 @@ pub proof fn any_are_enough(data: [u8], k: Int, has: [Bool], values: [u8], targe
     top_term(first(k).with_item_at(i, true), all, max_positions) == 0
   } by {
     only_given_count(first(k), data, all, i, max_positions)
+
+    // Each spare was made by the formula, so it's level with the data.
     fits_if_level(first(k), all, i)
   }
 

@@ -7,12 +7,7 @@ pub proof fn commutes(a: u8, b: u8) { claim product(a, b) == product(b, a) }
 pub proof fn associates(a: u8, b: u8, c: u8) {
   claim product(product(a, b), c) == product(a, product(b, c))
 
-  if a != 0 and b != 0 and c != 0 {
-    logs_add(a, b)
-    logs_add(b, c)
-    unfold product(product(a, b), c)
-    unfold product(a, product(b, c))
-  }
+  if a != 0 and b != 0 and c != 0 { logs_add(a, b) }
 }
 
 proof fn logs_add(a: u8, b: u8) {
@@ -20,17 +15,11 @@ proof fn logs_add(a: u8, b: u8) {
   claim logs[product(a, b)] == (Int(logs[a]) + Int(logs[b])) % order
 }
 
-pub proof fn one_changes_nothing(a: u8) {
-  claim product(1, a) == a and product(a, 1) == a
-
-  prove logs[powers[0]] == 0
-}
+pub proof fn one_changes_nothing(a: u8) { claim product(1, a) == a and product(a, 1) == a }
 
 pub proof fn reciprocal_cancels(a: u8) {
   require a != 0
   claim product(a, reciprocal(a)) == 1 and product(reciprocal(a), a) == 1
-
-  prove logs[reciprocal(a)] == (order - Int(logs[a])) % order
 }
 
 pub proof fn distributes(a: u8, b: u8, c: u8) {
@@ -55,6 +44,8 @@ proof fn power_distributes(exponent: Int, b: u8, c: u8) {
     power_distributes(exponent - 1, b, c)
     next_power_doubles(exponent - 1, b)
     next_power_doubles(exponent - 1, c)
+
+    // Their sum is doubled just as each of them is.
     next_power_doubles(exponent - 1, b ^ c)
     doubling_distributes(product(powers[exponent - 1], b), product(powers[exponent - 1], c))
   }
@@ -66,7 +57,6 @@ proof fn next_power_doubles(exponent: Int, b: u8) {
 
   if b != 0 {
     prove product(powers[exponent], b) == powers[exponent + logs[b]]
-    prove product(powers[exponent + 1], b) == powers[exponent + logs[b] + 1]
   }
 }
 
@@ -80,12 +70,8 @@ pub proof fn division_is_undone(a: u8, b: u8) {
   claim product(reciprocal(product(a, b)), b) == reciprocal(a)
 
   spec divided = reciprocal(product(a, b))
-  reciprocal_cancels(a)
   reciprocal_cancels(product(a, b))
-  commutes(a, b)
-  associates(divided, b, a)
   associates(product(divided, b), a, reciprocal(a))
-  one_changes_nothing(product(divided, b))
   one_changes_nothing(reciprocal(a))
 }
 
@@ -94,8 +80,6 @@ pub proof fn factors_swap(a: u8, b: u8, c: u8) {
   claim product(product(a, b), c) == product(product(a, c), b)
 
   associates(a, b, c)
-  associates(a, c, b)
-  commutes(b, c)
 }
 
 pub proof fn sums_regroup(a: u8, b: u8, c: u8, d: u8) {

@@ -61,15 +61,9 @@ proof fn outbox_ages(match_id: MatchId, before: Ring, after: Ring, was: Outbox, 
   claim is_outbox_for(match_id, after, packed)
 
   if packed.parcels[last] is some(parcel) {
-    unfold is_parcel_at(match_id, before, last, parcel.label, was.updates[last])
     if after.held().find(parcel.label.tick) is some(age) {
-      prove age > 0 and before.held()[age - 1] == parcel.label.tick
-      prove every i in 0..age - 1 { before.held()[i] == after.held()[i + 1] }
       prove before.held().find(parcel.label.tick) == age - 1
-      prove after.worlds[age] == before.worlds[age - 1]
     }
-
-    prove is_parcel_at(match_id, after, last, parcel.label, packed.updates[last])
   }
 }
 
@@ -89,14 +83,6 @@ proof fn outbox_gains(
   require packed.parcels == was.parcels.with_item_at(index, parcel),
     packed.updates == was.updates.with_item_at(index, update)
   claim is_outbox_for(match_id, states, packed)
-
-  prove every other in 0..packed.parcels.size {
-    if packed.parcels[other] is some(made) {
-      is_parcel_at(match_id, states, other, made.label, packed.updates[other])
-    }
-  } by {
-    cases other == index
-  }
 }
 
 proof fn parcel_is_labeled(history: History, age: Size?, parcel: Parcel) {
@@ -123,7 +109,6 @@ pub proof fn packet_is_there(history: History, packets: Packets, index: Size) {
   claim history.outbox is some(packed) and packed.has_place_for(parcel, number)
 
   spec age = if packets.baseline is some(tick) { history.ticks().find(tick) } else { none }
-  parcel_is_labeled(history, age, parcel)
   if history.outbox is some(packed) {
     outbox.packet_has_place(packed, age else history.depth(), number)
   }

@@ -51,7 +51,6 @@ proof fn one_more_is_counted(before: Slot, after: Slot, cut: Layout, number: Siz
   claim are_enough(cut, after.numbers)
     == every group in 0..cut.group_count { after.pieces.needed_in(group) == 0 }
 
-  unfold before.has_counted(cut)
   prove every group in 0..cut.group_count {
     after.pieces.needed_in(group)
       == max(cut.data_in(group) - count_in(cut, after.numbers, group), 0)

@@ -9,10 +9,6 @@ proof fn groups_are_small(data_count: Int, group_count: Int, percent: Percent) {
   spec spares_each = (largest * percent).ceil_div(100)
   claim 1 <= largest <= min(data_count, max_group_size) and 0 <= spares_each <= largest
   claim 0 <= group_count * spares_each <= group_count * max_group_size
-
-  scaling_keeps_order(largest - 1, max_group_size, group_count)
-  scaling_keeps_order(percent, 100, largest)
-  scaling_keeps_order(spares_each, max_group_size, group_count)
 }
 
 // The update ends in the last data piece.
@@ -22,10 +18,6 @@ pub proof fn data_is_covered(cut: Layout) {
     < cut.update_size
     <= cut.data_count * cut.piece_size
   claim cut.data_count * cut.piece_size <= cut.count() * cut.piece_size
-
-  unfold cut.follows_the_rules()
-  scaling_keeps_order(cut.data_count - 1, 1, cut.settings.size - overhead)
-  scaling_keeps_order(cut.data_count, cut.count(), cut.piece_size)
 }
 
 // A group's data has its first positions, and every group has the same number of spares after them.
@@ -40,9 +32,6 @@ pub proof fn is_dealt(cut: Layout, number: Int) {
   claim (number < cut.data_count) == (position < cut.data_in(group))
   claim (number < cut.count()) == (position < cut.data_in(group) + cut.spares_each)
   claim if number < cut.count() { position < max_positions }
-
-  scaling_keeps_order(position, cut.data_in(group) - 1, cut.group_count)
-  scaling_keeps_order(position - cut.spares_each, cut.data_in(group) - 1, cut.group_count)
 }
 
 // Which of a group's positions are among the first `count` packets.
@@ -51,20 +40,10 @@ pub proof fn positions_are_below(cut: Layout, group: Size, count: Size) {
 
   spec end = (count - group).ceil_div(cut.group_count)
   claim 0 <= end <= max_positions
-  claim every position in 0..end { position * cut.group_count + group < count } by {
-    scaling_keeps_order(position, end - 1, cut.group_count)
-  }
+  claim every position in 0..end { position * cut.group_count + group < count }
 
   claim every number in 0..count {
     if number % cut.group_count == group { number / cut.group_count < end }
-  } by {
-    scaling_keeps_order(number / cut.group_count, end, cut.group_count)
-  }
-
-  scaling_keeps_order(end, 0, cut.group_count)
-  if end > 0 {
-    index_splits(end - 1, group, cut.group_count)
-    is_dealt(cut, (end - 1) * cut.group_count + group)
   }
 }
 
@@ -75,27 +54,15 @@ pub proof fn room_is_enough(largest: Layout, cut: Layout) {
   claim cut.count() * cut.piece_size <= largest.most_packets() * largest.piece_size
 
   unfold cut.follows_the_rules()
-  unfold largest.follows_the_rules()
   spec percent = cut.settings.spare_percent
   spec most = min(largest.data_count, max_group_size)
   scaling_keeps_order(cut.data_count - 1, largest.data_count, cut.settings.size - overhead)
   groups_are_small(cut.data_count, cut.group_count, percent)
   scaling_keeps_order(cut.data_count.ceil_div(cut.group_count), most, percent)
-  product_grows(
-    cut.group_count,
-    cut.spares_each,
-    largest.group_count,
-    (most * percent).ceil_div(100),
-  )
-  product_grows(cut.count(), cut.piece_size, largest.most_packets(), largest.piece_size)
 }
 
 // The settings and the update's size settle the rest.
 pub proof fn is_settled(a: Layout, b: Layout) {
   require a.settings == b.settings, a.update_size == b.update_size
   claim a == b
-
-  unfold a.follows_the_rules()
-  unfold b.follows_the_rules()
-  scaling_keeps_order(a.data_count, b.data_count, a.settings.size - overhead)
 }

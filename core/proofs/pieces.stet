@@ -33,11 +33,7 @@ spec fn Pieces.keeps_pieces_of(self, before: Pieces) -> Bool {
   }
 }
 
-proof fn no_marks_have_no_rank() {
-  claim rank([false; max_positions], max_positions) == 0
-
-  pages.rank_rises([false; max_positions], 0, max_positions)
-}
+proof fn no_marks_have_no_rank() { claim rank([false; max_positions], max_positions) == 0 }
 
 proof fn data_is_the_update(cut: Layout, update: [u8], number: Int) {
   require 0 <= number < cut.data_count
@@ -66,8 +62,6 @@ proof fn data_is_sent_as_it_is(cut: Layout, update: [u8], number: Size) {
     and start + cut.sent_size(number) == min(start + cut.piece_size, update.size)
   claim is_sent_for(update[start..start + cut.sent_size(number)], cut, update, number)
 
-  layout.data_is_covered(cut)
-  scaling_keeps_order(number, cut.data_count - 1, cut.piece_size)
   data_is_the_update(cut, update, number)
 }
 
@@ -78,13 +72,9 @@ pub proof fn update_is_whole(pieces: Pieces, update: [u8]) {
   claim pieces.update() == update
 
   spec cut = pieces.layout
-  layout.data_is_covered(cut)
   prove every i in 0..update.size { pieces.bytes[i] == update[i] } by {
     spec number = i / cut.piece_size
-    quotient_bound(i, cut.piece_size, cut.data_count)
     data_is_the_update(cut, update, number)
-    prove pieces.holds(update, number)
-    prove place_in(pieces.bytes, number, cut.piece_size)[i % cut.piece_size] == pieces.bytes[i]
   }
 }
 
@@ -117,9 +107,6 @@ proof fn is_numbered(cut: Layout, group: Size, position: Int) {
   claim number >= 0 and number % cut.group_count == group and number / cut.group_count == position
   claim (number < cut.data_count) == (position < cut.data_in(group))
   claim (number < cut.count()) == (position < cut.data_in(group) + cut.spares_each)
-
-  index_splits(position, group, cut.group_count)
-  layout.is_dealt(cut, number)
 }
 
 proof fn source_is_in_column(cut: Layout, bytes: [u8], group: Size, source: Int) {
@@ -133,7 +120,6 @@ proof fn source_is_in_column(cut: Layout, bytes: [u8], group: Size, source: Int)
   }
 
   is_numbered(cut, group, source)
-  scaling_keeps_order(number, cut.count(), cut.piece_size)
 }
 
 proof fn piece_is_restored(pieces: Pieces, update: [u8], group: Size, target: Size, sums: [u8]) {
@@ -155,7 +141,6 @@ proof fn piece_is_restored(pieces: Pieces, update: [u8], group: Size, target: Si
 
   claim sums == piece_of(cut, update, target * cut.group_count + group)
 
-  is_numbered(cut, group, target)
   prove every at in 0..sums.size {
     sums[at] == piece_of(cut, update, target * cut.group_count + group)[at]
   } by {
@@ -185,7 +170,6 @@ proof fn given_is_right(pieces: Pieces, update: [u8], group: Size, position: Int
   spec number = position * cut.group_count + group
   is_numbered(cut, group, position)
   source_is_in_column(cut, pieces.bytes, group, position)
-  prove pieces.has(number) and pieces.holds(update, number)
   prove piece_of(cut, update, number)[at] == pieces.bytes[number * cut.piece_size + at]
 }
 
@@ -197,7 +181,5 @@ pub proof fn other_places_stay(before: [u8], after: [u8], number: Int, size: Siz
 
   claim every other: Int {
     other == number or place_in(after, other, size) == place_in(before, other, size)
-  } by {
-    scaling_keeps_order(other, number, size)
   }
 }

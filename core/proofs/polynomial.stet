@@ -35,33 +35,23 @@ proof fn all_are_level(has: [Bool], values: [u8], k: Int) {
     // Two spares are given. With the lost point in place of either, the points are level.
     spec b = pages.row_of_rank(has, k - 1, max_positions)
     spec more = has.with_item_at(lost, true)
-    pages.rank_rises(has, 0, lost)
-    pages.rank_rises(has, lost, k)
-    if b < k { pages.rank_rises(has, b, k) }
-    prove a >= k and b >= k and a != b
 
     rank_changes(has, lost, true, k)
-    rank_changes(has, lost, true, max_positions)
-    rank_changes(more, a, false, k)
-    rank_changes(more, a, false, max_positions)
-    rank_changes(more, b, false, k)
-    rank_changes(more, b, false, max_positions)
     all_are_level(more.with_item_at(a, false), values, k)
     all_are_level(more.with_item_at(b, false), values, k)
 
     leave_out_either(more, values, a, b, max_positions)
     prove gap(a, b) != 0
-    prove product(gap(a, b), top_term(more, values, max_positions)) == 0
+
+    // So they're level with both spares and the lost point, and then without the lost point.
     prove top_term(more, values, max_positions) == 0
     leave_out_either(more, values, a, lost, max_positions)
     prove more.with_item_at(lost, false) == has
-    prove top_term(more.with_item_at(lost, false), values, max_positions) == 0
   } else {
     first_are_ranked(has, k)
     prove every i in k..max_positions { has[i] == (i == a) } by {
       pages.rank_rises(has, k, i)
       pages.rank_rises(has, i, max_positions)
-      pages.rank_is_unique(has, a)
     }
 
     prove has == first(k).with_item_at(a, true)
@@ -104,7 +94,7 @@ proof fn misses_by_top_term(has: [Bool], values: [u8], target: Int, end: Int) {
     if i == target {
       prove added == value_at(values, i) and interpolated(has, values, target, end) == before
     } else {
-      prove interpolated(has, values, target, end) == before ^ added by { cases has[i] }
+      prove interpolated(has, values, target, end) == before ^ added
       field.sums_regroup(before, value_at(values, target), added, 0)
     }
   }
@@ -120,11 +110,14 @@ proof fn leave_out_either(has: [Bool], values: [u8], a: Int, b: Int, end: Int) {
   if end > 0 {
     spec i = end - 1
     leave_out_either(has, values, a, b, i)
+
+    // Leaving a point out multiplies each share by its gap from that point.
     leave_out(has, values, a, i)
+
+    // The same goes for the other point.
     leave_out(has, values, b, i)
     prove gap(i, a) ^ gap(i, b) == gap(a, b)
     field.distributes(share(has, values, i), gap(i, a), gap(i, b))
-    field.commutes(share(has, values, i), gap(a, b))
     field.distributes(gap(a, b), top_term(has, values, i), share(has, values, i))
     spec without_a = has.with_item_at(a, false)
     spec without_b = has.with_item_at(b, false)
@@ -144,7 +137,6 @@ proof fn leave_out(has: [Bool], values: [u8], a: Int, i: Int) {
   claim share(fewer, values, i) == product(share(has, values, i), gap(i, a))
 
   if has[i] and i != a {
-    prove fewer.with_item_at(a, true) == has
     weight_gains(fewer, a, i, max_positions)
     field.division_is_undone(weight(fewer, i, max_positions), gap(i, a))
     field.factors_swap(reciprocal(weight(has, i, max_positions)), value_at(values, i), gap(i, a))
