@@ -218,6 +218,11 @@ pub fn History.update_for(edit self, edit player: Player) -> Update {
     }
   }
 
+  // So do its packets.
+  claim every other: Packets {
+    if (old self).has_given(other) { @has_given(other) }
+  }
+
   // It's never based on a tick that the player hasn't confirmed, or confirmed in another match.
   claim result.baseline is none or result.baseline == old player.confirmed
   claim result.baseline is none or (old player).match_id() == @match_id()

@@ -128,6 +128,20 @@ test "a full state is replaced when it's half the depth old, counting recorded t
   }
 }
 
+test "a full state stays in the same buffers across ticks, beside each tick's differences" {
+  var history = packet_server(100_000), first = Player.new(), second = Player.new()
+  var playing = confirmed_now(edit history)
+  opening = history.packets_for(edit first, 25)
+  kept = copy history.packet_of(opening, 24)
+  for tick in 2..=16 {
+    history.step(tick)
+    expect history.packets_for(edit playing, 25).baseline == 1
+  }
+
+  late = history.packets_for(edit second, 25)
+  expect late.parcel == opening.parcel and history.packet_of(late, 24) == kept
+}
+
 test "a full state that nobody asked for while it fell off the ring is replaced" {
   var history = packet_server(100, depth: 4), player = Player.new()
   _ = history.packets_for(edit player, 1)

@@ -66,7 +66,7 @@ internal fn Player.note_sent(edit self, match_id: MatchId, tick: Tick) {
   }
 }
 
-// Which packet of a tick's full state they're due. It's 0 unless that's the last one that they had.
+// Which packet of a tick's full state they're due, which is 0 for one that's new to them.
 internal fn Player.next_packet(self, tick: Tick) -> Size {
   if @joining is some(joining) and joining.tick == tick { joining.next } else { 0 }
 }

@@ -1,6 +1,6 @@
 // Several matches at once, whose updates, Updates and Players get mixed up.
 import sim
-import snapshots { History, MatchId, Player, Replica, Update }
+import snapshots { History, MatchId, PacketSettings, Player, Replica, Update }
 import tasks { StopReport }
 
 const world_size = 1024
@@ -180,4 +180,17 @@ test "two matches share a network, where any update may reach either player" (
   }
 
   for edit room in rooms { room.play_to(room.history.tick() + 1) }
+}
+
+fn packets_baseline_for(take history: History, take player: Player) -> Int? {
+  history.packets_for(edit player, 1).baseline
+}
+
+test "a Player who got packets from one match gets none from another" {
+  sim.allow_panics(1)
+  var ours = History.new(MatchId(1), 1, ones, packets: PacketSettings {}), player = Player.new()
+  theirs = History.new(MatchId(2), 1, twos, packets: PacketSettings {})
+  _ = ours.packets_for(edit player, 1)
+  expect player.acknowledge(1) == :advanced and packets_baseline_for(ours, player) == 1
+  expect tasks.isolated(() => packets_baseline_for(theirs, player)) fails StopReport { .. }
 }
