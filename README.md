@@ -2,7 +2,7 @@
 
 A Stet package for multiplayer games. The server keeps its recent world states in a ring, where they share the pages that didn't change. Each player is sent only the bytes that differ from the newest tick that they acknowledged, so a lost update never has to be sent again. Players with the same starting point share one buffer, and a player who falls off the ring gets a full state.
 
-A world is a block of bytes of a fixed size, such as an array of entities. The package does no networking: an update is one message, and the game's transport carries it, in several packets if need be.
+A world is a block of bytes of a fixed size, such as an array of entities. The package does no networking: it gives an update as one message, or as [packets that survive loss](#packets), and the game's transport carries those.
 
 ## Using it
 Add this folder to your project with `stet add DIR game/snapshots`.
@@ -42,13 +42,13 @@ fn main() {
 | Call | What it does |
 |-|-|
 | `MatchId(number)` | Names a match by any `number` from 0 to 2^64 − 1. |
-| `History.new(match_id, tick, world, depth = 32)` | Starts a ring of `depth` ticks. Make it longer than a slow player's round trip, or they'll only get full states. |
+| `History.new(match_id, tick, world, depth = 32, packets = none)` | Starts a ring of `depth` ticks. Make it longer than a slow player's round trip, or they'll only get full states. |
 | `history.record(tick, world)` | Adds a tick. It panics unless the tick is later than the last, and the world is the same size. |
 | `history.update_for(edit player)` | Returns an `Update`, with its `tick` and its `baseline`, which is none for a full state. It panics on a Player who got their first update from another match. |
 | `history.bytes_of(update)` | Lends the shared buffer. It panics on another match's Update, or if a later tick has been recorded since. |
 | `player.acknowledge(tick)` | Takes any number from the network, and returns `:advanced`, `:outdated` or `:never_sent`. |
 | `player.match_id()` | The match that gave them their first update, or none before that. |
-| `Replica.new(match_id, world_size, depth = 32)` | Needs the server's match id and world size. With less than the server's depth, it refuses the updates that start too far back. |
+| `Replica.new(match_id, world_size, depth = 32, packets = none)` | Needs the server's match id and world size. With less than the server's depth, it refuses the updates that start too far back. |
 | `replica.apply(bytes)` | Returns the tick to acknowledge, or none for a late or repeated update. Fails with a `Refusal` if it's damaged or doesn't fit. Another match's update is refused as `:wrong_match(id)`, whatever its tick, so long as its header can be read. |
 | `replica.world()`, `replica.tick()` | The newest world that was applied, and its tick. |
 | `history.match_id()`, `replica.match_id()` | The id that each was made with. |
@@ -61,10 +61,75 @@ Match ids keep rooms and successive matches apart, with two limits:
 
 demo/main.stet shows three players who miss different updates (`stet run demo/main.stet`). The wire format is at the top of core/header.stet and core/encode.stet.
 
+## Packets
+Over UDP, one lost packet would lose a whole update. So give both sides the same `PacketSettings`, and ask for packets instead. An update's data packets form groups of up to 64, each group gets some spares, and any of a group's packets will do in place of any other.
+
+```stet
+import game/snapshots { History, MatchId, PacketSettings, Player, Replica }
+
+fn main() {
+  match_id = MatchId(Random.bytes(8).load_le64(0))
+  settings = PacketSettings { size: 1200, spare_percent: 20 }
+  budget = 25
+
+  var world = List.filled(100_000, u8(1))
+  var history = History.new(match_id, 0, world, packets: settings), player = Player.new()
+  var replica = Replica.new(match_id, world.size, packets: settings)
+
+  for tick in 1..=10 {
+    world[tick] = 9
+    history.record(tick, world)
+
+    // The server sends each of these as a datagram, and here 5% are lost.
+    packets = history.packets_for(edit player, budget)
+    for index in 0..packets.size {
+      bytes = history.packet_of(packets, index)
+      if Random.below(100) < 5 { continue }
+
+      // The client takes them in any order. One that's refused is as good as lost.
+      _ = replica.receive(bytes) catch refusal {
+        Log.line("{refusal}")
+        continue
+      }
+    }
+
+    // The client sends its newest tick on every tick, in case an acknowledgment was lost.
+    if replica.tick() is some(ack) { _ = player.acknowledge(ack) }
+    Console.print("tick {tick}: {packets.size} packets, same world: {replica.world() == world}")
+  }
+}
+```
+
+| Call | What it does |
+|-|-|
+| `PacketSettings { size, spare_percent }` | The most bytes in a packet, from 256 to 65,507 (1,200 by default), of which 47 are its header. And the spares as a share of the data packets, from 0 to 100 (20 by default). |
+| `history.packets_for(edit player, budget)` | Returns `Packets`, with their `size`, `tick` and `baseline`. That's all the packets of the player's differences, or their next `budget` packets of a full state. It panics without settings, or on a Player who got their first update from another match. |
+| `history.packet_of(packets, index)` | Lends one packet's shared buffer, for an index below `packets.size`. It panics on another match's Packets, or if a later tick has been recorded since. |
+| `packets.count()`, `packets.number_at(index)` | How many packets the whole update has, and which of them is at an index. |
+| `replica.receive(bytes)` | The packet that finishes an update gets the answer that `apply` would give, and other sound ones give none. One that's damaged, cut short or made with other settings fails as `:malformed`, and a sound one from another match as `:wrong_match(id)`. It panics without settings. |
+| `history.packet_settings()`, `replica.packet_settings()` | The settings that each was made with, or none. |
+
+The server keeps one full state's packets for everyone who needs one. It replaces them with the newest tick's when they're asked for and half the depth old, and everyone then starts again from packet 0. So a player's first world may be a few ticks old, and differences take them on from there. A Replica gathers the newest full state and the three newest differences at once, and drops any that are older.
+
+Whole updates still work alongside packets, even for the same player. Tell the two apart in your own framing, since `apply` can't read a packet and `receive` can't read a whole update.
+
+### Choosing the spares, budget and depth
+If these don't suit a player's link, that player may never join.
+- **Spares:** about four times the loss that you expect. With 5% lost at random and 20% spares, an update of 30 data packets is lost 0.2% of the time, and a full group of 64 only 0.003%. The worst case is 5 data packets, with their one spare, at 3%. With 10% spares it would be 10%, and with 10% lost, 35% spares keep it under 3%.
+- **Budget:** a full state has to arrive before it's replaced. If you ask once a tick, `budget` × half the depth has to be at least `packets.count()`. Aim for twice that, so that a player who's short of packets sees them all again. Keep the budget within what their link carries in a tick, since the excess is lost in long runs, which spares can't make up.
+- **Depth:** at least twice the longest round trip, in ticks. A full state may be half the depth old when it's finished, and it has to still be in the ring when the acknowledgment arrives. If the budget that you need is too much for the link, use a deeper ring.
+- **Differences ignore the budget.** A player's first ones cover up to half the depth plus their round trip, and their link has to carry that many packets in a tick.
+
+In the benchmark's match a full state is about 600 packets with its spares. A budget of 100 sends it in 6 or 7 of the 16 ticks that a depth of 32 allows. bench/join.stet has players join that way, with a round trip of 6 ticks and 5% loss. They have a world in 8 to 12 ticks, and then apply over 99% of ticks.
+
+The wire format is at the top of core/packet.stet, core/layout.stet and core/pieces.stet.
+
 ## Memory and speed
 The newest tick's 512-byte pages are stored whole. Each older tick is a page list, which shares the pages that didn't change with the tick after it. A page that did change still shares its other 16-byte rows. `history.stored_bytes()` counts each version of a page in full, so it's usually several times the room that they take.
 
 A History reserves its worst case when it's made, about 2.6 × depth × the world's size at a depth of 32, and a Replica about half of that. Some of it is reserved in whole blocks of 64 KiB. The system only supplies the part that gets used. With a 1 MiB world in which every byte changes on every tick, and 500 players at every lag, a server peaked at 83 MB. The encoder adds a 1 MiB table to the program. An update is at most 28 bytes, plus 590 for each page that differs.
+
+Only a side that's given packet settings reserves room for packets. With the defaults, that's about 1.5 × depth × the world's size more for a History, and 5.5 × the world's size more for a Replica.
 
 bench/ plays a minute's match with 500 players, a depth of 32 and a 1 MiB world, in which a tenth of the entities move on each tick. To run it, use `stet build bench/main.stet -o tmp/bench && bench/run.sh tmp/bench`. These are the best of several runs on one core of a shared Xeon, where others took up to twice as long. Memory is for the whole process, and varies with how the system uses huge pages.
 
@@ -74,6 +139,8 @@ bench/ plays a minute's match with 500 players, a depth of 32 and a 1 MiB world,
 | The same without AVX-512 | 0.75 ms a tick | the same |
 | A player with a round trip of 2 to 24 ticks: `apply`, and reading every entity | 0.045 to 0.085 ms | 5 to 7 MB |
 | A player who only gets full states | 0.19 ms | 5 MB |
+
+With packets for all 500 players, the server takes 1.0 ms a tick and 14 to 21 MB, or 4 ms if every entity moves. That's on an AMD EPYC, where the first row takes 0.5 ms. It includes `packet_of` for every packet, but not sending them.
 
 On each tick, the first update that isn't a full state reads all the changes back to about the oldest baseline in use, and the others share that work. So the slowest player sets much of a tick's cost. If every byte of 1 MiB changes on every tick, one player who's 31 ticks behind takes 2.5 ms, and 500 at every lag take 12 ms.
 
@@ -85,8 +152,10 @@ On each tick, the first update that isn't a full state reads all the changes bac
 - An update that arrives as it was sent is never refused, so the newest one always brings a player up to date. Refused bytes in between, and other players, make no difference.
 - Any update from a History with another id is refused as `wrong_match`, with that id. It changes neither the player's world nor which of their own updates they can apply.
 - An update never starts from a tick that the player hasn't acknowledged, or from an older one than an earlier update did.
+- The first rule holds for packets too, with or without whole updates among them. A packet that arrives as it was sent is never refused. Once each group of an update that's being gathered has as many different packets as it has data packets, whichever they are, the player has that tick, unless they're already that far.
+- A packet from a History with another id is refused, as `wrong_match` if the settings are the same. Neither that nor any other bytes that fail a packet's checks disturb what's being gathered.
 
-The first three suppose that the Replica has the server's match id, its world size and at least its depth, that it gets no updates from another History with the same id, and that the player only acknowledges ticks that they applied.
+All but the fourth suppose that the Replica has the server's match id, its world size, its packet settings and at least its depth, that it gets no updates or packets from another History with the same id, and that the player only acknowledges ticks that they applied.
 
 *The server* (core/history.stet, core/player.stet, core/ring.stet):
 - An update's `baseline` is the newest tick that `acknowledge` accepted, whenever that's among the last `depth` ticks, and otherwise none.
@@ -102,19 +171,30 @@ The first three suppose that the Replica has the server's match id, its world si
 - An update that's refused or ignored leaves the world, its tick and every older state as they were, so later updates can still start from them.
 - An update is applied exactly when it has the Replica's match id, it's newer than the world, its baseline is held, it's well formed and its checksum matches. The older states stay as they were, and the oldest is only dropped to keep to the depth.
 
+*Packets* (core/history.stet, core/layout.stet, core/replica.stet):
+- No packet is over the size. An update has as few data packets and groups as it can, and each group has the share of spares, rounded up.
+- `packets_for` starts from the confirmed tick whenever the ring has it, and then gives all the packets. Otherwise it gives the player's next ones of the kept full state, up to the budget. That's replaced just when there's none or it's half the depth old, and it counts as sent at its own tick.
+- Players with the same starting point share their packets, which stay good until the next `record`. `packet_of` never gives bytes for another match's Packets.
+- `packets_for`, `packet_of` and `receive` never allocate, and the reserved room is always enough. They only panic as the table says, whatever bytes `receive` is given.
+- A packet that's refused or late, or that doesn't finish an update, leaves the world and every older state as they were. A packet only displaces an update that's older than its own.
+
 **Where the proofs stop**
 - Damage is only noticed by the format and by a CRC-32C of the update and the resulting world, which `apply` checks before it accepts any update. So a forged update can give a player a wrong world, and so can about one in four billion damaged ones.
+- A packet's damage is only noticed by its header and its own CRC-32C. One that gets past those can spoil or displace an update that's being gathered, and the update's checksum is then what protects the world.
 - The proofs know a match only by its id, and take any tick that's given to `acknowledge` as meant for that Player's match. Those are the two limits above.
-- An `Update` has to go to the History that returned it. Another History with the same id and tick may give the wrong bytes, or panic. Their Updates can also be equal, though their bytes differ.
+- An `Update` or `Packets` has to go to the History that returned it. Another History with the same id and tick may give the wrong bytes, or panic. Their Updates can also be equal, though their bytes differ.
 - `History.new` and `Replica.new` can run out of memory, or panic at a size that no machine has. Nothing is proved about time, or about how much of the reserve the system has to supply.
-- The encoder's two tables aren't proved. Every build checks all of their entries, and the proofs go on from there.
+- The encoder's two tables, and the three for the spares' arithmetic, aren't proved. Every build checks all of their entries, and the proofs go on from there.
 
 **Only tested**
 - The count that `stored_bytes` returns, and that a quiet game stays near the start of its reserve.
-- `bytes_of` panics on an update from before the last `record`.
+- `bytes_of` and `packet_of` panic on what's from before the last `record`.
+- The updates that are gathered are the newest full state and the three newest differences.
+- A packet with a flipped bit or a lost end is refused, and a player starts each new full state at packet 0.
+- A player on a poor link joins in time. The advice on choosing settings is arithmetic, and only the benchmark's settings are tested.
 - A Replica that's shallower than its server, and a player who confirms a tick that they don't have, catch up again with the right world.
 - The checksum covers the match id.
 - The wire format doesn't change by accident. The proofs have their own statement of it, in core/format.stet and core/difference.stet, but share the header's layout with the code.
-- The built program, with its vector instructions, does what the source says. The scripts in test/ play matches with worlds of up to 1 MiB.
+- The built program, with its vector instructions, does what the source says. The scripts in test/ play matches with worlds of up to 1 MiB, and send one of 16 MiB as packets.
 
-The tests also compare the ring, the encoder, the decoder and the Replica with plain versions, and the whole package with a model. For the last three, they draw worlds of up to three blocks, and for the last two, depths of up to 40.
+The tests also compare the ring, the encoder, the decoder and the Replica with plain versions, and the whole package with a model. For the last three, they draw worlds of up to three blocks, and for the last two, depths of up to 40. Another model checks the answer to every packet.
