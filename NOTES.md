@@ -1,14 +1,13 @@
 # Notes
 
 ## Open questions
-- Is a packet from another match that was also made with other settings `malformed` or `wrong_match`? The ticket could mean either. It's `malformed` for now, since it isn't sound.
-- Should an update that fits in one packet need one of the four places? It does for now, like any other. So it's never begun while three newer differences are being gathered, and it drops the oldest of three even if it's then refused.
+- Should the replacement still wait once the full state's tick has left the ring? The ticket sets no end to the wait, but nobody can get differences from such a full state, so a stream of newcomers could stop everyone who needs one from ever catching up. That breaks rule 4, so for now it's replaced then, whoever is partway. That goes for a lone player too, since anyone who asked later on that tick would have to share theirs. So a player who needs more than `depth` ticks for a full state still never gets a world.
 
 ## Rules that must always hold
 1. After I apply an update, my world is the server's world at that tick, byte for byte.
 2. The server never sends me differences from a tick that I haven't confirmed.
 3. A late or repeated acknowledgment never moves my starting point backward.
-4. I get differences from the newest tick that I confirmed for as long as the ring has it, and a full state when it doesn't. So I can always catch up, though with packets that takes a budget, spares and a depth that suit my link.
+4. I get differences from the newest tick that I confirmed for as long as the ring has it, and a full state when it doesn't. So I can always catch up, though with packets that takes a budget, spares and a depth that suit my link. Other players can't prevent it.
 5. However badly players lag, the server's memory stays within what it set aside at the start.
 6. A page that didn't change is stored once, and players with the same starting point are sent the same buffer, or the same packets.
 7. A late, repeated or damaged update never crashes my game or spoils the world that I have. The exception is one that's well formed and has the right 32-bit checksum, because it was forged or by a very rare accident. That can give me a wrong world, but still can't crash my game.
@@ -17,6 +16,8 @@
 10. Once enough of an update that I'm gathering has arrived, I have exactly the server's world at that tick, whichever packets were lost.
 11. No unfinished update, and no late, repeated, damaged or stray packet, changes my world or crashes my game. Rule 7's exception applies here too.
 12. However many packets are lost, both sides stay within the memory that they set aside at the start.
+13. Everyone who's given a full state's packets on the same tick shares the same ones.
+14. A player who has stopped asking, or who's only going round again, doesn't make a full state's replacement wait.
 
 Rules 8 and 9 cover packets too. They count on the game to give matches different ids, and to drop another match's acknowledgments.
 
@@ -37,3 +38,8 @@ Rules 8 and 9 cover packets too. They count on the game to give matches differen
 - Every packet of an update is as long as the first, except that the last data packet may be shorter.
 - A packet is `malformed` if its update is too long for the Replica's world, or isn't as long as the one that's being gathered with the same tick and baseline.
 - A full state's packets never take the place of differences that are being gathered, or the other way round.
+- Another match's packet that was also made with other settings is `malformed`.
+- An update that fits in one packet needs one of the four places, like any other.
+- A request for a full state's packets leaves its player partway if they haven't yet been given all of them, spares included. Each new full state is counted afresh.
+- A full state that's half the depth old isn't replaced while the ring has its tick, if a request on the recorded tick just before left its player partway. That's so even if a later request gave them the rest.
+- A request that brings differences or a whole update leaves nobody partway, even a player who confirmed the full state before they'd been given all its spares.
