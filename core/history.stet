@@ -170,6 +170,14 @@ pub spec fn History.update_in(self, packets: Packets) -> List<u8> {
 // The tick of the full state whose packets are kept, if there is one.
 pub spec fn History.kept_tick(self) -> Tick? { (try (try @outbox).parcels[@depth()]).label.tick }
 
+// Whether a request on the recorded tick before this one left its player partway through it.
+pub spec fn History.is_awaited(self) -> Bool { @outbox is some(packed) and packed.is_awaited }
+
+// Whether one on this tick has.
+pub spec fn History.will_be_awaited(self) -> Bool {
+  @outbox is some(packed) and packed.will_be_awaited
+}
+
 // How many bytes of pages the ring holds now. A page that several ticks share counts once. An older
 // version of a page counts in full, though only its differing rows take any room.
 pub fn History.stored_bytes(self) -> Int { @states.stored_pages() * pages.page_size }
@@ -309,11 +317,13 @@ pub fn History.packets_for(edit self, edit player: Player, budget: Budget) -> Pa
       and @kept_tick() == (old self).kept_tick()
   }
 
-  // A full state is replaced once it's half the depth old, and goes on from where the player was.
+  // A full state is replaced once it's half the depth old, unless it's awaited and still in the
+  // ring. It goes on from where the player was.
   claim if result.baseline is none {
     kept = (old self).kept_tick()
     is_young = kept is some(tick) and @ticks().first_items(@depth() / 2).has(tick)
-    result.tick == (if is_young { kept } else { @tick() })
+    is_waiting = kept is some(tick) and @ticks().has(tick) and (old self).is_awaited()
+    result.tick == (if is_young or is_waiting { kept } else { @tick() })
       and @kept_tick() == result.tick
       and result.size == min(budget, result.count())
       and result.number_at(0) == (old player).next_packet(result.tick) % result.count()
@@ -337,6 +347,10 @@ pub fn History.packets_for(edit self, edit player: Player, budget: Budget) -> Pa
   (tick, baseline, count) = (parcel.label.tick, parcel.label.baseline, parcel.label.layout.count())
   size = if age is none { min(budget, count) } else { count }
   first = if age is none { player.take_turn(tick, size, count) } else { 0 }
+  if age is none and not player.has_had_all(tick) {
+    edit packed = @outbox else never
+    packed.note_partway()
+  }
 
   player.note_sent(@match_id, tick)
   Packets { tick, baseline, size, first, parcel, asked_at: @tick() }
@@ -368,14 +382,17 @@ pub fn History.packet_of(self, packets: Packets, index: Size) -> [u8] {
   (@outbox else never).bytes_of(packets.parcel, packets.number_at(index))
 }
 
-// The packets that there are for a baseline of that age, or for none, unless their tick is half the
-// depth old. Only a full state's ever get that far.
+// The packets that there are for a baseline of that age, or for none, unless they're due to be
+// replaced. A full state's are at half the depth old, but that waits for players who are partway.
+// It can't wait once the ring has lost their tick, since nobody could catch up from there.
 fn History.packed(self, age: Size?) -> Parcel? {
   proved require (age else 0) < @states.size
   claim never panics
 
-  parcel = try (try @outbox).parcels[age else @depth()]
-  if (try @ticks().find(parcel.label.tick)) < @depth() / 2 { parcel } else { none }
+  packed = try @outbox
+  parcel = try packed.parcels[age else @depth()]
+  parcel_age = try @ticks().find(parcel.label.tick)
+  if parcel_age < @depth() / 2 or packed.is_awaited { parcel } else { none }
 }
 
 fn History.pack(edit self, age: Size?) -> Parcel {

@@ -88,10 +88,10 @@ fn packet_server(world_size: Size, depth: Depth = 32) -> History {
   History.new(our_match, 1, List.filled(world_size, u8(1)), depth, PacketSettings {})
 }
 
-// Records a tick on which the first byte becomes its number.
+// Records a tick on which the first byte becomes its number, modulo 256.
 fn History.step(edit self, tick: Tick) {
   var world = List.filled(@world_size(), u8(1))
-  world[0] = u8(tick)
+  world[0] = u8.wrap(tick)
   @record(tick, world)
 }
 
@@ -123,8 +123,18 @@ test "a full state is replaced when it's half the depth old, counting recorded t
   var history = packet_server(100_000, depth), player = Player.new()
   for age in 0..=2 * life {
     if age > 0 { history.step(1 + 5 * age) }
+    packets = history.packets_for(edit player, 119)
+    expect packets.tick == 1 + 5 * (age - age % life) and packets.size == packets.count()
+  }
+}
+
+test "while a player is partway, it's only replaced when its tick leaves the ring" {
+  depth = each(2, 3, 4, 7, 32)
+  var history = packet_server(100_000, depth), player = Player.new()
+  for age in 0..=2 * depth {
+    if age > 0 { history.step(1 + 5 * age) }
     packets = history.packets_for(edit player, 1)
-    expect packets.tick == 1 + 5 * (age - age % life) and packets.numbers() == [age % life]
+    expect packets.tick == 1 + 5 * (age - age % depth) and packets.numbers() == [age % depth]
   }
 }
 

@@ -10,12 +10,17 @@ import ./ring { Depth }
 // point. The full state's come first, and this tick's differences follow end to end, up to `used`.
 // `parcels` says where each is, by the age of its baseline, with the full state last.
 //
+// `is_awaited` says whether a request on the tick before this one left its player partway through
+// the full state, and `will_be_awaited` whether one on this tick has.
+//
 // For proofs, `updates` has the bytes that each parcel was made from.
 pub type Outbox {
   pub readonly parcels: List<Parcel?>,
   pieces: Pieces,
   output: List<u8>,
   used: Size,
+  pub readonly is_awaited: Bool = false,
+  pub readonly will_be_awaited: Bool = false,
   pub readonly updates: ProofOnly<List<List<u8>>>,
 } where parcels.size > 0
   claim @updates.size == @parcels.size
@@ -90,7 +95,12 @@ pub fn Outbox.start_tick(edit self) {
   depth = @depth()
   @used = @largest().most_packets()
   @parcels[..depth].fill(none)
+  @is_awaited = @will_be_awaited
+  @will_be_awaited = false
 }
+
+// Has to be called whenever a request leaves its player partway through the full state.
+pub fn Outbox.note_partway(edit self) { @will_be_awaited = true }
 
 // Makes the packets of the differences since that age, or of a new full state if it's none.
 pub fn Outbox.pack(edit self, age: Size?, label: Label, update: [u8]) -> Parcel {

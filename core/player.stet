@@ -16,8 +16,9 @@ pub type Player {
 // The match that a player's updates came from, and the ticks of their first and their latest.
 type Sent { match_id: MatchId, first: Tick, last: Tick }
 
-// The tick of the last full state that a player was sent as packets, and which of those is next.
-type Joining { tick: Tick, next: Size }
+// The tick of the last full state that a player was sent as packets, which of those is next, and
+// whether they've been given them all.
+type Joining { tick: Tick, next: Size, has_had_all: Bool }
 
 // What came of an acknowledgment. Only `advanced` changes anything. `outdated` is a late or
 // repeated one, and `never_sent` is from before the player's first update or after their latest.
@@ -71,11 +72,17 @@ internal fn Player.next_packet(self, tick: Tick) -> Size {
   if @joining is some(joining) and joining.tick == tick { joining.next } else { 0 }
 }
 
+// Whether they've been given every packet of a tick's full state, spares included.
+internal fn Player.has_had_all(self, tick: Tick) -> Bool {
+  @joining is some(joining) and joining.tick == tick and joining.has_had_all
+}
+
 // Moves a player on by `size` of the `count` packets in a tick's full state. Returns the number of
 // the first of those.
 internal fn Player.take_turn(edit self, tick: Tick, size: Size, count: Size) -> Size {
   first = @next_packet(tick) % count
-  @joining = Joining { tick, next: (first + size) % count }
+  has_had_all = @has_had_all(tick) or first + size >= count
+  @joining = Joining { tick, next: (first + size) % count, has_had_all }
   first
 }
 

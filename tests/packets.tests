@@ -192,30 +192,155 @@ test "a budget of 25 brings a large full state in four ticks" {
   }
 }
 
-test "a later player shares the full state, until it's half the depth old" {
-  var history = server(100_000), first = Player.new(), second = Player.new()
-  opening = history.packets_for(edit first, 25)
+fn is_full_state(packets: Packets, tick: Int, numbers: [Size]) -> Bool {
+  packets.baseline is none and packets.tick == tick and numbers_of(packets) == numbers
+}
+
+// A player in a world of 100,000 bytes, who loses nothing.
+type Joiner { budget: Size, player: Player = Player.new(), replica: Replica = client(100_000) }
+
+fn Joiner.ask(edit self, edit history: History) -> Packets {
+  packets = history.packets_for(edit @player, @budget)
+  _ = deliver(edit @replica, bytes_of(history, packets))
+  packets
+}
+
+// Records each tick up to that one, and asks once on each. Returns what the last brought.
+fn Joiner.play_to(edit self, edit history: History, tick: Int) -> Packets {
+  loop {
+    advance(edit history)
+    packets = @ask(edit history)
+    if history.tick() >= tick { return packets }
+  }
+}
+
+fn Joiner.has_all_ones_at(self, tick: Int) -> Bool {
+  @replica.tick() == tick and @replica.world() == filled(100_000, 1)
+}
+
+// A player who has made their first request.
+fn begin(edit history: History, budget: Size) -> Joiner {
+  var joiner = Joiner { budget }
+  _ = joiner.ask(edit history)
+  joiner
+}
+
+test "a slow player finishes the full state that they began, and goes on to differences" {
+  var history = server(100_000), slow = begin(edit history, 5)
+  expect is_full_state(slow.play_to(edit history, 17), 1, from_to(80, 84))
+  _ = slow.play_to(edit history, 19)
+  expect slow.replica.tick() is none
+  _ = slow.play_to(edit history, 20)
+  expect slow.has_all_ones_at(1) and slow.player.acknowledge(1) == :advanced
+  expect slow.play_to(edit history, 21).baseline == 1
+  expect slow.replica.world() == world_at(100_000, 21)
+
+  // They were never given the last spares, but they've stopped asking for them.
+  _ = slow.play_to(edit history, 22)
+  var newcomer = Joiner { budget: 5 }
+  expect is_full_state(newcomer.ask(edit history), 22, from_to(0, 4))
+}
+
+test "the wait covers the spares but not a second round, and begins afresh for the next" {
+  var history = server(100_000), slow = begin(edit history, 5)
+  expect is_full_state(slow.play_to(edit history, 24), 1, from_to(115, 118) + [0])
+  expect is_full_state(slow.play_to(edit history, 25), 25, from_to(0, 4))
+  expect is_full_state(slow.play_to(edit history, 41), 25, from_to(80, 84))
+}
+
+test "a newcomer shares a full state that's waiting, which counts as sent at its own tick" {
+  var history = server(100_000), slow = begin(edit history, 5), fast = Joiner { budget: 200 }
+  _ = slow.play_to(edit history, 17)
+  advance(edit history)
+
+  early = if each(true, false) { some(slow.ask(edit history)) } else { none }
+  all = fast.ask(edit history)
+  few = early else { slow.ask(edit history) }
+  expect is_full_state(all, 1, from_to(0, 118)) and is_full_state(few, 1, from_to(85, 89))
+  expect bytes_of(history, all)[85..90] == bytes_of(history, few)
+  expect fast.player.acknowledge(18) == :never_sent and fast.player.acknowledge(1) == :advanced
+  expect fast.play_to(edit history, 19).baseline == 1
+  expect fast.replica.world() == world_at(100_000, 19)
+}
+
+test "a player who stops asking is only waited for on the next tick" {
+  var history = server(100_000), slow = begin(edit history, 5), newcomer = Joiner { budget: 5 }
+  _ = slow.play_to(edit history, 17)
+  (first_tick, given) = each((18, 1), (19, 19))
+  while history.tick() < first_tick { advance(edit history) }
+  expect is_full_state(newcomer.ask(edit history), given, from_to(0, 4))
+}
+
+test "a player who's going round again isn't waited for" {
+  var history = server(100_000), lone = begin(edit history, 25)
+  expect is_full_state(lone.play_to(edit history, 17), 17, from_to(0, 24))
+  _ = lone.play_to(edit history, 20)
+  expect lone.replica.tick() == 17 and lone.replica.world() == world_at(100_000, 17)
+}
+
+test "nor is one whose request ended on the very last packet" {
+  var history = server(100_000), lone = begin(edit history, 7)
+  expect is_full_state(lone.play_to(edit history, 17), 1, from_to(112, 118))
+  expect is_full_state(lone.play_to(edit history, 18), 18, from_to(0, 6))
+}
+
+test "a request that left its player partway counts, though a later one gave them the rest" {
+  var history = server(100_000), slow = begin(edit history, 5)
+  _ = slow.play_to(edit history, 17)
+  expect history.packets_for(edit slow.player, 200).size == 119
+  expect slow.play_to(edit history, 18).tick == 1
+  expect slow.play_to(edit history, 19).tick == 19
+}
+
+test "a later player shares the full state, and finishes it after it's half the depth old" {
+  var history = server(100_000), first = Joiner { budget: 25 }, second = Joiner { budget: 25 }
+  opening = first.ask(edit history)
   opening_bytes = bytes_of(history, opening)
-  for _ in 2..=16 {
-    advance(edit history)
-    _ = history.packets_for(edit first, 25)
+  _ = first.play_to(edit history, 4)
+  expect first.player.acknowledge(1) == :advanced
+  _ = first.play_to(edit history, 16)
+
+  late = second.ask(edit history)
+  expect is_full_state(late, 1, from_to(0, 24)) and bytes_of(history, late) == opening_bytes
+  expect second.player.acknowledge(16) == :never_sent
+
+  for tick in 17..=19 {
+    expect second.replica.tick() is none and first.play_to(edit history, tick).baseline == 1
+    start = 25 * (tick - 16)
+    expect is_full_state(second.ask(edit history), 1, from_to(start, start + 24))
   }
 
-  var replica = client(100_000)
-  late = history.packets_for(edit second, 25)
-  expect late.tick == 1 and numbers_of(late) == from_to(0, 24)
-  expect bytes_of(history, late) == opening_bytes and deliver(edit replica, opening_bytes) == []
-  expect second.acknowledge(16) == :never_sent
+  expect second.has_all_ones_at(1)
+}
 
-  for tick in 17..=20 {
-    advance(edit history)
-    packets = history.packets_for(edit second, 25)
-    expect packets.tick == 17
-      and numbers_of(packets) == from_to(25 * (tick - 17), 25 * (tick - 16) - 1)
-    expect deliver(edit replica, bytes_of(history, packets)).size == Int(tick == 20)
+test "the wait goes by recorded ticks, and not by their numbers" {
+  var history = History.new(our_match, 10, filled(100_000, 1), packets: PacketSettings {})
+  var slow = begin(edit history, 5)
+  for tick in 20..=200 by 10 {
+    expect slow.replica.tick() is none
+    history.record(tick, world_at(100_000, tick))
+    packets = slow.ask(edit history)
+    if tick == 170 { expect is_full_state(packets, 10, from_to(80, 84)) }
   }
 
-  expect replica.tick() == 17 and replica.world() == world_at(100_000, 17)
+  expect slow.has_all_ones_at(10)
+}
+
+test "a newcomer on every tick can't stop a player from catching up" {
+  var history = server(100_000), joiner = Joiner { budget: each(5, 200) }
+  first_tick = each(1, 13, 14, 32, 33, 50)
+  while joiner.replica.tick() != history.tick() - 1 {
+    // At worst they lose all but the end of one full state, and then need the next.
+    expect history.tick() - first_tick <= 2 * 99.ceil_div(joiner.budget) + 1
+    var newcomer = Player.new()
+    _ = history.packets_for(edit newcomer, 1)
+    if history.tick() >= first_tick { _ = joiner.ask(edit history) }
+    if joiner.replica.tick() is some(tick) { _ = joiner.player.acknowledge(tick) }
+    advance(edit history)
+  }
+
+  expect joiner.ask(edit history).baseline == history.tick() - 1
+  expect joiner.replica.world() == world_at(100_000, history.tick())
 }
 
 // Players who've confirmed ticks 1 to 4, and their packets for tick 5. Only the last of those

@@ -1,0 +1,78 @@
+// Several players who need full states at once, and come, go and acknowledge at random. The model
+// is the rules for replacing a full state, over the sets of packets that each player was given.
+import random
+import snapshots { History, MatchId, PacketSettings, Player }
+
+const player_count = 3
+
+// A full state of this world has 10 data packets and 2 spares.
+const world_size = 10_000
+const packet_count = 12
+
+// The model names a tick by its step, which is how many were recorded before it. `given` has all
+// the packets that each player was given of this full state, and `partway` the steps on which a
+// request left one partway through it.
+type FullState { step: Int, given: Map<Int, List<Int>> = Map(), partway: Set<Int> = Set() }
+
+fn FullState.is_due(self, now: Int, depth: Int) -> Bool {
+  age = now - @step
+  age >= depth or (age >= depth / 2 and not @partway.has(now - 1))
+}
+
+fn FullState.give(edit self, now: Int, id: Int, budget: Int) -> List<Int> {
+  edit given = @given.get_or_insert(id, [])
+  start = given.size
+  for _ in 0..min(budget, packet_count) { given.push(given.size % packet_count) }
+  if Set.of(given).size < packet_count { @partway.add(now) }
+  copy given[start..]
+}
+
+fn tick_of(step: Int) -> Int { 7 * step }
+
+type Seat { id: Int, player: Player = Player.new(), latest: Int = -1 }
+type SmallDepth = Int where 2 <= it <= 12
+type TopBudget = Int where 1 <= it <= 2 * packet_count
+
+test "each request gets the packets that the rules give" (
+  depth: SmallDepth,
+  top_budget: TopBudget,
+  seed: u32,
+) {
+  world = List.filled(world_size, u8(1))
+  var history = History.new(MatchId(1), tick_of(0), world, depth, PacketSettings {})
+  var seats = List.filled_by(player_count, id => Seat { id }), next_id = player_count
+  var rng = random.new(seed), kept: FullState? = none
+
+  for now in 0..60 {
+    for _ in 0..rng.below(5) {
+      edit seat = seats[rng.below(player_count)]
+      if rng.chance(0.1) {
+        seat = Seat { id: next_id }
+        next_id += 1
+      }
+
+      if rng.chance(0.1) { _ = seat.player.acknowledge(seat.latest) }
+      if rng.chance(0.1) {
+        seat.latest = history.update_for(edit seat.player).tick
+        continue
+      }
+
+      budget = rng.between(1, top_budget)
+      packets = history.packets_for(edit seat.player, budget)
+      seat.latest = packets.tick
+      if seat.player.confirmed is some(tick) and tick > tick_of(now - depth) {
+        expect packets.baseline == tick and packets.tick == tick_of(now)
+        continue
+      }
+
+      var state = kept.take() else FullState { step: now }
+      if state.is_due(now, depth) { state = FullState { step: now } }
+      numbers = List.filled_by(packets.size, index => Int(packets.number_at(index)))
+      expect packets.baseline is none and packets.tick == tick_of(state.step)
+      expect numbers == state.give(now, seat.id, budget)
+      kept = state
+    }
+
+    history.record(tick_of(now + 1), world)
+  }
+}
