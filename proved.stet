@@ -107,6 +107,44 @@ pub fn move_player(
   second.update_for(edit player)
 }
 
+// Another player, and the budget that they ask with.
+pub data Request { player: Player, budget: Budget }
+
+// Serves a newcomer on two ticks in a row, with any other requests in between.
+pub fn serve_newcomer_twice(
+  edit history: History,
+  budget: Budget,
+  tick: Tick,
+  world: [u8],
+  edit before_tick: [Request],
+  edit after_tick: [Request],
+) -> (Packets, Packets) {
+  // If they weren't given it all, they never have to start again while the ring has its tick.
+  claim if result.0.size < result.0.count() and history.ticks().has(result.0.tick) {
+    result.1.tick == result.0.tick and result.1.number_at(0) == result.0.size % result.1.count()
+  }
+
+  var player = Player.new()
+  first = history.packets_for(edit player, budget)
+  for edit other in before_tick {
+    invariant history.has_given(first)
+    invariant if first.size < first.count() { history.will_be_awaited() }
+
+    _ = history.packets_for(edit other.player, other.budget)
+  }
+
+  history.record(tick, world)
+  for edit other in after_tick {
+    invariant if first.size < first.count() and history.ticks().has(first.tick) {
+      history.is_awaited() and history.kept_tick() == first.tick
+    }
+
+    _ = history.packets_for(edit other.player, other.budget)
+  }
+
+  (first, history.packets_for(edit player, budget))
+}
+
 // A server and a player, on a network that may lose, repeat, delay or reorder any message. Its
 // claims hold after its methods are called in any order, with any worlds.
 //

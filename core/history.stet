@@ -109,6 +109,7 @@ pub fn History.new(
   claim result.match_id() == match_id and result.ticks() == [tick] and result.depth() == depth
   claim result.world_at(tick) == world and result.world_size() == world.size
   claim result.packet_settings() == packets
+  claim not result.is_awaited() and not result.will_be_awaited()
 
   History {
     match_id,
@@ -193,6 +194,7 @@ pub fn History.record(edit self, tick: Tick, world: [u8]) {
   claim @match_id() == (old self).match_id()
   claim @packet_settings() == (old self).packet_settings()
     and @kept_tick() == (old self).kept_tick()
+  claim @is_awaited() == (old self).will_be_awaited() and not @will_be_awaited()
   claim @world_at(tick) == world
   claim every older in @ticks() {
     older == tick or @world_at(older) == (old self).world_at(older)
@@ -230,6 +232,11 @@ pub fn History.update_for(edit self, edit player: Player) -> Update {
   claim every other: Packets {
     if (old self).has_given(other) { @has_given(other) }
   }
+
+  // It has no effect on when the kept full state is replaced.
+  claim @kept_tick() == (old self).kept_tick() and @is_awaited() == (old self).is_awaited()
+  claim @will_be_awaited() == (old self).will_be_awaited()
+  claim every tick: Tick { player.has_had_all(tick) == (old player).has_had_all(tick) }
 
   // It's never based on a tick that the player hasn't confirmed, or confirmed in another match.
   claim result.baseline is none or result.baseline == old player.confirmed
@@ -329,6 +336,27 @@ pub fn History.packets_for(edit self, edit player: Player, budget: Budget) -> Pa
       and result.number_at(0) == (old player).next_packet(result.tick) % result.count()
       and player.next_packet(result.tick) == (result.number_at(0) + result.size) % result.count()
   }
+
+  // A player has had it all once they reach its last packet, and going round doesn't undo that.
+  claim every tick: Tick {
+    had_all = (old player).has_had_all(tick)
+    reaches_end = result.number_at(0) + result.size >= result.count()
+    player.has_had_all(tick)
+      == if result.baseline is none {
+        tick == result.tick and (had_all or reaches_end)
+      } else {
+        had_all
+      }
+  }
+
+  // Only a request that leaves its player partway makes the next tick wait, and none undoes that.
+  claim @is_awaited() == (old self).is_awaited()
+  claim @will_be_awaited()
+    == ((old self).will_be_awaited()
+      or (result.baseline is none and not player.has_had_all(result.tick)))
+
+  // However long others take, nobody is given a tick that differences can't start from.
+  claim @ticks().has(result.tick)
 
   // They count as sent at their own tick.
   claim player.sent_range() == {

@@ -26,7 +26,7 @@ pub type Acknowledgment = advanced | outdated | never_sent
 
 // A player who has just connected, and so has nothing.
 pub fn Player.new() -> Player {
-  claim result.confirmed is none and result.sent is none
+  claim result.confirmed is none and result.sent is none and result.joining is none
 
   Player { confirmed: none, sent: none }
 }
@@ -47,7 +47,7 @@ pub fn Player.acknowledge(edit self, tick: Int) -> Acknowledgment {
     @confirmed == old @confirmed
   }
 
-  claim @sent == old @sent
+  claim @sent == old @sent and @joining == old @joining
 
   // The starting point never moves backward, and is never forgotten.
   claim if old @confirmed is some(before) { @confirmed is some(after) and after >= before }
