@@ -109,18 +109,26 @@ fn main() {
 | `replica.receive(bytes)` | The packet that finishes an update gets the answer that `apply` would give, and other sound ones give none. One that's damaged, cut short or made with other settings fails as `:malformed`, and a sound one from another match as `:wrong_match(id)`. It panics without settings. |
 | `history.packet_settings()`, `replica.packet_settings()` | The settings that each was made with, or none. |
 
-The server keeps one full state's packets for everyone who needs one. It replaces them with the newest tick's when they're asked for and half the depth old, and everyone then starts again from packet 0. So a player's first world may be a few ticks old, and differences take them on from there. A Replica gathers the newest full state and the three newest differences at once, and drops any that are older.
+The server keeps one full state's packets for everyone who needs one. It replaces them with the newest tick's when they're asked for and half the depth old, and everyone then starts again from packet 0. But it waits if a request on the recorded tick just before left its player *partway*, which means that they hadn't yet been given every packet, spares included. It doesn't wait for a player who has stopped asking, is getting differences or is only going round again. And the wait ends when the full state's tick leaves the ring, since nobody could get differences from it.
+
+So a player's first world may be almost the depth old, and differences take them on from there. A Replica gathers the newest full state and the three newest differences at once, and drops any that are older.
 
 Whole updates still work alongside packets, even for the same player. Tell the two apart in your own framing, since `apply` can't read a packet and `receive` can't read a whole update.
 
 ### Choosing the spares, budget and depth
 If these don't suit a player's link, that player may never join.
 - **Spares:** about four times the loss that you expect. With 5% lost at random and 20% spares, an update of 30 data packets is lost 0.2% of the time, and a full group of 64 only 0.003%. The worst case is 5 data packets, with their one spare, at 3%. With 10% spares it would be 10%, and with 10% lost, 35% spares keep it under 3%.
-- **Budget:** a full state has to arrive before it's replaced. If you ask once a tick, `budget` × half the depth has to be at least `packets.count()`. Aim for twice that, so that a player who's short of packets sees them all again. Keep the budget within what their link carries in a tick, since the excess is lost in long runs, which spares can't make up.
-- **Depth:** at least twice the longest round trip, in ticks. A full state may be half the depth old when it's finished, and it has to still be in the ring when the acknowledgment arrives. If the budget that you need is too much for the link, use a deeper ring.
-- **Differences ignore the budget.** A player's first ones cover up to half the depth plus their round trip, and their link has to carry that many packets in a tick.
+- **Budget:** if you ask once a tick, one *round* of a full state takes `packets.count()` ÷ `budget` ticks, rounded up. Only a player's first round is waited for, so the spares have to cover their loss. Keep the budget within what their link carries in a tick, since the excess is lost in long runs, which spares can't make up.
+- **Depth:** at least a round plus the longest round trip, in ticks, since a full state has to still be in the ring when its acknowledgment arrives. That's enough for a player who starts on a new full state. Aim for twice that, so that one who finds it half the depth old is in time too. While others keep it waiting, a newcomer may find it older still. Anyone who's too late for one full state starts again on the next. If the budget that you need is too much for the link, use a deeper ring.
+- **Differences ignore the budget.** A player's first ones cover their round and their round trip, plus the full state's age when they began. That can be almost the whole depth, and their link has to carry that many packets in a tick.
 
-In the benchmark's match a full state is about 600 packets with its spares. A budget of 100 sends it in 6 or 7 of the 16 ticks that a depth of 32 allows. bench/join.stet has players join that way, with a round trip of 6 ticks and 5% loss. They have a world in 8 to 12 ticks, and then apply over 99% of ticks.
+In the benchmark's match a full state is about 600 packets with its spares. bench/join.stet has six players arrive during its first 16 ticks, with a depth of 32, a round trip of 6 ticks, 5% loss and links that carry 100 packets a tick.
+
+| Budget | A round | They have a world in | Of the next 3,000 ticks, they apply |
+|-:|-:|-|-|
+| 100 | 6 or 7 ticks | 8 ticks | over 99% |
+| 40 | about 15 | 16 or 17 | over 99% |
+| 30 | about 20 | 20 to 22, or 38 for the last, who has to start again | over 98% |
 
 The wire format is at the top of core/packet.stet, core/layout.stet and core/pieces.stet.
 
@@ -173,8 +181,10 @@ All but the fourth suppose that the Replica has the server's match id, its world
 
 *Packets* (core/history.stet, core/layout.stet, core/replica.stet):
 - No packet is over the size. An update has as few data packets and groups as it can, and each group has the share of spares, rounded up.
-- `packets_for` starts from the confirmed tick whenever the ring has it, and then gives all the packets. Otherwise it gives the player's next ones of the kept full state, up to the budget. That's replaced just when there's none or it's half the depth old, and it counts as sent at its own tick.
-- Players with the same starting point share their packets, which stay good until the next `record`. `packet_of` never gives bytes for another match's Packets.
+- `packets_for` starts from the confirmed tick whenever the ring has it, and then gives all the packets. Otherwise it gives the player's next ones of the kept full state, up to the budget. That counts as sent at its own tick, which is always in the ring.
+- A request for the full state replaces it just when there's none, its tick has left the ring, or it's half the depth old and no request on the recorded tick before left its player partway. A player who has reached its last packet isn't partway, however often they go round.
+- A newcomer who's given part of a full state, and asks again on the next tick, goes on from where they were if the ring still has its tick, whoever else asks in between.
+- On any one tick, players with the same starting point share their packets, and so do all who get a full state. They stay good until the next `record`. `packet_of` never gives bytes for another match's Packets.
 - `packets_for`, `packet_of` and `receive` never allocate, and the reserved room is always enough. They only panic as the table says, whatever bytes `receive` is given.
 - A packet that's refused or late, or that doesn't finish an update, leaves the world and every older state as they were. A packet only displaces an update that's older than its own.
 
@@ -191,7 +201,8 @@ All but the fourth suppose that the Replica has the server's match id, its world
 - `bytes_of` and `packet_of` panic on what's from before the last `record`.
 - The updates that are gathered are the newest full state and the three newest differences.
 - A packet with a flipped bit or a lost end is refused, and a player starts each new full state at packet 0.
-- A player on a poor link joins in time. The advice on choosing settings is arithmetic, and only the benchmark's settings are tested.
+- Several players who come, go and acknowledge each get the right packets through a whole match, against a model.
+- A player on a poor link joins in time, and a stream of newcomers can't stop one from catching up. The advice on choosing settings is arithmetic, and only the benchmark's settings are tested.
 - A Replica that's shallower than its server, and a player who confirms a tick that they don't have, catch up again with the right world.
 - The checksum covers the match id.
 - The wire format doesn't change by accident. The proofs have their own statement of it, in core/format.stet and core/difference.stet, but share the header's layout with the code.
