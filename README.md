@@ -103,8 +103,8 @@ fn main() {
 | Call | What it does |
 |-|-|
 | `PacketSettings { size, spare_percent }` | The most bytes in a packet, from 256 to 65,507 (1,200 by default), of which 47 are its header. And the spares as a share of the data packets, from 0 to 100 (20 by default). |
-| `history.packets_for(edit player, budget)` | Returns `Packets`, with their `size`, `tick` and `baseline`. That's all the packets of the player's differences, or their next `budget` packets of a full state. It panics without settings, or on a Player who got their first update from another match. |
-| `history.packet_of(packets, index)` | Lends one packet's shared buffer, for an index below `packets.size`. It panics on another match's Packets, or if a later tick has been recorded since. |
+| `history.packets_for(edit player, budget)` | Returns `Packets`, with their `size`, `tick` and `baseline`. That's all the packets of the player's differences, or their next `budget` packets of a full state. It panics without settings, on a budget below 1, or on a Player who got their first update from another match. |
+| `history.packet_of(packets, index)` | Lends one packet's shared buffer, for an index below `packets.size`. It panics on any other index, on another match's Packets, or if a later tick has been recorded since. |
 | `packets.count()`, `packets.number_at(index)` | How many packets the whole update has, and which of them is at an index. |
 | `replica.receive(bytes)` | The packet that finishes an update gets the answer that `apply` would give, and other sound ones give none. One that's damaged, cut short or made with other settings fails as `:malformed`, and a sound one from another match as `:wrong_match(id)`. It panics without settings. |
 | `history.packet_settings()`, `replica.packet_settings()` | The settings that each was made with, or none. |
@@ -155,22 +155,20 @@ On each tick, the first update that isn't a full state reads all the changes bac
 ## How sure it is
 **Proved,** for worlds of any size and rings of any depth.
 
-*A whole connection* (proved.stet), on a network that loses, repeats and reorders messages:
-- After a player applies an update, their world is exactly the server's at that tick. This doesn't rest on the checksum.
-- An update that arrives as it was sent is never refused, so the newest one always brings a player up to date. Refused bytes in between, and other players, make no difference.
+*A whole connection* (proved.stet), on a network that loses, repeats and reorders messages. These suppose that the Replica has the server's match id, world size and packet settings, and at least its depth. They also suppose that no other History has that id, and that the player only acknowledges ticks that they applied.
+- After a player applies an update, whole or from packets, their world is exactly the server's at that tick. This doesn't rest on the checksum.
+- An update or a packet that arrives as it was sent is never refused, so the newest whole update always brings a player up to date. Refused bytes in between, and other players, make no difference.
 - Any update from a History with another id is refused as `wrong_match`, with that id. It changes neither the player's world nor which of their own updates they can apply.
 - An update never starts from a tick that the player hasn't acknowledged, or from an older one than an earlier update did.
-- The first rule holds for packets too, with or without whole updates among them. A packet that arrives as it was sent is never refused. Once each group of an update that's being gathered has as many different packets as it has data packets, whichever they are, the player has that tick, unless they're already that far.
+- A group with 10 data packets needs any 10 different ones of its packets, and likewise for other sizes. Once every group of an update that's being gathered has enough, the player has that tick, unless they're already that far.
 - A packet from a History with another id is refused, as `wrong_match` if the settings are the same. Neither that nor any other bytes that fail a packet's checks disturb what's being gathered.
-
-All but the fourth suppose that the Replica has the server's match id, its world size, its packet settings and at least its depth, that it gets no updates or packets from another History with the same id, and that the player only acknowledges ticks that they applied.
 
 *The server* (core/history.stet, core/player.stet, core/ring.stet):
 - An update's `baseline` is the newest tick that `acknowledge` accepted, whenever that's among the last `depth` ticks, and otherwise none.
 - `bytes_of` gives a header with the match's id, that baseline and the newest tick, and then exactly the differences between the worlds that were recorded at those two, or from zeros for a full state.
 - Players with the same starting point get the same buffer. For each older tick, the ring holds only the rows that differ from the next.
 - `bytes_of` never gives bytes for another match's Update, and Updates of different matches are never equal.
-- Once a Player has had an update, no other match's `update_for` gives them one, whatever they acknowledge.
+- Once a Player has had an update, no other match's `update_for` gives them one, whatever they acknowledge. It checks that on every call, and panics.
 - No acknowledgment moves a player's starting point backward. One for an update that they were sent moves it forward, if it's newer. One from before their first update or after their latest is ignored.
 - `record`, `update_for`, `bytes_of` and `acknowledge` never allocate, and the reserved room is always enough. They only panic as the table above says.
 
@@ -182,13 +180,14 @@ All but the fourth suppose that the Replica has the server's match id, its world
 *Packets* (core/history.stet, core/layout.stet, core/replica.stet):
 - No packet is over the size. An update has as few data packets and groups as it can, and each group has the share of spares, rounded up.
 - `packets_for` starts from the confirmed tick whenever the ring has it, and then gives all the packets. Otherwise it gives the player's next ones of the kept full state, up to the budget. That counts as sent at its own tick, which is always in the ring.
-- A request for the full state replaces it just when there's none, its tick has left the ring, or it's half the depth old and no request on the recorded tick before left its player partway. A player who has reached its last packet isn't partway, however often they go round.
+- Asking for a full state makes a new one in just three cases: none is kept, the kept one's tick has left the ring, or it's at least half the depth old and nobody was left partway on the recorded tick before. A player who has reached its last packet isn't partway, however often they go round.
 - A newcomer who's given part of a full state, and asks again on the next tick, goes on from where they were if the ring still has its tick, whoever else asks in between.
 - On any one tick, players with the same starting point share their packets, and so do all who get a full state. They stay good until the next `record`. `packet_of` never gives bytes for another match's Packets.
 - `packets_for`, `packet_of` and `receive` never allocate, and the reserved room is always enough. They only panic as the table says, whatever bytes `receive` is given.
 - A packet that's refused or late, or that doesn't finish an update, leaves the world and every older state as they were. A packet only displaces an update that's older than its own.
 
 **Where the proofs stop**
+- With packets, it isn't proved that a player ever gets a world, or catches up from it. If their link can't carry differences that cover almost the whole depth, slower players can keep them from ever catching up (REVIEWS.md).
 - Damage is only noticed by the format and by a CRC-32C of the update and the resulting world, which `apply` checks before it accepts any update. So a forged update can give a player a wrong world, and so can about one in four billion damaged ones.
 - A packet's damage is only noticed by its header and its own CRC-32C. One that gets past those can spoil or displace an update that's being gathered, and the update's checksum is then what protects the world.
 - The proofs know a match only by its id, and take any tick that's given to `acknowledge` as meant for that Player's match. Those are the two limits above.
@@ -202,10 +201,11 @@ All but the fourth suppose that the Replica has the server's match id, its world
 - The updates that are gathered are the newest full state and the three newest differences.
 - A packet with a flipped bit or a lost end is refused, and a player starts each new full state at packet 0.
 - Several players who come, go and acknowledge each get the right packets through a whole match, against a model.
-- A player on a poor link joins in time, and a stream of newcomers can't stop one from catching up. The advice on choosing settings is arithmetic, and only the benchmark's settings are tested.
+- A stream of newcomers can't stop a player from catching up, if that player's link carries all that they're sent.
+- A player on a poor link joins in time. The advice on choosing settings is arithmetic, and only the benchmark's settings are tested.
 - A Replica that's shallower than its server, and a player who confirms a tick that they don't have, catch up again with the right world.
 - The checksum covers the match id.
-- The wire format doesn't change by accident. The proofs have their own statement of it, in core/format.stet and core/difference.stet, but share the header's layout with the code.
+- The wire format doesn't change by accident. The proofs have their own statement of it, in core/format.stet and core/difference.stet, but share the headers' layouts with the code.
 - The built program, with its vector instructions, does what the source says. The scripts in test/ play matches with worlds of up to 1 MiB, and send one of 16 MiB as packets.
 
 The tests also compare the ring, the encoder, the decoder and the Replica with plain versions, and the whole package with a model. For the last three, they draw worlds of up to three blocks, and for the last two, depths of up to 40. Another model checks the answer to every packet.
