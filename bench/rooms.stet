@@ -1,26 +1,59 @@
-// Rooms take turns to play the same quiet match again and again, each with one player. It panics if
-// the process's peak memory reaches a limit, or doubles after each room's first match.
+// Rooms take turns to play the same match again and again, each with one player. It panics if the
+// process's peak memory grows too much after their first matches.
 //
-// The arguments are the world's size in bytes, the limit in MiB, and `packets` if the rooms have
-// packet settings.
+//   rooms quiet BYTES MIB     100 rooms whose worlds barely change, and a limit on the memory
+//   rooms packets BYTES MIB   the same, with packet settings
+//   rooms drawn SEED          rooms of all kinds
 
-import snapshots { History, MatchId, PacketSettings, Player }
+import random
+import snapshots { Depth, History, MatchId, PacketSettings, Player }
 import unix { Process }
 
-const room_count = 100
-const matches_per_room = 30
 const ticks_per_match = 100
 
-type Room { world_size: Size, settings: PacketSettings?, history: History? = none }
+// Each tick changes the world's first `changing` bytes. The player acknowledges `lag` ticks late,
+// and asks for packets if they have a `budget`.
+type Room {
+  world_size: Size,
+  settings: PacketSettings?,
+  depth: Depth = 32,
+  changing: Size = 1,
+  lag: Size = 0,
+  budget: Size? = none,
+  history: History? = none,
+}
+
+fn draw_room(edit rng: random.Rng) -> Room {
+  world_size = rng.between(1, 4096 << rng.below(9))
+  has_packets = rng.chance(0.5)
+  Room {
+    world_size,
+    settings: if has_packets {
+      PacketSettings { spare_percent: rng.between(0, 100) }
+    } else {
+      none
+    },
+    depth: rng.between(2, 64),
+    changing: world_size >> rng.below(20),
+    lag: rng.below(40),
+    budget: if has_packets { rng.between(1, 200) } else { none },
+  }
+}
 
 fn Room.play(edit self, match_id: MatchId) {
   var world = List.filled(@world_size, u8(1)), player = Player.new()
-  @history = History.new(match_id, 1, world, packets: @settings)
+  @history = History.new(match_id, 1, world, @depth, @settings)
   edit history = @history else never
   for tick in 1..=ticks_per_match {
-    world[0] = u8(tick)
+    world[..@changing].fill(u8(tick))
     if tick > 1 { history.record(tick, world) }
-    _ = player.acknowledge(history.update_for(edit player).tick)
+    sent = if @budget is some(budget) {
+      history.packets_for(edit player, budget).tick
+    } else {
+      history.update_for(edit player).tick
+    }
+
+    _ = player.acknowledge(sent - @lag)
   }
 }
 
@@ -30,9 +63,9 @@ fn peak_mebibytes() -> Int {
 }
 
 // Returns the peak memory after each room's first match, and after its last.
-fn play_all(edit rooms: [Room]) -> (Int, Int) {
+fn play_all(take rooms: List<Room>, matches_each: Size) -> (Int, Int) {
   var first = 0
-  for round in 0..matches_per_room {
+  for round in 0..matches_each {
     for number in 0..rooms.size {
       rooms[number].play(MatchId(u64(round * rooms.size + number)))
     }
@@ -41,17 +74,28 @@ fn play_all(edit rooms: [Room]) -> (Int, Int) {
   }
 
   last = peak_mebibytes()
-  Console.print("{first} MiB after one match each, and {last} after {matches_per_room}")
+  Console.print("{first} MiB after one match each, and {last} after {matches_each}")
   (first, last)
 }
 
-fn argument(index: Size) -> Int {
-  Env.args().get(index)?.to_int() else panic("see the top of bench/rooms.stet")
+fn check_quiet_rooms(world_size: Size, settings: PacketSettings?, limit: Int) {
+  (first, last) = play_all(List.filled_by(100, _ => Room { world_size, settings }), 30)
+  if last > 2 * first or last >= limit { panic("that's too much") }
 }
 
+fn check_drawn_rooms(seed: Int) {
+  var rng = random.new(seed)
+  (first, last) = play_all(List.filled_by(100, _ => draw_room(edit rng)), 10)
+  if last > first + first / 4 { panic("that's too much") }
+}
+
+fn argument(index: Size) -> Int { Env.args()[index].to_int() else panic("that isn't a number") }
+
 fn main() {
-  settings = if Env.args().has("packets") { some(PacketSettings {}) } else { none }
-  var rooms = List.filled_by(room_count, _ => Room { world_size: argument(0), settings })
-  (first, last) = play_all(edit rooms)
-  if last > 2 * first or last >= argument(1) { panic("that's too much") }
+  match Env.args() {
+    ["quiet", _, _] => check_quiet_rooms(argument(1), none, argument(2))
+    ["packets", _, _] => check_quiet_rooms(argument(1), PacketSettings {}, argument(2))
+    ["drawn", _] => check_drawn_rooms(argument(1))
+    else => panic("see the top of bench/rooms.stet")
+  }
 }
