@@ -18,6 +18,7 @@
 12. However many packets are lost, both sides stay within the memory that they set aside at the start.
 13. Everyone who's given a full state's packets on the same tick shares the same ones.
 14. A player who has stopped asking, or who's only going round again, doesn't make a full state's replacement wait.
+15. A server that plays the same matches again and again needs about as much memory as it did the first time, if each room begins its next match in the last one's History.
 
 Rules 8 and 9 cover packets too. They count on the game to give matches different ids, and to drop another match's acknowledgments.
 

@@ -43,6 +43,7 @@ fn main() {
 |-|-|
 | `MatchId(number)` | Names a match by any `number` from 0 to 2^64 − 1. |
 | `History.new(match_id, tick, world, depth = 32, packets = none)` | Starts a ring of `depth` ticks. Make it longer than a slow player's round trip, or they'll only get full states. |
+| `history.begin_match(match_id, tick, world)` | Begins a room's [next match](#the-next-match) in the last one's memory. It panics if the id is the last match's, or the world is another size. |
 | `history.record(tick, world)` | Adds a tick. It panics unless the tick is later than the last, and the world is the same size. |
 | `history.update_for(edit player)` | Returns an `Update`, with its `tick` and its `baseline`, which is none for a full state. It panics on a Player who got their first update from another match. |
 | `history.bytes_of(update)` | Lends the shared buffer. It panics on another match's Update, or if a later tick has been recorded since. |
@@ -53,13 +54,41 @@ fn main() {
 | `replica.world()`, `replica.tick()` | The newest world that was applied, and its tick. |
 | `history.match_id()`, `replica.match_id()` | The id that each was made with. |
 
-A Player and its Replica belong to one connection to one History, so make both anew when a player reconnects or starts their next match. The checksum catches accidents and not forgery, so authenticate packets in your transport.
+A Player and its Replica belong to one connection to one match, so make both anew when a player reconnects or starts their next match. The checksum catches accidents and not forgery, so authenticate packets in your transport.
 
 Match ids keep rooms and successive matches apart, with two limits:
-- **Matches with the same id can't be told apart.** Give each History an id that's never used again: 64 random bits, as above, or a counter that all your servers share and that survives a restart. A room's number won't do, since its next match would have it too. Tell players the id as they join, and don't read it from the first update to arrive, which may be the last match's.
+- **Matches with the same id can't be told apart.** Give each match an id that's never used again: 64 random bits, as above, or a counter that all your servers share and that survives a restart. A room's number won't do, since its next match would have it too. Tell players the id as they join, and don't read it from the first update to arrive, which may be the last match's.
 - **An acknowledgment is a bare tick,** so your game has to drop those from another match. Send the id with each one, and compare it with `history.match_id()` before you call `acknowledge`. One that gets through may be believed, and that player then refuses updates until they confirm a later tick, or that one falls off the ring.
 
 demo/main.stet shows three players who miss different updates (`stet run demo/main.stet`). The wire format is at the top of core/header.stet and core/encode.stet.
+
+### The next match
+Make one History for each room, and keep it. `begin_match` forgets the last match, and keeps its memory, world size, depth and packet settings. The last match's Players, Updates and Packets are then another match's.
+
+```stet
+import game/snapshots { History, MatchId, Player }
+
+fn new_id() -> MatchId { MatchId(Random.bytes(8).load_le64(0)) }
+
+fn main() {
+  opening = List.filled(100_000, u8(1))
+  var history = History.new(new_id(), 0, opening)
+
+  for number in 1..=3 {
+    if number > 1 { history.begin_match(new_id(), 0, opening) }
+    var world = copy opening, player = Player.new()
+    for tick in 1..=100 {
+      world[0] = u8(tick)
+      history.record(tick, world)
+      _ = player.acknowledge(history.update_for(edit player).tick)
+    }
+
+    Console.print("match {number}: {history.stored_bytes()} bytes stored")
+  }
+}
+```
+
+A server that drops its Histories and makes new ones soon [takes up their whole reserves](#memory-and-speed), which can be 15 times the memory. So when a room closes, keep its History for the next that opens. If your worlds differ in size, keep Histories of each size, or pad the worlds with zeros, which aren't sent.
 
 ## Packets
 Over UDP, one lost packet would lose a whole update. So give both sides the same `PacketSettings`, and ask for packets instead. An update's data packets form groups of up to 64, each group gets some spares, and any of a group's packets will do in place of any other.
@@ -135,9 +164,17 @@ The wire format is at the top of core/packet.stet, core/layout.stet and core/pie
 ## Memory and speed
 The newest tick's 512-byte pages are stored whole. Each older tick is a page list, which shares the pages that didn't change with the tick after it. A page that did change still shares its other 16-byte rows. `history.stored_bytes()` counts each version of a page in full, so it's usually several times the room that they take.
 
-A History reserves its worst case when it's made, about 2.6 × depth × the world's size at a depth of 32, and a Replica about half of that. Some of it is reserved in whole blocks of 64 KiB. The system only supplies the part that gets used. With a 1 MiB world in which every byte changes on every tick, and 500 players at every lag, a server peaked at 83 MB. The encoder adds a 1 MiB table to the program. An update is at most 28 bytes, plus 590 for each page that differs.
+A History reserves its worst case when it's made, about 2.6 × depth × the world's size at a depth of 32, and a Replica about half of that. Some of it is reserved in whole blocks of 64 KiB. With a 1 MiB world in which every byte changes on every tick, and 500 players at every lag, a server peaked at 83 MB. The encoder adds a 1 MiB table to the program. An update is at most 28 bytes, plus 590 for each page that differs.
 
 Only a side that's given packet settings reserves room for packets. With the defaults, that's about 1.5 × depth × the world's size more for a History, and 5.5 × the world's size more for a Replica.
+
+The system only supplies the part of a reserve that gets used, so long as it's fresh memory. Once a program has dropped a History, a Replica or another large list, a new one may get memory that has to be cleared, and then takes up its whole reserve. `begin_match` avoids that, and a room only grows when a match needs more than any before it. These are the peaks of 100 quiet rooms with one player each (bench/rooms.stet), in MiB:
+
+| Worlds | One match each | 30, with `begin_match` | 30, each with a new History |
+|-|-:|-:|-:|
+| 100,000 bytes | 60 | 60 | 915 |
+| The same, with packet settings | 80 | 80 | 1,431 |
+| 256 KiB | 118 | 118 to 132 | 2,112 |
 
 bench/ plays a minute's match with 500 players, a depth of 32 and a 1 MiB world, in which a tenth of the entities move on each tick. To run it, use `stet build bench/main.stet -o tmp/bench && bench/run.sh tmp/bench`. These are the best of several runs on one core of a shared Xeon, where others took up to twice as long. Memory is for the whole process, and varies with how the system uses huge pages.
 

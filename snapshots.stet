@@ -23,7 +23,8 @@ pub type Depth = ring.Depth
 pub type Player = player.Player
 pub type Acknowledgment = player.Acknowledgment
 
-// The server's side. `record` each tick, and send each player their `update_for`.
+// The server's side. `record` each tick, and send each player their `update_for`. A room keeps its
+// History, and calls `begin_match` for each later match.
 pub type History = history.History
 pub type Update = history.Update
 

@@ -42,7 +42,12 @@ fn draw_room(edit rng: random.Rng) -> Room {
 
 fn Room.play(edit self, match_id: MatchId) {
   var world = List.filled(@world_size, u8(1)), player = Player.new()
-  @history = History.new(match_id, 1, world, @depth, @settings)
+  if edit @history is some(last) {
+    last.begin_match(match_id, 1, world)
+  } else {
+    @history = History.new(match_id, 1, world, @depth, @settings)
+  }
+
   edit history = @history else never
   for tick in 1..=ticks_per_match {
     world[..@changing].fill(u8(tick))

@@ -80,6 +80,15 @@ pub fn Encoder.start_tick(edit self) {
   @oldest_asked = 0
 }
 
+// Has to be called in place of that when the ring starts again.
+pub fn Encoder.restart(edit self) {
+  claim @is_blank()
+
+  @survey.clear()
+  @likely_reach = 0
+  @oldest_asked = 0
+}
+
 // Writes what turns the state of age `since`, or zeros if that's none, into the newest state.
 // Returns how many bytes that took. The bytes of `out` after those may be overwritten too.
 pub fn Encoder.write_differences(edit self, states: Ring, since: Size?, edit out: [u8]) -> Size {

@@ -124,6 +124,32 @@ pub fn History.new(
   }
 }
 
+// Ends this match and begins another in its memory, with the same world size, depth and settings.
+// A new History would do the same job. But once a program has dropped some, the allocator gives
+// out memory that it has to clear, and the system then supplies the whole reserve.
+pub fn History.begin_match(edit self, match_id: MatchId, tick: Tick, world: [u8]) {
+  require match_id != @match_id(), world.size == @world_size()
+  claim never allocates
+  claim never frees
+  claim never panics
+  claim terminates
+  claim @match_id() == match_id and @ticks() == [tick] and @world_at(tick) == world
+  claim @depth() == (old self).depth() and @world_size() == (old self).world_size()
+  claim @packet_settings() == (old self).packet_settings()
+
+  // Nothing that was made for the last match is left to send.
+  claim every update: Update { not @has_built(update) }
+  claim every packets: Packets { not @has_given(packets) }
+  claim @kept_tick() is none and not @is_awaited() and not @will_be_awaited()
+
+  @match_id = match_id
+  @states.restart(tick, world)
+  @encoder.restart()
+  @output_size = 0
+  @built.fill(none)
+  if edit @outbox is some(packed) { packed.restart() }
+}
+
 pub fn History.match_id(self) -> MatchId { @match_id }
 
 // The newest tick.

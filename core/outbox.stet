@@ -99,6 +99,17 @@ pub fn Outbox.start_tick(edit self) {
   @will_be_awaited = false
 }
 
+// Forgets the full state too, and anyone who was partway through it.
+pub fn Outbox.restart(edit self) {
+  claim never panics
+  claim @depth() == (old self).depth() and every parcel in @parcels { parcel is none }
+
+  @used = @largest().most_packets()
+  @parcels.fill(none)
+  @is_awaited = false
+  @will_be_awaited = false
+}
+
 // Has to be called whenever a request leaves its player partway through the full state.
 pub fn Outbox.note_partway(edit self) { @will_be_awaited = true }
 

@@ -133,6 +133,27 @@ pub fn Ring.new(tick: Tick, world: [u8], depth: Depth) -> Ring {
   }
 }
 
+// Forgets every state, and starts again with one.
+pub fn Ring.restart(edit self, tick: Tick, world: [u8]) {
+  require world.size == @world_size
+  proved require @is_sound()
+  claim never panics
+  claim terminates
+  claim @held() == [tick] and @depth() == (old self).depth()
+  claim @is_sound() and @worlds == [world]
+
+  @size = 1
+  @ticks[0] = tick
+  @rows.clear()
+  @newest[..world.size].copy_from(world)
+  @checksum = header.checksum_of(tick, world)
+  @worlds = proof_only([world])
+  for edit frame in @frames { frame.own_pages = 0 }
+  for number in 0..@is_used.size {
+    @is_used[number] = @newest.chunk(number, page_size) != blank_page[..]
+  }
+}
+
 // The ticks that are held, newest first.
 pub fn Ring.held(self) -> [Tick] { @ticks[..@size] }
 

@@ -49,6 +49,19 @@ pub fn RowLog.new(world_size: Size, max_lists: Size) -> RowLog {
   RowLog { block_count, max_lists, largest_part, largest_gap, entries, parts }
 }
 
+// Drops every list, so that the next goes at the start of the room.
+pub fn RowLog.clear(edit self) {
+  proved require @is_whole()
+  claim never panics
+  claim @is_whole() and @lists.is_empty()
+
+  @first = 0
+  @count = 0
+  @wrapped = 0
+  @lists = proof_only([])
+  @queued = proof_only([])
+}
+
 pub spec fn RowLog.is_for(self, world_size: Size) -> Bool {
   @block_count == pages.blocks_for(world_size)
     and @largest_part == min(pages.count_for(world_size), block_pages) * 32 * entry_size
