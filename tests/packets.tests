@@ -241,6 +241,39 @@ test "a slow player finishes the full state that they began, and goes on to diff
   expect is_full_state(newcomer.ask(edit history), 22, from_to(0, 4))
 }
 
+// Records each tick up to that one, and only asks on the last.
+fn Joiner.ask_at(edit self, edit history: History, tick: Int) -> Packets {
+  while history.tick() < tick { advance(edit history) }
+  @ask(edit history)
+}
+
+test "a player who's served on every other tick finishes their full state" {
+  var history = server(100_000), lone = Joiner { budget: 10 }
+  for tick in 1..=15 by 2 { _ = lone.ask_at(edit history, tick) }
+  expect is_full_state(lone.ask_at(edit history, 17), 1, from_to(80, 89))
+  expect lone.replica.tick() is none
+  _ = lone.ask_at(edit history, 19)
+  expect lone.has_all_ones_at(1) and lone.player.acknowledge(1) == :advanced
+  expect lone.ask_at(edit history, 21).baseline == 1
+  expect lone.replica.world() == world_at(100_000, 21)
+}
+
+test "so does one who's served on every fourth" {
+  var history = server(100_000), lone = Joiner { budget: 20 }
+  for tick in 1..=17 by 4 {
+    expect lone.replica.tick() is none
+    _ = lone.ask_at(edit history, tick)
+  }
+
+  expect lone.has_all_ones_at(1)
+}
+
+test "one who's served on every fifth isn't waited for" {
+  var history = server(100_000), lone = Joiner { budget: 20 }
+  for tick in 1..=16 by 5 { _ = lone.ask_at(edit history, tick) }
+  expect is_full_state(lone.ask_at(edit history, 21), 21, from_to(0, 19))
+}
+
 test "the wait covers the spares but not a second round, and begins afresh for the next" {
   var history = server(100_000), slow = begin(edit history, 5)
   expect is_full_state(slow.play_to(edit history, 24), 1, from_to(115, 118) + [0])
