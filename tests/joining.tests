@@ -76,3 +76,42 @@ test "each request gets the packets that the rules give" (
     history.record(tick_of(now + 1), world)
   }
 }
+
+type DeeperDepth = Int where 2 <= it <= 48
+
+// This says what a player needs, and nothing about when the server waits.
+test "a player who's served on at least every fourth tick never starts again too soon" (
+  depth: DeeperDepth,
+  seed: u32,
+) {
+  world = List.filled(world_size, u8(1))
+  var history = History.new(MatchId(1), tick_of(0), world, depth, PacketSettings {})
+  var rng = random.new(seed), player = Player.new()
+  var next_turn = rng.below(depth), begun: Int? = none, given = 0
+  crowding = rng.below(3)
+
+  for now in 0..3 * depth {
+    serve_strangers(edit history, rng.below(crowding + 1), edit rng)
+    if now == next_turn {
+      packets = history.packets_for(edit player, rng.between(1, 3))
+      if begun is some(tick) and tick > tick_of(now - depth) and given < packet_count {
+        expect packets.tick == tick and packets.number_at(0) == given
+      }
+
+      if begun != packets.tick { given = 0 }
+      begun = packets.tick
+      given += packets.size
+      next_turn += rng.between(1, 4)
+    }
+
+    serve_strangers(edit history, rng.below(crowding + 1), edit rng)
+    history.record(tick_of(now + 1), world)
+  }
+}
+
+fn serve_strangers(edit history: History, count: Size, edit rng: random.Rng) {
+  for _ in 0..count {
+    var stranger = Player.new()
+    _ = history.packets_for(edit stranger, rng.between(1, 4 * packet_count))
+  }
+}
