@@ -1,7 +1,7 @@
 # Notes
 
 ## Open questions
-- Should the replacement still wait once the full state's tick has left the ring? The ticket sets no end to the wait, but nobody can get differences from such a full state, so a stream of newcomers could stop everyone who needs one from ever catching up. That breaks rule 4, so for now it's replaced then, whoever is partway. That goes for a lone player too, since anyone who asked later on that tick would have to share theirs. So a player who needs more than `depth` ticks for a full state still never gets a world.
+None.
 
 ## Rules that must always hold
 1. After I apply an update, my world is the server's world at that tick, byte for byte.
@@ -17,7 +17,7 @@
 11. No unfinished update, and no late, repeated, damaged or stray packet, changes my world or crashes my game. Rule 7's exception applies here too.
 12. However many packets are lost, both sides stay within the memory that they set aside at the start.
 13. Everyone who's given a full state's packets on the same tick shares the same ones.
-14. A player who has stopped asking, or who's only going round again, doesn't make a full state's replacement wait.
+14. A player who has stopped asking, or who's only going round again, makes a full state's replacement wait for no more than four recorded ticks.
 15. A server that plays the same matches again and again needs about as much memory as it did the first time, if each room begins its next match in the last one's History.
 
 Rules 8 and 9 cover packets too. They count on the game to give matches different ids, and to drop another match's acknowledgments.
@@ -42,5 +42,6 @@ Rules 8 and 9 cover packets too. They count on the game to give matches differen
 - Another match's packet that was also made with other settings is `malformed`.
 - An update that fits in one packet needs one of the four places, like any other.
 - A request for a full state's packets leaves its player partway if they haven't yet been given all of them, spares included. Each new full state is counted afresh.
-- A full state that's half the depth old isn't replaced while the ring has its tick, if a request on the recorded tick just before left its player partway. That's so even if a later request gave them the rest.
+- A full state that's half the depth old isn't replaced while the ring has its tick, if a request on any of the four recorded ticks just before left its player partway through it. That's so even if a later request gave them the rest.
+- The wait ends when the full state's tick leaves the ring, even for a lone player. So one who needs more than `depth` ticks for a full state never gets a world.
 - A request that brings differences or a whole update leaves nobody partway, even a player who confirmed the full state before they'd been given all its spares.

@@ -138,7 +138,7 @@ fn main() {
 | `replica.receive(bytes)` | The packet that finishes an update gets the answer that `apply` would give, and other sound ones give none. One that's damaged, cut short or made with other settings fails as `:malformed`, and a sound one from another match as `:wrong_match(id)`. It panics without settings. |
 | `history.packet_settings()`, `replica.packet_settings()` | The settings that each was made with, or none. |
 
-The server keeps one full state's packets for everyone who needs one. It replaces them with the newest tick's when they're asked for and half the depth old, and everyone then starts again from packet 0. But it waits if a request on the recorded tick just before left its player *partway*, which means that they hadn't yet been given every packet, spares included. It doesn't wait for a player who has stopped asking, is getting differences or is only going round again. And the wait ends when the full state's tick leaves the ring, since nobody could get differences from it.
+The server keeps one full state's packets for everyone who needs one. It replaces them with the newest tick's when they're asked for and half the depth old, and everyone then starts again from packet 0. But it waits if a request on any of the four recorded ticks just before left its player *partway* through it, which means that they hadn't yet been given every packet, spares included. A player who has stopped asking, is getting differences or is only going round again makes it wait no longer than that. And the wait ends when the full state's tick leaves the ring, since nobody could get differences from it.
 
 So a player's first world may be almost the depth old, and differences take them on from there. A Replica gathers the newest full state and the three newest differences at once, and drops any that are older.
 
@@ -147,7 +147,8 @@ Whole updates still work alongside packets, even for the same player. Tell the t
 ### Choosing the spares, budget and depth
 If these don't suit a player's link, that player may never join.
 - **Spares:** about four times the loss that you expect. With 5% lost at random and 20% spares, an update of 30 data packets is lost 0.2% of the time, and a full group of 64 only 0.003%. The worst case is 5 data packets, with their one spare, at 3%. With 10% spares it would be 10%, and with 10% lost, 35% spares keep it under 3%.
-- **Budget:** if you ask once a tick, one *round* of a full state takes `packets.count()` ÷ `budget` ticks, rounded up. Only a player's first round is waited for, so the spares have to cover their loss. Keep the budget within what their link carries in a tick, since the excess is lost in long runs, which spares can't make up.
+- **Serve a joining player on at least every fourth recorded tick,** or they aren't waited for.
+- **Budget:** one *round* of a full state takes `packets.count()` ÷ `budget` requests, rounded up. That's as many ticks if you ask on every tick, and twice as many on every other. Only a player's first round is waited for, so the spares have to cover their loss. Keep the budget within what their link carries in a tick, since the excess is lost in long runs, which spares can't make up.
 - **Depth:** at least a round plus the longest round trip, in ticks, since a full state has to still be in the ring when its acknowledgment arrives. That's enough for a player who starts on a new full state. Aim for twice that, so that one who finds it half the depth old is in time too. While others keep it waiting, a newcomer may find it older still. Anyone who's too late for one full state starts again on the next. If the budget that you need is too much for the link, use a deeper ring.
 - **Differences ignore the budget.** A player's first ones cover their round and their round trip, plus the full state's age when they began. That can be almost the whole depth, and their link has to carry that many packets in a tick.
 
@@ -217,8 +218,8 @@ On each tick, the first update that isn't a full state reads all the changes bac
 *Packets* (core/history.stet, core/layout.stet, core/replica.stet):
 - No packet is over the size. An update has as few data packets and groups as it can, and each group has the share of spares, rounded up.
 - `packets_for` starts from the confirmed tick whenever the ring has it, and then gives all the packets. Otherwise it gives the player's next ones of the kept full state, up to the budget. That counts as sent at its own tick, which is always in the ring.
-- Asking for a full state makes a new one in just three cases: none is kept, the kept one's tick has left the ring, or it's at least half the depth old and nobody was left partway on the recorded tick before. A player who has reached its last packet isn't partway, however often they go round.
-- A newcomer who's given part of a full state, and asks again on the next tick, goes on from where they were if the ring still has its tick, whoever else asks in between.
+- Asking for a full state makes a new one in just three cases: none is kept, the kept one's tick has left the ring, or it's at least half the depth old and nobody was left partway through it on the four recorded ticks before. A player who has reached its last packet isn't partway, however often they go round.
+- A newcomer who's given part of a full state, and asks again within four recorded ticks, goes on from where they were if the ring still has its tick, whoever else asks in between.
 - On any one tick, players with the same starting point share their packets, and so do all who get a full state. They stay good until the next `record`. `packet_of` never gives bytes for another match's Packets.
 - `packets_for`, `packet_of` and `receive` never allocate, and the reserved room is always enough. They only panic as the table says, whatever bytes `receive` is given.
 - A packet that's refused or late, or that doesn't finish an update, leaves the world and every older state as they were. A packet only displaces an update that's older than its own.

@@ -110,15 +110,41 @@ pub fn move_player(
 // Another player, and the budget that they ask with.
 pub data Request { player: Player, budget: Budget }
 
-// Serves a newcomer on two ticks in a row, with any other requests in between.
+// Other players' requests, on both sides of a tick's being recorded.
+pub data Turn { before: List<Request>, tick: Tick, world: List<u8>, after: List<Request> }
+
+fn serve_others(edit history: History, requests: [Request]) {
+  for request in requests {
+    invariant if (old history).wait() > 0 and holds_full_state(old history) {
+      history.kept_tick() == (old history).kept_tick()
+        and history.wait() >= min((old history).wait(), 5)
+    }
+
+    invariant history.ticks() == (old history).ticks()
+
+    var other = copy request.player
+    _ = history.packets_for(edit other, request.budget)
+  }
+}
+
+fn Turn.play(self, edit history: History) {
+  serve_others(edit history, @before)
+  history.record(@tick, @world)
+  serve_others(edit history, @after)
+}
+
+spec fn holds_full_state(history: History) -> Bool {
+  history.kept_tick() is some(tick) and history.ticks().has(tick)
+}
+
+// Serves a newcomer twice, up to four recorded ticks apart, with any other requests in between.
 pub fn serve_newcomer_twice(
   edit history: History,
   budget: Budget,
-  tick: Tick,
-  world: [u8],
-  edit before_tick: [Request],
-  edit after_tick: [Request],
+  turns: [Turn],
 ) -> (Packets, Packets) {
+  require turns.size <= 4
+
   // If they weren't given it all, they never have to start again while the ring has its tick.
   claim if result.0.size < result.0.count() and history.ticks().has(result.0.tick) {
     result.1.tick == result.0.tick and result.1.number_at(0) == result.0.size % result.1.count()
@@ -126,20 +152,13 @@ pub fn serve_newcomer_twice(
 
   var player = Player.new()
   first = history.packets_for(edit player, budget)
-  for edit other in before_tick {
-    invariant history.has_given(first)
-    invariant if first.size < first.count() { history.will_be_awaited() }
-
-    _ = history.packets_for(edit other.player, other.budget)
-  }
-
-  history.record(tick, world)
-  for edit other in after_tick {
+  for done, turn in turns {
+    invariant first.tick <= history.tick()
     invariant if first.size < first.count() and history.ticks().has(first.tick) {
-      history.is_awaited() and history.kept_tick() == first.tick
+      history.wait() > 4 - done and history.kept_tick() == first.tick
     }
 
-    _ = history.packets_for(edit other.player, other.budget)
+    turn.play(edit history)
   }
 
   (first, history.packets_for(edit player, budget))

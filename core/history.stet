@@ -108,8 +108,7 @@ pub fn History.new(
 ) -> History {
   claim result.match_id() == match_id and result.ticks() == [tick] and result.depth() == depth
   claim result.world_at(tick) == world and result.world_size() == world.size
-  claim result.packet_settings() == packets
-  claim not result.is_awaited() and not result.will_be_awaited()
+  claim result.packet_settings() == packets and result.wait() == 0
 
   History {
     match_id,
@@ -140,7 +139,7 @@ pub fn History.begin_match(edit self, match_id: MatchId, tick: Tick, world: [u8]
   // Nothing that was made for the last match is left to send.
   claim every update: Update { not @has_built(update) }
   claim every packets: Packets { not @has_given(packets) }
-  claim @kept_tick() is none and not @is_awaited() and not @will_be_awaited()
+  claim @kept_tick() is none and @wait() == 0
 
   @match_id = match_id
   @states.restart(tick, world)
@@ -197,13 +196,8 @@ pub spec fn History.update_in(self, packets: Packets) -> List<u8> {
 // The tick of the full state whose packets are kept, if there is one.
 pub spec fn History.kept_tick(self) -> Tick? { (try (try @outbox).parcels[@depth()]).label.tick }
 
-// Whether a request on the recorded tick before this one left its player partway through it.
-pub spec fn History.is_awaited(self) -> Bool { @outbox is some(packed) and packed.is_awaited }
-
-// Whether one on this tick has.
-pub spec fn History.will_be_awaited(self) -> Bool {
-  @outbox is some(packed) and packed.will_be_awaited
-}
+// How many ticks, counting this one, its replacement will wait for players who were left partway.
+pub spec fn History.wait(self) -> Int { @outbox?.wait else 0 }
 
 // How many bytes of pages the ring holds now. A page that several ticks share counts once. An older
 // version of a page counts in full, though only its differing rows take any room.
@@ -220,7 +214,7 @@ pub fn History.record(edit self, tick: Tick, world: [u8]) {
   claim @match_id() == (old self).match_id()
   claim @packet_settings() == (old self).packet_settings()
     and @kept_tick() == (old self).kept_tick()
-  claim @is_awaited() == (old self).will_be_awaited() and not @will_be_awaited()
+  claim @wait() == max((old self).wait() - 1, 0)
   claim @world_at(tick) == world
   claim every older in @ticks() {
     older == tick or @world_at(older) == (old self).world_at(older)
@@ -260,8 +254,7 @@ pub fn History.update_for(edit self, edit player: Player) -> Update {
   }
 
   // It has no effect on when the kept full state is replaced.
-  claim @kept_tick() == (old self).kept_tick() and @is_awaited() == (old self).is_awaited()
-  claim @will_be_awaited() == (old self).will_be_awaited()
+  claim @kept_tick() == (old self).kept_tick() and @wait() == (old self).wait()
   claim every tick: Tick { player.has_had_all(tick) == (old player).has_had_all(tick) }
 
   // It's never based on a tick that the player hasn't confirmed, or confirmed in another match.
@@ -355,7 +348,7 @@ pub fn History.packets_for(edit self, edit player: Player, budget: Budget) -> Pa
   claim if result.baseline is none {
     kept = (old self).kept_tick()
     is_young = kept is some(tick) and @ticks().first_items(@depth() / 2).has(tick)
-    is_waiting = kept is some(tick) and @ticks().has(tick) and (old self).is_awaited()
+    is_waiting = kept is some(tick) and @ticks().has(tick) and (old self).wait() > 0
     result.tick == (if is_young or is_waiting { kept } else { @tick() })
       and @kept_tick() == result.tick
       and result.size == min(budget, result.count())
@@ -375,11 +368,16 @@ pub fn History.packets_for(edit self, edit player: Player, budget: Budget) -> Pa
       }
   }
 
-  // Only a request that leaves its player partway makes the next tick wait, and none undoes that.
-  claim @is_awaited() == (old self).is_awaited()
-  claim @will_be_awaited()
-    == ((old self).will_be_awaited()
-      or (result.baseline is none and not player.has_had_all(result.tick)))
+  // Only a request that leaves its player partway makes later ticks wait, and only the full state's
+  // replacement undoes that.
+  claim @wait()
+    == if result.baseline is none and not player.has_had_all(result.tick) {
+      1 + outbox.patience
+    } else if @kept_tick() == (old self).kept_tick() {
+      (old self).wait()
+    } else {
+      0
+    }
 
   // However long others take, nobody is given a tick that differences can't start from.
   claim @ticks().has(result.tick)
@@ -446,7 +444,7 @@ fn History.packed(self, age: Size?) -> Parcel? {
   packed = try @outbox
   parcel = try packed.parcels[age else @depth()]
   parcel_age = try @ticks().find(parcel.label.tick)
-  if parcel_age < @depth() / 2 or packed.is_awaited { parcel } else { none }
+  if parcel_age < @depth() / 2 or packed.wait > 0 { parcel } else { none }
 }
 
 fn History.pack(edit self, age: Size?) -> Parcel {

@@ -6,12 +6,14 @@ import ./packet { Label }
 import ./pieces { Pieces, place_in }
 import ./ring { Depth }
 
+// For how many recorded ticks the full state waits, after a request leaves its player partway.
+pub const patience = 4
+
 // `output` is a row of places for packets, with enough for the largest update from every starting
 // point. The full state's come first, and this tick's differences follow end to end, up to `used`.
 // `parcels` says where each is, by the age of its baseline, with the full state last.
 //
-// `is_awaited` says whether a request on the tick before this one left its player partway through
-// the full state, and `will_be_awaited` whether one on this tick has.
+// `wait` is how many ticks, counting this one, the full state will wait for those who are partway.
 //
 // For proofs, `updates` has the bytes that each parcel was made from.
 pub type Outbox {
@@ -19,8 +21,7 @@ pub type Outbox {
   pieces: Pieces,
   output: List<u8>,
   used: Size,
-  pub readonly is_awaited: Bool = false,
-  pub readonly will_be_awaited: Bool = false,
+  pub readonly wait: Size = 0,
   pub readonly updates: ProofOnly<List<List<u8>>>,
 } where parcels.size > 0
   claim @updates.size == @parcels.size
@@ -95,8 +96,7 @@ pub fn Outbox.start_tick(edit self) {
   depth = @depth()
   @used = @largest().most_packets()
   @parcels[..depth].fill(none)
-  @is_awaited = @will_be_awaited
-  @will_be_awaited = false
+  if @wait > 0 { @wait -= 1 }
 }
 
 // Forgets the full state too, and anyone who was partway through it.
@@ -106,14 +106,14 @@ pub fn Outbox.restart(edit self) {
 
   @used = @largest().most_packets()
   @parcels.fill(none)
-  @is_awaited = false
-  @will_be_awaited = false
+  @wait = 0
 }
 
 // Has to be called whenever a request leaves its player partway through the full state.
-pub fn Outbox.note_partway(edit self) { @will_be_awaited = true }
+pub fn Outbox.note_partway(edit self) { @wait = 1 + patience }
 
-// Makes the packets of the differences since that age, or of a new full state if it's none.
+// Makes the packets of the differences since that age, or of a new full state if it's none. Nobody
+// is partway through that yet.
 pub fn Outbox.pack(edit self, age: Size?, label: Label, update: [u8]) -> Parcel {
   spec index = age else (old self).depth()
   proved require @largest().covers(label.layout), update.size == label.layout.update_size
@@ -123,6 +123,7 @@ pub fn Outbox.pack(edit self, age: Size?, label: Label, update: [u8]) -> Parcel 
   claim result.label == label and @largest() == (old self).largest()
   claim @parcels == (old @parcels).with_item_at(index, result)
   claim @updates == (old @updates).with_item_at(index, update)
+  claim @wait == if age is none { 0 } else { old @wait }
 
   (depth, place_size) = (@depth(), @place_size())
   parcel = Parcel { label, start: if age is none { 0 } else { @used } }
@@ -140,7 +141,7 @@ pub fn Outbox.pack(edit self, age: Size?, label: Label, update: [u8]) -> Parcel 
 
   @pieces.cut_up(label.layout, update)
   write_packets(parcel, @pieces, place_size, edit @output, proof_only(update))
-  if age is not none { @used += label.layout.count() }
+  if age is none { @wait = 0 } else { @used += label.layout.count() }
   @parcels[age else depth] = parcel
   @updates = proof_only(@updates.with_item_at(index, update))
   parcel

@@ -16,7 +16,7 @@ type FullState { step: Int, given: Map<Int, List<Int>> = Map(), partway: Set<Int
 
 fn FullState.is_due(self, now: Int, depth: Int) -> Bool {
   age = now - @step
-  age >= depth or (age >= depth / 2 and not @partway.has(now - 1))
+  age >= depth or (age >= depth / 2 and not @partway.any(step => now - 4 <= step < now))
 }
 
 fn FullState.give(edit self, now: Int, id: Int, budget: Int) -> List<Int> {

@@ -236,9 +236,9 @@ test "a slow player finishes the full state that they began, and goes on to diff
   expect slow.replica.world() == world_at(100_000, 21)
 
   // They were never given the last spares, but they've stopped asking for them.
-  _ = slow.play_to(edit history, 22)
+  _ = slow.play_to(edit history, 25)
   var newcomer = Joiner { budget: 5 }
-  expect is_full_state(newcomer.ask(edit history), 22, from_to(0, 4))
+  expect is_full_state(newcomer.ask(edit history), 25, from_to(0, 4))
 }
 
 // Records each tick up to that one, and only asks on the last.
@@ -277,8 +277,9 @@ test "one who's served on every fifth isn't waited for" {
 test "the wait covers the spares but not a second round, and begins afresh for the next" {
   var history = server(100_000), slow = begin(edit history, 5)
   expect is_full_state(slow.play_to(edit history, 24), 1, from_to(115, 118) + [0])
-  expect is_full_state(slow.play_to(edit history, 25), 25, from_to(0, 4))
-  expect is_full_state(slow.play_to(edit history, 41), 25, from_to(80, 84))
+  expect is_full_state(slow.play_to(edit history, 27), 1, from_to(11, 15))
+  expect is_full_state(slow.play_to(edit history, 28), 28, from_to(0, 4))
+  expect is_full_state(slow.play_to(edit history, 44), 28, from_to(80, 84))
 }
 
 test "a newcomer shares a full state that's waiting, which counts as sent at its own tick" {
@@ -296,10 +297,10 @@ test "a newcomer shares a full state that's waiting, which counts as sent at its
   expect fast.replica.world() == world_at(100_000, 19)
 }
 
-test "a player who stops asking is only waited for on the next tick" {
+test "a player who stops asking is only waited for on the next four ticks" {
   var history = server(100_000), slow = begin(edit history, 5), newcomer = Joiner { budget: 5 }
   _ = slow.play_to(edit history, 17)
-  (first_tick, given) = each((18, 1), (19, 19))
+  (first_tick, given) = each((18, 1), (21, 1), (22, 22))
   while history.tick() < first_tick { advance(edit history) }
   expect is_full_state(newcomer.ask(edit history), given, from_to(0, 4))
 }
@@ -314,15 +315,24 @@ test "a player who's going round again isn't waited for" {
 test "nor is one whose request ended on the very last packet" {
   var history = server(100_000), lone = begin(edit history, 7)
   expect is_full_state(lone.play_to(edit history, 17), 1, from_to(112, 118))
-  expect is_full_state(lone.play_to(edit history, 18), 18, from_to(0, 6))
+  expect lone.play_to(edit history, 20).tick == 1
+  expect is_full_state(lone.play_to(edit history, 21), 21, from_to(0, 6))
 }
 
 test "a request that left its player partway counts, though a later one gave them the rest" {
   var history = server(100_000), slow = begin(edit history, 5)
   _ = slow.play_to(edit history, 17)
   expect history.packets_for(edit slow.player, 200).size == 119
-  expect slow.play_to(edit history, 18).tick == 1
-  expect slow.play_to(edit history, 19).tick == 19
+  expect slow.play_to(edit history, 21).tick == 1
+  expect slow.play_to(edit history, 22).tick == 22
+}
+
+test "a player who was partway through one full state doesn't make the next one wait" {
+  var history = History.new(our_match, 1, filled(100_000, 1), 4, PacketSettings {})
+  var slow = begin(edit history, 5), fast = Joiner { budget: 200 }
+  _ = slow.play_to(edit history, 4)
+  expect fast.ask_at(edit history, 5).tick == 5
+  expect fast.ask_at(edit history, 7).tick == 7
 }
 
 test "a later player shares the full state, and finishes it after it's half the depth old" {
