@@ -1,4 +1,5 @@
 // A player whose link can carry the differences from a new full state, but not from an old one.
+import random
 import snapshots { Depth, History, MatchId, PacketSettings, Packets, Player, Replica }
 
 const our_match = MatchId(1)
@@ -96,4 +97,67 @@ test "and likewise beside fast players who join now and then" {
     expect link.has_caught_up(server) == (tick >= 41)
     server.advance()
   }
+}
+
+// Another player, who asks every `gap` ticks, and gives way to a new one every `stay` ticks.
+type Rival {
+  budget: Size,
+  gap: Size,
+  stay: Size,
+  acknowledges: Bool,
+  player: Player = Player.new(),
+}
+
+fn draw_rival(edit rng: random.Rng) -> Rival {
+  Rival {
+    budget: 1 << rng.below(6),
+    gap: rng.between(1, 5),
+    stay: rng.between(1, 60),
+    acknowledges: rng.chance(0.5),
+  }
+}
+
+fn Rival.serve(edit self, edit history: History) {
+  if history.tick() % @stay == 0 { @player = Player.new() }
+  if history.tick() % @gap != 0 { return }
+  packets = history.packets_for(edit @player, @budget)
+  if @acknowledges { _ = @player.acknowledge(packets.tick) }
+}
+
+// The link is served on every tick from `first_tick`, at a random place among the rivals.
+fn catches_up_within(
+  ticks: Int,
+  first_tick: Int,
+  take server: Server,
+  take link: Link,
+  take rivals: List<Rival>,
+  edit rng: random.Rng,
+) -> Bool {
+  for tick in 1..first_tick + ticks {
+    place = rng.below(rivals.size + 1)
+    for edit rival in rivals[..place] { rival.serve(edit server.history) }
+    if tick >= first_tick { _ = link.serve(edit server) }
+    for edit rival in rivals[place..] { rival.serve(edit server.history) }
+    if link.has_caught_up(server) { return true }
+    server.advance()
+  }
+
+  false
+}
+
+type UsualDepth = Int where 16 <= it <= 48
+
+// This says what a player needs, and nothing about how the server sees to it.
+test "whatever others do, a player who'd catch up alone is only delayed" (
+  depth: UsualDepth,
+  seed: u32,
+) {
+  var rng = random.new(seed)
+  server = Server.new(20_000, depth)
+  link = Link.new(server, budget: rng.between(4, 8), delay: rng.below(3))
+  expect catches_up_within(10, 1, server, link, [], edit rng)
+
+  rivals = List.filled_by(rng.between(1, 3), _ => draw_rival(edit rng))
+  first_tick = rng.between(1, 2 * depth)
+  expect catches_up_within(10 + 2 * depth, first_tick, server, link, rivals, edit rng)
 }
