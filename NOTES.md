@@ -7,7 +7,7 @@ None.
 1. After I apply an update, my world is the server's world at that tick, byte for byte.
 2. The server never sends me differences from a tick that I haven't confirmed.
 3. A late or repeated acknowledgment never moves my starting point backward.
-4. I get differences from the newest tick that I confirmed for as long as the ring has it, and a full state when it doesn't. So I can always catch up, though with packets that takes a budget, spares and a depth that suit my link. Other players can't prevent it.
+4. I get differences from the newest tick that I confirmed for as long as the ring has it, and a full state when it doesn't, though if I'm stranded I may sit one's packets out. So I can always catch up, though with packets that takes a budget, spares and a depth that suit my link. If I'm served on every tick, and my link lets me catch up from a new full state, other players can delay me but can't stop me.
 5. However badly players lag, the server's memory stays within what it set aside at the start.
 6. A page that didn't change is stored once, and players with the same starting point are sent the same buffer, or the same packets.
 7. A late, repeated or damaged update never crashes my game or spoils the world that I have. The exception is one that's well formed and has the right 32-bit checksum, because it was forged or by a very rare accident. That can give me a wrong world, but still can't crash my game.
@@ -45,3 +45,7 @@ Rules 8 and 9 cover packets too. They count on the game to give matches differen
 - A full state that's half the depth old isn't replaced while the ring has its tick, if a request on any of the four recorded ticks just before left its player partway through it. That's so even if a later request gave them the rest.
 - The wait ends when the full state's tick leaves the ring, even for a lone player. So one who needs more than `depth` ticks for a full state never gets a world.
 - A request that brings differences or a whole update leaves nobody partway, even a player who confirmed the full state before they'd been given all its spares.
+- Only packets strand a player. One whose only full state came whole is never stranded, and a whole update doesn't end their sitting out.
+- A player who's sitting out stops being stranded if they confirm a later tick than their last full state's, even one that the ring has lost. They then start on the kept full state.
+- Differences as packets end a player's sitting out. If they're stranded again, they sit out afresh.
+- The empty Packets of a player who's sitting out have that full state's `tick` and `count()`, and no `baseline`.

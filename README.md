@@ -132,7 +132,7 @@ fn main() {
 | Call | What it does |
 |-|-|
 | `PacketSettings { size, spare_percent }` | The most bytes in a packet, from 256 to 65,507 (1,200 by default), of which 47 are its header. And the spares as a share of the data packets, from 0 to 100 (20 by default). |
-| `history.packets_for(edit player, budget)` | Returns `Packets`, with their `size`, `tick` and `baseline`. That's all the packets of the player's differences, or their next `budget` packets of a full state. It panics without settings, on a budget below 1, or on a Player who got their first update from another match. |
+| `history.packets_for(edit player, budget)` | Returns `Packets`, with their `size`, `tick` and `baseline`. That's all the packets of the player's differences, or their next `budget` packets of a full state, or no packets while they sit one out. It panics without settings, on a budget below 1, or on a Player who got their first update from another match. |
 | `history.packet_of(packets, index)` | Lends one packet's shared buffer, for an index below `packets.size`. It panics on any other index, on another match's Packets, or if a later tick has been recorded since. |
 | `packets.count()`, `packets.number_at(index)` | How many packets the whole update has, and which of them is at an index. |
 | `replica.receive(bytes)` | The packet that finishes an update gets the answer that `apply` would give, and other sound ones give none. One that's damaged, cut short or made with other settings fails as `:malformed`, and a sound one from another match as `:wrong_match(id)`. It panics without settings. |
@@ -140,7 +140,9 @@ fn main() {
 
 The server keeps one full state's packets for everyone who needs one. It replaces them with the newest tick's when they're asked for and half the depth old, and everyone then starts again from packet 0. But it waits if a request on any of the four recorded ticks just before left its player *partway* through it, which means that they hadn't yet been given every packet, spares included. A player who has stopped asking, is getting differences or is only going round again makes it wait no longer than that. And the wait ends when the full state's tick leaves the ring, since nobody could get differences from it.
 
-So a player's first world may be almost the depth old, and differences take them on from there. A Replica gathers the newest full state and the three newest differences at once, and drops any that are older.
+So a player's first world may be almost the depth old, and differences take them on from there. If their link can't carry those, they end up *stranded*: they need a full state's packets again, having been given differences as packets since their last one's, and having confirmed nothing later than its tick. Their request gets the kept full state replaced if that's due, and if it's then the newest tick's, they start on it. Otherwise they sit that one out, and start on the next that they find kept, whatever its age. So keep asking for them: meanwhile each request gives zero packets, counts nothing as sent and leaves nobody partway. Confirming a tick that's in the ring still brings differences at once, and whole updates are never withheld.
+
+A Replica gathers the newest full state and the three newest differences at once, and drops any that are older.
 
 Whole updates still work alongside packets, even for the same player. Tell the two apart in your own framing, since `apply` can't read a packet and `receive` can't read a whole update.
 
@@ -150,7 +152,8 @@ If these don't suit a player's link, that player may never join.
 - **Serve a joining player on at least every fourth recorded tick,** or they aren't waited for.
 - **Budget:** one *round* of a full state takes `packets.count()` ÷ `budget` requests, rounded up. That's as many ticks if you ask on every tick, and twice as many on every other. Only a player's first round is waited for, so the spares have to cover their loss. Keep the budget within what their link carries in a tick, since the excess is lost in long runs, which spares can't make up.
 - **Depth:** at least a round plus the longest round trip, in ticks, since a full state has to still be in the ring when its acknowledgment arrives. That's enough for a player who starts on a new full state. Aim for twice that, so that one who finds it half the depth old is in time too. While others keep it waiting, a newcomer may find it older still. Anyone who's too late for one full state starts again on the next. If the budget that you need is too much for the link, use a deeper ring.
-- **Differences ignore the budget.** A player's first ones cover their round and their round trip, plus the full state's age when they began. That can be almost the whole depth, and their link has to carry that many packets in a tick.
+- **Differences ignore the budget.** A player's first ones cover their round and their round trip, plus the full state's age when they began. That can be almost the whole depth, and their link has to carry that many packets in a tick. If it only carries those from a new full state, other players can delay them by up to twice the depth, but can't stop them.
+- **A player who isn't served on every tick needs a link that allows for a slightly older full state,** since another's request may have had it made between two of theirs. On every fourth tick, that's up to three ticks older.
 
 In the benchmark's match a full state is about 600 packets with its spares. bench/join.stet has six players arrive during its first 16 ticks, with a depth of 32, a round trip of 6 ticks, 5% loss and links that carry 100 packets a tick.
 
@@ -217,7 +220,8 @@ On each tick, the first update that isn't a full state reads all the changes bac
 
 *Packets* (core/history.stet, core/layout.stet, core/replica.stet):
 - No packet is over the size. An update has as few data packets and groups as it can, and each group has the share of spares, rounded up.
-- `packets_for` starts from the confirmed tick whenever the ring has it, and then gives all the packets. Otherwise it gives the player's next ones of the kept full state, up to the budget. That counts as sent at its own tick, which is always in the ring.
+- `packets_for` starts from the confirmed tick whenever the ring has it, and then gives all the packets. Otherwise it gives the player's next ones of the kept full state, up to the budget, unless they sit it out. That counts as sent at its own tick, which is always in the ring.
+- A request gives zero packets exactly when its player is stranded, and the kept full state isn't the newest tick's and is the first that they've found since their differences. That counts nothing as sent, and leaves nobody partway.
 - Asking for a full state makes a new one in just three cases: none is kept, the kept one's tick has left the ring, or it's at least half the depth old and nobody was left partway through it on the four recorded ticks before. A player who has reached its last packet isn't partway, however often they go round.
 - A newcomer who's given part of a full state, and asks again within four recorded ticks, goes on from where they were if the ring still has its tick, whoever else asks in between.
 - On any one tick, players with the same starting point share their packets, and so do all who get a full state. They stay good until the next `record`. `packet_of` never gives bytes for another match's Packets.

@@ -94,7 +94,9 @@ fn time_packets(options: Options) {
       packets = history.packets_for(edit players[number], Int.max_value())
       for index in 0..packets.size { sent += history.packet_of(packets, index).size }
       count += packets.size
-      net.send_update(Message { player: number, tick: packets.tick }, tick)
+      if packets.size > 0 {
+        net.send_update(Message { player: number, tick: packets.tick }, tick)
+      }
     }
 
     took = Clock.monotonic() - start

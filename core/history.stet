@@ -37,7 +37,7 @@ pub type Packets {
   asked_at: Tick,
 }
   claim @tick == @parcel.label.tick and @baseline == @parcel.label.baseline
-  claim 0 < @size <= @count() and @first < @count()
+  claim @size <= @count() and @first < @count()
 
 pub Packets is Equal
 
@@ -46,6 +46,9 @@ pub type Budget = Int where it >= 1
 
 // How many packets the whole update has, with its spares.
 pub fn Packets.count(self) -> Int { @parcel.label.layout.count() }
+
+// Whether they include any of a full state's.
+pub spec fn Packets.has_full_state(self) -> Bool { @baseline is none and @size > 0 }
 
 pub spec fn label_of(packets: Packets) -> Label { packets.parcel.label }
 
@@ -306,7 +309,8 @@ pub fn History.bytes_of(self, update: Update) -> [u8] {
 }
 
 // Returns all the packets of a player's differences. If they need a full state, it returns their
-// next few of the one that's kept for everyone, going round again after the last.
+// next few of the one that's kept for everyone, going round again after the last. That's no
+// packets at all while they sit it out, as a stranded player does if it isn't new.
 pub fn History.packets_for(edit self, edit player: Player, budget: Budget) -> Packets {
   require @packet_settings() is not none
   require player.match_id() is none or player.match_id() == @match_id()
@@ -344,34 +348,44 @@ pub fn History.packets_for(edit self, edit player: Player, budget: Budget) -> Pa
   }
 
   // A full state is replaced once it's half the depth old, unless it's awaited and still in the
-  // ring. It goes on from where the player was.
+  // ring.
   claim if result.baseline is none {
     kept = (old self).kept_tick()
     is_young = kept is some(tick) and @ticks().first_items(@depth() / 2).has(tick)
     is_waiting = kept is some(tick) and @ticks().has(tick) and (old self).wait() > 0
     result.tick == (if is_young or is_waiting { kept } else { @tick() })
       and @kept_tick() == result.tick
-      and result.size == min(budget, result.count())
-      and result.number_at(0) == (old player).next_packet(result.tick) % result.count()
-      and player.next_packet(result.tick) == (result.number_at(0) + result.size) % result.count()
   }
 
-  // A player has had it all once they reach its last packet, and going round doesn't undo that.
-  claim every tick: Tick {
-    had_all = (old player).has_had_all(tick)
+  // Only a stranded player goes without, and only for the first full state that they find, if that
+  // isn't the newest tick's.
+  claim (result.size == 0)
+    == (result.baseline is none
+      and (old player).is_stranded()
+      and result.tick != @tick()
+      and ((old player).sat_out() else result.tick) == result.tick)
+  claim player.sat_out() == if result.size == 0 { result.tick } else { none }
+
+  // Anyone else goes on from where they were. They've had it all once they reach its last packet,
+  // and going round doesn't undo that.
+  claim if result.has_full_state() {
     reaches_end = result.number_at(0) + result.size >= result.count()
-    player.has_had_all(tick)
-      == if result.baseline is none {
-        tick == result.tick and (had_all or reaches_end)
-      } else {
-        had_all
-      }
+    result.size == min(budget, result.count())
+      and result.number_at(0) == (old player).next_packet(result.tick) % result.count()
+      and player.next_packet(result.tick) == (result.number_at(0) + result.size) % result.count()
+      and player.has_had_all(result.tick) == ((old player).has_had_all(result.tick) or reaches_end)
+      and player.full_state_tick() == result.tick
+      and not player.has_had_differences()
+  } else {
+    player.full_state_tick() == (old player).full_state_tick()
+      and player.has_had_differences() == (player.full_state_tick() is not none)
+      and every tick: Tick { player.has_had_all(tick) == (old player).has_had_all(tick) }
   }
 
   // Only a request that leaves its player partway makes later ticks wait, and only the full state's
   // replacement undoes that.
   claim @wait()
-    == if result.baseline is none and not player.has_had_all(result.tick) {
+    == if result.has_full_state() and not player.has_had_all(result.tick) {
       1 + outbox.patience
     } else if @kept_tick() == (old self).kept_tick() {
       (old self).wait()
@@ -382,11 +396,14 @@ pub fn History.packets_for(edit self, edit player: Player, budget: Budget) -> Pa
   // However long others take, nobody is given a tick that differences can't start from.
   claim @ticks().has(result.tick)
 
-  // They count as sent at their own tick.
-  claim player.sent_range() == {
-    (first, last) = (old player).sent_range() else (result.tick, result.tick)
-    (min(first, result.tick), max(last, result.tick))
-  }
+  // They count as sent at their own tick, if there are any.
+  claim player.sent_range()
+    == if result.size == 0 {
+      (old player).sent_range()
+    } else {
+      (first, last) = (old player).sent_range() else (result.tick, result.tick)
+      (min(first, result.tick), max(last, result.tick))
+    }
 
   claim player.confirmed == old player.confirmed and player.match_id() == @match_id()
   claim @match_id() == (old self).match_id() and @packet_settings() == (old self).packet_settings()
@@ -397,6 +414,11 @@ pub fn History.packets_for(edit self, edit player: Player, budget: Budget) -> Pa
   parcel = @packed(age) else { @pack(age) }
   proof parcel_is_labeled(self, age, parcel)
   (tick, baseline, count) = (parcel.label.tick, parcel.label.baseline, parcel.label.layout.count())
+  if age is none and player.sits_out(tick, @tick()) {
+    player.note_sitting_out(tick)
+    return Packets { tick, baseline, size: 0, first: 0, parcel, asked_at: @tick() }
+  }
+
   size = if age is none { min(budget, count) } else { count }
   first = if age is none { player.take_turn(tick, size, count) } else { 0 }
   if age is none and not player.has_had_all(tick) {
@@ -404,6 +426,7 @@ pub fn History.packets_for(edit self, edit player: Player, budget: Budget) -> Pa
     packed.note_partway()
   }
 
+  if age is not none { player.note_differences() }
   player.note_sent(@match_id, tick)
   Packets { tick, baseline, size, first, parcel, asked_at: @tick() }
 }

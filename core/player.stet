@@ -17,8 +17,15 @@ pub type Player {
 type Sent { match_id: MatchId, first: Tick, last: Tick }
 
 // The tick of the last full state that a player was sent as packets, which of those is next, and
-// whether they've been given them all.
-type Joining { tick: Tick, next: Size, has_had_all: Bool }
+// whether they've been given them all. `has_had_differences` says whether they've been given any as
+// packets since, and `sat_out` has the tick of the full state that they're sitting out, if any.
+type Joining {
+  tick: Tick,
+  next: Size,
+  has_had_all: Bool,
+  has_had_differences: Bool = false,
+  sat_out: Tick? = none,
+}
 
 // What came of an acknowledgment. Only `advanced` changes anything. `outdated` is a late or
 // repeated one, and `never_sent` is from before the player's first update or after their latest.
@@ -85,6 +92,40 @@ internal fn Player.take_turn(edit self, tick: Tick, size: Size, count: Size) -> 
   @joining = Joining { tick, next: (first + size) % count, has_had_all }
   first
 }
+
+// Whether the differences from their last full state have got them nowhere. If they come to need
+// another, that one may have been too old for their link.
+internal fn Player.is_stranded(self) -> Bool {
+  @joining is some(joining)
+    and joining.has_had_differences
+    and @confirmed is some(tick)
+    and tick <= joining.tick
+}
+
+// Whether a player who needs a full state goes without the kept one. A stranded player only sits
+// one out, since they may never find the next while it's new if they aren't served on every tick.
+internal fn Player.sits_out(self, kept: Tick, newest: Tick) -> Bool {
+  @is_stranded() and kept != newest and (@sat_out() is none or @sat_out() == kept)
+}
+
+internal fn Player.sat_out(self) -> Tick? { (try @joining).sat_out }
+
+internal fn Player.note_sitting_out(edit self, tick: Tick) {
+  if edit @joining is some(joining) { joining.sat_out = tick }
+}
+
+internal fn Player.note_differences(edit self) {
+  if edit @joining is some(joining) {
+    joining.has_had_differences = true
+    joining.sat_out = none
+  }
+}
+
+// The tick of the last full state that they were given as packets.
+pub spec fn Player.full_state_tick(self) -> Tick? { @joining?.tick }
+
+// Whether they've been given differences as packets since.
+pub spec fn Player.has_had_differences(self) -> Bool { @joining?.has_had_differences == true }
 
 // The ticks of the player's first update and their latest.
 pub spec fn Player.sent_range(self) -> (Tick, Tick)? {

@@ -1,5 +1,5 @@
 // Several players who need full states at once, and come, go and acknowledge at random. The model
-// is the rules for replacing a full state, over the sets of packets that each player was given.
+// is the rules for replacing a full state and sitting one out, over all that each player was given.
 import random
 import snapshots { History, MatchId, PacketSettings, Player }
 
@@ -29,7 +29,21 @@ fn FullState.give(edit self, now: Int, id: Int, budget: Int) -> List<Int> {
 
 fn tick_of(step: Int) -> Int { 7 * step }
 
-type Seat { id: Int, player: Player = Player.new(), latest: Int = -1 }
+// What a request for packets gave a player, with the step of the full state that it found kept.
+type Answer = differences | full_state(Int) | nothing(Int)
+
+type Seat { id: Int, player: Player = Player.new(), latest: Int = -1, answers: List<Answer> = [] }
+
+fn Seat.sits_out(self, kept: Int, now: Int) -> Bool {
+  at = @answers.find_last_where(answer => answer is :full_state(_)) else return false
+  :full_state(step) = @answers[at] else return false
+  since = @answers[at + 1..]
+  last_differences = since.find_last_where(answer => answer is :differences) else return false
+  (@player.confirmed else -1) <= tick_of(step)
+    and kept != now
+    and since[last_differences + 1..].all(answer => answer == :nothing(kept))
+}
+
 type SmallDepth = Int where 2 <= it <= 12
 type TopBudget = Int where 1 <= it <= 2 * packet_count
 
@@ -62,6 +76,7 @@ test "each request gets the packets that the rules give" (
       seat.latest = packets.tick
       if seat.player.confirmed is some(tick) and tick > tick_of(now - depth) {
         expect packets.baseline == tick and packets.tick == tick_of(now)
+        seat.answers.push(:differences)
         continue
       }
 
@@ -69,7 +84,14 @@ test "each request gets the packets that the rules give" (
       if state.is_due(now, depth) { state = FullState { step: now } }
       numbers = List.filled_by(packets.size, index => Int(packets.number_at(index)))
       expect packets.baseline is none and packets.tick == tick_of(state.step)
-      expect numbers == state.give(now, seat.id, budget)
+      if seat.sits_out(state.step, now) {
+        expect numbers == []
+        seat.answers.push(:nothing(state.step))
+      } else {
+        expect numbers == state.give(now, seat.id, budget)
+        seat.answers.push(:full_state(state.step))
+      }
+
       kept = state
     }
 

@@ -386,6 +386,96 @@ test "a newcomer on every tick can't stop a player from catching up" {
   expect joiner.replica.world() == world_at(100_000, history.tick())
 }
 
+// A player who confirms tick 1 at once, and is served on every tick up to 32. Another asks just
+// once, at `other_tick`.
+fn fall_behind(edit history: History, other_tick: Int?) -> Joiner {
+  var first = begin(edit history, 200)
+  expect first.player.acknowledge(1) == :advanced
+  for tick in 2..=32 {
+    expect first.ask_at(edit history, tick).baseline == 1
+    if other_tick == tick { _ = begin(edit history, 200) }
+  }
+
+  first
+}
+
+test "a stranded player starts on a full state that's new, whoever asked for it" {
+  var history = server(100_000), first = fall_behind(edit history, none)
+  advance(edit history)
+  if each(false, true) { _ = begin(edit history, 5) }
+  expect is_full_state(first.ask(edit history), 33, from_to(0, 118))
+}
+
+test "they sit an older one out, which counts nothing as sent and leaves nobody partway" {
+  var history = server(100_000), first = fall_behind(edit history, 20)
+  for tick in 33..=35 {
+    expect first.ask_at(edit history, tick).size == 0 and first.ask(edit history).size == 0
+    expect first.player.acknowledge(33) == :never_sent
+  }
+
+  expect is_full_state(first.ask_at(edit history, 36), 36, from_to(0, 118))
+}
+
+test "they start on the next that they find, whatever its age" {
+  var history = server(100_000), first = fall_behind(edit history, 20)
+  var other = Joiner { budget: 200 }
+  expect first.ask_at(edit history, 33).size == 0 and other.ask_at(edit history, 36).tick == 36
+  first.budget = 25
+  expect is_full_state(first.ask_at(edit history, 45), 36, from_to(0, 24))
+  expect is_full_state(first.ask_at(edit history, 46), 36, from_to(25, 49))
+}
+
+test "a player who confirmed a later tick isn't stranded" {
+  var history = server(100_000), first = begin(edit history, 200)
+  expect first.player.acknowledge(1) == :advanced
+  _ = first.play_to(edit history, 2)
+  expect first.player.acknowledge(2) == :advanced
+  _ = first.play_to(edit history, 20)
+  _ = begin(edit history, 200)
+  expect first.play_to(edit history, 33).baseline == 2
+  expect is_full_state(first.play_to(edit history, 34), 20, from_to(0, 118))
+}
+
+test "nor is one who does so while they sit out, though the ring has lost it" {
+  var history = server(100_000), first = fall_behind(edit history, 20)
+  expect first.play_to(edit history, 34).size == 0 and first.player.acknowledge(2) == :advanced
+  expect is_full_state(first.play_to(edit history, 35), 20, from_to(0, 118))
+}
+
+test "confirming a tick that's in the ring brings a stranded player differences at once" {
+  var history = server(100_000), first = fall_behind(edit history, 20)
+  expect first.ask_at(edit history, 33).size == 0 and first.player.acknowledge(30) == :advanced
+  expect first.ask_at(edit history, 34).baseline == 30
+  expect first.replica.world() == world_at(100_000, 34)
+}
+
+test "a whole update is never withheld, and doesn't end their sitting out" {
+  var history = server(100_000), first = fall_behind(edit history, 20)
+  advance(edit history)
+  if each(false, true) { expect first.ask(edit history).size == 0 }
+  update = history.update_for(edit first.player)
+  expect update.baseline is none and first.replica.apply(history.bytes_of(update)) == 33
+  expect first.ask(edit history).size == 0
+}
+
+test "a player isn't stranded if their full state or their differences only came whole" {
+  var history = server(100_000), player = Player.new()
+  joins_whole = each(true, false)
+  for tick in 1..=32 {
+    if joins_whole == (tick == 1) {
+      _ = history.update_for(edit player)
+    } else {
+      _ = history.packets_for(edit player, 200)
+    }
+
+    _ = player.acknowledge(1)
+    if tick == 20 { _ = begin(edit history, 200) }
+    advance(edit history)
+  }
+
+  expect is_full_state(history.packets_for(edit player, 200), 20, from_to(0, 118))
+}
+
 // Players who've confirmed ticks 1 to 4, and their packets for tick 5. Only the last of those
 // differences starts from a tick that the Replica lacks.
 fn from_four_baselines(edit replica: Replica) -> List<List<List<u8>>> {
