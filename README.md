@@ -224,12 +224,13 @@ On each tick, the first update that isn't a full state reads all the changes bac
 - A request gives zero packets exactly when its player is stranded, and the kept full state isn't the newest tick's and is the first that they've found since their differences. That counts nothing as sent, and leaves nobody partway.
 - Asking for a full state makes a new one in just three cases: none is kept, the kept one's tick has left the ring, or it's at least half the depth old and nobody was left partway through it on the four recorded ticks before. A player who has reached its last packet isn't partway, however often they go round.
 - A newcomer who's given part of a full state, and asks again within four recorded ticks, goes on from where they were if the ring still has its tick, whoever else asks in between.
+- Take a player who has confirmed their last full state, is given differences from it, and confirms nothing more. If they're served on every tick, they start on another within twice the depth, whoever else asks. It's the newest tick's, from packet 0.
 - On any one tick, players with the same starting point share their packets, and so do all who get a full state. They stay good until the next `record`. `packet_of` never gives bytes for another match's Packets.
 - `packets_for`, `packet_of` and `receive` never allocate, and the reserved room is always enough. They only panic as the table says, whatever bytes `receive` is given.
 - A packet that's refused or late, or that doesn't finish an update, leaves the world and every older state as they were. A packet only displaces an update that's older than its own.
 
 **Where the proofs stop**
-- With packets, it isn't proved that a player ever gets a world, or catches up from it. If their link can't carry differences that cover almost the whole depth, slower players can keep them from ever catching up (REVIEWS.md).
+- With packets, it isn't proved that a player ever gets a world, or catches up from it. That depends on what their link carries.
 - Damage is only noticed by the format and by a CRC-32C of the update and the resulting world, which `apply` checks before it accepts any update. So a forged update can give a player a wrong world, and so can about one in four billion damaged ones.
 - A packet's damage is only noticed by its header and its own CRC-32C. One that gets past those can spoil or displace an update that's being gathered, and the update's checksum is then what protects the world.
 - The proofs know a match only by its id, and take any tick that's given to `acknowledge` as meant for that Player's match. Those are the two limits above.
@@ -243,7 +244,7 @@ On each tick, the first update that isn't a full state reads all the changes bac
 - The updates that are gathered are the newest full state and the three newest differences.
 - A packet with a flipped bit or a lost end is refused, and a player starts each new full state at packet 0.
 - Several players who come, go and acknowledge each get the right packets through a whole match, against a model.
-- A stream of newcomers can't stop a player from catching up, if that player's link carries all that they're sent.
+- Other players can't stop a player from catching up, if that player is served on every tick, and their link lets them catch up from a new full state.
 - A player on a poor link joins in time. The advice on choosing settings is arithmetic, and only the benchmark's settings are tested.
 - A Replica that's shallower than its server, and a player who confirms a tick that they don't have, catch up again with the right world.
 - The checksum covers the match id.

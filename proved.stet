@@ -121,6 +121,11 @@ fn serve_others(edit history: History, requests: [Request]) {
     }
 
     invariant history.ticks() == (old history).ticks()
+    invariant history.kept_tick() == (old history).kept_tick()
+      or history.kept_tick() == history.tick()
+    invariant every given: Packets {
+      if (old history).has_given(given) { history.has_given(given) }
+    }
 
     var other = copy request.player
     _ = history.packets_for(edit other, request.budget)
@@ -128,6 +133,22 @@ fn serve_others(edit history: History, requests: [Request]) {
 }
 
 fn Turn.play(self, edit history: History) {
+  claim history.tick() > (old history).tick() and history.depth() == (old history).depth()
+
+  // Each earlier tick that's still in the ring is one older.
+  claim every tick: Tick {
+    if tick < history.tick() and history.ticks().find(tick) is some(age) {
+      (old history).ticks().find(tick) == age - 1
+    }
+  }
+
+  // A full state that was just asked for can only give way to the new tick's.
+  claim every given: Packets {
+    if (old history).has_given(given) and given.baseline is none {
+      history.kept_tick() == given.tick or history.kept_tick() == history.tick()
+    }
+  }
+
   serve_others(edit history, @before)
   history.record(@tick, @world)
   serve_others(edit history, @after)
@@ -162,6 +183,57 @@ pub fn serve_newcomer_twice(
   }
 
   (first, history.packets_for(edit player, budget))
+}
+
+// Gives a player the differences from their last full state, and serves them on every later tick,
+// though they confirm nothing more. Returns the first packets of another full state that they get.
+pub fn serve_until_second_chance(
+  edit history: History,
+  edit player: Player,
+  budget: Budget,
+  turns: [Turn],
+) -> Packets? {
+  spec depth = (old history).depth()
+  proved require player.confirmed is some(tick)
+    and player.full_state_tick() == tick
+    and history.ticks().has(tick)
+    and tick <= history.tick()
+
+  // Whatever the others do, it's a new one, from its start.
+  claim if result is some(packets) {
+    packets.has_full_state() and packets.tick == history.tick() and packets.number_at(0) == 0
+  }
+
+  // And they can only put it off for so long.
+  claim if turns.size >= 2 * depth { result is not none }
+
+  spec confirmed = player.confirmed else 0
+  var packets = history.packets_for(edit player, budget)
+  for done, turn in turns {
+    invariant player.confirmed == confirmed and player.full_state_tick() == confirmed
+    invariant player.has_had_differences()
+      and confirmed <= history.tick()
+      and history.depth() == depth
+    invariant history.has_given(packets)
+
+    // The tick that they confirmed moves down the ring, and then the one that they sit out does.
+    invariant if player.sat_out() is some(tick) {
+      packets.baseline is none
+        and packets.tick == tick
+        and tick <= history.tick()
+        and not history.ticks().has(confirmed)
+        and history.ticks().find(tick) is some(age)
+        and age >= done - depth
+    } else {
+      history.ticks().find(confirmed) is some(age) and age >= done
+    }
+
+    turn.play(edit history)
+    packets = history.packets_for(edit player, budget)
+    if packets.baseline is none and packets.size > 0 { return packets }
+  }
+
+  none
 }
 
 // A server and a player, on a network that may lose, repeat, delay or reorder any message. Its

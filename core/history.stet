@@ -260,6 +260,11 @@ pub fn History.update_for(edit self, edit player: Player) -> Update {
   claim @kept_tick() == (old self).kept_tick() and @wait() == (old self).wait()
   claim every tick: Tick { player.has_had_all(tick) == (old player).has_had_all(tick) }
 
+  // Nor on whether the player sits one out.
+  claim player.full_state_tick() == (old player).full_state_tick()
+  claim player.has_had_differences() == (old player).has_had_differences()
+  claim player.sat_out() == (old player).sat_out()
+
   // It's never based on a tick that the player hasn't confirmed, or confirmed in another match.
   claim result.baseline is none or result.baseline == old player.confirmed
   claim result.baseline is none or (old player).match_id() == @match_id()
@@ -361,7 +366,10 @@ pub fn History.packets_for(edit self, edit player: Player, budget: Budget) -> Pa
   // isn't the newest tick's.
   claim (result.size == 0)
     == (result.baseline is none
-      and (old player).is_stranded()
+      and (old player).has_had_differences()
+      and old player.confirmed is some(confirmed)
+      and (old player).full_state_tick() is some(last)
+      and confirmed <= last
       and result.tick != @tick()
       and ((old player).sat_out() else result.tick) == result.tick)
   claim player.sat_out() == if result.size == 0 { result.tick } else { none }
@@ -394,7 +402,7 @@ pub fn History.packets_for(edit self, edit player: Player, budget: Budget) -> Pa
     }
 
   // However long others take, nobody is given a tick that differences can't start from.
-  claim @ticks().has(result.tick)
+  claim @ticks().has(result.tick) and result.tick <= @tick()
 
   // They count as sent at their own tick, if there are any.
   claim player.sent_range()

@@ -93,22 +93,14 @@ internal fn Player.take_turn(edit self, tick: Tick, size: Size, count: Size) -> 
   first
 }
 
-// Whether the differences from their last full state have got them nowhere. If they come to need
-// another, that one may have been too old for their link.
-internal fn Player.is_stranded(self) -> Bool {
-  @joining is some(joining)
-    and joining.has_had_differences
-    and @confirmed is some(tick)
-    and tick <= joining.tick
-}
-
-// Whether a player who needs a full state goes without the kept one. A stranded player only sits
-// one out, since they may never find the next while it's new if they aren't served on every tick.
+// Whether a player who needs a full state goes without the kept one. If the differences from their
+// last got them nowhere, it may have been too old for their link. They only sit one out, since they
+// may never find one that's new if they aren't served on every tick.
 internal fn Player.sits_out(self, kept: Tick, newest: Tick) -> Bool {
-  @is_stranded() and kept != newest and (@sat_out() is none or @sat_out() == kept)
+  joining = @joining else return false
+  is_stranded = joining.has_had_differences and @confirmed is some(tick) and tick <= joining.tick
+  is_stranded and kept != newest and (joining.sat_out is none or joining.sat_out == kept)
 }
-
-internal fn Player.sat_out(self) -> Tick? { (try @joining).sat_out }
 
 internal fn Player.note_sitting_out(edit self, tick: Tick) {
   if edit @joining is some(joining) { joining.sat_out = tick }
@@ -126,6 +118,9 @@ pub spec fn Player.full_state_tick(self) -> Tick? { @joining?.tick }
 
 // Whether they've been given differences as packets since.
 pub spec fn Player.has_had_differences(self) -> Bool { @joining?.has_had_differences == true }
+
+// The tick of the full state that they're sitting out.
+pub spec fn Player.sat_out(self) -> Tick? { (try @joining).sat_out }
 
 // The ticks of the player's first update and their latest.
 pub spec fn Player.sent_range(self) -> (Tick, Tick)? {
