@@ -196,7 +196,7 @@ On each tick, the first update that isn't a full state reads all the changes bac
 ## How sure it is
 **Proved,** for worlds of any size and rings of any depth.
 
-*A whole connection* (proved.stet), on a network that loses, repeats and reorders messages. These suppose that the Replica has the server's match id, world size and packet settings, and at least its depth. They also suppose that no other History has that id, and that the player only acknowledges ticks that they applied.
+*A whole connection* (proved.stet), in a History's first match or a later one, on a network that loses, repeats and reorders messages. These suppose that the Replica has the server's match id, world size and packet settings, and at least its depth. They also suppose that no other match has that id, and that the player only acknowledges ticks that they applied.
 - After a player applies an update, whole or from packets, their world is exactly the server's at that tick. This doesn't rest on the checksum.
 - An update or a packet that arrives as it was sent is never refused, so the newest whole update always brings a player up to date. Refused bytes in between, and other players, make no difference.
 - Any update from a History with another id is refused as `wrong_match`, with that id. It changes neither the player's world nor which of their own updates they can apply.
@@ -211,7 +211,8 @@ On each tick, the first update that isn't a full state reads all the changes bac
 - `bytes_of` never gives bytes for another match's Update, and Updates of different matches are never equal.
 - Once a Player has had an update, no other match's `update_for` gives them one, whatever they acknowledge. It checks that on every call, and panics.
 - No acknowledgment moves a player's starting point backward. One for an update that they were sent moves it forward, if it's newer. One from before their first update or after their latest is ignored.
-- `record`, `update_for`, `bytes_of` and `acknowledge` never allocate, and the reserved room is always enough. They only panic as the table above says.
+- After `begin_match`, the ring has just the new world, and none of the last match's updates or packets are left to send. It frees nothing.
+- `begin_match`, `record`, `update_for`, `bytes_of` and `acknowledge` never allocate, and the reserved room is always enough. They only panic as the table above says.
 
 *The player* (core/replica.stet), given any bytes at all:
 - `apply` never panics, never allocates and always ends.
@@ -234,12 +235,13 @@ On each tick, the first update that isn't a full state reads all the changes bac
 - Damage is only noticed by the format and by a CRC-32C of the update and the resulting world, which `apply` checks before it accepts any update. So a forged update can give a player a wrong world, and so can about one in four billion damaged ones.
 - A packet's damage is only noticed by its header and its own CRC-32C. One that gets past those can spoil or displace an update that's being gathered, and the update's checksum is then what protects the world.
 - The proofs know a match only by its id, and take any tick that's given to `acknowledge` as meant for that Player's match. Those are the two limits above.
-- An `Update` or `Packets` has to go to the History that returned it. Another History with the same id and tick may give the wrong bytes, or panic. Their Updates can also be equal, though their bytes differ.
+- An `Update` or `Packets` has to go to the History that returned it. Another History with the same id and tick may give the wrong bytes, or panic. Their Updates can also be equal, though their bytes differ. That goes for one History's matches too, since `begin_match` only compares its id with the last one's.
 - `History.new` and `Replica.new` can run out of memory, or panic at a size that no machine has. Nothing is proved about time, or about how much of the reserve the system has to supply.
 - The encoder's two tables, and the three for the spares' arithmetic, aren't proved. Every build checks all of their entries, and the proofs go on from there.
 
 **Only tested**
 - The count that `stored_bytes` returns, and that a quiet game stays near the start of its reserve.
+- A later match sends the same bytes as it would from a new History, and rooms that play the same matches again take about the same memory.
 - `bytes_of` and `packet_of` panic on what's from before the last `record`.
 - The updates that are gathered are the newest full state and the three newest differences.
 - A packet with a flipped bit or a lost end is refused, and a player starts each new full state at packet 0.

@@ -317,6 +317,26 @@ pub fn Connection.new(
   }
 }
 
+// The server keeps its History, and everything else starts afresh.
+pub fn Connection.begin_match(
+  edit self,
+  match_id: MatchId,
+  tick: Tick,
+  world: [u8],
+  player_depth: Depth,
+) {
+  require player_depth >= @history.depth()
+
+  @history.begin_match(match_id, tick, world)
+  @player = Player.new()
+  @replica = Replica.new(match_id, world.size, player_depth, @history.packet_settings())
+  @recorded = [State { tick, world }]
+  @sent = []
+  @packets = []
+  @applied = []
+  @confirmed = none
+}
+
 pub fn Connection.record(edit self, tick: Tick, world: [u8]) {
   @history.record(tick, world)
   @recorded.push(State { tick, world })
