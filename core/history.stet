@@ -58,7 +58,8 @@ pub fn Packets.number_at(self, index: Size) -> Size {
   claim never panics
   claim result == if @first + index < @count() { @first + index } else { @first + index - @count() }
 
-  (@first + index) % @count()
+  number = @first + index
+  if number < @count() { number } else { number - @count() }
 }
 
 // This tick's updates lie end to end in `output`, which has room for one from every starting
