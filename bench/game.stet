@@ -51,6 +51,11 @@ pub fn Game.advance(edit self) {
   }
 }
 
+// Changes that many bytes at once.
+pub fn Game.invert(edit self, size: Size) {
+  for edit byte in @world[..size] { byte = ~byte }
+}
+
 fn Game.is_empty(self, place: Size) -> Bool { @world.load_le32(place * entity_size + id_at) == 0 }
 
 // Gives up after a while, since a tiny world may have no such place.
