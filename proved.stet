@@ -5,6 +5,7 @@ import ./core/header
 import ./core/history { label_of, largest_update, packet_is_there }
 import ./core/inbox { novelty }
 import ./core/layout
+import ./core/outbox { patience }
 import ./core/packet { Label, is_packet }
 import ./core/replica { arrival_of, inbox_of }
 import ./snapshots {
@@ -117,7 +118,7 @@ fn serve_others(edit history: History, requests: [Request]) {
   for request in requests {
     invariant if (old history).wait() > 0 and holds_full_state(old history) {
       history.kept_tick() == (old history).kept_tick()
-        and history.wait() >= min((old history).wait(), 5)
+        and history.wait() >= min((old history).wait(), 1 + patience)
     }
 
     invariant history.ticks() == (old history).ticks()
@@ -140,6 +141,14 @@ fn Turn.play(self, edit history: History) {
     if tick < history.tick() and history.ticks().find(tick) is some(age) {
       (old history).ticks().find(tick) == age - 1
     }
+  }
+
+  // A full state that's still awaited on the new tick stays, if the ring has it.
+  claim if (old history).wait() > 1
+      and (old history).kept_tick() is some(tick)
+      and tick < history.tick()
+      and history.ticks().has(tick) {
+    history.kept_tick() == tick and history.wait() >= min((old history).wait() - 1, patience)
   }
 
   // A full state that was just asked for can only give way to the new tick's.
