@@ -197,6 +197,8 @@ The system only supplies the part of a reserve that gets used, so long as it's f
 | The same, with packet settings | 80 | 80 | 1,431 |
 | 256 KiB | 118 | 118 to 132 | 2,112 |
 
+Over time the system may move some of it into huge pages, which adds a little. After 4,000 matches each, the last two rows took 117 and 134.
+
 bench/ plays a minute's match with 500 players, a depth of 32 and a 1 MiB world, in which a tenth of the entities move on each tick. To run it, use `stet build bench/main.stet -o tmp/bench && bench/run.sh tmp/bench`. These are the best of several runs on one core of a shared Xeon, where others took up to twice as long. Memory is for the whole process, and varies with how the system uses huge pages.
 
 | Who | Time | Peak memory |
@@ -242,7 +244,7 @@ On each tick, the first update that isn't a full state reads all the changes bac
 - A request gives zero packets exactly when its player is stranded, and the kept full state isn't the newest tick's and is the first that they've found since their differences. That counts nothing as sent, and leaves nobody partway.
 - Asking for a full state makes a new one in just three cases: none is kept, the kept one's tick has left the ring, or it's at least half the depth old and nobody was left partway through it on the four recorded ticks before. A player who has reached its last packet isn't partway, however often they go round.
 - A newcomer who's given part of a full state, and asks again within four recorded ticks, goes on from where they were if the ring still has its tick, whoever else asks in between.
-- Take a player who has confirmed their last full state, is given differences from it, and confirms nothing more. If they're served on every tick, they start on another within twice the depth, whoever else asks. It's the newest tick's, from packet 0.
+- Take a player who has confirmed their last full state, is given differences from it, and confirms nothing more. If they're served once on every tick, they start on another within twice the depth, whoever else asks. It's the newest tick's, from packet 0.
 - On any one tick, players with the same starting point share their packets, and so do all who get a full state. They stay good until the next `record`. `packet_of` never gives bytes for another match's Packets.
 - `packets_for`, `packet_of` and `receive` never allocate, and the reserved room is always enough. They only panic as the table says, whatever bytes `receive` is given.
 - A packet that's refused or late, or that doesn't finish an update, leaves the world and every older state as they were. A packet only displaces an update that's older than its own.
