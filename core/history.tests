@@ -1,6 +1,7 @@
 import crc
 import sim
 import tasks
+import ./packet_helpers { advance, advance_to, numbers_of, server }
 
 const our_match = MatchId(0x0807_0605_0403_0201)
 
@@ -84,21 +85,8 @@ test "an update from before the last record is never given another's bytes" {
   expect tasks.isolated(() => history.bytes_of(stale).le_i64(0)) fails tasks.StopReport { .. }
 }
 
-fn packet_server(world_size: Size, depth: Depth = 32) -> History {
-  History.new(our_match, 1, List.filled(world_size, u8(1)), depth, PacketSettings {})
-}
-
-// Records a tick on which the first byte becomes its number, modulo 256.
-fn History.step(edit self, tick: Tick) {
-  var world = List.filled(@world_size(), u8(1))
-  world[0] = u8.wrap(tick)
-  @record(tick, world)
-}
-
-fn Packets.numbers(self) -> List<Size> { List.filled_by(@size, index => @number_at(index)) }
-
 test "the data packets carry the bytes of the whole update" {
-  var history = packet_server(10_000), player = Player.new(), carried = List<u8>()
+  var history = server(10_000), player = Player.new(), carried = List<u8>()
   packets = history.packets_for(edit player, 12)
   for index in 0..10 {
     carried.extend(history.packet_of(packets, index)[layout.overhead..])
@@ -109,20 +97,20 @@ test "the data packets carry the bytes of the whole update" {
 }
 
 test "a full state goes round within the budget, with no packet twice in a request" {
-  var history = packet_server(10_000), player = Player.new()
-  expect history.packets_for(edit player, 5).numbers() == [0, 1, 2, 3, 4]
-  expect history.packets_for(edit player, 1).numbers() == [5]
-  history.step(2)
-  expect history.packets_for(edit player, 8).numbers() == [6, 7, 8, 9, 10, 11, 0, 1]
-  expect history.packets_for(edit player, Int.max_value()).numbers()
+  var history = server(10_000), player = Player.new()
+  expect numbers_of(history.packets_for(edit player, 5)) == [0, 1, 2, 3, 4]
+  expect numbers_of(history.packets_for(edit player, 1)) == [5]
+  advance(edit history)
+  expect numbers_of(history.packets_for(edit player, 8)) == [6, 7, 8, 9, 10, 11, 0, 1]
+  expect numbers_of(history.packets_for(edit player, Int.max_value()))
     == [2, 3, 4, 5, 6, 7, 8, 9, 10, 11, 0, 1]
 }
 
 test "a full state is replaced when it's half the depth old, counting recorded ticks" {
   (depth, life) = each((2, 1), (3, 1), (4, 2), (7, 3), (32, 16))
-  var history = packet_server(100_000, depth), player = Player.new()
+  var history = server(100_000, depth: depth), player = Player.new()
   for age in 0..=2 * life {
-    if age > 0 { history.step(1 + 5 * age) }
+    if age > 0 { advance(edit history, step: 5) }
     packets = history.packets_for(edit player, 119)
     expect packets.tick == 1 + 5 * (age - age % life) and packets.size == packets.count()
   }
@@ -130,21 +118,21 @@ test "a full state is replaced when it's half the depth old, counting recorded t
 
 test "while a player is partway, it's only replaced when its tick leaves the ring" {
   depth = each(2, 3, 4, 7, 32)
-  var history = packet_server(100_000, depth), player = Player.new()
+  var history = server(100_000, depth: depth), player = Player.new()
   for age in 0..=2 * depth {
-    if age > 0 { history.step(1 + 5 * age) }
+    if age > 0 { advance(edit history, step: 5) }
     packets = history.packets_for(edit player, 1)
-    expect packets.tick == 1 + 5 * (age - age % depth) and packets.numbers() == [age % depth]
+    expect packets.tick == 1 + 5 * (age - age % depth) and numbers_of(packets) == [age % depth]
   }
 }
 
 test "a full state stays in the same buffers across ticks, beside each tick's differences" {
-  var history = packet_server(100_000), first = Player.new(), second = Player.new()
+  var history = server(100_000), first = Player.new(), second = Player.new()
   var playing = confirmed_now(edit history)
   opening = history.packets_for(edit first, 25)
   kept = copy history.packet_of(opening, 24)
-  for tick in 2..=16 {
-    history.step(tick)
+  for _ in 2..=16 {
+    advance(edit history)
     expect history.packets_for(edit playing, 25).baseline == 1
   }
 
@@ -153,11 +141,11 @@ test "a full state stays in the same buffers across ticks, beside each tick's di
 }
 
 test "a full state that nobody asked for while it fell off the ring is replaced" {
-  var history = packet_server(100, depth: 4), player = Player.new()
+  var history = server(100, depth: 4), player = Player.new()
   _ = history.packets_for(edit player, 1)
-  for tick in 2..=9 { history.step(tick) }
+  advance_to(edit history, 9)
   packets = history.packets_for(edit player, 1)
-  expect packets.tick == 9 and packets.numbers() == [0]
+  expect packets.tick == 9 and numbers_of(packets) == [0]
 }
 
 test "there's room for the packets of the largest update from every starting point at once" {
@@ -182,13 +170,13 @@ test "there's room for the packets of the largest update from every starting poi
 
 test "packets are only good in their own match, and until the next record" {
   sim.allow_panics(2)
-  var history = packet_server(100), player = Player.new()
+  var history = server(100), player = Player.new()
   other = History.new(MatchId(9), 1, List.filled(100, u8(1)), packets: PacketSettings {})
   stale = history.packets_for(edit player, 1)
   expect tasks.isolated(() => other.packet_of(stale, 0).size) fails tasks.StopReport { .. }
 
   // That goes for a full state's too, though it's still kept.
-  history.step(2)
+  advance(edit history)
   expect tasks.isolated(() => history.packet_of(stale, 0).size) fails tasks.StopReport { .. }
 }
 

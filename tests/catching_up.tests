@@ -1,101 +1,87 @@
 // A player whose link can carry the differences from a new full state, but not from an old one.
 import random
 import snapshots { Depth, History, MatchId, PacketSettings, Packets, Player, Replica }
-
-const our_match = MatchId(1)
+import ../core/packet_helpers { Joiner, client, filled, from_to, is_full_state, server }
 
 // A world that starts at tick 1 as all ones. Each later tick rewrites the next fiftieth of it.
-type Server { world: List<u8>, history: History }
+type Game { world: List<u8>, history: History }
 
-fn Server.new(size: Size = 100_000, depth: Depth = 32) -> Server {
-  world = List.filled(size, u8(1))
-  Server { history: History.new(our_match, 1, world, depth, PacketSettings {}), world }
+fn Game.new(size: Size = 100_000, depth: Depth = 32) -> Game {
+  Game { world: filled(size, 1), history: server(size, depth: depth) }
 }
 
-fn Server.advance(edit self) {
+fn Game.advance(edit self) {
   tick = @history.tick() + 1
   @world.chunk(tick % 50, @world.size / 50).fill(u8(2 + tick % 251))
   @history.record(tick, @world)
 }
 
-// A link that carries `budget` packets a tick, and brings acknowledgments back `delay` ticks late.
-// `newest` has the player's tick after each request.
-type Link {
-  budget: Size,
-  delay: Size,
-  replica: Replica,
-  player: Player = Player.new(),
-  newest: List<Int?> = [],
+// A player whose link only carries their budget, and brings acknowledgments back `delay` ticks
+// late. `newest` has their tick after each request.
+type Link { joiner: Joiner, delay: Size, newest: List<Int?> = [] }
+
+fn Link.new(game: Game, budget: Size, delay: Size = 0) -> Link {
+  replica = client(game.world.size, depth: game.history.depth())
+  Link { joiner: Joiner { budget, capacity: budget, replica }, delay }
 }
 
-fn Link.new(server: Server, budget: Size, delay: Size = 0) -> Link {
-  replica = Replica.new(our_match, server.world.size, server.history.depth(), PacketSettings {})
-  Link { budget, delay, replica }
-}
-
-fn Link.serve(edit self, edit server: Server) -> Packets {
-  packets = server.history.packets_for(edit @player, @budget)
-  for index in 0..min(packets.size, @budget) {
-    _ = @replica.receive(server.history.packet_of(packets, index))
+fn Link.serve(edit self, edit game: Game) -> Packets {
+  packets = @joiner.ask(edit game.history)
+  @newest.push(@tick())
+  if @newest.get(@newest.size - 1 - @delay) is some(some(tick)) {
+    _ = @joiner.player.acknowledge(tick)
   }
 
-  @newest.push(@replica.tick())
-  if @newest.get(@newest.size - 1 - @delay) is some(some(tick)) { _ = @player.acknowledge(tick) }
   packets
 }
 
-fn Link.has_caught_up(self, server: Server) -> Bool {
-  @replica.tick() == server.history.tick() and @replica.world() == server.world
-}
+fn Link.tick(self) -> Int? { @joiner.replica.tick() }
 
-fn begins_full_state(packets: Packets, tick: Int, size: Size) -> Bool {
-  packets.baseline is none
-    and packets.tick == tick
-    and packets.size == size
-    and packets.number_at(0) == 0
+fn Link.has_caught_up(self, game: Game) -> Bool {
+  @tick() == game.history.tick() and @joiner.replica.world() == game.world
 }
 
 test "alone, they catch up from their first full state" {
-  var server = Server.new(), link = Link.new(server, 25)
+  var game = Game.new(), link = Link.new(game, 25)
   for tick in 1..=3000 {
-    if tick >= 12 { _ = link.serve(edit server) }
-    expect link.has_caught_up(server) == (tick >= 16)
-    server.advance()
+    if tick >= 12 { _ = link.serve(edit game) }
+    expect link.has_caught_up(game) == (tick >= 16)
+    game.advance()
   }
 }
 
 test "beside a slow player, they sit one full state out, and catch up from the next" {
-  var server = Server.new(), link = Link.new(server, 25), slow = Player.new()
+  var game = Game.new(), link = Link.new(game, 25), slow = Player.new()
   for tick in 1..=3000 {
-    theirs = server.history.packets_for(edit slow, 6)
+    theirs = game.history.packets_for(edit slow, 6)
     if 24 <= tick <= 46 { expect theirs.tick == 24 and theirs.size == 6 }
     if tick >= 12 {
-      packets = link.serve(edit server)
+      packets = link.serve(edit game)
       expect (packets.size == 0) == (33 <= tick <= 46)
       if 16 <= tick <= 32 { expect packets.baseline == 1 }
-      if tick == 47 { expect begins_full_state(packets, 47, 25) }
+      if tick == 47 { expect is_full_state(packets, 47, from_to(0, 24)) }
     }
 
-    expect (link.replica.tick() == 1) == (15 <= tick < 50)
-    expect (link.replica.tick() == 47) == (tick == 50)
-    expect link.has_caught_up(server) == (tick >= 51)
-    server.advance()
+    expect (link.tick() == 1) == (15 <= tick < 50)
+    expect (link.tick() == 47) == (tick == 50)
+    expect link.has_caught_up(game) == (tick >= 51)
+    game.advance()
   }
 }
 
 test "and likewise beside fast players who join now and then" {
-  var server = Server.new(), link = Link.new(server, 25), fast = Player.new()
+  var game = Game.new(), link = Link.new(game, 25), fast = Player.new()
   for tick in 1..=3000 {
     if tick % 20 == 1 { fast = Player.new() }
-    expect fast.acknowledge(server.history.packets_for(edit fast, 200).tick) == :advanced
+    expect fast.acknowledge(game.history.packets_for(edit fast, 200).tick) == :advanced
     if tick >= 12 {
-      packets = link.serve(edit server)
+      packets = link.serve(edit game)
       expect (packets.size == 0) == (33 <= tick <= 36)
-      if tick == 37 { expect begins_full_state(packets, 37, 25) }
+      if tick == 37 { expect is_full_state(packets, 37, from_to(0, 24)) }
     }
 
-    expect link.has_caught_up(server) == (tick >= 41)
-    server.advance()
+    expect link.has_caught_up(game) == (tick >= 41)
+    game.advance()
   }
 }
 
@@ -128,18 +114,18 @@ fn Rival.serve(edit self, edit history: History) {
 fn catches_up_within(
   ticks: Int,
   first_tick: Int,
-  take server: Server,
+  take game: Game,
   take link: Link,
   take rivals: List<Rival>,
   edit rng: random.Rng,
 ) -> Bool {
   for tick in 1..first_tick + ticks {
     place = rng.below(rivals.size + 1)
-    for edit rival in rivals[..place] { rival.serve(edit server.history) }
-    if tick >= first_tick { _ = link.serve(edit server) }
-    for edit rival in rivals[place..] { rival.serve(edit server.history) }
-    if link.has_caught_up(server) { return true }
-    server.advance()
+    for edit rival in rivals[..place] { rival.serve(edit game.history) }
+    if tick >= first_tick { _ = link.serve(edit game) }
+    for edit rival in rivals[place..] { rival.serve(edit game.history) }
+    if link.has_caught_up(game) { return true }
+    game.advance()
   }
 
   false
@@ -153,11 +139,11 @@ test "whatever others do, a player who'd catch up alone is only delayed" (
   seed: u32,
 ) {
   var rng = random.new(seed)
-  server = Server.new(20_000, depth)
-  link = Link.new(server, budget: rng.between(4, 8), delay: rng.below(3))
-  expect catches_up_within(10, 1, server, link, [], edit rng)
+  game = Game.new(20_000, depth)
+  link = Link.new(game, budget: rng.between(4, 8), delay: rng.below(3))
+  expect catches_up_within(10, 1, game, link, [], edit rng)
 
   rivals = List.filled_by(rng.between(1, 3), _ => draw_rival(edit rng))
   first_tick = rng.between(1, 2 * depth)
-  expect catches_up_within(10 + 2 * depth, first_tick, server, link, rivals, edit rng)
+  expect catches_up_within(10 + 2 * depth, first_tick, game, link, rivals, edit rng)
 }

@@ -1,56 +1,8 @@
 // Updates that are sent as packets, to players who lose some of them.
 import snapshots { History, MatchId, PacketSettings, Packets, Player, Replica }
-
-const our_match = MatchId(1)
-
-fn filled(size: Size, value: Int) -> List<u8> { List.filled(size, u8(value)) }
-
-// A world that starts at tick 1 as all ones, and whose first byte then becomes each tick's number.
-fn world_at(size: Size, tick: Int) -> List<u8> { [u8(tick)] + filled(size - 1, 1) }
-
-fn server(size: Size, settings: PacketSettings = PacketSettings {}) -> History {
-  History.new(our_match, 1, filled(size, 1), packets: settings)
-}
-
-fn client(size: Size, settings: PacketSettings = PacketSettings {}) -> Replica {
-  Replica.new(our_match, size, packets: settings)
-}
-
-fn advance(edit history: History) {
-  tick = history.tick() + 1
-  history.record(tick, world_at(history.world_size(), tick))
-}
-
-fn bytes_of(history: History, packets: Packets) -> List<List<u8>> {
-  List.filled_by(packets.size, index => copy history.packet_of(packets, index))
-}
-
-fn request(edit history: History, edit player: Player, budget: Size = 1000) -> List<List<u8>> {
-  packets = history.packets_for(edit player, budget)
-  bytes_of(history, packets)
-}
-
-fn full_state(take history: History) -> List<List<u8>> {
-  var player = Player.new()
-  request(edit history, edit player)
-}
-
-// The ticks that there are to acknowledge.
-fn deliver(edit replica: Replica, packets: [List<u8>]) -> List<Int> {
-  var ticks = List<Int>()
-  for bytes in packets {
-    if replica.receive(bytes) is some(tick) { ticks.push(tick) }
-  }
-
-  ticks
-}
-
-// A player who has applied and confirmed the newest tick.
-fn join(edit history: History, edit replica: Replica) -> Player {
-  var player = Player.new()
-  expect deliver(edit replica, request(edit history, edit player)) == [history.tick()]
-  expect player.acknowledge(history.tick()) == :advanced
-  player
+import ../core/packet_helpers {
+  Joiner, advance, advance_to, begin, bytes_of, client, deliver, filled, from_to, full_state,
+  is_full_state, join, numbers_of, our_match, request, server, world_at,
 }
 
 test "any 10 of a full state's 12 packets are enough, forward or backward" {
@@ -162,14 +114,6 @@ test "only the three newest differences are gathered" {
   expect replica.receive(sent[5][11]) == 5 and replica.world() == filled(10_000, 5)
 }
 
-fn numbers_of(packets: Packets) -> List<Size> {
-  List.filled_by(packets.size, index => packets.number_at(index))
-}
-
-fn from_to(first: Size, last: Size) -> List<Size> {
-  List.filled_by(last + 1 - first, index => first + index)
-}
-
 test "a budget of 25 brings a large full state in four ticks" {
   var history = server(100_000), replica = client(100_000), player = Player.new()
   for tick in 1..=4 {
@@ -192,39 +136,6 @@ test "a budget of 25 brings a large full state in four ticks" {
   }
 }
 
-fn is_full_state(packets: Packets, tick: Int, numbers: [Size]) -> Bool {
-  packets.baseline is none and packets.tick == tick and numbers_of(packets) == numbers
-}
-
-// A player in a world of 100,000 bytes, who loses nothing.
-type Joiner { budget: Size, player: Player = Player.new(), replica: Replica = client(100_000) }
-
-fn Joiner.ask(edit self, edit history: History) -> Packets {
-  packets = history.packets_for(edit @player, @budget)
-  _ = deliver(edit @replica, bytes_of(history, packets))
-  packets
-}
-
-// Records each tick up to that one, and asks once on each. Returns what the last brought.
-fn Joiner.play_to(edit self, edit history: History, tick: Int) -> Packets {
-  loop {
-    advance(edit history)
-    packets = @ask(edit history)
-    if history.tick() >= tick { return packets }
-  }
-}
-
-fn Joiner.has_all_ones_at(self, tick: Int) -> Bool {
-  @replica.tick() == tick and @replica.world() == filled(100_000, 1)
-}
-
-// A player who has made their first request.
-fn begin(edit history: History, budget: Size) -> Joiner {
-  var joiner = Joiner { budget }
-  _ = joiner.ask(edit history)
-  joiner
-}
-
 test "a slow player finishes the full state that they began, and goes on to differences" {
   var history = server(100_000), slow = begin(edit history, 5)
   expect is_full_state(slow.play_to(edit history, 17), 1, from_to(80, 84))
@@ -239,12 +150,6 @@ test "a slow player finishes the full state that they began, and goes on to diff
   _ = slow.play_to(edit history, 25)
   var newcomer = Joiner { budget: 5 }
   expect is_full_state(newcomer.ask(edit history), 25, from_to(0, 4))
-}
-
-// Records each tick up to that one, and only asks on the last.
-fn Joiner.ask_at(edit self, edit history: History, tick: Int) -> Packets {
-  while history.tick() < tick { advance(edit history) }
-  @ask(edit history)
 }
 
 test "a player who's served on every other tick finishes their full state" {
@@ -301,7 +206,7 @@ test "a player who stops asking is only waited for on the next four ticks" {
   var history = server(100_000), slow = begin(edit history, 5), newcomer = Joiner { budget: 5 }
   _ = slow.play_to(edit history, 17)
   (first_tick, given) = each((18, 1), (21, 1), (22, 22))
-  while history.tick() < first_tick { advance(edit history) }
+  advance_to(edit history, first_tick)
   expect is_full_state(newcomer.ask(edit history), given, from_to(0, 4))
 }
 
@@ -328,7 +233,7 @@ test "a request that left its player partway counts, though a later one gave the
 }
 
 test "a player who was partway through one full state doesn't make the next one wait" {
-  var history = History.new(our_match, 1, filled(100_000, 1), 4, PacketSettings {})
+  var history = server(100_000, depth: 4)
   var slow = begin(edit history, 5), fast = Joiner { budget: 200 }
   _ = slow.play_to(edit history, 4)
   expect fast.ask_at(edit history, 5).tick == 5
