@@ -31,7 +31,10 @@ test "differences turn one world into the other" (size: WorldSize, earlier: Edit
   expect world == target
 }
 
-test "the same for a large world, whole or damaged" (size: LargeSize, seed: u32) {
+test "a large world's differences, whole or damaged, are read as the plain version reads them" (
+  size: LargeSize,
+  seed: u32,
+) {
   var rng = random.new(seed), world = rng.bytes(size.bytes)
   var target = copy world
   for _ in 0..3 { churn(edit target, edit rng) }

@@ -25,7 +25,7 @@ fn differences(worlds: [List<u8>], since: Size?) -> List<u8> {
   server.differences(since)
 }
 
-test "it writes what the plain version does, from every state" (
+test "the encoder writes what the plain version does, from every state" (
   size: WorldSize,
   steps: List<Edits>,
 ) {
@@ -45,7 +45,9 @@ test "it writes what the plain version does, from every state" (
 }
 
 // Ages that jump about make the survey start again, and leave old rows in its lists.
-test "the same for a deep ring, whichever ages are asked for" (seed: u32) {
+test "the encoder matches the plain version in a deep ring, whichever ages are asked for" (
+  seed: u32,
+) {
   var rng = random.new(seed), world = List.filled(1700, u8(0))
   var server = Server(world, 12), copies: List<List<u8>> = [world]
   for _ in 0..20 {

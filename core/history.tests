@@ -1,7 +1,7 @@
 import crc
 import sim
 import tasks
-import ./packet_helpers { advance, advance_to, numbers_of, server }
+import ./packet_helpers { advance, server }
 
 const our_match = MatchId(0x0807_0605_0403_0201)
 
@@ -96,36 +96,6 @@ test "the data packets carry the bytes of the whole update" {
   expect carried == history.bytes_of(update)
 }
 
-test "a full state goes round within the budget, with no packet twice in a request" {
-  var history = server(10_000), player = Player.new()
-  expect numbers_of(history.packets_for(edit player, 5)) == [0, 1, 2, 3, 4]
-  expect numbers_of(history.packets_for(edit player, 1)) == [5]
-  advance(edit history)
-  expect numbers_of(history.packets_for(edit player, 8)) == [6, 7, 8, 9, 10, 11, 0, 1]
-  expect numbers_of(history.packets_for(edit player, Int.max_value()))
-    == [2, 3, 4, 5, 6, 7, 8, 9, 10, 11, 0, 1]
-}
-
-test "a full state is replaced when it's half the depth old, counting recorded ticks" {
-  (depth, life) = each((2, 1), (3, 1), (4, 2), (7, 3), (32, 16))
-  var history = server(100_000, depth: depth), player = Player.new()
-  for age in 0..=2 * life {
-    if age > 0 { advance(edit history, step: 5) }
-    packets = history.packets_for(edit player, 119)
-    expect packets.tick == 1 + 5 * (age - age % life) and packets.size == packets.count()
-  }
-}
-
-test "while a player is partway, it's only replaced when its tick leaves the ring" {
-  depth = each(2, 3, 4, 7, 32)
-  var history = server(100_000, depth: depth), player = Player.new()
-  for age in 0..=2 * depth {
-    if age > 0 { advance(edit history, step: 5) }
-    packets = history.packets_for(edit player, 1)
-    expect packets.tick == 1 + 5 * (age - age % depth) and numbers_of(packets) == [age % depth]
-  }
-}
-
 test "a full state stays in the same buffers across ticks, beside each tick's differences" {
   var history = server(100_000), first = Player.new(), second = Player.new()
   var playing = confirmed_now(edit history)
@@ -138,14 +108,6 @@ test "a full state stays in the same buffers across ticks, beside each tick's di
 
   late = history.packets_for(edit second, 25)
   expect late.parcel == opening.parcel and history.packet_of(late, 24) == kept
-}
-
-test "a full state that nobody asked for while it fell off the ring is replaced" {
-  var history = server(100, depth: 4), player = Player.new()
-  _ = history.packets_for(edit player, 1)
-  advance_to(edit history, 9)
-  packets = history.packets_for(edit player, 1)
-  expect packets.tick == 9 and numbers_of(packets) == [0]
 }
 
 test "there's room for the packets of the largest update from every starting point at once" {

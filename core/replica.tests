@@ -82,7 +82,7 @@ fn outcome(edit replica: Replica, update: [u8]) -> Outcome {
 type SmallDepth = Int where 2 <= it <= 5
 type Back = Int where 0 <= it <= 6
 
-test "it does what the plain version does, with any baseline and any damage" (
+test "a Replica does what the plain version does, with any baseline and any damage" (
   size: WorldSize,
   depth: SmallDepth,
   steps: List<(Edits, Back, Damage)>,
@@ -94,7 +94,7 @@ test "it does what the plain version does, with any baseline and any damage" (
   }
 }
 
-test "the same, for a world of several blocks" {
+test "a Replica does what the plain version does, for a world of several blocks" {
   var pair = Pair(2 * block_size + 700, 4), rng = random.new(1)
   var world = List.filled(2 * block_size + 700, u8(0))
   for _ in 0..60 {
@@ -115,7 +115,7 @@ test "the same, for a world of several blocks" {
 }
 
 // A refused update is followed by one from the oldest state, which it would be likeliest to spoil.
-test "the same, for a large world all the way round a deep ring" (
+test "a Replica does what the plain version does, for a large world all the way round a deep ring" (
   size: LargeSize,
   depth: AnyDepth,
   seed: u32,

@@ -38,7 +38,7 @@ fn Whole.then(self, tick: Tick, world: [u8]) -> Whole {
   Whole { tick, world, versions }
 }
 
-test "it holds what a list of whole copies would" (
+test "a Ring holds what a list of whole copies would" (
   size: WorldSize,
   depth: SmallDepth,
   first: Edits,

@@ -23,7 +23,7 @@ fn add_list(edit log: RowLog, edit model: List<List<List<u8>>>, row_counts: [Int
 
 type ListCount = Int where 1 <= it <= 6
 
-test "it holds what a plain list would, however the lists grow and shrink" (
+test "a RowLog holds what a plain list would, however the lists grow and shrink" (
   seed: u32,
   max_lists: ListCount,
   has_two_blocks: Bool,

@@ -1,9 +1,102 @@
-// A player whose link can carry the differences from a new full state, but not from an old one.
+// When a player is stranded, which full state they then sit out, and how that lets them catch up.
 import random
-import snapshots { Depth, History, MatchId, PacketSettings, Packets, Player, Replica }
-import ../core/packet_helpers { Joiner, client, filled, from_to, is_full_state, server }
+import snapshots { Depth, History, Packets, Player }
+import ../core/packet_helpers {
+  Joiner, advance, begin, client, filled, from_to, is_full_state, server, world_at,
+}
+
+// A player who confirms tick 1 at once, and is served on every tick up to 32. Another asks just
+// once, at `other_tick`.
+fn fall_behind(edit history: History, other_tick: Int?) -> Joiner {
+  var first = begin(edit history, 200)
+  expect first.player.acknowledge(1) == :advanced
+  for tick in 2..=32 {
+    expect first.ask_at(edit history, tick).baseline == 1
+    if other_tick == tick { _ = begin(edit history, 200) }
+  }
+
+  first
+}
+
+test "a stranded player starts on a full state that's new, whoever asked for it" {
+  var history = server(100_000), first = fall_behind(edit history, none)
+  advance(edit history)
+  if each(false, true) { _ = begin(edit history, 5) }
+  expect is_full_state(first.ask(edit history), 33, from_to(0, 118))
+}
+
+test "sitting out an old full state counts nothing as sent, and leaves nobody partway" {
+  var history = server(100_000), first = fall_behind(edit history, 20)
+  for tick in 33..=35 {
+    expect first.ask_at(edit history, tick).size == 0 and first.ask(edit history).size == 0
+    expect first.player.acknowledge(33) == :never_sent
+  }
+
+  expect is_full_state(first.ask_at(edit history, 36), 36, from_to(0, 118))
+}
+
+test "a player who sat one full state out starts on the next that they find, whatever its age" {
+  var history = server(100_000), first = fall_behind(edit history, 20)
+  var other = Joiner { budget: 200 }
+  expect first.ask_at(edit history, 33).size == 0 and other.ask_at(edit history, 36).tick == 36
+  first.budget = 25
+  expect is_full_state(first.ask_at(edit history, 45), 36, from_to(0, 24))
+  expect is_full_state(first.ask_at(edit history, 46), 36, from_to(25, 49))
+}
+
+test "a player who confirmed a later tick than their full state's isn't stranded" {
+  var history = server(100_000), first = begin(edit history, 200)
+  expect first.player.acknowledge(1) == :advanced
+  _ = first.play_to(edit history, 2)
+  expect first.player.acknowledge(2) == :advanced
+  _ = first.play_to(edit history, 20)
+  _ = begin(edit history, 200)
+  expect first.play_to(edit history, 33).baseline == 2
+  expect is_full_state(first.play_to(edit history, 34), 20, from_to(0, 118))
+}
+
+test "confirming a later tick ends a player's sitting out, though the ring has lost it" {
+  var history = server(100_000), first = fall_behind(edit history, 20)
+  expect first.play_to(edit history, 34).size == 0 and first.player.acknowledge(2) == :advanced
+  expect is_full_state(first.play_to(edit history, 35), 20, from_to(0, 118))
+}
+
+test "confirming a tick that's in the ring brings a stranded player differences at once" {
+  var history = server(100_000), first = fall_behind(edit history, 20)
+  expect first.ask_at(edit history, 33).size == 0 and first.player.acknowledge(30) == :advanced
+  expect first.ask_at(edit history, 34).baseline == 30
+  expect first.replica.world() == world_at(100_000, 34)
+}
+
+test "a whole update is never withheld, and doesn't end a player's sitting out" {
+  var history = server(100_000), first = fall_behind(edit history, 20)
+  advance(edit history)
+  if each(false, true) { expect first.ask(edit history).size == 0 }
+  update = history.update_for(edit first.player)
+  expect update.baseline is none and first.replica.apply(history.bytes_of(update)) == 33
+  expect first.ask(edit history).size == 0
+}
+
+test "a player isn't stranded if their full state or their differences only came whole" {
+  var history = server(100_000), player = Player.new()
+  joins_whole = each(true, false)
+  for tick in 1..=32 {
+    if joins_whole == (tick == 1) {
+      _ = history.update_for(edit player)
+    } else {
+      _ = history.packets_for(edit player, 200)
+    }
+
+    _ = player.acknowledge(1)
+    if tick == 20 { _ = begin(edit history, 200) }
+    advance(edit history)
+  }
+
+  expect is_full_state(history.packets_for(edit player, 200), 20, from_to(0, 118))
+}
 
 // A world that starts at tick 1 as all ones. Each later tick rewrites the next fiftieth of it.
+// So a narrow link can carry the differences from a new full state, but not from an old one.
 type Game { world: List<u8>, history: History }
 
 fn Game.new(size: Size = 100_000, depth: Depth = 32) -> Game {
@@ -41,7 +134,7 @@ fn Link.has_caught_up(self, game: Game) -> Bool {
   @tick() == game.history.tick() and @joiner.replica.world() == game.world
 }
 
-test "alone, they catch up from their first full state" {
+test "a lone player on a narrow link catches up from their first full state" {
   var game = Game.new(), link = Link.new(game, 25)
   for tick in 1..=3000 {
     if tick >= 12 { _ = link.serve(edit game) }
@@ -50,7 +143,7 @@ test "alone, they catch up from their first full state" {
   }
 }
 
-test "beside a slow player, they sit one full state out, and catch up from the next" {
+test "beside a slow player, one on a narrow link sits a full state out, and then catches up" {
   var game = Game.new(), link = Link.new(game, 25), slow = Player.new()
   for tick in 1..=3000 {
     theirs = game.history.packets_for(edit slow, 6)
@@ -69,7 +162,7 @@ test "beside a slow player, they sit one full state out, and catch up from the n
   }
 }
 
-test "and likewise beside fast players who join now and then" {
+test "beside fast newcomers, a player on a narrow link sits a full state out, and then catches up" {
   var game = Game.new(), link = Link.new(game, 25), fast = Player.new()
   for tick in 1..=3000 {
     if tick % 20 == 1 { fast = Player.new() }

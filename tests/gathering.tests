@@ -1,11 +1,60 @@
-// One player whose packets are lost, repeated, reordered and mixed with whole updates. The model is
-// the rules for receiving, over sets of packet numbers. It gives each update that's finished to a
-// second Replica whole, to see what the answer should be.
+// Which updates a Replica gathers at once, and what it answers to each packet.
 import random
-import snapshots { History, MatchId, PacketSettings, Percent, Player, Refusal, Replica }
+import snapshots { History, PacketSettings, Percent, Player, Refusal, Replica }
 import ../core/helpers { churn }
+import ../core/packet_helpers { client, deliver, filled, join, our_match, request, server }
 
-const match_id = MatchId(1)
+test "only the three newest differences are gathered" {
+  var history = server(10_000), replica = client(10_000)
+  var player = join(edit history, edit replica), sent = Map<Int, List<List<u8>>>()
+  for tick in 2..=5 {
+    history.record(tick, filled(10_000, tick))
+    sent[tick] = request(edit history, edit player)
+    expect sent[tick].size == 12 and deliver(edit replica, sent[tick][..9]) == []
+  }
+
+  expect replica.receive(sent[2][9]) is none
+  expect replica.receive(sent[4][9]) == 4 and replica.world() == filled(10_000, 4)
+  expect replica.receive(sent[3][9]) is none
+  expect replica.receive(sent[5][11]) == 5 and replica.world() == filled(10_000, 5)
+}
+
+// Players who've confirmed ticks 1 to 4, and their packets for tick 5. Only the last of those
+// differences starts from a tick that the Replica lacks.
+fn from_four_baselines(edit replica: Replica) -> List<List<List<u8>>> {
+  var history = server(10_000), players = List<Player>()
+  for tick in 1..=4 {
+    var player = Player.new()
+    update = history.update_for(edit player)
+    if tick < 4 { expect replica.apply(history.bytes_of(update)) == tick }
+    expect player.acknowledge(tick) == :advanced
+    players.push(player)
+    history.record(tick + 1, filled(10_000, tick + 1))
+  }
+
+  var sent = List<List<List<u8>>>()
+  for edit player in players { sent.push(request(edit history, edit player)) }
+  sent
+}
+
+test "of one tick's differences, those with the earliest baseline are dropped or never begun" {
+  var replica = client(10_000)
+  sent = from_four_baselines(edit replica)
+  for at in each([0, 1, 2, 3], [3, 2, 1, 0]) { expect deliver(edit replica, sent[at][..9]) == [] }
+  expect deliver(edit replica, sent[0]) == []
+  expect replica.receive(sent[1][9]) == 5 and replica.world() == filled(10_000, 5)
+}
+
+test "an update that's refused is forgotten, and can be gathered again" {
+  var replica = client(10_000)
+  refused = from_four_baselines(edit replica)[3]
+  for _ in 0..2 {
+    expect deliver(edit replica, refused[..9]) == []
+    expect replica.receive(refused[9]) fails :missing_baseline(4)
+    expect replica.tick() == 3 and replica.world() == filled(10_000, 3)
+  }
+}
+
 const packet_size = 256
 const room = packet_size - 47
 
@@ -25,6 +74,8 @@ fn receive(edit replica: Replica, bytes: [u8]) -> Answer {
   :applied(tick else return :nothing)
 }
 
+// The rules for receiving, over sets of packet numbers. It gives each update that's finished to its
+// own Replica whole, to see what the answer should be.
 type Model { replica: Replica, gathering: Map<Name, Set<Size>> = Map() }
 
 fn Model.apply(edit self, update: [u8]) -> Answer {
@@ -64,6 +115,7 @@ table GameSize    | bytes: Size {
 
 type SmallDepth = Int where 2 <= it <= 9
 
+// One player's packets are lost, repeated, reordered and mixed with whole updates.
 test "each packet gets the answer that the rules give" (
   size: GameSize,
   depth: SmallDepth,
@@ -73,9 +125,9 @@ test "each packet gets the answer that the rules give" (
   set_time_limit(120s)
   settings = PacketSettings { size: packet_size, spare_percent }
   var rng = random.new(seed), worlds = [List.filled(size.bytes, u8(1))].list()
-  var history = History.new(match_id, 0, worlds[0], depth, settings), player = Player.new()
-  var replica = Replica.new(match_id, size.bytes, depth, settings)
-  var model = Model { replica: Replica.new(match_id, size.bytes, depth) }
+  var history = History.new(our_match, 0, worlds[0], depth, settings), player = Player.new()
+  var replica = Replica.new(our_match, size.bytes, depth, settings)
+  var model = Model { replica: Replica.new(our_match, size.bytes, depth) }
   var updates = Map<Name, List<u8>>(), in_flight = List<Packet>()
 
   for tick in 1..=30 {

@@ -1,8 +1,45 @@
-// Several players who need full states at once, and come, go and acknowledge at random. The model
-// is the rules for replacing a full state and sitting one out, over all that each player was given.
+// How a player gets a full state, a budget at a time. waiting.tests has examples of when it's
+// replaced, and catching_up.tests of when it's sat out.
 import random
 import snapshots { History, MatchId, PacketSettings, Player }
+import ../core/packet_helpers {
+  advance, bytes_of, client, deliver, filled, from_to, numbers_of, request, server, world_at,
+}
 
+test "a full state goes round within the budget, with no packet twice in a request" {
+  var history = server(10_000), player = Player.new()
+  expect numbers_of(history.packets_for(edit player, 5)) == [0, 1, 2, 3, 4]
+  expect numbers_of(history.packets_for(edit player, 1)) == [5]
+  advance(edit history)
+  expect numbers_of(history.packets_for(edit player, 8)) == [6, 7, 8, 9, 10, 11, 0, 1]
+  expect numbers_of(history.packets_for(edit player, Int.max_value()))
+    == [2, 3, 4, 5, 6, 7, 8, 9, 10, 11, 0, 1]
+}
+
+test "a budget of 25 brings a large full state in four ticks" {
+  var history = server(100_000), replica = client(100_000), player = Player.new()
+  for tick in 1..=4 {
+    applied = deliver(edit replica, request(edit history, edit player, 25))
+    expect applied.size == Int(tick == 4)
+    if tick < 4 { advance(edit history) }
+  }
+
+  expect replica.tick() == 1 and replica.world() == filled(100_000, 1)
+  acknowledges = each(true, false)
+  if acknowledges { expect player.acknowledge(1) == :advanced }
+  advance(edit history)
+  packets = history.packets_for(edit player, 25)
+  if acknowledges {
+    expect packets.baseline == 1 and deliver(edit replica, bytes_of(history, packets)) == [5]
+    expect replica.world() == world_at(100_000, 5)
+  } else {
+    expect packets.tick == 1 and packets.baseline is none
+    expect numbers_of(packets) == from_to(100, 118) + from_to(0, 5)
+  }
+}
+
+// The model below is the rules for replacing a full state and sitting one out, over all that each
+// player was given. This many need full states at once, and come, go and acknowledge at random.
 const player_count = 3
 
 // A full state of this world has 10 data packets and 2 spares.

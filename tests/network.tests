@@ -105,14 +105,21 @@ fn Network.expect_everyone_catches_up(edit self) {
   }
 }
 
-test "any order of events" (size: WorldSize, depth: SmallDepth, steps: List<Step>) {
+test "players follow the model through any order of events" (
+  size: WorldSize,
+  depth: SmallDepth,
+  steps: List<Step>,
+) {
   var network = Network(size.bytes, depth)
   for step in steps { network.run(step) }
   network.expect_everyone_catches_up()
 }
 
 // Generated steps seldom go around the ring with acknowledgments flowing, and these do.
-test "a long game with losses and delays" (seed: u32, depth: SmallDepth) {
+test "players follow the model through a long game with losses and delays" (
+  seed: u32,
+  depth: SmallDepth,
+) {
   var network = Network(WorldSize.several_pages.bytes, depth), rng = random.new(seed)
   for _ in 0..40 {
     network.run(:tick(List.filled_by(3, _ => :set(u16(rng.below(100)), u8(rng.below(3))))))
@@ -129,7 +136,7 @@ test "a long game with losses and delays" (seed: u32, depth: SmallDepth) {
   network.expect_everyone_catches_up()
 }
 
-test "the same, for a large world all the way round a deep ring" (
+test "players follow the model with a large world, all the way round a deep ring" (
   size: LargeSize,
   depth: AnyDepth,
   seed: u32,
