@@ -1,4 +1,6 @@
 import crc
+import sim
+import tasks { StopReport }
 
 const our_match = MatchId(1)
 
@@ -139,6 +141,15 @@ test "no damaged update is applied, even if all the worlds have the same CRC" (
   expect game.replica.apply(update) == 5 and game.replica.world() == worlds[4]
 }
 
+// README.md gives this as a limit.
+test "one pattern of damage to four adjacent values gets past the checksum" {
+  ones = List.filled(16, u8(1))
+  var game = Game.unconfirmed(ones, 32, 32), replica = Replica.new(our_match, 16)
+  var update = game.update()
+  for k, flips in [u8(0xaf), 0x2d, 0xa4, 0xfc] { update[35 + k] ^= flips }
+  expect replica.apply(update) == 1 and replica.world() != ones
+}
+
 test "an update for a world of another size is refused" {
   var game = Game([1, 2, 3])
   var smaller = Replica.new(our_match, 2)
@@ -146,6 +157,47 @@ test "an update for a world of another size is refused" {
   game.player = Player.new()
   expect smaller.apply(game.update()) fails :malformed
   expect larger.apply(game.update()) fails :wrong_checksum
+}
+
+fn refusal_text(take replica: Replica, update: [u8]) -> Text? {
+  _ = replica.apply(update) catch refusal { return "{refusal}" }
+  none
+}
+
+test "each refusal says what went wrong" {
+  ones = List.filled(16, u8(1))
+  var game = Game.unconfirmed(ones, 32, 32)
+  full = game.update()
+  expect refusal_text(Replica.new(MatchId(2), 16), full)
+    == "the update is for match 1, which isn't this replica's"
+  expect refusal_text(Replica.new(our_match, 15), full)
+    == "the update is damaged, or is for a larger world"
+  expect refusal_text(Replica.new(our_match, 17), full)
+    == "the update is damaged, or is for another world"
+
+  expect game.player.acknowledge(1) == :advanced
+  expect refusal_text(Replica.new(our_match, 16), game.advance(ones))
+    == "the update starts from tick 1, which this replica doesn't have"
+}
+
+type Misuse = same_tick | smaller_world | packets_without_settings | receive_without_settings
+
+fn Misuse.commit(self) {
+  world = List.filled(100_000, u8(1))
+  var history = History.new(our_match, 1, world), player = Player.new()
+  var replica = Replica.new(our_match, world.size)
+  match self {
+    :same_tick => history.record(1, world)
+    :smaller_world => history.record(2, world[..99_999])
+    :packets_without_settings => _ = history.packets_for(edit player, 200)
+    :receive_without_settings => _ = replica.receive([0; 75]) catch _ { none }
+  }
+}
+
+test "a repeated tick, a world of another size and packets without settings all panic" {
+  sim.allow_panics(1)
+  misuse = each(Misuse.all)
+  expect tasks.isolated(() => misuse.commit()) fails StopReport { reason: :panic, .. }
 }
 
 test "differences from tick 1 of another game with the same id are refused" {

@@ -1,6 +1,8 @@
 // When a player is stranded, which full state they then sit out, and how that lets them catch up.
 import random
+import sim
 import snapshots { Depth, History, Packets, Player }
+import tasks { StopReport }
 import ../core/packet_helpers {
   Joiner, advance, begin, client, filled, from_to, is_full_state, server, world_at,
 }
@@ -66,6 +68,55 @@ test "confirming a tick that's in the ring brings a stranded player differences 
   expect first.ask_at(edit history, 33).size == 0 and first.player.acknowledge(30) == :advanced
   expect first.ask_at(edit history, 34).baseline == 30
   expect first.replica.world() == world_at(100_000, 34)
+}
+
+test "a player who gets differences while sitting out, and is stranded again, sits out afresh" {
+  var history = server(100_000), first = begin(edit history, 200)
+  expect is_full_state(first.ask_at(edit history, 20), 20, from_to(0, 118))
+  expect first.player.acknowledge(1) == :advanced
+  for tick in 21..=32 { expect first.ask_at(edit history, tick).baseline == 1 }
+  expect sits_out(first.ask_at(edit history, 33), 20)
+
+  expect first.player.acknowledge(20) == :advanced
+  for tick in 34..=51 {
+    expect first.ask_at(edit history, tick).baseline == 20
+    if tick == 40 { _ = begin(edit history, 200) }
+  }
+
+  for tick in 52..=55 { expect sits_out(first.ask_at(edit history, tick), 40) }
+  expect is_full_state(first.ask_at(edit history, 56), 56, from_to(0, 118))
+}
+
+fn sits_out(packets: Packets, tick: Int) -> Bool {
+  is_full_state(packets, tick, []) and packets.count() == 119
+}
+
+test "packet_of panics on the empty Packets of a player who's sitting out" {
+  sim.allow_panics(1)
+  var history = server(100_000), first = fall_behind(edit history, 20)
+  empty = first.ask_at(edit history, 33)
+  expect sits_out(empty, 20)
+  expect tasks.isolated(() => history.packet_of(empty, 0).size) fails StopReport {
+    reason: :panic,
+    ..,
+  }
+}
+
+test "a player keeps their place in a full state through differences and sitting out" {
+  var history = server(100_000, depth: 4), first = begin(edit history, 200)
+  expect is_full_state(first.ask_at(edit history, 3), 3, from_to(0, 118))
+  first.budget = 5
+  expect is_full_state(first.ask(edit history), 3, from_to(0, 4))
+
+  // A slow newcomer keeps that full state waiting, and tick 4 is skipped.
+  _ = begin(edit history, 5)
+  expect first.player.acknowledge(1) == :advanced
+  advance(edit history, step: 2)
+  expect first.ask(edit history).baseline == 1
+  expect sits_out(first.ask_at(edit history, 6), 3)
+
+  expect first.player.acknowledge(4) == :advanced
+  expect is_full_state(first.ask(edit history), 3, from_to(5, 9))
 }
 
 test "a whole update is never withheld, and doesn't end a player's sitting out" {

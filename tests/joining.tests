@@ -3,7 +3,8 @@
 import random
 import snapshots { History, MatchId, PacketSettings, Player }
 import ../core/packet_helpers {
-  advance, bytes_of, client, deliver, filled, from_to, numbers_of, request, server, world_at,
+  Joiner, advance, bytes_of, client, deliver, filled, from_to, is_full_state, numbers_of, request,
+  server, world_at,
 }
 
 test "a full state goes round within the budget, with no packet twice in a request" {
@@ -36,6 +37,25 @@ test "a budget of 25 brings a large full state in four ticks" {
     expect packets.tick == 1 and packets.baseline is none
     expect numbers_of(packets) == from_to(100, 118) + from_to(0, 5)
   }
+}
+
+test "a new Player with the old Replica is given the kept full state, and goes on from the next" {
+  var history = server(100_000), lone = Joiner { budget: 200 }
+  for tick in 1..=5 {
+    _ = lone.ask_at(edit history, tick)
+    expect lone.replica.tick() == tick and lone.player.acknowledge(tick) == :advanced
+  }
+
+  lone.player = Player.new()
+  for tick in 6..=16 {
+    expect is_full_state(lone.ask_at(edit history, tick), 1, from_to(0, 118))
+    expect lone.replica.tick() == 5 and lone.player.acknowledge(5) == :never_sent
+  }
+
+  expect is_full_state(lone.ask_at(edit history, 17), 17, from_to(0, 118))
+  expect lone.replica.tick() == 17 and lone.player.acknowledge(17) == :advanced
+  expect lone.ask_at(edit history, 18).baseline == 17
+  expect lone.replica.world() == world_at(100_000, 18)
 }
 
 // The model below is the rules for replacing a full state and sitting one out, over all that each

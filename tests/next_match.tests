@@ -4,6 +4,7 @@ import sim
 import snapshots { History, MatchId, PacketSettings, Player, Replica }
 import tasks { StopReport }
 import ../core/helpers { AnyDepth, churn }
+import ../core/packet_helpers { Joiner, begin, filled, from_to, is_full_state, server }
 
 // Plays a match that's drawn from a seed. Returns all that was sent, and each tick's stored bytes.
 fn play(edit history: History, take world: List<u8>, seed: Int) -> (List<u8>, List<Int>) {
@@ -47,6 +48,21 @@ test "each match goes as it would in a new History" (extent: Extent, depth: AnyD
     reused.begin_match(match_id, tick, world)
     expect play(edit reused, world, match_seed) == play(edit fresh, world, match_seed)
   }
+}
+
+test "a player who was partway in the last match doesn't make the next one's full state wait" {
+  var history = server(100_000), slow = begin(edit history, 5)
+  _ = slow.play_to(edit history, 17)
+  history.begin_match(MatchId(2), 0, filled(100_000, 1))
+  expect history.ticks() == [0] and history.stored_bytes() == 100_352
+
+  replica = Replica.new(MatchId(2), 100_000, packets: PacketSettings {})
+  var next = Joiner { budget: 200, replica }
+  for tick in 0..=15 {
+    expect is_full_state(next.ask_at(edit history, tick), 0, from_to(0, 118))
+  }
+
+  expect is_full_state(next.ask_at(edit history, 16), 16, from_to(0, 118))
 }
 
 fn room() -> History {

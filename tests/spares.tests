@@ -1,7 +1,7 @@
 // Which of an update's packets are enough, when some of them are lost.
-import snapshots { PacketSettings }
+import snapshots { History, PacketSettings, Player }
 import ../core/packet_helpers {
-  advance, client, deliver, filled, full_state, join, server, world_at,
+  advance, client, deliver, filled, full_state, join, our_match, server, world_at,
 }
 
 test "any 10 of a full state's 12 packets are enough, forward or backward" {
@@ -72,6 +72,23 @@ test "small differences are a packet and a spare, which players share whatever t
   expect packets.size == 2 and history.packets_for(edit other, 1) == packets
   bytes = history.packet_of(packets, each(0, 1))
   expect bytes.size <= 84 and replica.receive(bytes) == 2 and replica.world() == world_at(10_000, 2)
+}
+
+test "a world of zeros takes no room, and its full state is a header in either of two packets" {
+  var world = filled(100_000, 0), player = Player.new(), replica = client(100_000)
+  var history = History.new(our_match, 1, world, packets: PacketSettings {})
+  update = history.update_for(edit player)
+  expect history.bytes_of(update).size == 28 and history.stored_bytes() == 0
+
+  packets = full_state(history)
+  expect packets.map(bytes => bytes.size) == [75, 75]
+  expect replica.receive(packets[each(0, 1)]) == 1 and replica.world() == world
+
+  for (tick, stored) in [(2, 512), (3, 1024)] {
+    world[0] = u8(tick)
+    history.record(tick, world)
+    expect history.stored_bytes() == stored
+  }
 }
 
 test "the smallest and the largest packets carry any world, even an empty one" {
