@@ -226,7 +226,7 @@ pub fn serve_until_second_chance(
     invariant history.has_given(packets)
 
     // The tick that they confirmed moves down the ring, and then the one that they sit out does.
-    invariant if player.sat_out() is some(tick) {
+    invariant if player.sitting_out() is some(tick) {
       packets.baseline is none
         and packets.tick == tick
         and tick <= history.tick()

@@ -264,7 +264,7 @@ pub fn History.update_for(edit self, edit player: Player) -> Update {
   // Nor on whether the player sits one out.
   claim player.full_state_tick() == (old player).full_state_tick()
   claim player.has_had_differences() == (old player).has_had_differences()
-  claim player.sat_out() == (old player).sat_out()
+  claim player.sitting_out() == (old player).sitting_out()
 
   // It's never based on a tick that the player hasn't confirmed, or confirmed in another match.
   claim result.baseline is none or result.baseline == old player.confirmed
@@ -372,8 +372,8 @@ pub fn History.packets_for(edit self, edit player: Player, budget: Budget) -> Pa
       and (old player).full_state_tick() is some(last)
       and confirmed <= last
       and result.tick != @tick()
-      and ((old player).sat_out() else result.tick) == result.tick)
-  claim player.sat_out() == if result.size == 0 { result.tick } else { none }
+      and ((old player).sitting_out() else result.tick) == result.tick)
+  claim player.sitting_out() == if result.size == 0 { result.tick } else { none }
 
   // Anyone else goes on from where they were. They've had it all once they reach its last packet,
   // and going round doesn't undo that.
@@ -423,13 +423,9 @@ pub fn History.packets_for(edit self, edit player: Player, budget: Budget) -> Pa
   parcel = @packed(age) else { @pack(age) }
   proof parcel_is_labeled(self, age, parcel)
   (tick, baseline, count) = (parcel.label.tick, parcel.label.baseline, parcel.label.layout.count())
-  if age is none and player.sits_out(tick, @tick()) {
-    player.note_sitting_out(tick)
-    return Packets { tick, baseline, size: 0, first: 0, parcel, asked_at: @tick() }
-  }
-
   size = if age is none { min(budget, count) } else { count }
-  first = if age is none { player.take_turn(tick, size, count) } else { 0 }
+  turn: Size? = if age is none { player.take_turn(tick, @tick(), size, count) } else { 0 }
+  first = turn else return Packets { tick, baseline, size: 0, first: 0, parcel, asked_at: @tick() }
   if age is none and not player.has_had_all(tick) {
     edit packed = @outbox else never
     packed.note_partway()

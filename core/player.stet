@@ -8,7 +8,7 @@ pub type Player {
   // The newest tick that the player has acknowledged.
   pub readonly confirmed: Tick?,
   sent: Sent?,
-  joining: Joining? = none,
+  stage: Stage = :no_full_state,
 }
   // A player who has confirmed a tick belongs to a match.
   claim @confirmed is none or @sent is not none
@@ -16,16 +16,17 @@ pub type Player {
 // The match that a player's updates came from, and the ticks of their first and their latest.
 type Sent { match_id: MatchId, first: Tick, last: Tick }
 
-// The tick of the last full state that a player was sent as packets, which of those is next, and
-// whether they've been given them all. `has_had_differences` says whether they've been given any as
-// packets since, and `sat_out` has the tick of the full state that they're sitting out, if any.
-type Joining {
-  tick: Tick,
-  next: Size,
-  has_had_all: Bool,
-  has_had_differences: Bool = false,
-  sat_out: Tick? = none,
-}
+// What a player's latest request for packets came to. Only `take_turn` and `note_differences` move
+// them on, and neither acknowledgments nor whole updates do.
+type Stage =
+  | no_full_state                // They've never been given a full state's packets.
+  | joining(Progress)            // They were given some of a full state.
+  | on_differences(Progress)     // They were given differences, having had a full state.
+  | sitting_out(Progress, Tick)  // After those, they went without the full state of that tick.
+
+// How far a player got with the last full state that they were given as packets. It's kept through
+// the later stages, since they may come back to that one.
+type Progress { tick: Tick, next: Size, has_had_all: Bool }
 
 // What came of an acknowledgment. Only `advanced` changes anything. `outdated` is a late or
 // repeated one, and `never_sent` is from before the player's first update or after their latest.
@@ -33,7 +34,7 @@ pub type Acknowledgment = advanced | outdated | never_sent
 
 // A player who has just connected, and so has nothing.
 pub fn Player.new() -> Player {
-  claim result.confirmed is none and result.sent is none and result.joining is none
+  claim result.confirmed is none and result.sent is none and result.stage is :no_full_state
 
   Player { confirmed: none, sent: none }
 }
@@ -54,7 +55,7 @@ pub fn Player.acknowledge(edit self, tick: Int) -> Acknowledgment {
     @confirmed == old @confirmed
   }
 
-  claim @sent == old @sent and @joining == old @joining
+  claim @sent == old @sent and @stage == old @stage
 
   // The starting point never moves backward, and is never forgotten.
   claim if old @confirmed is some(before) { @confirmed is some(after) and after >= before }
@@ -74,53 +75,72 @@ internal fn Player.note_sent(edit self, match_id: MatchId, tick: Tick) {
   }
 }
 
+fn Player.progress(self) -> Progress? {
+  match @stage {
+    :no_full_state => none
+    :joining(last) | :on_differences(last) | :sitting_out(last, _) => last
+  }
+}
+
 // Which packet of a tick's full state they're due, which is 0 for one that's new to them.
 internal fn Player.next_packet(self, tick: Tick) -> Size {
-  if @joining is some(joining) and joining.tick == tick { joining.next } else { 0 }
+  if @progress() is some(last) and last.tick == tick { last.next } else { 0 }
 }
 
 // Whether they've been given every packet of a tick's full state, spares included.
 internal fn Player.has_had_all(self, tick: Tick) -> Bool {
-  @joining is some(joining) and joining.tick == tick and joining.has_had_all
+  @progress() is some(last) and last.tick == tick and last.has_had_all
 }
 
-// Moves a player on by `size` of the `count` packets in a tick's full state. Returns the number of
-// the first of those.
-internal fn Player.take_turn(edit self, tick: Tick, size: Size, count: Size) -> Size {
-  first = @next_packet(tick) % count
-  has_had_all = @has_had_all(tick) or first + size >= count
-  @joining = Joining { tick, next: (first + size) % count, has_had_all }
+// Moves a player on by `size` of the `count` packets in the full state of the `kept` tick. Returns
+// the number of the first of those, or none if they sit it out instead.
+internal fn Player.take_turn(
+  edit self,
+  kept: Tick,
+  newest: Tick,
+  size: Size,
+  count: Size,
+) -> Size? {
+  // If the differences from their last full state got them nowhere, it may have been too old for
+  // their link. They only sit one out, since they may never find one that's new if they aren't
+  // served on every tick.
+  may_sit_out = match @stage {
+    :no_full_state | :joining(_) => false
+    :on_differences(_) => kept != newest
+    :sitting_out(_, tick) => kept != newest and kept == tick
+  }
+
+  if may_sit_out and @progress() is some(last) and @is_stuck_at(last.tick) {
+    @stage = :sitting_out(last, kept)
+    return none
+  }
+
+  first = @next_packet(kept) % count
+  has_had_all = @has_had_all(kept) or first + size >= count
+  @stage = :joining(Progress { tick: kept, next: (first + size) % count, has_had_all })
   first
 }
 
-// Whether a player who needs a full state goes without the kept one. If the differences from their
-// last got them nowhere, it may have been too old for their link. They only sit one out, since they
-// may never find one that's new if they aren't served on every tick.
-internal fn Player.sits_out(self, kept: Tick, newest: Tick) -> Bool {
-  joining = @joining else return false
-  is_stranded = joining.has_had_differences and @confirmed is some(tick) and tick <= joining.tick
-  is_stranded and kept != newest and (joining.sat_out is none or joining.sat_out == kept)
-}
+// Whether they've confirmed a tick, but none later than that one.
+fn Player.is_stuck_at(self, tick: Tick) -> Bool { @confirmed is some(newest) and newest <= tick }
 
-internal fn Player.note_sitting_out(edit self, tick: Tick) {
-  if edit @joining is some(joining) { joining.sat_out = tick }
-}
-
+// Has to be called whenever a player is given differences as packets.
 internal fn Player.note_differences(edit self) {
-  if edit @joining is some(joining) {
-    joining.has_had_differences = true
-    joining.sat_out = none
-  }
+  if @progress() is some(last) { @stage = :on_differences(last) }
 }
 
 // The tick of the last full state that they were given as packets.
-pub spec fn Player.full_state_tick(self) -> Tick? { @joining?.tick }
+pub spec fn Player.full_state_tick(self) -> Tick? { @progress()?.tick }
 
 // Whether they've been given differences as packets since.
-pub spec fn Player.has_had_differences(self) -> Bool { @joining?.has_had_differences == true }
+pub spec fn Player.has_had_differences(self) -> Bool {
+  @stage is :on_differences(_) | :sitting_out(_, _)
+}
 
 // The tick of the full state that they're sitting out.
-pub spec fn Player.sat_out(self) -> Tick? { (try @joining).sat_out }
+pub spec fn Player.sitting_out(self) -> Tick? {
+  if @stage is :sitting_out(_, tick) { tick } else { none }
+}
 
 // The ticks of the player's first update and their latest.
 pub spec fn Player.sent_range(self) -> (Tick, Tick)? {
