@@ -63,27 +63,33 @@ pub fn Packets.number_at(self, index: Size) -> Size {
 }
 
 // This tick's updates lie end to end in `output`, which has room for one from every starting
-// point. `built` says where each is, by the age of its baseline, with the full state last. Only a
-// game that uses packets has an `outbox`.
+// point. `full_state` and `differences` say where those that have been built are, the latter by the
+// age of their baseline. Only a game that uses packets has an `outbox`.
 pub type History {
   match_id: MatchId,
   states: Ring,
   encoder: Encoder,
   output: List<u8>,
   output_size: Size,
-  built: List<Span?>,
+  full_state: Span?,
+  differences: List<Span?>,
   outbox: Outbox?,
 } where states.size > 0
   claim @states.is_sound() and @encoder.is_for(@states)
-  claim @built.size == @states.depth() + 1
-  claim @output.size == @built.size * largest_update(@states.world_size)
-  claim @output_size <= @built.count(span => span is not none) * largest_update(@states.world_size)
+  claim @differences.size == @states.depth()
+  claim @output.size == (@states.depth() + 1) * largest_update(@states.world_size)
+  claim @output_size <= built_count(@full_state, @differences) * largest_update(@states.world_size)
 
   // A buffer that's shared is the one for this tick and that baseline.
-  claim every index in 0..@built.size {
-    if @built[index] is some(span) {
+  claim if @full_state is some(span) {
+    span.start <= span.end <= min(@output_size, @output.size)
+      and is_update_since(@match_id, @states, none, @output[span.start..span.end])
+  }
+
+  claim every age in 0..@differences.size {
+    if @differences[age] is some(span) {
       span.start <= span.end <= min(@output_size, @output.size)
-        and is_update_at(@match_id, @states, index, @output[span.start..span.end])
+        and is_update_since(@match_id, @states, age, @output[span.start..span.end])
     }
   }
 
@@ -92,11 +98,15 @@ pub type History {
 // The most bytes that an update can have.
 pub fn largest_update(world_size: Size) -> Int { header.size + encode.max_size(world_size) }
 
-spec fn is_update_at(match_id: MatchId, states: Ring, index: Size, bytes: [u8]) -> Bool {
-  since: Size? = if index < states.size { index } else { none }
-  states.size > 0
-    and states.change_since(since)
-      .is_sent_as(bytes, match_id, states.held()[0], states.held().get(index))
+spec fn built_count(full_state: Span?, differences: [Span?]) -> Int {
+  Int(full_state is not none) + differences.count(span => span is not none)
+}
+
+// Whether some bytes are the update from the state of that age, or the full state if it's none.
+spec fn is_update_since(match_id: MatchId, states: Ring, since: Size?, bytes: [u8]) -> Bool {
+  baseline = if since is some(age) { states.held().get(age) } else { none }
+  (since else 0) < states.size
+    and states.change_since(since).is_sent_as(bytes, match_id, states.held()[0], baseline)
 }
 
 data Span { start: Size, end: Size }
@@ -120,7 +130,8 @@ pub fn History.new(
     encoder: Encoder.new(world.size, depth),
     output: List.filled((depth + 1) * largest_update(world.size), u8(0)),
     output_size: 0,
-    built: List<Span?>.filled(depth + 1, none),
+    full_state: none,
+    differences: List<Span?>.filled(depth, none),
     outbox: packets.map(
       settings => Outbox.new(Layout.new(settings, largest_update(world.size)), depth)
     ),
@@ -149,7 +160,8 @@ pub fn History.begin_match(edit self, match_id: MatchId, tick: Tick, world: [u8]
   @states.restart(tick, world)
   @encoder.restart()
   @output_size = 0
-  @built.fill(none)
+  @full_state = none
+  @differences.fill(none)
   if edit @outbox is some(packed) { packed.restart() }
 }
 
@@ -173,13 +185,20 @@ pub spec fn History.world_at(self, baseline: Tick?) -> List<u8>? {
   @states.worlds[try @ticks().find(tick)]
 }
 
+// Where a player's next update has to start: the tick that they confirmed, if the ring has it.
+pub spec fn History.baseline_for(self, player: Player) -> Tick? {
+  if player.confirmed is some(tick) and @ticks().has(tick) { tick } else { none }
+}
+
 // Whether this History's `update_for` has returned that since the last `record`.
 pub spec fn History.has_built(self, update: Update) -> Bool {
-  index = if update.baseline is some(tick) { @ticks().find(tick) } else { some(@depth()) }
   update.match_id == @match_id()
     and update.tick == @tick()
-    and index is some(at)
-    and @built[at] == update.span
+    and if update.baseline is some(tick) {
+      @ticks().find(tick) is some(age) and @differences[age] == update.span
+    } else {
+      @full_state == update.span
+    }
 }
 
 // The same for `packets_for`.
@@ -227,7 +246,8 @@ pub fn History.record(edit self, tick: Tick, world: [u8]) {
   @states.record(tick, world)
   @encoder.start_tick()
   @output_size = 0
-  @built.fill(none)
+  @full_state = none
+  @differences.fill(none)
   if edit @outbox is some(packed) {
     spec was = packed
     packed.start_tick()
@@ -267,33 +287,19 @@ pub fn History.update_for(edit self, edit player: Player) -> Update {
   claim player.sitting_out() == (old player).sitting_out()
 
   // It's never based on a tick that the player hasn't confirmed, or confirmed in another match.
-  claim result.baseline is none or result.baseline == old player.confirmed
+  claim result.baseline == (old self).baseline_for(old player)
   claim result.baseline is none or (old player).match_id() == @match_id()
 
-  // It's a full state exactly when the ring doesn't have the tick that they confirmed.
-  claim (result.baseline is not none)
-    == (old player.confirmed is some(tick) and (old self).ticks().has(tick))
-
-  // The player can acknowledge this update, and still any earlier one.
-  claim player.may_have(result.tick)
-  claim every tick: Int {
-    if (old player).may_have(tick) { player.may_have(tick) }
-  }
-
-  // They can't acknowledge a tick before their first update, or after their latest.
-  claim every tick: Int {
-    (first, last) = (old player).sent_range() else (result.tick, result.tick)
-    if player.may_have(tick) { min(first, result.tick) <= tick <= max(last, result.tick) }
-  }
-
+  // It counts as sent, so the player can acknowledge it, and still any earlier one.
+  claim player.sent_range() == (old player).sent_range_with(result.tick)
   claim player.confirmed == old player.confirmed and player.match_id() == @match_id()
   claim @match_id() == (old self).match_id()
   claim @ticks() == (old self).ticks() and @depth() == (old self).depth()
   claim every tick: Tick? { @world_at(tick) == (old self).world_at(tick) }
 
-  age = if player.confirmed is some(tick) { @ticks().find(tick) } else { none }
+  age = @baseline_age(player)
   baseline = if age is none { none } else { player.confirmed }
-  span = @built[age else @depth()] else { @build(age, baseline) }
+  span = @built(age) else { @build(age) }
 
   player.note_sent(@match_id, @tick())
   Update { tick: @tick(), baseline, match_id: @match_id, span }
@@ -338,12 +344,7 @@ pub fn History.packets_for(edit self, edit player: Player, budget: Budget) -> Pa
 
   // They start from the tick that the player confirmed in this match, if the ring has it.
   claim result.baseline is none or (old player).match_id() == @match_id()
-  claim result.baseline
-    == if old player.confirmed is some(tick) and (old self).ticks().has(tick) {
-      old player.confirmed
-    } else {
-      none
-    }
+  claim result.baseline == (old self).baseline_for(old player)
 
   // Differences come whole, and leave the full state alone.
   claim if result.baseline is not none {
@@ -410,8 +411,7 @@ pub fn History.packets_for(edit self, edit player: Player, budget: Budget) -> Pa
     == if result.size == 0 {
       (old player).sent_range()
     } else {
-      (first, last) = (old player).sent_range() else (result.tick, result.tick)
-      (min(first, result.tick), max(last, result.tick))
+      (old player).sent_range_with(result.tick)
     }
 
   claim player.confirmed == old player.confirmed and player.match_id() == @match_id()
@@ -419,7 +419,7 @@ pub fn History.packets_for(edit self, edit player: Player, budget: Budget) -> Pa
   claim @ticks() == (old self).ticks() and @depth() == (old self).depth()
   claim every tick: Tick? { @world_at(tick) == (old self).world_at(tick) }
 
-  age = if player.confirmed is some(tick) { @ticks().find(tick) } else { none }
+  age = @baseline_age(player)
   parcel = @packed(age) else { @pack(age) }
   proof parcel_is_labeled(self, age, parcel)
   (tick, baseline, count) = (parcel.label.tick, parcel.label.baseline, parcel.label.layout.count())
@@ -490,8 +490,8 @@ fn History.pack(edit self, age: Size?) -> Parcel {
   }
 
   (tick, baseline) = (@tick(), @ticks().get(age else @depth()))
-  span = @built[age else @depth()] else { @build(age, baseline) }
-  proof update_fits(@match_id, @states, age else @depth(), @output[span.start..span.end])
+  span = @built(age) else { @build(age) }
+  proof update_fits(@match_id, @states, age, @output[span.start..span.end])
   edit packed = @outbox else never
   cut = Layout.new(packed.largest().settings, span.end - span.start)
   label = Label { match_id: @match_id, tick, baseline, layout: cut }
@@ -509,25 +509,38 @@ fn History.pack(edit self, age: Size?) -> Parcel {
   parcel
 }
 
-fn History.build(edit self, age: Size?, baseline: Tick?) -> Span {
-  spec index = age else (old self).depth()
-  proved require (age else 0) < @states.size, baseline == @ticks().get(index), @built[index] is none
+// The age of the tick that a player confirmed, or none if they need a full state.
+fn History.baseline_age(self, player: Player) -> Size? { @ticks().find(try player.confirmed) }
+
+// This tick's update from the state of that age, or its full state if that's none.
+fn History.built(self, since: Size?) -> Span? {
+  if since is some(age) { @differences[age] } else { @full_state }
+}
+
+fn History.build(edit self, since: Size?) -> Span {
+  proved require (since else 0) < @states.size, @built(since) is none
   claim never panics
   claim terminates
-  claim @built == (old @built).with_item_at(index, result)
+  claim if since is some(age) {
+    @differences == (old @differences).with_item_at(age, result) and @full_state == old @full_state
+  } else {
+    @full_state == result and @differences == old @differences
+  }
 
-  proof pages.product_grows(
-    @built.count(span => span is not none) + 1,
-    @built.size,
+  proof scaling_keeps_order(
+    built_count(@full_state, @differences) + 1,
+    @states.depth() + 1,
     largest_update(@states.world_size),
   )
+  baseline = since.map(age => @ticks()[age])
   start = @output_size
   body = start + header.size
-  end = body + @encoder.write_differences(@states, age, edit @output[body..])
+  end = body + @encoder.write_differences(@states, since, edit @output[body..])
   checksum = header.update_checksum(@states.checksum, baseline, @match_id, @output[body..end])
   Header { tick: @tick(), baseline, match_id: @match_id, checksum }.write(edit @output[start..body])
 
   @output_size = end
-  @built[age else @states.depth()] = Span { start, end }
-  Span { start, end }
+  span = Span { start, end }
+  if since is some(age) { @differences[age] = span } else { @full_state = span }
+  span
 }

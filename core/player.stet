@@ -148,7 +148,13 @@ pub spec fn Player.sent_range(self) -> (Tick, Tick)? {
   (sent.first, sent.last)
 }
 
+// What that has to become once they're sent something of that tick.
+pub spec fn Player.sent_range_with(self, tick: Tick) -> (Tick, Tick) {
+  (first, last) = @sent_range() else (tick, tick)
+  (min(first, tick), max(last, tick))
+}
+
 // Whether a tick is between the player's first update and their latest.
 pub spec fn Player.may_have(self, tick: Int) -> Bool {
-  @sent is some(sent) and sent.first <= tick <= sent.last
+  @sent_range() is some((first, last)) and first <= tick <= last
 }

@@ -27,7 +27,7 @@ spec fn is_parcel_at(
     and if index < states.depth() {
       index < states.size
         and label.tick == states.held()[0]
-        and is_update_at(match_id, states, index, update)
+        and is_update_since(match_id, states, index, update)
     } else {
       label.tick <= states.held()[0]
         and if states.held().find(label.tick) is some(age) {
@@ -39,8 +39,8 @@ spec fn is_parcel_at(
     }
 }
 
-proof fn update_fits(match_id: MatchId, states: Ring, index: Size, bytes: [u8]) {
-  require states.is_sound(), is_update_at(match_id, states, index, bytes)
+proof fn update_fits(match_id: MatchId, states: Ring, since: Size?, bytes: [u8]) {
+  require states.is_sound(), is_update_since(match_id, states, since, bytes)
   claim 0 < bytes.size <= largest_update(states.world_size)
 }
 
