@@ -203,21 +203,34 @@ pub spec fn History.has_built(self, update: Update) -> Bool {
 
 // The same for `packets_for`.
 pub spec fn History.has_given(self, packets: Packets) -> Bool {
-  age = if packets.baseline is some(tick) { @ticks().find(tick) } else { none }
+  packed = @outbox else return false
   packets.asked_at == @tick()
-    and (age is none) == (packets.baseline is none)
-    and @packed(age) == packets.parcel
+    and if packets.baseline is some(tick) {
+      @ticks().find(tick) is some(age) and packed.differences[age] == packets.parcel
+    } else {
+      @current_full_state() == packets.parcel
+    }
 }
 
-// The bytes that those Packets were made from.
+// Whether all the Updates and Packets that were good before a call are still good.
+pub spec fn History.can_send_all_of(self, before: History) -> Bool {
+  (every update: Update {
+    if before.has_built(update) { @has_built(update) }
+  })
+    and every packets: Packets {
+      if before.has_given(packets) { @has_given(packets) }
+    }
+}
+
+// The bytes that some Packets were made from.
 pub spec fn History.update_in(self, packets: Packets) -> List<u8> {
-  index = if packets.baseline is some(tick) { @ticks().find(tick) else 0 } else { @depth() }
   packed = @outbox else return []
-  packed.updates.get(index) else []
+  tick = packets.baseline else return packed.full_state_bytes
+  packed.difference_bytes.get(@ticks().find(tick) else 0) else []
 }
 
 // The tick of the full state whose packets are kept, if there is one.
-pub spec fn History.kept_tick(self) -> Tick? { (try (try @outbox).parcels[@depth()]).label.tick }
+pub spec fn History.kept_tick(self) -> Tick? { (try (try @outbox).full_state).label.tick }
 
 // How many ticks, counting this one, its replacement will wait for players who were left partway.
 pub spec fn History.wait(self) -> Int { @outbox?.wait else 0 }
@@ -419,20 +432,44 @@ pub fn History.packets_for(edit self, edit player: Player, budget: Budget) -> Pa
   claim @ticks() == (old self).ticks() and @depth() == (old self).depth()
   claim every tick: Tick? { @world_at(tick) == (old self).world_at(tick) }
 
-  age = @baseline_age(player)
-  parcel = @packed(age) else { @pack(age) }
-  proof parcel_is_labeled(self, age, parcel)
-  (tick, baseline, count) = (parcel.label.tick, parcel.label.baseline, parcel.label.layout.count())
-  size = if age is none { min(budget, count) } else { count }
-  turn: Size? = if age is none { player.take_turn(tick, @tick(), size, count) } else { 0 }
-  first = turn else return Packets { tick, baseline, size: 0, first: 0, parcel, asked_at: @tick() }
-  if age is none and not player.has_had_all(tick) {
+  if @baseline_age(player) is some(age) {
+    @give_differences(edit player, age)
+  } else {
+    @give_full_state(edit player, budget)
+  }
+}
+
+fn History.give_differences(edit self, edit player: Player, age: Size) -> Packets {
+  proved require age < @states.size, @outbox is not none
+
+  parcel = (@outbox else never).differences[age] else { @pack_differences(age) }
+  player.note_differences()
+  player.note_sent(@match_id, @tick())
+  @packets_from(parcel, first: 0, size: parcel.label.layout.count())
+}
+
+fn History.give_full_state(edit self, edit player: Player, budget: Budget) -> Packets {
+  proved require @outbox is not none
+
+  parcel = @current_full_state() else { @pack_full_state() }
+  (tick, count) = (parcel.label.tick, parcel.label.layout.count())
+  size = min(budget, count)
+  first = player.take_turn(tick, @tick(), size, count)
+    else return @packets_from(parcel, first: 0, size: 0)
+
+  if not player.has_had_all(tick) {
     edit packed = @outbox else never
     packed.note_partway()
   }
 
-  if age is not none { player.note_differences() }
   player.note_sent(@match_id, tick)
+  @packets_from(parcel, first, size)
+}
+
+fn History.packets_from(self, parcel: Parcel, first: Size, size: Size) -> Packets {
+  proved require first < parcel.label.layout.count(), size <= parcel.label.layout.count()
+
+  (tick, baseline) = (parcel.label.tick, parcel.label.baseline)
   Packets { tick, baseline, size, first, parcel, asked_at: @tick() }
 }
 
@@ -462,51 +499,54 @@ pub fn History.packet_of(self, packets: Packets, index: Size) -> [u8] {
   (@outbox else never).bytes_of(packets.parcel, packets.number_at(index))
 }
 
-// The packets that there are for a baseline of that age, or for none, unless they're due to be
-// replaced. A full state's are at half the depth old, but that waits for players who are partway.
-// It can't wait once the ring has lost their tick, since nobody could catch up from there.
-fn History.packed(self, age: Size?) -> Parcel? {
-  proved require (age else 0) < @states.size
+// The kept full state, unless it's due to be replaced. That's at half the depth old, but it waits
+// for players who are partway. It can't wait once the ring has lost its tick, since nobody could
+// catch up from there.
+fn History.current_full_state(self) -> Parcel? {
   claim never panics
 
   packed = try @outbox
-  parcel = try packed.parcels[age else @depth()]
-  parcel_age = try @ticks().find(parcel.label.tick)
-  if parcel_age < @depth() / 2 or packed.wait > 0 { parcel } else { none }
+  parcel = try packed.full_state
+  age = try @ticks().find(parcel.label.tick)
+  if age < @depth() / 2 or packed.wait > 0 { parcel } else { none }
 }
 
-fn History.pack(edit self, age: Size?) -> Parcel {
-  proved require (age else 0) < @states.size, @outbox is not none, @packed(age) is none
+fn History.pack_full_state(edit self) -> Parcel {
+  proved require @outbox is not none, @current_full_state() is none
   claim never panics
   claim terminates
-  claim @packed(age) == result and result.label.tick == @tick()
-  claim @packet_settings() == (old self).packet_settings()
-  claim every other: Packets {
-    if (old self).has_given(other) { @has_given(other) }
-  }
+  claim @current_full_state() == result and result.label.tick == @tick() and @wait() == 0
+  claim @packet_settings() == (old self).packet_settings() and @can_send_all_of(old self)
 
-  claim every other: Update {
-    if (old self).has_built(other) { @has_built(other) }
-  }
-
-  (tick, baseline) = (@tick(), @ticks().get(age else @depth()))
-  span = @built(age) else { @build(age) }
-  proof update_fits(@match_id, @states, age, @output[span.start..span.end])
+  (label, span) = @label_update(none)
   edit packed = @outbox else never
-  cut = Layout.new(packed.largest().settings, span.end - span.start)
-  label = Label { match_id: @match_id, tick, baseline, layout: cut }
-  spec was = packed
-  parcel = packed.pack(age, label, @output[span.start..span.end])
-  proof outbox_gains(
-    @match_id,
-    @states,
-    was,
-    packed,
-    age else @states.depth(),
-    parcel,
-    @output[span.start..span.end],
-  )
-  parcel
+  packed.pack_full_state(label, @output[span.start..span.end])
+}
+
+fn History.pack_differences(edit self, age: Size) -> Parcel {
+  proved require age < @states.size, @outbox is some(packed) and packed.differences[age] is none
+  claim never panics
+  claim terminates
+  claim @outbox is some(packed)
+    and packed.differences[age] == result
+    and result.label.tick == @tick()
+  claim @kept_tick() == (old self).kept_tick() and @wait() == (old self).wait()
+  claim @packet_settings() == (old self).packet_settings() and @can_send_all_of(old self)
+
+  (label, span) = @label_update(age)
+  edit packed = @outbox else never
+  packed.pack_differences(age, label, @output[span.start..span.end])
+}
+
+// Builds an update if it has to. Returns what its packets will say about it, and where it is.
+fn History.label_update(edit self, since: Size?) -> (Label, Span) {
+  proved require (since else 0) < @states.size, @outbox is not none
+
+  span = @built(since) else { @build(since) }
+  proof update_fits(@match_id, @states, since, @output[span.start..span.end])
+  cut = Layout.new(@packet_settings() else never, span.end - span.start)
+  baseline = since.map(age => @ticks()[age])
+  (Label { match_id: @match_id, tick: @tick(), baseline, layout: cut }, span)
 }
 
 // The age of the tick that a player confirmed, or none if they need a full state.

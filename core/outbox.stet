@@ -11,34 +11,40 @@ pub const patience = 4
 
 // `output` is a row of places for packets, with enough for the largest update from every starting
 // point. The full state's come first, and this tick's differences follow end to end, up to `used`.
-// `parcels` says where each is, by the age of its baseline, with the full state last.
+// `full_state` and `differences` say where each is, the latter by the age of their baseline.
 //
 // `wait` is how many ticks, counting this one, the full state will wait for those who are partway.
 //
-// For proofs, `updates` has the bytes that each parcel was made from.
+// For proofs, the last two fields have the bytes that each parcel was made from.
 pub type Outbox {
-  pub readonly parcels: List<Parcel?>,
+  pub readonly full_state: Parcel? = none,
+  pub readonly wait: Size = 0,
+  pub readonly differences: List<Parcel?>,
   pieces: Pieces,
   output: List<u8>,
   used: Size,
-  pub readonly wait: Size = 0,
-  pub readonly updates: ProofOnly<List<List<u8>>>,
-} where parcels.size > 0
-  claim @updates.size == @parcels.size
-  claim @output.size == @parcels.size * @largest().most_packets() * @place_size()
+  pub readonly full_state_bytes: ProofOnly<List<u8>>,
+  pub readonly difference_bytes: ProofOnly<List<List<u8>>>,
+}
+  claim @difference_bytes.size == @depth()
+  claim @output.size == (@depth() + 1) * @largest().most_packets() * @place_size()
   claim @largest().most_packets()
     <= @used
-    <= (1 + @parcels[..@depth()].count(parcel => parcel is not none)) * @largest().most_packets()
+    <= (1 + @differences.count(parcel => parcel is not none)) * @largest().most_packets()
 
-  claim every index in 0..@parcels.size {
-    if @parcels[index] is some(parcel) {
+  claim if @full_state is some(parcel) {
+    @largest().covers(parcel.label.layout)
+      and parcel.start == 0
+      and parcel.end() <= @largest().most_packets()
+      and parcel.is_in(@output, @place_size(), @full_state_bytes)
+  }
+
+  claim every age in 0..@depth() {
+    if @differences[age] is some(parcel) {
       @largest().covers(parcel.label.layout)
-        and (if index == @depth() {
-          parcel.start == 0
-        } else {
-          @largest().most_packets() <= parcel.start and parcel.end() <= @used
-        })
-        and parcel.is_in(@output, @place_size(), @updates[index])
+        and @largest().most_packets() <= parcel.start
+        and parcel.end() <= @used
+        and parcel.is_in(@output, @place_size(), @difference_bytes[age])
     }
   }
 
@@ -67,83 +73,96 @@ spec fn Parcel.starts(self, place: [u8], update: [u8], number: Int) -> Bool {
 
 pub fn Outbox.new(largest: Layout, depth: Depth) -> Outbox {
   claim result.largest() == largest and result.depth() == depth
-  claim every parcel in result.parcels { parcel is none }
+  claim result.full_state is none and every parcel in result.differences { parcel is none }
 
   Outbox {
-    parcels: List<Parcel?>.filled(depth + 1, none),
+    differences: List<Parcel?>.filled(depth, none),
     pieces: Pieces.new(largest),
     output: List.filled(
       (depth + 1) * largest.most_packets() * (overhead + largest.piece_size),
       u8(0),
     ),
     used: largest.most_packets(),
-    updates: proof_only(range_list(0, depth + 1).map(_ => repeated_byte(0, 0))),
+    full_state_bytes: proof_only(repeated_byte(0, 0)),
+    difference_bytes: proof_only(range_list(0, depth).map(_ => repeated_byte(0, 0))),
   }
 }
 
 pub fn Outbox.largest(self) -> Layout { @pieces.largest }
 
-pub fn Outbox.depth(self) -> Size { @parcels.size - 1 }
+pub fn Outbox.depth(self) -> Size { @differences.size }
 
 fn Outbox.place_size(self) -> Size { overhead + @largest().piece_size }
 
 // Has to be called whenever the ring has a new state.
 pub fn Outbox.start_tick(edit self) {
   claim never panics
-  claim @depth() == (old self).depth() and @parcels[@depth()] == (old @parcels)[@depth()]
-  claim every age in 0..@depth() { @parcels[age] is none }
+  claim @depth() == (old self).depth() and every parcel in @differences { parcel is none }
 
-  depth = @depth()
   @used = @largest().most_packets()
-  @parcels[..depth].fill(none)
+  @differences.fill(none)
   if @wait > 0 { @wait -= 1 }
 }
 
 // Forgets the full state too, and anyone who was partway through it.
 pub fn Outbox.restart(edit self) {
   claim never panics
-  claim @depth() == (old self).depth() and every parcel in @parcels { parcel is none }
+  claim @depth() == (old self).depth() and every parcel in @differences { parcel is none }
+  claim @full_state is none
 
-  @used = @largest().most_packets()
-  @parcels.fill(none)
+  @start_tick()
+  @full_state = none
   @wait = 0
 }
 
 // Has to be called whenever a request leaves its player partway through the full state.
 pub fn Outbox.note_partway(edit self) { @wait = 1 + patience }
 
-// Makes the packets of the differences since that age, or of a new full state if it's none. Nobody
-// is partway through that yet.
-pub fn Outbox.pack(edit self, age: Size?, label: Label, update: [u8]) -> Parcel {
-  spec index = age else (old self).depth()
+// Makes a new full state's packets, in place of the last one's. Nobody is partway through it yet.
+pub fn Outbox.pack_full_state(edit self, label: Label, update: [u8]) -> Parcel {
   proved require @largest().covers(label.layout), update.size == label.layout.update_size
-  proved require if age is some(at) { at < @depth() and @parcels[at] is none }
   claim never panics
   claim terminates
   claim result.label == label and @largest() == (old self).largest()
-  claim @parcels == (old @parcels).with_item_at(index, result)
-  claim @updates == (old @updates).with_item_at(index, update)
-  claim @wait == if age is none { 0 } else { old @wait }
+  claim @full_state == result and @full_state_bytes == update and @wait == 0
 
-  (depth, place_size) = (@depth(), @place_size())
-  parcel = Parcel { label, start: if age is none { 0 } else { @used } }
+  (parcel, place_size) = (Parcel { label, start: 0 }, @place_size())
   spec most = @largest().most_packets()
   proof layout.room_is_enough(@largest(), label.layout)
-  spec packed = @parcels[..depth].count(other => other is not none)
-  prove age is none or packed < depth
-  proof scaling_keeps_order(if age is none { 1 } else { packed + 2 }, depth + 1, most)
-  proof scaling_keeps_order(parcel.end(), (depth + 1) * most, place_size)
-  prove every other in 0..=depth {
-    if @parcels[other] is some(made) { made.label.layout.count() <= most }
-  } by {
-    if @parcels[other] is some(made) { layout.room_is_enough(@largest(), made.label.layout) }
-  }
+  proof scaling_keeps_order(1, @depth() + 1, most)
+  proof scaling_keeps_order(parcel.end(), (@depth() + 1) * most, place_size)
 
   @pieces.cut_up(label.layout, update)
   write_packets(parcel, @pieces, place_size, edit @output, proof_only(update))
-  if age is none { @wait = 0 } else { @used += label.layout.count() }
-  @parcels[age else depth] = parcel
-  @updates = proof_only(@updates.with_item_at(index, update))
+  @full_state = parcel
+  @full_state_bytes = proof_only(update)
+  @wait = 0
+  parcel
+}
+
+// Makes the packets of the differences since that age.
+pub fn Outbox.pack_differences(edit self, age: Size, label: Label, update: [u8]) -> Parcel {
+  proved require @largest().covers(label.layout), update.size == label.layout.update_size
+  proved require age < @depth(), @differences[age] is none
+  claim never panics
+  claim terminates
+  claim result.label == label and @largest() == (old self).largest()
+  claim @differences == (old @differences).with_item_at(age, result)
+  claim @difference_bytes == (old @difference_bytes).with_item_at(age, update)
+
+  (parcel, place_size) = (Parcel { label, start: @used }, @place_size())
+  spec most = @largest().most_packets()
+  proof layout.room_is_enough(@largest(), label.layout)
+  spec packed = @differences.count(other => other is not none)
+  prove packed < @depth()
+  proof scaling_keeps_order(packed + 2, @depth() + 1, most)
+  proof scaling_keeps_order(parcel.end(), (@depth() + 1) * most, place_size)
+
+  @pieces.cut_up(label.layout, update)
+  write_packets(parcel, @pieces, place_size, edit @output, proof_only(update))
+  @used += label.layout.count()
+  @differences[age] = parcel
+  @difference_bytes = proof_only(@difference_bytes.with_item_at(age, update))
   parcel
 }
 
@@ -184,9 +203,13 @@ fn write_packets(
 
 pub fn Outbox.bytes_of(self, parcel: Parcel, number: Size) -> [u8] {
   from self
-  claim every index in 0..@parcels.size {
-    if @parcels[index] == parcel and number < parcel.label.layout.count() {
-      packet.is_packet(result, parcel.label, @updates[index], number)
+  claim if @full_state == parcel and number < parcel.label.layout.count() {
+    packet.is_packet(result, parcel.label, @full_state_bytes, number)
+  }
+
+  claim every age in 0..@depth() {
+    if @differences[age] == parcel and number < parcel.label.layout.count() {
+      packet.is_packet(result, parcel.label, @difference_bytes[age], number)
     }
   }
 
@@ -201,17 +224,15 @@ pub spec fn Outbox.has_place_for(self, parcel: Parcel, number: Size) -> Bool {
     and overhead + parcel.label.layout.sent_size(number) <= @place_size()
 }
 
-pub proof fn packet_has_place(packed: Outbox, index: Size, number: Size) {
-  require index < packed.parcels.size
-  claim if packed.parcels[index] is some(parcel) and number < parcel.label.layout.count() {
-    packed.has_place_for(parcel, number)
-  }
+pub proof fn packet_has_place(packed: Outbox, parcel: Parcel, number: Size) {
+  require packed.full_state == parcel or packed.differences.has(parcel)
+  require number < parcel.label.layout.count()
+  claim packed.has_place_for(parcel, number)
 
-  if packed.parcels[index] is some(parcel) and number < parcel.label.layout.count() {
-    prove parcel.starts(
-      place_in(packed.output, parcel.start + number, packed.place_size()),
-      packed.updates[index],
-      number,
-    )
+  spec place = place_in(packed.output, parcel.start + number, packed.place_size())
+  if packed.differences.find(parcel) is some(age) {
+    prove parcel.starts(place, packed.difference_bytes[age], number)
+  } else {
+    prove parcel.starts(place, packed.full_state_bytes, number)
   }
 }

@@ -2,41 +2,36 @@
 
 part of history
 
-// Differences are packed for this tick. The full state is right for as long as its tick is held.
+// Differences are packed for this tick, and the full state for this one or an earlier one.
 spec fn is_outbox_for(match_id: MatchId, states: Ring, packed: Outbox) -> Bool {
-  packed.depth() == states.depth()
+  states.size > 0
+    and packed.depth() == states.depth()
     and packed.largest().update_size == largest_update(states.world_size)
-    and every index in 0..packed.parcels.size {
-      if packed.parcels[index] is some(parcel) {
-        is_parcel_at(match_id, states, index, parcel.label, packed.updates[index])
+    and (if packed.full_state is some(parcel) {
+      parcel.label.match_id == match_id
+        and parcel.label.tick <= states.held()[0]
+        and parcel.label.baseline is none
+        and is_full_state_at(match_id, states, parcel.label.tick, packed.full_state_bytes)
+    })
+    and every age in 0..packed.depth() {
+      if packed.differences[age] is some(parcel) {
+        parcel.label.match_id == match_id
+          and parcel.label.tick == states.held()[0]
+          and parcel.label.baseline == states.held().get(age)
+          and is_update_since(match_id, states, age, packed.difference_bytes[age])
       }
     }
 }
 
-spec fn is_parcel_at(
-  match_id: MatchId,
-  states: Ring,
-  index: Size,
-  label: Label,
-  update: [u8],
-) -> Bool {
+// A full state only has to be right for as long as its tick is held.
+spec fn is_full_state_at(match_id: MatchId, states: Ring, tick: Tick, update: [u8]) -> Bool {
   opaque
-  states.size > 0
-    and label.match_id == match_id
-    and label.baseline == states.held().get(index)
-    and if index < states.depth() {
-      index < states.size
-        and label.tick == states.held()[0]
-        and is_update_since(match_id, states, index, update)
-    } else {
-      label.tick <= states.held()[0]
-        and if states.held().find(label.tick) is some(age) {
-          Difference {
-            before: repeated_byte(0, states.world_size),
-            after: states.worlds.get(age) else [],
-          }.is_sent_as(update, match_id, label.tick, none)
-        }
-    }
+  if states.held().find(tick) is some(age) {
+    Difference {
+      before: repeated_byte(0, states.world_size),
+      after: states.worlds.get(age) else [],
+    }.is_sent_as(update, match_id, tick, none)
+  }
 }
 
 proof fn update_fits(match_id: MatchId, states: Ring, since: Size?, bytes: [u8]) {
@@ -52,51 +47,15 @@ proof fn outbox_ages(match_id: MatchId, before: Ring, after: Ring, was: Outbox, 
   require after.held()[1..] == before.held()[..after.size - 1],
     after.worlds[1..] == before.worlds[..after.size - 1]
 
-  spec last = before.depth()
-
-  require packed.depth() == last, packed.largest() == was.largest(), packed.updates == was.updates
-  require packed.parcels[last] == was.parcels[last],
-    every age in 0..last { packed.parcels[age] is none }
-
+  require packed.depth() == was.depth(), packed.largest() == was.largest()
+  require packed.full_state == was.full_state, packed.full_state_bytes == was.full_state_bytes
+  require every parcel in packed.differences { parcel is none }
   claim is_outbox_for(match_id, after, packed)
 
-  if packed.parcels[last] is some(parcel) {
+  if packed.full_state is some(parcel) {
     if after.held().find(parcel.label.tick) is some(age) {
       prove before.held().find(parcel.label.tick) == age - 1
     }
-  }
-}
-
-proof fn outbox_gains(
-  match_id: MatchId,
-  states: Ring,
-  was: Outbox,
-  packed: Outbox,
-  index: Size,
-  parcel: Parcel,
-  update: [u8],
-) {
-  require is_outbox_for(match_id, states, was),
-    index <= states.depth(),
-    packed.largest() == was.largest()
-  require is_parcel_at(match_id, states, index, parcel.label, update)
-  require packed.parcels == was.parcels.with_item_at(index, parcel),
-    packed.updates == was.updates.with_item_at(index, update)
-  claim is_outbox_for(match_id, states, packed)
-}
-
-proof fn parcel_is_labeled(history: History, age: Size?, parcel: Parcel) {
-  require (age else 0) < history.states.size, history.packed(age) == parcel
-  claim parcel.label.match_id == history.match_id
-  claim if age is some(index) {
-    parcel.label.tick == history.tick() and parcel.label.baseline == history.ticks()[index]
-  } else {
-    parcel.label.baseline is none
-  }
-
-  spec index = age else history.depth()
-  if history.outbox is some(packed) {
-    prove is_parcel_at(history.match_id, history.states, index, parcel.label, packed.updates[index])
   }
 }
 
@@ -108,8 +67,5 @@ pub proof fn packet_is_there(history: History, packets: Packets, index: Size) {
   claim parcel.label.match_id == history.match_id
   claim history.outbox is some(packed) and packed.has_place_for(parcel, number)
 
-  spec age = if packets.baseline is some(tick) { history.ticks().find(tick) } else { none }
-  if history.outbox is some(packed) {
-    outbox.packet_has_place(packed, age else history.depth(), number)
-  }
+  if history.outbox is some(packed) { outbox.packet_has_place(packed, parcel, number) }
 }
