@@ -11,6 +11,7 @@ import ./outbox { Outbox, Parcel }
 import ./packet { Label }
 import ./pages
 import ./player { Player }
+import ./request { Request }
 import ./ring { Depth, Ring, Tick }
 
 // Names an update that a History has built, whose `bytes_of` gives what to send. `baseline` is the
@@ -185,6 +186,15 @@ pub spec fn History.world_at(self, baseline: Tick?) -> List<u8>? {
   @states.worlds[try @ticks().find(tick)]
 }
 
+// Whether a call left the match's id, its settings and all of its recorded states as they were.
+pub spec fn History.has_same_match_as(self, before: History) -> Bool {
+  @match_id() == before.match_id()
+    and @depth() == before.depth()
+    and @packet_settings() == before.packet_settings()
+    and @ticks() == before.ticks()
+    and every tick: Tick? { @world_at(tick) == before.world_at(tick) }
+}
+
 // Where a player's next update has to start: the tick that they confirmed, if the ring has it.
 pub spec fn History.baseline_for(self, player: Player) -> Tick? {
   if player.confirmed is some(tick) and @ticks().has(tick) { tick } else { none }
@@ -276,39 +286,26 @@ pub fn History.update_for(edit self, edit player: Player) -> Update {
   claim never allocates
   claim never panics
   claim terminates
-  claim result.tick == (old self).tick() and @has_built(result)
+  claim @has_built(result) and @can_send_all_of(old self) and @has_same_match_as(old self)
+  claim player.confirmed == old player.confirmed and player.match_id() == @match_id()
 
-  // This tick's other updates stay good, and one with the same starting point is this very one.
+  // Another of this tick's updates with the same starting point is this very one.
   claim every other: Update {
-    if (old self).has_built(other) {
-      @has_built(other) and (other.baseline != result.baseline or other == result)
-    }
+    if (old self).has_built(other) and other.baseline == result.baseline { other == result }
   }
 
-  // So do its packets.
-  claim every other: Packets {
-    if (old self).has_given(other) { @has_given(other) }
-  }
-
-  // It has no effect on when the kept full state is replaced.
-  claim @kept_tick() == (old self).kept_tick() and @wait() == (old self).wait()
-  claim every tick: Tick { player.has_had_all(tick) == (old player).has_had_all(tick) }
-
-  // Nor on whether the player sits one out.
-  claim player.full_state_tick() == (old player).full_state_tick()
-  claim player.has_had_differences() == (old player).has_had_differences()
-  claim player.sitting_out() == (old player).sitting_out()
-
-  // It's never based on a tick that the player hasn't confirmed, or confirmed in another match.
-  claim result.baseline == (old self).baseline_for(old player)
+  // It starts from the tick that the player confirmed in this match, if the ring has it.
+  claim result.tick == (old self).tick() and result.baseline == (old self).baseline_for(old player)
   claim result.baseline is none or (old player).match_id() == @match_id()
 
   // It counts as sent, so the player can acknowledge it, and still any earlier one.
   claim player.sent_range() == (old player).sent_range_with(result.tick)
-  claim player.confirmed == old player.confirmed and player.match_id() == @match_id()
-  claim @match_id() == (old self).match_id()
-  claim @ticks() == (old self).ticks() and @depth() == (old self).depth()
-  claim every tick: Tick? { @world_at(tick) == (old self).world_at(tick) }
+
+  // It has no effect on when the kept full state is replaced, or whether the player sits one out.
+  claim @kept_tick() == (old self).kept_tick() and @wait() == (old self).wait()
+  claim player.has_same_progress_as(old player)
+  claim player.has_had_differences() == (old player).has_had_differences()
+  claim player.sitting_out() == (old player).sitting_out()
 
   age = @baseline_age(player)
   baseline = if age is none { none } else { player.confirmed }
@@ -342,95 +339,32 @@ pub fn History.packets_for(edit self, edit player: Player, budget: Budget) -> Pa
   claim never allocates
   claim never panics
   claim terminates
-  claim @has_given(result)
+  claim @has_given(result) and @can_send_all_of(old self) and @has_same_match_as(old self)
+  claim player.confirmed == old player.confirmed and player.match_id() == @match_id()
 
-  // This tick's other packets and updates stay good, and those of one starting point are shared.
-  claim every other: Update {
-    if (old self).has_built(other) { @has_built(other) }
-  }
-
+  // This tick's packets with the same starting point are shared.
   claim every other: Packets {
-    if (old self).has_given(other) {
-      @has_given(other) and (other.baseline != result.baseline or other.parcel == result.parcel)
+    if (old self).has_given(other) and other.baseline == result.baseline {
+      other.parcel == result.parcel
     }
   }
 
   // They start from the tick that the player confirmed in this match, if the ring has it.
-  claim result.baseline is none or (old player).match_id() == @match_id()
   claim result.baseline == (old self).baseline_for(old player)
-
-  // Differences come whole, and leave the full state alone.
-  claim if result.baseline is not none {
-    result.tick == @tick()
-      and result.size == result.count()
-      and result.number_at(0) == 0
-      and @kept_tick() == (old self).kept_tick()
-  }
-
-  // A full state is replaced once it's half the depth old, unless it's awaited and still in the
-  // ring.
-  claim if result.baseline is none {
-    kept = (old self).kept_tick()
-    is_young = kept is some(tick) and @ticks().first_items(@depth() / 2).has(tick)
-    is_waiting = kept is some(tick) and @ticks().has(tick) and (old self).wait() > 0
-    result.tick == (if is_young or is_waiting { kept } else { @tick() })
-      and @kept_tick() == result.tick
-  }
-
-  // Only a stranded player goes without, and only for the first full state that they find, if that
-  // isn't the newest tick's.
-  claim (result.size == 0)
-    == (result.baseline is none
-      and (old player).has_had_differences()
-      and old player.confirmed is some(confirmed)
-      and (old player).full_state_tick() is some(last)
-      and confirmed <= last
-      and result.tick != @tick()
-      and ((old player).sitting_out() else result.tick) == result.tick)
-  claim player.sitting_out() == if result.size == 0 { result.tick } else { none }
-
-  // Anyone else goes on from where they were. They've had it all once they reach its last packet,
-  // and going round doesn't undo that.
-  claim if result.has_full_state() {
-    reaches_end = result.number_at(0) + result.size >= result.count()
-    result.size == min(budget, result.count())
-      and result.number_at(0) == (old player).next_packet(result.tick) % result.count()
-      and player.next_packet(result.tick) == (result.number_at(0) + result.size) % result.count()
-      and player.has_had_all(result.tick) == ((old player).has_had_all(result.tick) or reaches_end)
-      and player.full_state_tick() == result.tick
-      and not player.has_had_differences()
-  } else {
-    player.full_state_tick() == (old player).full_state_tick()
-      and player.has_had_differences() == (player.full_state_tick() is not none)
-      and every tick: Tick { player.has_had_all(tick) == (old player).has_had_all(tick) }
-  }
-
-  // Only a request that leaves its player partway makes later ticks wait, and only the full state's
-  // replacement undoes that.
-  claim @wait()
-    == if result.has_full_state() and not player.has_had_all(result.tick) {
-      1 + outbox.patience
-    } else if @kept_tick() == (old self).kept_tick() {
-      (old self).wait()
-    } else {
-      0
-    }
+  claim result.baseline is none or (old player).match_id() == @match_id()
 
   // However long others take, nobody is given a tick that differences can't start from.
   claim @ticks().has(result.tick) and result.tick <= @tick()
 
-  // They count as sent at their own tick, if there are any.
-  claim player.sent_range()
-    == if result.size == 0 {
-      (old player).sent_range()
-    } else {
-      (old player).sent_range_with(result.tick)
-    }
-
-  claim player.confirmed == old player.confirmed and player.match_id() == @match_id()
-  claim @match_id() == (old self).match_id() and @packet_settings() == (old self).packet_settings()
-  claim @ticks() == (old self).ticks() and @depth() == (old self).depth()
-  claim every tick: Tick? { @world_at(tick) == (old self).world_at(tick) }
+  // request.stet has the rules for which packets they are, and what that changes.
+  claim Request {
+    old_server: old self,
+    server: self,
+    old_player: old player,
+    player,
+    budget,
+    given: result,
+  }.follows_the_rules()
 
   if @baseline_age(player) is some(age) {
     @give_differences(edit player, age)

@@ -137,6 +137,11 @@ pub spec fn Player.has_had_differences(self) -> Bool {
   @stage is :on_differences(_) | :sitting_out(_, _)
 }
 
+// Whether a call left them with the same last full state, and as far through it.
+pub spec fn Player.has_same_progress_as(self, before: Player) -> Bool {
+  @progress() == before.progress()
+}
+
 // The tick of the full state that they're sitting out.
 pub spec fn Player.sitting_out(self) -> Tick? {
   if @stage is :sitting_out(_, tick) { tick } else { none }
