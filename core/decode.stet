@@ -178,7 +178,7 @@ simd fn Reader.find_patches(
     decreases block_pages - done
     invariant origin + row_size
       <= reader.at
-      <= origin + row_size + done * (max_page_bytes + leb128.max_size)
+      <= origin + row_size + done * (max_near_page_bytes + leb128.max_size)
     invariant every index in 0..block_pages {
       named[index] == if index < done { reading.rows(number * block_pages + index) } else { 0 }
     }
@@ -565,8 +565,8 @@ type Reader { world_size: Size, at: Size = header.size, next_page: Size = 0 }
 
 type PageIndex = Int where 0 <= it < block_pages
 
-// The most that a page can take, if its number fits in one byte.
-const max_page_bytes = 1 + 4 + 32 * (2 + row_size)
+// The most that a page can take, if it's near enough to the last for its number to fit in one byte.
+const max_near_page_bytes = 1 + 4 + 32 * (2 + row_size)
 
 // If the next page is in the block, whole and inside the world, this returns its index there, its
 // row mask and where its rows start.
@@ -605,7 +605,9 @@ inline fn Reader.read_head(self, update: [u8], block: Size) -> (PageIndex, Size)
   first_byte = try update.get(@at)
   index = @next_page - block * block_pages + first_byte
   whole_pages = min(@world_size - block * block_size, block_size) / page_size
-  if first_byte >= 0x80 or not (0 <= index < whole_pages) or @at > update.size - max_page_bytes {
+  if first_byte >= 0x80
+      or not (0 <= index < whole_pages)
+      or @at > update.size - max_near_page_bytes {
     return @check_head(update, block)
   }
 

@@ -105,6 +105,6 @@ test "every mask of each half of a row is spread" {
 test "a page of the largest size, cut short anywhere near its end" {
   var world = List.filled(2 * page_size, u8(0))
   differences = plain_differences(world, List.filled(page_size, u8(1)))
-  expect differences.size == max_page_bytes
+  expect differences.size == max_near_page_bytes
   expect not apply_differences(differences[..differences.size - each(1..20)], edit world)
 }
