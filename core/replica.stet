@@ -99,41 +99,53 @@ pub spec fn Replica.verdict_on(self, update: [u8]) -> Verdict {
   :accept(head.tick, after)
 }
 
+// The verdict that a call has carried out, if it has just given that answer.
+pub spec fn Replica.verdict_behind(self, answer: Tick?) -> Verdict {
+  if answer is some(tick) { :accept(tick, @world()) } else { :ignore }
+}
+
+// Whether this is what a Replica has to become, in a call that applies that tick's update or none.
+pub spec fn Replica.follows(self, before: Replica, applied: Tick?) -> Bool {
+  @match_id() == before.match_id()
+    and @packet_settings() == before.packet_settings()
+    and @depth() == before.depth()
+    and @world().size == before.world().size
+    and if applied is some(tick) {
+      @has_moved_on_from(before, tick)
+    } else {
+      @has_same_states_as(before)
+    }
+}
+
+// Whatever is refused, ignored or only gathered changes neither the world nor any older state.
+spec fn Replica.has_same_states_as(self, before: Replica) -> Bool {
+  @world() == before.world()
+    and @ticks() == before.ticks()
+    and every tick: Tick { @world_at(tick) == before.world_at(tick) }
+}
+
+// An update that's applied moves time forward. Its world joins the older ones, which stay as they
+// were, and the oldest is only dropped to keep to the depth.
+spec fn Replica.has_moved_on_from(self, before: Replica, tick: Tick) -> Bool {
+  @tick() == tick
+    and tick > (before.tick() else -1)
+    and @ticks() == [tick] + before.ticks()[..min(before.ticks().size, @depth() - 1)]
+    and @world_at(tick) == @world()
+    and every older in @ticks() { older == tick or @world_at(older) == before.world_at(older) }
+}
+
 // Returns the tick to acknowledge, or none if the update is late or repeated, and was ignored.
 pub fn Replica.apply(edit self, update: [u8]) -> Tick? fails Refusal {
   claim never allocates
   claim never panics
   claim terminates
-  claim match (old self).verdict_on(update) {
-    :accept(tick, world) => succeeds and result == tick and @world() == world
-    :ignore => succeeds and result is none
-    :refuse(:malformed) => fails :malformed
-    :refuse(:wrong_match(id)) => fails :wrong_match(named) and named == id
-    :refuse(:missing_baseline(tick)) => fails :missing_baseline(named) and named == tick
-    :refuse(:wrong_checksum) => fails :wrong_checksum
+  claim if fails refusal {
+    (old self).verdict_on(update) == :refuse(refusal)
+  } else {
+    succeeds and (old self).verdict_on(update) == @verdict_behind(result)
   }
 
-  claim @match_id() == (old self).match_id()
-  claim @depth() == (old self).depth() and @world().size == (old self).world().size
-
-  // An update that's refused or ignored changes neither the world nor any older state.
-  claim if fails or result is none {
-    @world() == (old self).world()
-      and @ticks() == (old self).ticks()
-      and every tick: Tick { @world_at(tick) == (old self).world_at(tick) }
-  }
-
-  // One that's applied moves time forward. Its world joins the older ones, which stay as they were,
-  // and the oldest is only dropped to keep to the depth.
-  claim if succeeds and result is some(tick) {
-    @tick() == tick
-      and tick > ((old self).tick() else -1)
-      and @ticks() == [tick] + (old self).ticks()[..min((old self).ticks().size, @depth() - 1)]
-      and @world_at(tick) == @world()
-      and every older in @ticks() {
-        older == tick or @world_at(older) == (old self).world_at(older)
-      }
-  }
+  claim @follows(old self, if succeeds { result } else { none })
 
   head = header.parse(update) else fail :malformed
   if head.match_id != @match_id { fail :wrong_match(head.match_id) }
@@ -194,37 +206,15 @@ pub fn Replica.receive(edit self, bytes: [u8]) -> Tick? fails Refusal {
         and before.is_finished_by(label, number)
         and before.agrees_with(label, update)
         and pieces.is_sent_for(bytes[overhead..], label.layout, update, number) {
-      match (old self).verdict_on(update) {
-        :accept(tick, world) => succeeds and result == tick and @world() == world
-        :ignore => succeeds and result is none
-        :refuse(:malformed) => fails :malformed
-        :refuse(:wrong_match(id)) => fails :wrong_match(named) and named == id
-        :refuse(:missing_baseline(tick)) => fails :missing_baseline(named) and named == tick
-        :refuse(:wrong_checksum) => fails :wrong_checksum
+      if fails refusal {
+        (old self).verdict_on(update) == :refuse(refusal)
+      } else {
+        succeeds and (old self).verdict_on(update) == @verdict_behind(result)
       }
     }
   }
 
-  claim @match_id() == (old self).match_id() and @packet_settings() == (old self).packet_settings()
-  claim @depth() == (old self).depth() and @world().size == (old self).world().size
-
-  // A packet that gives no tick changes neither the world nor any older state.
-  claim if fails or result is none {
-    @world() == (old self).world()
-      and @ticks() == (old self).ticks()
-      and every tick: Tick { @world_at(tick) == (old self).world_at(tick) }
-  }
-
-  // One that does moves time forward, as `apply` does.
-  claim if succeeds and result is some(tick) {
-    @tick() == tick
-      and tick > ((old self).tick() else -1)
-      and @ticks() == [tick] + (old self).ticks()[..min((old self).ticks().size, @depth() - 1)]
-      and @world_at(tick) == @world()
-      and every older in @ticks() {
-        older == tick or @world_at(older) == (old self).world_at(older)
-      }
-  }
+  claim @follows(old self, if succeeds { result } else { none })
 
   edit gathering = @inbox else never
   (label, number) = packet.parse(bytes, gathering.largest.settings) else fail :malformed
