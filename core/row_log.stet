@@ -7,7 +7,7 @@
 
 part proofs/row_log
 
-import ./pages { Row, block_pages, product_grows, row_size }
+import ./pages { Row, block_pages, row_size }
 
 // An entry is 2 bytes that say where the row starts in its block, and then the row.
 pub const entry_size = 2 + row_size

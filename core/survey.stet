@@ -6,9 +6,7 @@ part proofs/survey
 import masks
 import ./difference { Difference, row_of }
 import ./format
-import ./pages {
-  Row, RowMask, block_pages, block_rows, block_size, page_size, product_grows, rank, row_size,
-}
+import ./pages { Row, RowMask, block_pages, block_rows, block_size, page_size, rank, row_size }
 import ./ring { Depth, Frame, Ring }
 import ./row_log { RowLog, entry_size }
 
@@ -172,7 +170,7 @@ pub simd fn Survey.cover(edit self, states: Ring, reach: Size) {
     )
 
     count = listed.round_up(group_size)
-    proof product_grows(start + count, @offsets.size, reach)
+    proof scaling_keeps_order(start + count, @offsets.size, reach)
     compare_ages(
       states.rows,
       number,

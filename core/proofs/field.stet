@@ -2,8 +2,6 @@
 
 part of field
 
-pub proof fn commutes(a: u8, b: u8) { claim product(a, b) == product(b, a) }
-
 pub proof fn associates(a: u8, b: u8, c: u8) {
   claim product(product(a, b), c) == product(a, product(b, c))
 

@@ -73,8 +73,3 @@ pub proof fn same_bits_are_equal(a: u64, b: u64) {
   require every k in 0..64 { has_bit(a, k) == has_bit(b, k) }
   claim a == b
 }
-
-pub proof fn product_grows(a: Int, b: Int, factor: Int) {
-  require a <= b, factor >= 0
-  claim a * factor <= b * factor
-}
