@@ -19,12 +19,12 @@ pub const default_depth: Depth = 32
 
 // An older state's page list. `own_rows` has an entry for each page, up to a whole number of
 // blocks. It's 0 if the page is shared, and otherwise says which of its rows are in the Ring's
-// `rows`. `own_pages` counts the pages that aren't shared, apart from any that had never been used.
+// `rows`. `own_pages` is only kept for `stored_pages`.
 pub data Frame { own_rows: List<RowMask>, own_pages: Size }
 
 // `ticks` is indexed by age, and only the first `size` are in use. `frames` and `rows` start at
-// age 1. `newest` is padded to whole pages, and `is_used` says which of those were ever more than
-// zeros. `checksum` is the newest state's.
+// age 1. `newest` is padded to whole pages, and `checksum` is its state's. `is_used` is only kept
+// for `stored_pages`.
 //
 // For proofs, `worlds` has every state as it was recorded. `is_sound` ties those to what's stored.
 pub type Ring {
@@ -159,6 +159,9 @@ pub fn Ring.held(self) -> [Tick] { @ticks[..@size] }
 
 pub fn Ring.depth(self) -> Size { @ticks.size }
 
+// The count behind `History.stored_bytes`. It's all that `is_used`, `own_pages` and `note_use` are
+// for, and nothing that's stored or sent depends on them. `is_used` says which pages were ever more
+// than zeros, and a Frame's `own_pages` counts those of them that it doesn't share.
 pub fn Ring.stored_pages(self) -> Int {
   @is_used.count(is_used => is_used) + @frames.sum(frame => Int(frame.own_pages))
 }
@@ -350,7 +353,7 @@ inline fn replace_page(
   rows
 }
 
-// Returns how many of a block's pages changed, of those that had been used before.
+// For `stored_pages`, marks a block's changed pages as used. Returns how many of them already were.
 simd fn note_use(own_rows: [RowMask], edit is_used: [Bool]) -> Size {
   require is_used.size <= own_rows.size
   claim never panics
