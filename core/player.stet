@@ -101,6 +101,8 @@ internal fn Player.take_turn(
   size: Size,
   count: Size,
 ) -> Size? {
+  proved require 0 < size <= count
+
   // If the differences from their last full state got them nowhere, it may have been too old for
   // their link. They only sit one out, since they may never find one that's new if they aren't
   // served on every tick.
@@ -116,8 +118,9 @@ internal fn Player.take_turn(
   }
 
   first = @next_packet(kept) % count
-  has_had_all = @has_had_all(kept) or first + size >= count
-  @stage = :joining(Progress { tick: kept, next: (first + size) % count, has_had_all })
+  reaches_end = first + size >= count
+  next = if reaches_end { first + size - count } else { first + size }
+  @stage = :joining(Progress { tick: kept, next, has_had_all: reaches_end or @has_had_all(kept) })
   first
 }
 
