@@ -274,6 +274,8 @@ fn History.baseline_age(self, player: Player) -> Size? { @ticks().find(try playe
 
 // This tick's update from the state of that age, or its full state if that's none.
 fn History.built(self, since: Size?) -> Span? {
+  proved require (since else 0) < @states.size
+
   if since is some(age) { @differences[age] } else { @full_state }
 }
 
