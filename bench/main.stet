@@ -9,7 +9,7 @@
 // An option is NAME=NUMBER, for any field of Options.
 
 import crc
-import snapshots { History, MatchId, PacketSettings, Player, Replica }
+import snapshots { History, MatchId, PacketSettings, Packets, Player, Replica, Tick }
 import system { Stdin, Stdout }
 import ./game { Game, entity_size }
 import ./network { Message, Network, watched_round_trips }
@@ -28,17 +28,21 @@ fn option(name: Str, default: Int) -> Int {
   default
 }
 
-type Times { recording: Duration = 0s, updating: Duration = 0s }
+type Times { total: Duration = 0s, recording: Duration = 0s, longest: Duration = 0s }
 
-// An update leaves the server, with its bytes and the world that they stand for, or reaches a
-// player.
-type Event = sent(Message, [u8], [u8]) | arrived(Message)
+type Event =
+  // An update leaves, with its bytes and the world that they stand for.
+  | sent(Message, [u8], [u8])
+  | sent_packets(Size, Int)  // That many packets leave, with that many bytes in all.
+  | arrived(Message)
 
-fn play(options: Options, notice: fn(Event)) -> Times {
+// The server sends packets if they have settings, and otherwise whole updates.
+fn play(options: Options, settings: PacketSettings?, notice: fn(Event)) -> Times {
   var game = Game.new(options.places, options.percent_moving), times = Times {}
-  var history = History.new(match_id, 0, game.world, options.depth)
+  var history = History.new(match_id, 0, game.world, options.depth, settings)
   var net = Network.new(options.players)
   var players = List.filled_by(options.players, _ => Player.new())
+  var sent_ticks = List<Tick?>.filled(options.players, none)
 
   for tick in 1..=options.ticks {
     game.advance()
@@ -49,18 +53,37 @@ fn play(options: Options, notice: fn(Event)) -> Times {
     recorded = Clock.monotonic()
     net.deliver_acks(tick, ack => { _ = players[ack.player].acknowledge(ack.tick) })
     for number in 0..players.size {
-      update = history.update_for(edit players[number])
-      notice(:sent(Message { player: number, tick }, history.bytes_of(update), game.world))
+      if settings is none {
+        update = history.update_for(edit players[number])
+        notice(:sent(Message { player: number, tick }, history.bytes_of(update), game.world))
+        sent_ticks[number] = tick
+      } else {
+        // The network loses a request's packets together or not at all, so the budget has no limit.
+        packets = history.packets_for(edit players[number], Int.max_value())
+        notice(:sent_packets(packets.size, total_size(history, packets)))
+        sent_ticks[number] = if packets.size > 0 { packets.tick } else { none }
+      }
     }
 
+    took = Clock.monotonic() - start
+    times.total += took
     times.recording += recorded - start
-    times.updating += Clock.monotonic() - recorded
+    times.longest = max(times.longest, took)
 
-    for number in 0..players.size { net.send_update(Message { player: number, tick }, tick) }
+    for number, sent_tick in sent_ticks {
+      net.send_update(Message { player: number, tick: sent_tick else continue }, tick)
+    }
+
     net.deliver_updates(tick, message => notice(:arrived(message)))
   }
 
   times
+}
+
+fn total_size(history: History, packets: Packets) -> Int {
+  var size = 0
+  for index in 0..packets.size { size += history.packet_of(packets, index).size }
+  size
 }
 
 fn micros(total: Duration, count: Int) -> Text {
@@ -69,45 +92,23 @@ fn micros(total: Duration, count: Int) -> Text {
 
 fn time_server(options: Options) {
   var sent = 0
-  times = play(options, event => if event is :sent(_, bytes, _) { sent += bytes.size })
-  total = micros(times.recording + times.updating, options.ticks)
+  times = play(options, none, event => if event is :sent(_, bytes, _) { sent += bytes.size })
+  total = micros(times.total, options.ticks)
   recording = micros(times.recording, options.ticks)
   size = sent / (options.ticks * options.players)
   Console.print("server: {total} a tick, with {recording} to record, and {size} bytes an update")
 }
 
-// The network loses a request's packets together or not at all, so the budget has no limit.
 fn time_packets(options: Options) {
-  var game = Game.new(options.places, options.percent_moving), net = Network.new(options.players)
-  var history = History.new(match_id, 0, game.world, options.depth, PacketSettings {})
-  var players = List.filled_by(options.players, _ => Player.new())
-  var total = 0s, longest = 0s, count = 0, sent = 0
-
-  for tick in 1..=options.ticks {
-    game.advance()
-    if net.come_and_go(tick) is some(number) { players[number] = Player.new() }
-
-    start = Clock.monotonic()
-    history.record(tick, game.world)
-    net.deliver_acks(tick, ack => { _ = players[ack.player].acknowledge(ack.tick) })
-    for number in 0..players.size {
-      packets = history.packets_for(edit players[number], Int.max_value())
-      for index in 0..packets.size { sent += history.packet_of(packets, index).size }
-      count += packets.size
-      if packets.size > 0 {
-        net.send_update(Message { player: number, tick: packets.tick }, tick)
-      }
-    }
-
-    took = Clock.monotonic() - start
-    total += took
-    longest = max(longest, took)
-    net.deliver_updates(tick, _ => {})
-  }
+  var count = 0, sent = 0
+  times = play(options, PacketSettings {}, event => if event is :sent_packets(packets, bytes) {
+    count += packets
+    sent += bytes
+  })
 
   updates = options.ticks * options.players
-  times = "{micros(total, options.ticks)} a tick, and at most {micros(longest, 1)}"
-  Console.print("packets: {times}, with {count / updates} and {sent / updates} bytes an update")
+  took = "{micros(times.total, options.ticks)} a tick, and at most {micros(times.longest, 1)}"
+  Console.print("packets: {took}, with {count / updates} and {sent / updates} bytes an update")
 }
 
 // An update on its way to a watched player, and the CRC of the world that it should give them.
@@ -131,13 +132,14 @@ fn check(options: Options) {
   var flights = Flights.new(), digest = u32(0), applied = 0
   var replicas =
     watched_round_trips.map(_ => Replica.new(match_id, options.places * entity_size, options.depth))
-  _ = play(options, event => match event {
+  _ = play(options, none, event => match event {
     :sent(message, bytes, world) => {
       digest = crc.crc32c(digest, bytes)
       if message.player < replicas.size {
         flights.at(message) = Flight { bytes, world_crc: crc.crc32(0, world) }
       }
     }
+    :sent_packets(_, _) => {}
     :arrived(message) => if edit replicas.get(message.player) is some(replica) {
       flight = flights.at(message)
       if (replica.apply(flight.bytes) catch refusal { panic("{refusal}") }) is not none {
@@ -152,8 +154,9 @@ fn check(options: Options) {
 
 fn feed(options: Options, watched: Size) {
   var flights = Flights.new()
-  _ = play(options, event => match event {
+  _ = play(options, none, event => match event {
     :sent(message, bytes, _) => if message.player == watched { flights.at(message).bytes = bytes }
+    :sent_packets(_, _) => {}
     :arrived(message) => if message.player == watched {
       bytes = flights.at(message).bytes
       Stdout.write(u32(bytes.size).le_bytes())
