@@ -51,6 +51,12 @@ pub fn Game.advance(edit self) {
   }
 }
 
+// Makes that many bytes random, which leaves no empty places among them.
+pub fn Game.scramble(edit self, size: Size) {
+  noise = @rng.bytes(size)
+  @world[..size].copy_from(noise)
+}
+
 // Changes that many bytes at once.
 pub fn Game.invert(edit self, size: Size) {
   for edit byte in @world[..size] { byte = ~byte }

@@ -16,7 +16,15 @@ import ./network { Message, Network, watched_round_trips }
 
 const match_id = MatchId(1)
 
-type Options { ticks: Int, players: Size, depth: Size, places: Size, percent_moving: Int }
+// `noise` is how many of the first world's bytes are random.
+type Options {
+  ticks: Int,
+  players: Size,
+  depth: Size,
+  places: Size,
+  percent_moving: Int,
+  noise: Size,
+}
 
 fn option(name: Str, default: Int) -> Int {
   for argument in Env.args() {
@@ -39,6 +47,7 @@ type Event =
 // The server sends packets if they have settings, and otherwise whole updates.
 fn play(options: Options, settings: PacketSettings?, notice: fn(Event)) -> Times {
   var game = Game.new(options.places, options.percent_moving), times = Times {}
+  game.scramble(options.noise)
   var history = History.new(match_id, 0, game.world, options.depth, settings)
   var net = Network.new(options.players)
   var players = List.filled_by(options.players, _ => Player.new())
@@ -111,41 +120,44 @@ fn time_packets(options: Options) {
   Console.print("packets: {took}, with {count / updates} and {sent / updates} bytes an update")
 }
 
-// An update on its way to a watched player, and the CRC of the world that it should give them.
-type Flight { bytes: List<u8>, world_crc: u32 }
-
 // Holds each watched player's updates for longer than any of them is delayed.
-type Flights { all: List<Flight> }
+type Flights { all: List<List<u8>> }
 
 const flights_each = 64
 
 fn Flights.new() -> Flights {
-  empty = Flight { bytes: [], world_crc: 0 }
-  Flights { all: List.filled(watched_round_trips.size * flights_each, empty) }
+  Flights { all: List.filled(watched_round_trips.size * flights_each, List<u8>()) }
 }
 
-fn Flights.at(self, message: Message) -> edit Flight {
+fn Flights.at(self, message: Message) -> edit List<u8> {
   @all[message.player * flights_each + message.tick % flights_each]
 }
 
+// Panics unless a Replica applies an update just when it's newer, and then has the server's world.
+// Returns whether it was applied.
+fn apply_checked(edit replica: Replica, tick: Tick, update: [u8], world: [u8]) -> Bool {
+  is_newer = tick > (replica.tick() else -1)
+  answer = replica.apply(update) catch refusal { panic("{refusal}") }
+  is_right = if is_newer { answer == tick and replica.world() == world } else { answer is none }
+  if not is_right { panic("a player is wrong at tick {tick}") }
+  is_newer
+}
+
 fn check(options: Options) {
-  var flights = Flights.new(), digest = u32(0), applied = 0
+  var flights = Flights.new(), worlds = List.filled(flights_each, List<u8>())
+  var digest = u32(0), applied = 0
   var replicas =
     watched_round_trips.map(_ => Replica.new(match_id, options.places * entity_size, options.depth))
   _ = play(options, none, event => match event {
     :sent(message, bytes, world) => {
       digest = crc.crc32c(digest, bytes)
-      if message.player < replicas.size {
-        flights.at(message) = Flight { bytes, world_crc: crc.crc32(0, world) }
-      }
+      if message.player == 0 { worlds[message.tick % flights_each] = world }
+      if message.player < replicas.size { flights.at(message) = bytes }
     }
     :sent_packets(_, _) => {}
     :arrived(message) => if edit replicas.get(message.player) is some(replica) {
-      flight = flights.at(message)
-      if (replica.apply(flight.bytes) catch refusal { panic("{refusal}") }) is not none {
-        if crc.crc32(0, replica.world()) != flight.world_crc { panic("a player's world is wrong") }
-        applied += 1
-      }
+      world = worlds[message.tick % flights_each]
+      applied += Int(apply_checked(edit replica, message.tick, flights.at(message), world))
     }
   })
 
@@ -155,10 +167,10 @@ fn check(options: Options) {
 fn feed(options: Options, watched: Size) {
   var flights = Flights.new()
   _ = play(options, none, event => match event {
-    :sent(message, bytes, _) => if message.player == watched { flights.at(message).bytes = bytes }
+    :sent(message, bytes, _) => if message.player == watched { flights.at(message) = bytes }
     :sent_packets(_, _) => {}
     :arrived(message) => if message.player == watched {
-      bytes = flights.at(message).bytes
+      bytes = flights.at(message)
       Stdout.write(u32(bytes.size).le_bytes())
       Stdout.write(bytes)
     }
@@ -210,6 +222,7 @@ fn main() {
     depth: option("depth", 32),
     places: option("places", 16384),
     percent_moving: option("percent_moving", 10),
+    noise: option("noise", 0),
   }
 
   match Env.args() {
