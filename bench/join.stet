@@ -7,6 +7,7 @@
 
 import random
 import snapshots { History, MatchId, PacketSettings, Tick }
+import ./arguments { number_at }
 import ./game { Game }
 import ./link { Fault, Link, one_way }
 
@@ -28,13 +29,8 @@ fn Joiner.receive(edit self, now: Tick, worlds: [List<u8>], edit rng: random.Rng
   })
 }
 
-fn argument(index: Size, default: Int) -> Int {
-  given = Env.args().get(index) else return default
-  given.to_int() else panic("usage: join [SEED [BUDGET [TICKS]]]")
-}
-
 fn main() {
-  (seed, budget, time_to_join) = (argument(0, 1), argument(1, 100), argument(2, 40))
+  (seed, budget, time_to_join) = (number_at(0, 1), number_at(1, 100), number_at(2, 40))
   var game = Game.new(16384, 10), rng = random.new(seed)
   var history = History.new(match_id, 0, game.world, packets: PacketSettings {})
   var worlds = List.filled(history.depth() + one_way, game.world)

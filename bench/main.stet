@@ -11,6 +11,7 @@
 import crc
 import snapshots { History, MatchId, PacketSettings, Packets, Player, Replica, Tick }
 import system { Stdin, Stdout }
+import ./arguments { number_at, number_named }
 import ./game { Game, entity_size }
 import ./network { Message, Network, watched_round_trips }
 
@@ -24,16 +25,6 @@ type Options {
   places: Size,
   percent_moving: Int,
   noise: Size,
-}
-
-fn option(name: Str, default: Int) -> Int {
-  for argument in Env.args() {
-    if argument.strip_prefix("{name}=") is some(value) {
-      return value.to_int() else panic("an option is NAME=NUMBER")
-    }
-  }
-
-  default
 }
 
 type Times { total: Duration = 0s, recording: Duration = 0s, longest: Duration = 0s }
@@ -217,19 +208,19 @@ fn time_player(options: Options) {
 
 fn main() {
   options = Options {
-    ticks: option("ticks", 3600),
-    players: option("players", 500),
-    depth: option("depth", 32),
-    places: option("places", 16384),
-    percent_moving: option("percent_moving", 10),
-    noise: option("noise", 0),
+    ticks: number_named("ticks", 3600),
+    players: number_named("players", 500),
+    depth: number_named("depth", 32),
+    places: number_named("places", 16384),
+    percent_moving: number_named("percent_moving", 10),
+    noise: number_named("noise", 0),
   }
 
   match Env.args() {
     ["server", ..] => time_server(options)
     ["packets", ..] => time_packets(options)
     ["check", ..] => check(options)
-    ["feed", number, ..] => feed(options, number.to_int() else panic("N is a number"))
+    ["feed", _, ..] => feed(options, number_at(1))
     ["player", ..] => time_player(options)
     else => panic("see the top of bench/main.stet")
   }

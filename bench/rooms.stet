@@ -8,6 +8,7 @@
 import random
 import snapshots { Depth, History, MatchId, PacketSettings, Player }
 import unix { Process }
+import ./arguments { number_at }
 
 const ticks_per_match = 100
 
@@ -94,13 +95,11 @@ fn check_drawn_rooms(seed: Int) {
   if last > first + first / 4 { panic("that's too much") }
 }
 
-fn argument(index: Size) -> Int { Env.args()[index].to_int() else panic("that isn't a number") }
-
 fn main() {
   match Env.args() {
-    ["quiet", _, _] => check_quiet_rooms(argument(1), none, argument(2))
-    ["packets", _, _] => check_quiet_rooms(argument(1), PacketSettings {}, argument(2))
-    ["drawn", _] => check_drawn_rooms(argument(1))
+    ["quiet", _, _] => check_quiet_rooms(number_at(1), none, number_at(2))
+    ["packets", _, _] => check_quiet_rooms(number_at(1), PacketSettings {}, number_at(2))
+    ["drawn", _] => check_drawn_rooms(number_at(1))
     else => panic("see the top of bench/rooms.stet")
   }
 }

@@ -3,6 +3,7 @@
 // is wrong, and prints how long it took. The argument is the world's size in MiB.
 import random
 import snapshots { History, MatchId, PacketSettings, PacketSize, Player, Replica }
+import ../bench/arguments { number_at }
 
 const match_id = MatchId(1)
 const depth = 2
@@ -35,7 +36,7 @@ fn play(world_size: Size, size: PacketSize) {
 }
 
 fn main() {
-  mebibytes = (Env.args().first() else "16").to_int() else panic("usage: large_packets [MIB]")
+  mebibytes = number_at(0, 16)
   play(mebibytes << 20, 256)
   play(mebibytes << 20, 65_507)
 }
