@@ -1,4 +1,4 @@
-// Two links that the usual settings don't suit, and what a game can do about each. It prints the
+// Links that the usual settings don't suit, and what a game can do about them. It prints the
 // figures in README.md, for a lone player in the benchmark's match.
 
 import random
@@ -65,4 +65,9 @@ fn main() {
   report("a large change", sudden)
   report("at a depth of 128", Trial { ..sudden, depth: 128 })
   report("with a new Player", Trial { ..sudden, depth: 128, max_lag: 20 })
+
+  for most in 3..=5 {
+    applied = Trial { ticks: 3000, fault: :uneven_delay(most) }.play()
+    Console.print("0 to {most} ticks late: {applied.size} worlds")
+  }
 }

@@ -10,8 +10,9 @@ const capacity = 100
 
 // What else is wrong with a link.
 pub type Fault =
-  | random_loss(F64)   // It loses that share of the packets and of the acknowledgments.
-  | spaced_loss(Size)  // It loses every nth packet.
+  | random_loss(F64)    // It loses that share of the packets and of the acknowledgments.
+  | spaced_loss(Size)   // It loses every nth packet.
+  | uneven_delay(Size)  // Each packet is late by anything up to that many ticks.
 
 // `packets` and `acks` have what arrives at each tick, modulo their sizes.
 pub type Link {
@@ -24,6 +25,7 @@ pub type Link {
 }
 
 pub fn Link.new(history: History, fault: Fault?) -> Link {
+  longest = one_way + if fault is some(:uneven_delay(most)) { most } else { 0 }
   Link {
     replica: Replica.new(
       history.match_id(),
@@ -32,7 +34,7 @@ pub fn Link.new(history: History, fault: Fault?) -> Link {
       history.packet_settings(),
     ),
     fault,
-    packets: List.filled(one_way, List<List<u8>>()),
+    packets: List.filled(longest, List<List<u8>>()),
   }
 }
 
@@ -74,5 +76,6 @@ fn Link.draw_delay(self, edit rng: random.Rng) -> Int? {
   match fault {
     :random_loss(share) => if rng.chance(share) { none } else { one_way }
     :spaced_loss(period) => if @sent_count % period == 0 { none } else { one_way }
+    :uneven_delay(most) => one_way + rng.between(0, most)
   }
 }

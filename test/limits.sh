@@ -13,4 +13,7 @@ in a random order: a world at tick 17, and a longest gap of 6
 a large change: a world at tick 8, and a longest gap of 37
 at a depth of 128: a world at tick 8, and a longest gap of 133
 with a new Player: a world at tick 8, and a longest gap of 26
+0 to 3 ticks late: 2983 worlds
+0 to 4 ticks late: 1251 worlds
+0 to 5 ticks late: 371 worlds
 END
