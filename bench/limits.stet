@@ -1,5 +1,5 @@
 // Links that the usual settings don't suit, and what a game can do about them. It prints the
-// figures in README.md, for a lone player in the benchmark's match.
+// figures in docs/settings.md, for a lone player in the benchmark's match.
 
 import random
 import snapshots { Budget, Depth, History, MatchId, PacketSettings, Player }

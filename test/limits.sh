@@ -1,5 +1,5 @@
 #!/bin/sh
-# Checks README.md's figures for evenly spaced loss and for a large change, and that its advice works.
+# Checks the figures in docs/settings.md for difficult links, and that its advice works.
 set -e
 stet build bench/limits.stet -o tmp/limits > /dev/null
 tmp/limits > tmp/limits.txt
