@@ -17,6 +17,7 @@ None.
 Rules 2 and 8 count on the game to give matches different ids, and to drop another match's acknowledgments.
 
 ## Other rules
+README.md and its pages in docs/ give the rest.
 - An update is applied whole or not at all, whether it comes as one message or as packets.
 - Any acknowledgment between a player's first update and their latest is believed, since a false one only delays that player.
 - The depth counts recorded ticks, including the newest, and not tick numbers. It's at least 2.

@@ -12,7 +12,7 @@ This page lists every call and its rules. [README.md](../README.md) explains the
 | `history.bytes_of(update)` | Lends the shared buffer. It panics on another match's Update, or if a later tick has been recorded since. |
 | `player.acknowledge(tick)` | Takes any number from the network, and returns `:advanced`, `:outdated` or `:never_sent`. |
 | `player.match_id()` | The match that gave them their first update, or none before that. |
-| `Replica.new(match_id, world_size, depth = 32, packets = none)` | Needs the server's match id and world size. With less than the server's depth, it refuses the updates that start too far back. |
+| `Replica.new(match_id, world_size, depth = 32, packets = none)` | Needs the server's match id and world size. With less than the server's depth, it refuses the updates that start too far back, as `:missing_baseline`. |
 | `replica.apply(bytes)` | Returns the tick to acknowledge, or none for a late or repeated update. Fails with a `Refusal` if it's damaged or doesn't fit. Another match's update is refused as `:wrong_match(id)`, whatever its tick, so long as its header can be read. |
 | `replica.world()`, `replica.tick()` | The newest world that was applied, and its tick. |
 | `history.match_id()`, `replica.match_id()` | The id that each was made with. |
@@ -42,7 +42,7 @@ So a player's first world may be almost the depth old, and differences take them
 
 ## Match ids
 Match ids keep rooms and successive matches apart, with two limits:
-- **Matches with the same id can't be told apart.** Give each match an id that's never used again: 64 random bits, as below, or a counter that all your servers share and that survives a restart. A room's number won't do, since its next match would have it too. Tell players the id as they join, and don't read it from the first update to arrive, which may be the last match's.
+- **Matches with the same id can't be told apart.** Give each match an id that's never used again: 64 random bits, as below, or a counter that all your servers share and that survives a restart. A room's number won't do, since its next match would have it too, and `begin_match` only compares its id with the last one's. Tell players the id as they join, and don't read it from the first update to arrive, which may be the last match's.
 - **An acknowledgment is a bare tick,** so your game has to drop those from another match. Send the id with each one, and compare it with `history.match_id()` before you call `acknowledge`. One that gets through may be believed, and that player then refuses updates until they confirm a later tick, or that one falls off the ring.
 
 ## The next match
