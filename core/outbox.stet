@@ -98,6 +98,7 @@ fn Outbox.place_size(self) -> Size { overhead + @largest().piece_size }
 pub fn Outbox.start_tick(edit self) {
   claim never panics
   claim @depth() == (old self).depth() and every parcel in @differences { parcel is none }
+  claim @full_state == old @full_state
 
   @used = @largest().most_packets()
   @differences.fill(none)
@@ -125,6 +126,7 @@ pub fn Outbox.pack_full_state(edit self, label: Label, update: [u8]) -> Parcel {
   claim terminates
   claim result.label == label and @largest() == (old self).largest()
   claim @full_state == result and @full_state_bytes == update and @wait == 0
+  claim @differences == old @differences and @difference_bytes == old @difference_bytes
 
   (parcel, place_size) = (Parcel { label, start: 0 }, @place_size())
   spec most = @largest().most_packets()
@@ -149,6 +151,8 @@ pub fn Outbox.pack_differences(edit self, age: Size, label: Label, update: [u8])
   claim result.label == label and @largest() == (old self).largest()
   claim @differences == (old @differences).with_item_at(age, result)
   claim @difference_bytes == (old @difference_bytes).with_item_at(age, update)
+  claim @full_state == old @full_state and @full_state_bytes == old @full_state_bytes
+  claim @wait == old @wait
 
   (parcel, place_size) = (Parcel { label, start: @used }, @place_size())
   spec most = @largest().most_packets()
