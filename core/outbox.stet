@@ -129,10 +129,7 @@ pub fn Outbox.pack_full_state(edit self, label: Label, update: [u8]) -> Parcel {
   claim @differences == old @differences and @difference_bytes == old @difference_bytes
 
   (parcel, place_size) = (Parcel { label, start: 0 }, @place_size())
-  spec most = @largest().most_packets()
   proof layout.room_is_enough(@largest(), label.layout)
-  proof scaling_keeps_order(1, @depth() + 1, most)
-  proof scaling_keeps_order(parcel.end(), (@depth() + 1) * most, place_size)
 
   @pieces.cut_up(label.layout, update)
   write_packets(parcel, @pieces, place_size, edit @output, proof_only(update))
@@ -155,12 +152,9 @@ pub fn Outbox.pack_differences(edit self, age: Size, label: Label, update: [u8])
   claim @wait == old @wait
 
   (parcel, place_size) = (Parcel { label, start: @used }, @place_size())
-  spec most = @largest().most_packets()
   proof layout.room_is_enough(@largest(), label.layout)
   spec packed = @differences.count(other => other is not none)
   prove packed < @depth()
-  proof scaling_keeps_order(packed + 2, @depth() + 1, most)
-  proof scaling_keeps_order(parcel.end(), (@depth() + 1) * most, place_size)
 
   @pieces.cut_up(label.layout, update)
   write_packets(parcel, @pieces, place_size, edit @output, proof_only(update))
@@ -234,6 +228,8 @@ pub proof fn packet_has_place(packed: Outbox, parcel: Parcel, number: Size) {
   claim packed.has_place_for(parcel, number)
 
   spec place = place_in(packed.output, parcel.start + number, packed.place_size())
+
+  // Either way, the Outbox's claims say that the place holds that packet, so it's large enough.
   if packed.differences.find(parcel) is some(age) {
     prove parcel.starts(place, packed.difference_bytes[age], number)
   } else {
